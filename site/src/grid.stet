@@ -1,0 +1,89 @@
+// An index of what's where on the sheet, so that finding neighbors doesn't mean trying everything.
+import ./geometry { Point, Segment, sheet_size }
+
+const cell_size = 256
+const cells_across = sheet_size / cell_size + 1
+
+// Numbers the things in a grid. The range is far more than a sheet can hold, and lets a browser
+// work with small integers.
+pub const max_ids = 1 << 24
+pub type Id = Int where 0 <= it < max_ids
+
+pub type Margin = Int where 0 <= it <= sheet_size
+
+// A rectangle that includes its edges. It's cut off at the edges of the sheet.
+pub data Area { low: Point, high: Point }
+
+pub fn Area.around(segment: Segment, margin: Margin) -> Area {
+  (start, end) = (segment.start, segment.end)
+  Area {
+    low: Point {
+      x: max(min(start.x, end.x) - margin, 0),
+      y: max(min(start.y, end.y) - margin, 0),
+    },
+    high: Point {
+      x: min(max(start.x, end.x) + margin, sheet_size),
+      y: min(max(start.y, end.y) + margin, sheet_size),
+    },
+  }
+}
+
+pub spec fn Area.has(self, point: Point) -> Bool {
+  @low.x <= point.x <= @high.x and @low.y <= point.y <= @high.y
+}
+
+pub type Grid { cells: List<List<Id>> }
+  claim @cells.size == cells_across * cells_across
+
+pub fn Grid.new() -> Grid {
+  claim every id: Id { not result.has(id) }
+
+  Grid { cells: List.filled(cells_across * cells_across, List<Id>()) }
+}
+
+fn cell_of(point: Point) -> Size { point.y / cell_size * cells_across + point.x / cell_size }
+
+pub spec fn Grid.has(self, id: Id) -> Bool { any cell in @cells { cell.has(id) } }
+pub spec fn Grid.has_at(self, id: Id, point: Point) -> Bool { @cells[cell_of(point)].has(id) }
+
+pub fn Grid.add(edit self, id: Id, point: Point) { @cells[cell_of(point)].push(id) }
+
+pub fn Grid.move(edit self, id: Id, from: Point, to: Point) {
+  if cell_of(from) == cell_of(to) { return }
+  @cells[cell_of(from)].retain(other => other != id)
+  @add(id, to)
+}
+
+// Visits everything in the area, and perhaps some things that are just outside it.
+pub fn Grid.visit(self, area: Area, visit: fn(Id)) {
+  for row in area.low.y / cell_size..area.high.y / cell_size + 1 {
+    for column in area.low.x / cell_size..area.high.x / cell_size + 1 {
+      for id in @cells[row * cells_across + column] { visit(id) }
+    }
+  }
+}
+
+// Whether everything that `visit` would reach passes the test.
+pub fn Grid.all(self, area: Area, passes: fn(Id) -> Bool) -> Bool {
+  claim if result {
+    every id: Id {
+      every point: Point { if area.has(point) and @has_at(id, point) { passes(id) } }
+    }
+  }
+
+  (left, right) = (area.low.x / cell_size, area.high.x / cell_size + 1)
+  (top, bottom) = (area.low.y / cell_size, area.high.y / cell_size + 1)
+  for row in top..bottom {
+    invariant every cell in 0..@cells.size {
+      if top <= cell / cells_across < row and left <= cell % cells_across < right {
+        every id in @cells[cell] { passes(id) }
+      }
+    }
+
+    for cell in row * cells_across + left..row * cells_across + right {
+      if not @cells[cell].all(passes) { return false }
+    }
+  }
+
+  true
+}

@@ -1,0 +1,233 @@
+// Nodes that are strung into chains by short straight links, no two of which ever cross.
+//
+// Every change is checked against the links nearby, and is refused if it would break that rule.
+// Walls and growing lines are all chains here, so the one rule covers both.
+import ./geometry { Point, Segment, are_apart, folds_back }
+import ./grid { Area, Grid, Id, max_ids }
+
+// No link reaches further than this across or down, which limits how far a check has to look.
+pub const longest_link = 200
+
+// The first node of an open chain is its own `previous`, and the last is its own `next`.
+pub data Node { at: Point, previous: Id, next: Id }
+
+// Each node has a link to its `next`. For the last node of an open chain, that's just a point.
+pub data Link { from: Id, to: Id, segment: Segment }
+
+pub type Mesh { pub readonly nodes: List<Node>, grid: Grid }
+  claim is_untangled(@nodes)
+  claim is_chained(@nodes)
+  claim every id in 0..@nodes.size { has_good_length(link_from(@nodes, id)) }
+  claim every id, node in @nodes { @grid.has_at(id, node.at) }
+  claim every id: Id {
+    if @grid.has(id) { id < @nodes.size }
+  }
+
+pub spec fn is_chained(nodes: [Node]) -> Bool {
+  nodes.size <= max_ids and every id, node in nodes {
+    node.next < nodes.size
+      and node.previous < nodes.size
+      and (node.next == id or nodes[node.next].previous == id)
+      and (node.previous == id or nodes[node.previous].next == id)
+  }
+}
+
+pub spec fn is_untangled(nodes: [Node]) -> Bool {
+  is_chained(nodes) and every a in 0..nodes.size {
+    every b in 0..nodes.size {
+      a == b or get_along(link_from(nodes, a), link_from(nodes, b))
+    }
+  }
+}
+
+pub fn link_from(nodes: [Node], id: Id) -> Link {
+  next = nodes[id].next
+  new_link(id, nodes[id].at, next, nodes[next].at)
+}
+
+fn new_link(from: Id, start: Point, to: Id, end: Point) -> Link {
+  Link { from, to, segment: Segment { start, end } }
+}
+
+// Links that follow one another may share their joint, and any others may share nothing.
+pub fn get_along(a: Link, b: Link) -> Bool {
+  are_apart(a.segment, b.segment) or leads_on_to(a, b) or leads_on_to(b, a)
+}
+
+fn leads_on_to(a: Link, b: Link) -> Bool {
+  a.to == b.from and not folds_back(a.segment, b.segment.end)
+}
+
+// A link is short, but never so short that two nodes are in the same place.
+pub fn has_good_length(link: Link) -> Bool {
+  (start, end) = (link.segment.start, link.segment.end)
+  (end.x - start.x).abs() <= longest_link
+    and (end.y - start.y).abs() <= longest_link
+    and (start != end or link.from == link.to)
+}
+
+pub fn Mesh.new() -> Mesh {
+  claim result.nodes.is_empty()
+
+  Mesh { nodes: [], grid: Grid() }
+}
+
+// Whether there's a place for `wanted`, once the links from the `replaced` nodes have gone.
+fn Mesh.fits(self, wanted: Link, replaced: (Id, Id)) -> Bool {
+  claim if result { has_good_length(wanted) }
+  claim if result {
+    every id in 0..@nodes.size {
+      id == replaced.0 or id == replaced.1 or get_along(wanted, link_from(@nodes, id))
+    }
+  }
+
+  has_good_length(wanted)
+    and @grid.all(
+      Area.around(wanted.segment, longest_link),
+      id => id == replaced.0 or id == replaced.1 or get_along(wanted, link_from(@nodes, id)),
+    )
+}
+
+// Begins a new chain with a single node.
+fn Mesh.begin_chain(edit self, at: Point) -> Bool {
+  spec id = old @nodes.size
+  claim if result { @nodes == old @nodes + [Node { at, previous: id, next: id }] }
+  claim result or identical(self, old self)
+
+  added = Id.of(@nodes.size) else return false
+  if not @fits(new_link(added, at, added, at), (added, added)) { return false }
+  @nodes.push(Node { at, previous: added, next: added })
+  @grid.add(added, at)
+  true
+}
+
+// Adds a node in the middle of the link from `id`, or else after the last node of an open chain.
+pub fn Mesh.insert_after(edit self, id: Id, at: Point) -> Bool {
+  require id < @nodes.size
+  spec count = old @nodes.size
+  claim if result { @nodes.size == count + 1 and @nodes[id].next == count }
+  claim if result { @nodes[count].at == at }
+  claim if result {
+    @nodes[count].next == if (old @nodes)[id].next == id { count } else { (old @nodes)[id].next }
+  }
+
+  claim every other, node in old @nodes {
+    @nodes[other].at == node.at
+      and (other == id or @nodes[other].next == node.next)
+      and (node.previous != other or @nodes[other].previous == other)
+  }
+
+  claim result or identical(self, old self)
+
+  added = Id.of(@nodes.size) else return false
+  is_last = @nodes[id].next == id
+  (next, next_at) = if is_last {
+    (added, at)
+  } else {
+    (@nodes[id].next, @nodes[@nodes[id].next].at)
+  }
+
+  (before, after) = (new_link(id, @nodes[id].at, added, at), new_link(added, at, next, next_at))
+  if not (get_along(before, after) and @fits(before, (id, id)) and @fits(after, (id, id))) {
+    return false
+  }
+
+  @nodes.push(Node { at, previous: id, next })
+  @nodes[id].next = added
+  if not is_last { @nodes[next].previous = added }
+  @grid.add(added, at)
+  true
+}
+
+// Links the last node of an open chain to a first one.
+fn Mesh.join(edit self, last: Id, first: Id) -> Bool {
+  require last < @nodes.size, first < @nodes.size
+  require @nodes[last].next == last, @nodes[first].previous == first
+  claim @nodes.size == old @nodes.size
+  claim every id, node in old @nodes {
+    @nodes[id].at == node.at
+      and @nodes[id].next == if result and id == last { first } else { node.next }
+  }
+
+  claim result or identical(self, old self)
+
+  if not @fits(new_link(last, @nodes[last].at, first, @nodes[first].at), (last, last)) {
+    return false
+  }
+
+  @nodes[last].next = first
+  @nodes[first].previous = last
+  true
+}
+
+// Adds a whole chain, whose nodes take the next ids in order, unless any part of it is refused.
+pub fn Mesh.with_chain(self, points: [Point], is_closed: Bool) -> Mesh? {
+  spec count = @nodes.size
+  claim if result is some(mesh) {
+    points.size > 0
+      and mesh.nodes.size == count + points.size
+      and keeps_links(@nodes, mesh.nodes)
+      and (every i, point in points { mesh.nodes[count + i].at == point })
+      and (every id in count..mesh.nodes.size - 1 { mesh.nodes[id].next == id + 1 })
+      and mesh.nodes[mesh.nodes.size - 1].next
+        == if is_closed { count } else { mesh.nodes.size - 1 }
+  }
+
+  var mesh = self
+  first = @nodes.size
+  if not mesh.begin_chain(try points.first()) { return none }
+  for i in 1..points.size {
+    invariant mesh.nodes.size == first + i and keeps_links(@nodes, mesh.nodes)
+    invariant every done in 0..i { mesh.nodes[first + done].at == points[done] }
+    invariant every id in first..first + i { mesh.nodes[id].next == min(id + 1, first + i - 1) }
+
+    if not mesh.insert_after(first + i - 1, points[i]) { return none }
+  }
+
+  if is_closed and not mesh.join(mesh.nodes.size - 1, first) { return none }
+  mesh
+}
+
+pub spec fn keeps_links(before: [Node], after: [Node]) -> Bool {
+  before.size <= after.size
+    and every id, node in before { after[id].at == node.at and after[id].next == node.next }
+}
+
+// Whether a node can travel straight to `to`, and touch no other node and no link but its own.
+pub spec fn is_way_clear(nodes: [Node], id: Id, to: Point) -> Bool {
+  is_chained(nodes) and id < nodes.size and every other, node in nodes {
+    way = Segment { start: nodes[id].at, end: to }
+    obstacle = Segment {
+      start: node.at,
+      end: if node.next == id { node.at } else { nodes[node.next].at },
+    }
+
+    other == id or are_apart(way, obstacle)
+  }
+}
+
+pub fn Mesh.move(edit self, id: Id, to: Point) -> Bool {
+  require id < @nodes.size
+  claim if result {
+    @nodes == (old @nodes).with_item_at(id, Node { ..(old @nodes)[id], at: to })
+  }
+
+  claim if result { is_way_clear(old @nodes, id, to) }
+  claim result or identical(self, old self)
+
+  (from, previous, next) = (@nodes[id].at, @nodes[id].previous, @nodes[id].next)
+  behind = if previous == id { to } else { @nodes[previous].at }
+  ahead = if next == id { to } else { @nodes[next].at }
+  (before, after) = (new_link(previous, behind, id, to), new_link(id, to, next, ahead))
+  way = new_link(id, from, id, to)
+  is_allowed = get_along(before, after)
+    and (previous == id or are_apart(way.segment, Segment { start: behind, end: behind }))
+    and @fits(before, (previous, id))
+    and @fits(after, (previous, id))
+    and @fits(way, (previous, id))
+  if not is_allowed { return false }
+
+  @nodes[id].at = to
+  @grid.move(id, from, to)
+  true
+}

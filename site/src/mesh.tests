@@ -1,0 +1,94 @@
+import random
+import ./slow_model { Path, edges_of, has_crossing, touch }
+
+fn points(pairs: [(Int, Int)]) -> List<Point> { pairs.map(((x, y)) => Point { x, y }) }
+
+fn with_fence(mesh: Mesh, x: Int) -> Mesh {
+  mesh.with_chain(points([(x, 100), (x, 200), (x, 300)]), false) else panic("the fence is refused")
+}
+
+test "a chain may not cross another chain or itself" {
+  mesh = with_fence(Mesh(), 500)
+  expect mesh.with_chain(points([(450, 150), (550, 150)]), false) is none
+  expect mesh.with_chain(points([(450, 150), (499, 150)]), false) is not none
+
+  bow_tie = points([(0, 0), (90, 90), (90, 0), (0, 90)])
+  expect Mesh().with_chain(bow_tie, false) is none
+  hook = points([(0, 50), (50, 0), (50, 90), (90, 90), (90, 50)])
+  expect Mesh().with_chain(hook, false) is not none and Mesh().with_chain(hook, true) is none
+}
+
+test "an end may not hop over the tip of another chain, though it would land clear of it" {
+  var mesh = with_fence(Mesh(), 500).with_chain(points([(500, 0), (480, 120)]), false)
+    else panic("the second chain is refused")
+  expect not mesh.move(4, Point { x: 520, y: 120 })
+  expect mesh.move(4, Point { x: 480, y: 90 }) and mesh.move(4, Point { x: 520, y: 90 })
+  expect mesh.move(4, Point { x: 520, y: 120 })
+}
+
+test "two nodes can't be in the same place" {
+  var mesh = with_fence(Mesh(), 500)
+  expect not mesh.insert_after(0, Point { x: 500, y: 100 })
+  expect not mesh.move(0, Point { x: 500, y: 200 })
+}
+
+test "a node can't pass through the end of its own chain" {
+  bent = points([(100, 100), (100, 150), (150, 100)])
+  var mesh = Mesh().with_chain(bent, false) else panic("the chain is refused")
+  expect not mesh.move(1, Point { x: 100, y: 50 })
+  expect not mesh.move(1, Point { x: 200, y: 50 })
+  expect mesh.move(1, Point { x: 90, y: 160 })
+}
+
+// The spots are few, so that they often line up exactly, and they straddle several grid cells.
+fn any_spot(edit rng: random.Rng) -> Point {
+  Point { x: 50 * rng.between(2, 11), y: 50 * rng.between(2, 11) }
+}
+
+fn is_allowed(paths: [Path]) -> Bool {
+  not has_crossing(paths) and edges_of(paths).all(edge => {
+    (edge.start.x - edge.end.x).abs() <= 200 and (edge.start.y - edge.end.y).abs() <= 200
+  })
+}
+
+fn is_blocked(paths: [Path], path: Int, position: Int, to: Point) -> Bool {
+  from = paths[path].points[position]
+  max((from.x - to.x).abs(), (from.y - to.y).abs()) > 200 or edges_of(paths).any(edge => {
+    // Of the node's own edges, only the far ends are in its way.
+    if edge.start == from { return touch(from, to, edge.end, edge.end) }
+    if edge.end == from { return touch(from, to, edge.start, edge.start) }
+    touch(from, to, edge.start, edge.end)
+  })
+}
+
+test "a change is refused exactly when the slow model refuses it" (seed: u8) {
+  var rng = random.new(seed)
+  var paths: List<Path> = [
+    Path { points: points([(150, 150), (250, 150), (200, 250)]), is_closed: true },
+    Path { points: points([(300, 300), (400, 350), (450, 450)]), is_closed: false },
+  ]
+  var ids: List<List<Id>> = [[0, 1, 2], [3, 4, 5]]
+  var mesh = Mesh()
+  for path in paths {
+    mesh = mesh.with_chain(path.points, path.is_closed) else panic("the start is refused")
+  }
+
+  for _ in 0..150 {
+    path = rng.below(2)
+    (position, spot) = (rng.below(ids[path].size), any_spot(edit rng))
+    var wanted = paths
+    if rng.chance(0.2) {
+      wanted[path].points.insert(position + 1, spot)
+      expect mesh.insert_after(ids[path][position], spot) == is_allowed(wanted)
+      if not is_allowed(wanted) { continue }
+      ids[path].insert(position + 1, mesh.nodes.size - 1)
+    } else {
+      wanted[path].points[position] = spot
+      is_free = is_allowed(wanted) and not is_blocked(paths, path, position, spot)
+      expect mesh.move(ids[path][position], spot) == is_free
+      if not is_free { continue }
+    }
+
+    paths = wanted
+  }
+}
