@@ -173,7 +173,7 @@ pub fn Mesh.with_chain(self, points: [Point], is_closed: Bool) -> Mesh? {
         == if is_closed { count } else { mesh.nodes.size - 1 }
   }
 
-  var mesh = self
+  var mesh = copy self
   first = @nodes.size
   if not mesh.begin_chain(try points.first()) { return none }
   for i in 1..points.size {

@@ -1,0 +1,134 @@
+// The walls and the living lines on the sheet, and the only two ways in which growth can change
+// them: by moving a node, and by putting a new node into a line.
+import ./geometry { Point }
+import ./grid { Id }
+import ./mesh { Mesh, is_way_clear }
+import ./outline { Outline, Role, following, never_cross }
+
+// `ids` has the line's nodes, in order along it.
+pub data Line { role: Role, is_closed: Bool, ids: List<Id> }
+
+pub type Drawing {
+  pub readonly mesh: Mesh,
+  pub readonly lines: List<Line>,
+  pub readonly is_fixed: List<Bool>,
+}
+  claim @is_fixed.size == @mesh.nodes.size
+  // Each line is one unbroken chain of the mesh, and a closed one leads back to its start.
+  claim every line in @lines {
+    line.ids.size >= 2 and every position, id in line.ids {
+      id < @mesh.nodes.size
+        and @mesh.nodes[id].next == line.ids[following(position, line.ids.size, line.is_closed)]
+    }
+  }
+  // No node is used twice.
+  claim every a, first in @lines {
+    every b, second in @lines {
+      every i, id in first.ids {
+        every j, other in second.ids { id != other or (a == b and i == j) }
+      }
+    }
+  }
+  // A wall is closed, and is fixed for good.
+  claim every line in @lines {
+    if line.role == :wall {
+      line.is_closed and every id in line.ids { @is_fixed[id] }
+    }
+  }
+
+pub fn Drawing.new() -> Drawing {
+  claim result.lines.is_empty() and result.mesh.nodes.is_empty()
+
+  Drawing { mesh: Mesh(), lines: [], is_fixed: [] }
+}
+
+pub fn Drawing.at(self, id: Id) -> Point { @mesh.nodes[id].at }
+
+pub fn Drawing.outlines(self) -> List<Outline> {
+  claim never_cross(result)
+  claim result.size == @lines.size
+  claim every index, line in @lines {
+    result[index].role == line.role
+      and result[index].is_closed == line.is_closed
+      and result[index].points.size == line.ids.size
+      and every position, id in line.ids { result[index].points[position] == @at(id) }
+  }
+
+  @lines.map(line => {
+    Outline { role: line.role, is_closed: line.is_closed, points: line.ids.map(id => @at(id)) }
+  })
+}
+
+// Adds a line, unless it would touch itself or anything that's already there.
+pub fn Drawing.add(edit self, outline: Outline) -> Bool {
+  claim if result { @lines.size == old @lines.size + 1 } else { identical(self, old self) }
+
+  is_wall = outline.role == :wall
+  if outline.points.size < 2 or (is_wall and not outline.is_closed) { return false }
+  first = @mesh.nodes.size
+  @mesh = @mesh.with_chain(outline.points, outline.is_closed) else return false
+  ids: List<Id> = List.filled_by(outline.points.size, position => first + position)
+  @lines.push(Line { role: outline.role, is_closed: outline.is_closed, ids })
+  @is_fixed.grow_by(outline.points.size, is_wall)
+  true
+}
+
+// Fixes or frees one node of a living line.
+pub fn Drawing.set_fixed(edit self, line: Size, position: Size, is_fixed: Bool) {
+  claim identical(@mesh, old @mesh) and identical(@lines, old @lines)
+
+  if @lines[line].role == :living { @is_fixed[@lines[line].ids[position]] = is_fixed }
+}
+
+// What growth leaves alone. There are as many lines as before, each loop is still a loop, and
+// whatever was fixed is still fixed, is in the same place and has had nothing put after it.
+pub spec fn has_only_grown(before: Drawing, after: Drawing) -> Bool {
+  after.lines.size == before.lines.size
+    and after.mesh.nodes.size >= before.mesh.nodes.size
+    and (every index, line in before.lines {
+      after.lines[index].role == line.role
+        and after.lines[index].is_closed == line.is_closed
+        and after.lines[index].ids.size >= line.ids.size
+        and (line.role == :living or after.lines[index].ids == line.ids)
+    })
+    and every id, node in before.mesh.nodes {
+      if before.is_fixed[id] {
+        after.is_fixed[id]
+          and after.mesh.nodes[id].at == node.at
+          and after.mesh.nodes[id].next == node.next
+      }
+    }
+}
+
+pub fn Drawing.move(edit self, id: Id, to: Point) -> Bool {
+  require id < @mesh.nodes.size
+  claim has_only_grown(old self, self) and @mesh.nodes.size == old @mesh.nodes.size
+  claim if result { @at(id) == to and is_way_clear(old @mesh.nodes, id, to) }
+  claim every other, node in old @mesh.nodes {
+    @mesh.nodes[other].next == node.next and ((result and other == id) or @at(other) == node.at)
+  }
+
+  not @is_fixed[id] and @mesh.move(id, to)
+}
+
+// Puts a new node at `at`, just after the one at `position`. It takes the next id.
+pub fn Drawing.insert(edit self, line: Size, position: Size, at: Point) -> Bool {
+  require line < @lines.size, position < @lines[line].ids.size
+  spec id = (old @lines)[line].ids[position]
+  claim has_only_grown(old self, self)
+  claim if result {
+    @mesh.nodes.size == old @mesh.nodes.size + 1
+  } else {
+    identical(self, old self)
+  }
+
+  claim every other, node in old @mesh.nodes {
+    @at(other) == node.at and (other == id or @mesh.nodes[other].next == node.next)
+  }
+
+  earlier = @lines[line].ids[position]
+  if @is_fixed[earlier] or not @mesh.insert_after(earlier, at) { return false }
+  @lines[line].ids.insert(position + 1, @mesh.nodes.size - 1)
+  @is_fixed.push(false)
+  true
+}

@@ -1,0 +1,42 @@
+fn outline(role: Role, is_closed: Bool, pairs: [(Int, Int)]) -> Outline {
+  Outline { role, is_closed, points: pairs.map(((x, y)) => Point { x, y }) }
+}
+
+const square: List<(Int, Int)> = [(100, 100), (300, 100), (300, 300), (100, 300)]
+
+fn walled_line() -> Drawing {
+  var drawing = Drawing()
+  expect drawing.add(outline(:wall, true, square))
+  expect drawing.add(outline(:living, false, [(150, 200), (250, 200)]))
+  drawing
+}
+
+test "a line bends where it's told to, but not through a wall" {
+  var drawing = walled_line()
+  expect not drawing.insert(1, 0, Point { x: 200, y: 320 })
+  expect drawing.insert(1, 0, Point { x: 200, y: 280 })
+  expect not drawing.move(5, Point { x: 300, y: 200 })
+  expect drawing.move(5, Point { x: 299, y: 200 })
+  expect drawing.outlines()
+    == [outline(:wall, true, square), outline(:living, false, [(150, 200), (200, 280), (299, 200)])]
+}
+
+test "a fixed node stays put until it's freed, and a wall can't be freed" {
+  var drawing = walled_line()
+  drawing.set_fixed(1, 0, true)
+  expect not drawing.move(4, Point { x: 150, y: 190 })
+  expect not drawing.insert(1, 0, Point { x: 200, y: 190 })
+  drawing.set_fixed(1, 0, false)
+  expect drawing.move(4, Point { x: 150, y: 190 })
+
+  drawing.set_fixed(0, 0, false)
+  expect not drawing.move(0, Point { x: 90, y: 90 })
+}
+
+test "a dot, an open wall and a loop of two points aren't lines" {
+  var drawing = Drawing()
+  expect not drawing.add(outline(:living, false, square[..1]))
+  expect not drawing.add(outline(:wall, false, square))
+  expect not drawing.add(outline(:living, true, square[..2]))
+  expect drawing.outlines().is_empty()
+}
