@@ -3,7 +3,7 @@
 // Every change is checked against the links nearby, and is refused if it would break that rule.
 // Walls and growing lines are all chains here, so the one rule covers both.
 import ./geometry { Point, Segment, are_apart, folds_back }
-import ./grid { Area, Grid, Id, max_ids }
+import ./grid { Area, Grid, Id, Margin, max_ids }
 
 // No link reaches further than this across or down, which limits how far a check has to look.
 pub const longest_link = 200
@@ -70,6 +70,11 @@ pub fn Mesh.new() -> Mesh {
   claim result.nodes.is_empty()
 
   Mesh { nodes: [], grid: Grid() }
+}
+
+// Visits every node that's within `reach` of a point, and some that are a little further.
+pub fn Mesh.visit_near(self, point: Point, reach: Margin, visit: fn(Point)) {
+  @grid.visit(Area.around(Segment { start: point, end: point }, reach), id => visit(@nodes[id].at))
 }
 
 // Whether there's a place for `wanted`, once the links from the `replaced` nodes have gone.

@@ -62,3 +62,16 @@ pub fn has_crossing(paths: [Path]) -> Bool {
 
   false
 }
+
+// Counts how often a ray to the right crosses the loop.
+pub fn is_inside(point: Point, corners: [Point]) -> Bool {
+  var crossings = 0
+  for i, a in corners {
+    b = corners[(i + 1) % corners.size]
+    if (a.y > point.y) != (b.y > point.y) and (cross(a, b, point) > 0) == (b.y > a.y) {
+      crossings += 1
+    }
+  }
+
+  crossings % 2 == 1
+}

@@ -1,0 +1,76 @@
+// What a node feels from its surroundings. This only proposes moves, and the mesh decides on them,
+// so nothing here has to be right for the lines to stay uncrossed.
+import ./geometry { Point, sheet_size }
+import ./grid { Id }
+import ./mesh { Mesh }
+import ./shapes { node_spacing }
+import ./vector { Vector }
+
+// How far away a node can feel others. Folds settle at about two thirds of this apart.
+pub type Reach = Int where 300 <= it <= 1000
+
+// These strengths were tuned by eye.
+const repulsion = 36.0
+const springiness = 0.3
+const stiffness = 0.25
+
+// A node that feels more company than this has no room to grow.
+const crowded_above = 1.35
+
+// `company` is 1 on a straight line that has nothing else near it.
+pub data Feeling { push: Vector, company: F64 }
+
+pub fn Feeling.is_crowded(self) -> Bool { @company > crowded_above }
+
+pub fn feeling_at(mesh: Mesh, id: Id, reach: Reach) -> Feeling {
+  point = mesh.nodes[id].at
+  (nodes, edges) = (pressure_of_nodes(mesh, point, reach), pressure_of_edges(point, reach))
+  Feeling {
+    push: (nodes.push + edges.push) * repulsion + tension(mesh, id),
+    company: nodes.company + edges.company,
+  }
+}
+
+// Every node within reach pushes, whether it's of this line, another line or a wall.
+fn pressure_of_nodes(mesh: Mesh, point: Point, reach: Reach) -> Feeling {
+  var push_x = 0.0, push_y = 0.0, company = 0.0
+  mesh.visit_near(point, reach, other => {
+    (x, y) = (F64(point.x - other.x), F64(point.y - other.y))
+    distance = (x * x + y * y).sqrt()
+    nearness = 1.0 - distance / F64(reach)
+    if nearness <= 0.0 { return }
+    company += nearness
+    if distance == 0.0 { return }
+    push_x += x * nearness / distance
+    push_y += y * nearness / distance
+  })
+
+  // A longer reach takes in more nodes of each line, so each one counts for less.
+  weight = node_spacing / F64(reach)
+  Feeling { push: Vector { x: push_x * weight, y: push_y * weight }, company: company * weight }
+}
+
+// The edges of the sheet push like walls, for the sake of a line that has no parcel round it.
+fn pressure_of_edges(point: Point, reach: Reach) -> Feeling {
+  (left, right) = (edge_nearness(point.x, reach), edge_nearness(sheet_size - point.x, reach))
+  (top, bottom) = (edge_nearness(point.y, reach), edge_nearness(sheet_size - point.y, reach))
+  Feeling { push: Vector { x: left - right, y: top - bottom }, company: left + right + top + bottom }
+}
+
+fn edge_nearness(distance: Int, reach: Reach) -> F64 {
+  0.8 * max(1.0 - F64(distance) / F64(reach), 0.0)
+}
+
+// A node's two links are springs, and they also try to line up with each other.
+fn tension(mesh: Mesh, id: Id) -> Vector {
+  node = mesh.nodes[id]
+  behind = Vector.of(mesh.nodes[node.previous].at) - Vector.of(node.at)
+  ahead = Vector.of(mesh.nodes[node.next].at) - Vector.of(node.at)
+  is_end = node.previous == id or node.next == id
+  spring(behind) + spring(ahead) + (behind + ahead) * if is_end { 0.0 } else { stiffness / 2.0 }
+}
+
+fn spring(link: Vector) -> Vector {
+  length = link.length()
+  if length == 0.0 { link } else { link * (springiness * (length - node_spacing) / length) }
+}

@@ -1,0 +1,98 @@
+import ./geometry { Point }
+import ./shapes
+import ./slow_model { Path, has_crossing, is_inside }
+
+fn mm(x: F64, y: F64) -> Vector { Vector { x, y } * 100.0 }
+fn wall(points: List<Point>) -> Outline { Outline { role: :wall, is_closed: true, points } }
+
+fn stroke(from: Vector, to: Vector) -> Outline {
+  Outline { role: :living, is_closed: false, points: shapes.evenly_spaced([from, to], false) }
+}
+
+fn ring(center: Vector) -> Outline {
+  Outline { role: :living, is_closed: true, points: shapes.circle(center, 300.0) }
+}
+
+fn planted(outlines: [Outline], seed: Int = 1) -> Garden {
+  var garden = Garden(seed)
+  for outline in outlines { expect garden.plant(outline) }
+  garden
+}
+
+fn grow_until_full(edit garden: Garden, reach: Reach) {
+  for _ in 0..20_000 {
+    if garden.is_full() { return }
+    garden.step(reach)
+  }
+
+  panic("it never stopped growing")
+}
+
+fn points_of(garden: Garden, line: Int) -> List<Point> { garden.drawing.outlines()[line].points }
+
+fn is_tangled(garden: Garden) -> Bool {
+  has_crossing(garden.drawing.outlines()
+    .map(it => Path { points: it.points, is_closed: it.is_closed }))
+}
+
+test "a short line fills its box and then stops, without crossing or leaving" {
+  reach = each(360, 550, 900)
+  box = shapes.box(mm(20.0, 20.0), mm(70.0, 60.0))
+  var garden = planted([wall(box), stroke(mm(30.0, 30.0), mm(40.0, 30.0))])
+  grow_until_full(edit garden, reach)
+
+  points = points_of(garden, 1)
+  expect not is_tangled(garden) and points.all(point => is_inside(point, box))
+  for x in 2000..=7000 by 250 {
+    for y in 2000..=6000 by 250 {
+      expect points.any(point => distance(point, Point { x, y }) < 1.5 * F64(reach))
+    }
+  }
+
+  for _ in 0..300 { garden.step(reach) }
+  expect points_of(garden, 1).size == points.size
+}
+
+test "rivals stay whole, uncrossed and on their own side of every wall" {
+  (parcel, island) = (shapes.circle(mm(50.0, 50.0), 2500.0), shapes.circle(mm(50.0, 50.0), 500.0))
+  var garden = planted(
+    [wall(parcel), wall(island), ring(mm(35.0, 50.0)), stroke(mm(65.0, 45.0), mm(65.0, 55.0))],
+    seed: each(1, 2, 3),
+  )
+
+  // Widening the folds of a full parcel presses the lines together as hard as a user can.
+  for reach in [300, 1000, 300] {
+    for _ in 0..15 {
+      for _ in 0..100 { garden.step(reach) }
+      expect not is_tangled(garden)
+    }
+  }
+
+  outlines = garden.drawing.outlines()
+  expect outlines.map(it => it.is_closed) == [true, true, true, false]
+  expect outlines[0].points == parcel and outlines[1].points == island
+  for outline in outlines[2..] {
+    expect outline.points.size > 100
+    expect outline.points.all(point => is_inside(point, parcel) and not is_inside(point, island))
+  }
+}
+
+test "a line in a small parcel stops, while one that has room carries on" {
+  var garden = planted([
+    wall(shapes.box(mm(10.0, 10.0), mm(25.0, 25.0))),
+    stroke(mm(15.0, 17.0), mm(20.0, 17.0)),
+    stroke(mm(100.0, 100.0), mm(105.0, 100.0)),
+  ])
+  for _ in 0..1500 { garden.step(550) }
+  (cramped, roomy) = (points_of(garden, 1).size, points_of(garden, 2).size)
+  for _ in 0..300 { garden.step(550) }
+  expect cramped > 10 and points_of(garden, 1).size == cramped
+  expect points_of(garden, 2).size > roomy + 100 and not garden.is_full()
+}
+
+test "a line with no parcel keeps clear of the edges of the sheet" {
+  var garden = planted([stroke(mm(0.0, 0.0), mm(12.0, 0.0))])
+  for _ in 0..1200 { garden.step(550) }
+  points = points_of(garden, 0)
+  expect points.size > 100 and points.all(point => point.x > 100 and point.y > 100)
+}
