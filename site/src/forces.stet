@@ -1,7 +1,7 @@
 // What a node feels from its surroundings. This only proposes moves, and the mesh decides on them,
 // so nothing here has to be right for the lines to stay uncrossed.
-import ./geometry { Point, sheet_size }
-import ./grid { Id }
+import ./geometry { Point, Segment, sheet_size }
+import ./grid { Area, Id }
 import ./mesh { Mesh }
 import ./shapes { node_spacing }
 import ./vector { Vector }
@@ -31,19 +31,25 @@ pub fn feeling_at(mesh: Mesh, id: Id, reach: Reach) -> Feeling {
   }
 }
 
-// Every node within reach pushes, whether it's of this line, another line or a wall.
+// Every node within reach pushes, whether it's of this line, another line or a wall. Growth
+// spends most of its time here, and a browser runs it slower if it's written with a closure.
 fn pressure_of_nodes(mesh: Mesh, point: Point, reach: Reach) -> Feeling {
   var push_x = 0.0, push_y = 0.0, company = 0.0
-  mesh.visit_near(point, reach, other => {
-    (x, y) = (F64(point.x - other.x), F64(point.y - other.y))
-    distance = (x * x + y * y).sqrt()
-    nearness = 1.0 - distance / F64(reach)
-    if nearness <= 0.0 { return }
-    company += nearness
-    if distance == 0.0 { return }
-    push_x += x * nearness / distance
-    push_y += y * nearness / distance
-  })
+  block = Area.around(Segment { start: point, end: point }, reach).block()
+  for row in block.top..block.bottom {
+    for column in block.left..block.right {
+      for other in mesh.grid.cell(column, row) {
+        (x, y) = (point.x - mesh.nodes[other].at.x, point.y - mesh.nodes[other].at.y)
+        if x * x + y * y >= reach * reach { continue }
+        distance = F64(x * x + y * y).sqrt()
+        nearness = 1.0 - distance / F64(reach)
+        company += nearness
+        if distance == 0.0 { continue }
+        push_x += F64(x) * (nearness / distance)
+        push_y += F64(y) * (nearness / distance)
+      }
+    }
+  }
 
   // A longer reach takes in more nodes of each line, so each one counts for less.
   weight = node_spacing / F64(reach)
@@ -54,7 +60,10 @@ fn pressure_of_nodes(mesh: Mesh, point: Point, reach: Reach) -> Feeling {
 fn pressure_of_edges(point: Point, reach: Reach) -> Feeling {
   (left, right) = (edge_nearness(point.x, reach), edge_nearness(sheet_size - point.x, reach))
   (top, bottom) = (edge_nearness(point.y, reach), edge_nearness(sheet_size - point.y, reach))
-  Feeling { push: Vector { x: left - right, y: top - bottom }, company: left + right + top + bottom }
+  Feeling {
+    push: Vector { x: left - right, y: top - bottom },
+    company: left + right + top + bottom,
+  }
 }
 
 fn edge_nearness(distance: Int, reach: Reach) -> F64 {

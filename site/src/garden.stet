@@ -23,40 +23,54 @@ const nap_steps = 8
 const steps_to_settle = 90
 
 // What growth knows about a node, and about the link that follows it.
-pub data Bud { wait: Int, is_crowded: Bool = false, still_steps: Int = 0 }
+pub data Bud {
+  wait: Int,      // Steps with room that are left until the link divides.
+  roomy_at: Int,  // The garden's age when the node last had room.
+  is_crowded: Bool = false,
+  still_steps: Int = 0,
+}
 
 pub type Garden {
   pub readonly drawing: Drawing,
   pub readonly buds: List<Bud>,
+  pub readonly reach: Reach,
   pub readonly age: Int,
   quiet_steps: Int,
   rng: random.Rng,
 }
   claim @buds.size == @drawing.mesh.nodes.size
 
-pub fn Garden.new(seed: Int) -> Garden {
-  Garden { drawing: Drawing(), buds: [], age: 0, quiet_steps: 0, rng: random.new(seed) }
+pub fn Garden.new(seed: Int, reach: Reach) -> Garden {
+  Garden { drawing: Drawing(), buds: [], reach, age: 0, quiet_steps: 0, rng: random.new(seed) }
 }
 
 // Returns false if the line would touch itself or another.
 pub fn Garden.plant(edit self, outline: Outline) -> Bool {
   if not @drawing.add(outline) { return false }
-  while @buds.size < @drawing.mesh.nodes.size { @buds.push(Bud { wait: new_wait(edit @rng) }) }
+  while @buds.size < @drawing.mesh.nodes.size {
+    @buds.push(Bud { wait: new_wait(edit @rng), roomy_at: @age })
+  }
+
   @quiet_steps = 0
   true
 }
 
+pub fn Garden.set_reach(edit self, reach: Reach) {
+  @reach = reach
+  @quiet_steps = 0
+}
+
 pub fn Garden.is_full(self) -> Bool { @quiet_steps >= steps_to_settle }
 
-pub fn Garden.step(edit self, reach: Reach) {
+pub fn Garden.step(edit self) {
   claim has_only_grown(old @drawing, @drawing)
 
-  @give_way(reach)
+  @give_way()
   @lengthen()
   @age += 1
 }
 
-fn Garden.give_way(edit self, reach: Reach) {
+fn Garden.give_way(edit self) {
   claim has_only_grown(old @drawing, @drawing)
 
   for id in 0..@buds.size {
@@ -64,12 +78,13 @@ fn Garden.give_way(edit self, reach: Reach) {
 
     is_napping = @buds[id].still_steps >= nap_steps and (id + @age) % nap_steps != 0
     if is_napping or @drawing.is_fixed[id] { continue }
-    feeling = feeling_at(@drawing.mesh, id, reach)
+    feeling = feeling_at(@drawing.mesh, id, @reach)
     target = Vector.of(@drawing.at(id)) + feeling.push.limited_to(longest_stride)
     has_moved = feeling.push.length() > weakest_push and @drawing.move(id, target.nearest_point())
 
     edit bud = @buds[id]
     bud.is_crowded = feeling.is_crowded()
+    if not bud.is_crowded { bud.roomy_at = @age }
     bud.still_steps = if has_moved or not bud.is_crowded { 0 } else { bud.still_steps + 1 }
   }
 }
@@ -97,7 +112,7 @@ fn Garden.lengthen(edit self) {
   }
 }
 
-pub fn Garden.has_room(self, id: Id) -> Bool {
+fn Garden.has_room(self, id: Id) -> Bool {
   not @buds[id].is_crowded
     and not @drawing.is_fixed[id]
     and distance(@drawing.at(id), @drawing.at(@drawing.mesh.nodes[id].next)) >= shortest_to_divide
@@ -111,7 +126,7 @@ fn Garden.divide(edit self, line: Size, position: Size) {
   middle = (Vector.of(start) + Vector.of(end)) * 0.5 + nudge
   @buds[id].wait = new_wait(edit @rng)
   if @drawing.insert(line, position, middle.nearest_point()) {
-    @buds.push(Bud { wait: new_wait(edit @rng) })
+    @buds.push(Bud { wait: new_wait(edit @rng), roomy_at: @age })
   }
 }
 

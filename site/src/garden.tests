@@ -14,15 +14,15 @@ fn ring(center: Vector) -> Outline {
 }
 
 fn planted(outlines: [Outline], seed: Int = 1) -> Garden {
-  var garden = Garden(seed)
+  var garden = Garden(seed, 550)
   for outline in outlines { expect garden.plant(outline) }
   garden
 }
 
-fn grow_until_full(edit garden: Garden, reach: Reach) {
+fn grow_until_full(edit garden: Garden) {
   for _ in 0..20_000 {
     if garden.is_full() { return }
-    garden.step(reach)
+    garden.step()
   }
 
   panic("it never stopped growing")
@@ -39,7 +39,8 @@ test "a short line fills its box and then stops, without crossing or leaving" {
   reach = each(360, 550, 900)
   box = shapes.box(mm(20.0, 20.0), mm(70.0, 60.0))
   var garden = planted([wall(box), stroke(mm(30.0, 30.0), mm(40.0, 30.0))])
-  grow_until_full(edit garden, reach)
+  garden.set_reach(reach)
+  grow_until_full(edit garden)
 
   points = points_of(garden, 1)
   expect not is_tangled(garden) and points.all(point => is_inside(point, box))
@@ -49,7 +50,7 @@ test "a short line fills its box and then stops, without crossing or leaving" {
     }
   }
 
-  for _ in 0..300 { garden.step(reach) }
+  for _ in 0..300 { garden.step() }
   expect points_of(garden, 1).size == points.size
 }
 
@@ -62,8 +63,9 @@ test "rivals stay whole, uncrossed and on their own side of every wall" {
 
   // Widening the folds of a full parcel presses the lines together as hard as a user can.
   for reach in [300, 1000, 300] {
+    garden.set_reach(reach)
     for _ in 0..15 {
-      for _ in 0..100 { garden.step(reach) }
+      for _ in 0..100 { garden.step() }
       expect not is_tangled(garden)
     }
   }
@@ -83,16 +85,16 @@ test "a line in a small parcel stops, while one that has room carries on" {
     stroke(mm(15.0, 17.0), mm(20.0, 17.0)),
     stroke(mm(100.0, 100.0), mm(105.0, 100.0)),
   ])
-  for _ in 0..1500 { garden.step(550) }
+  for _ in 0..1500 { garden.step() }
   (cramped, roomy) = (points_of(garden, 1).size, points_of(garden, 2).size)
-  for _ in 0..300 { garden.step(550) }
+  for _ in 0..300 { garden.step() }
   expect cramped > 10 and points_of(garden, 1).size == cramped
   expect points_of(garden, 2).size > roomy + 100 and not garden.is_full()
 }
 
 test "a line with no parcel keeps clear of the edges of the sheet" {
   var garden = planted([stroke(mm(0.0, 0.0), mm(12.0, 0.0))])
-  for _ in 0..1200 { garden.step(550) }
+  for _ in 0..1200 { garden.step() }
   points = points_of(garden, 0)
   expect points.size > 100 and points.all(point => point.x > 100 and point.y > 100)
 }

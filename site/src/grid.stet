@@ -17,10 +17,7 @@ pub data Area { low: Point, high: Point }
 pub fn Area.around(segment: Segment, margin: Margin) -> Area {
   (start, end) = (segment.start, segment.end)
   Area {
-    low: Point {
-      x: max(min(start.x, end.x) - margin, 0),
-      y: max(min(start.y, end.y) - margin, 0),
-    },
+    low: Point { x: max(min(start.x, end.x) - margin, 0), y: max(min(start.y, end.y) - margin, 0) },
     high: Point {
       x: min(max(start.x, end.x) + margin, sheet_size),
       y: min(max(start.y, end.y) + margin, sheet_size),
@@ -43,7 +40,10 @@ pub fn Grid.new() -> Grid {
 
 fn cell_of(point: Point) -> Size { point.y / cell_size * cells_across + point.x / cell_size }
 
-pub spec fn Grid.has(self, id: Id) -> Bool { any cell in @cells { cell.has(id) } }
+pub spec fn Grid.has(self, id: Id) -> Bool {
+  any cell in @cells { cell.has(id) }
+}
+
 pub spec fn Grid.has_at(self, id: Id, point: Point) -> Bool { @cells[cell_of(point)].has(id) }
 
 pub fn Grid.add(edit self, id: Id, point: Point) { @cells[cell_of(point)].push(id) }
@@ -54,25 +54,34 @@ pub fn Grid.move(edit self, id: Id, from: Point, to: Point) {
   @add(id, to)
 }
 
-// Visits everything in the area, and perhaps some things that are just outside it.
-pub fn Grid.visit(self, area: Area, visit: fn(Id)) {
-  for row in area.low.y / cell_size..area.high.y / cell_size + 1 {
-    for column in area.low.x / cell_size..area.high.x / cell_size + 1 {
-      for id in @cells[row * cells_across + column] { visit(id) }
-    }
+// The cells that an area touches. `right` and `bottom` are just past the last of them.
+pub data Block { left: Lane, right: Lane, top: Lane, bottom: Lane }
+
+// The number of a row or a column of cells.
+pub type Lane = Int where 0 <= it <= cells_across
+
+pub fn Area.block(self) -> Block {
+  Block {
+    left: @low.x / cell_size,
+    right: @high.x / cell_size + 1,
+    top: @low.y / cell_size,
+    bottom: @high.y / cell_size + 1,
   }
 }
 
-// Whether everything that `visit` would reach passes the test.
+pub fn Grid.cell(self, column: Lane, row: Lane) -> [Id] { @cells[row * cells_across + column] }
+
+// Whether everything in the area's cells passes the test.
 pub fn Grid.all(self, area: Area, passes: fn(Id) -> Bool) -> Bool {
   claim if result {
     every id: Id {
-      every point: Point { if area.has(point) and @has_at(id, point) { passes(id) } }
+      every point: Point {
+        if area.has(point) and @has_at(id, point) { passes(id) }
+      }
     }
   }
 
-  (left, right) = (area.low.x / cell_size, area.high.x / cell_size + 1)
-  (top, bottom) = (area.low.y / cell_size, area.high.y / cell_size + 1)
+  Block { left, right, top, bottom } = area.block()
   for row in top..bottom {
     invariant every cell in 0..@cells.size {
       if top <= cell / cells_across < row and left <= cell % cells_across < right {

@@ -3,7 +3,7 @@
 // Every change is checked against the links nearby, and is refused if it would break that rule.
 // Walls and growing lines are all chains here, so the one rule covers both.
 import ./geometry { Point, Segment, are_apart, folds_back }
-import ./grid { Area, Grid, Id, Margin, max_ids }
+import ./grid { Area, Grid, Id, max_ids }
 
 // No link reaches further than this across or down, which limits how far a check has to look.
 pub const longest_link = 200
@@ -14,7 +14,7 @@ pub data Node { at: Point, previous: Id, next: Id }
 // Each node has a link to its `next`. For the last node of an open chain, that's just a point.
 pub data Link { from: Id, to: Id, segment: Segment }
 
-pub type Mesh { pub readonly nodes: List<Node>, grid: Grid }
+pub type Mesh { pub readonly nodes: List<Node>, pub readonly grid: Grid }
   claim is_untangled(@nodes)
   claim is_chained(@nodes)
   claim every id in 0..@nodes.size { has_good_length(link_from(@nodes, id)) }
@@ -70,11 +70,6 @@ pub fn Mesh.new() -> Mesh {
   claim result.nodes.is_empty()
 
   Mesh { nodes: [], grid: Grid() }
-}
-
-// Visits every node that's within `reach` of a point, and some that are a little further.
-pub fn Mesh.visit_near(self, point: Point, reach: Margin, visit: fn(Point)) {
-  @grid.visit(Area.around(Segment { start: point, end: point }, reach), id => visit(@nodes[id].at))
 }
 
 // Whether there's a place for `wanted`, once the links from the `replaced` nodes have gone.

@@ -1,5 +1,6 @@
 // A line as a plain list of points, which is the form that's painted, saved and plotted.
 import ./geometry { Point, Segment, are_apart, folds_back }
+import ./vector { distance }
 
 pub type Role = wall | living
 
@@ -9,13 +10,20 @@ pub fn Outline.segment_count(self) -> Size {
   if @is_closed { @points.size } else { max(@points.size - 1, 0) }
 }
 
-// The position that follows another, in a line of `count` points. An open line's end has only itself.
+// The position that follows another, in a line of `count` points. An open line's end has only
+// itself.
 pub fn following(position: Size, count: Size, is_closed: Bool) -> Size {
   if position + 1 < count { position + 1 } else if is_closed { 0 } else { position }
 }
 
 pub fn Outline.segment(self, position: Size) -> Segment {
   Segment { start: @points[position], end: @points[following(position, @points.size, @is_closed)] }
+}
+
+pub fn Outline.length(self) -> F64 {
+  var length = 0.0
+  for i in 0..@segment_count() { length += distance(@segment(i).start, @segment(i).end) }
+  length
 }
 
 // The rule that the whole page is about. Any two segments, of one line or of two, have no point in

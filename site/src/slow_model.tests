@@ -13,9 +13,7 @@ fn lies_on(point: Point, a: Point, b: Point) -> Bool {
     and cross(a, b, point) == 0
 }
 
-fn straddles(a: Point, b: Point, c: Point, d: Point) -> Bool {
-  cross(a, b, c) * cross(a, b, d) < 0
-}
+fn straddles(a: Point, b: Point, c: Point, d: Point) -> Bool { cross(a, b, c) * cross(a, b, d) < 0 }
 
 // Whether the segment from a to b touches the one from c to d.
 pub fn touch(a: Point, b: Point, c: Point, d: Point) -> Bool {

@@ -1,0 +1,122 @@
+// Paints a garden on a canvas. Everything here is measured in the sheet's units, and not in pixels.
+import browser
+import ./drawing { Line }
+import ./garden { Garden }
+import ./geometry { sheet_size }
+import ./inks { Ink, blend, css_color }
+import ./outline { Outline, following }
+
+const wall_width = 50.0
+const shade_count = 12
+
+// Sizes a canvas, wipes it, and gives a pen that's scaled to the sheet.
+pub fn fresh_pen(canvas: HTMLCanvasElement, pixels: Int) -> CanvasRenderingContext2D {
+  if canvas.width != pixels or canvas.height != pixels {
+    canvas.width = pixels
+    canvas.height = pixels
+  }
+
+  pen = canvas.get_context("2d") else panic("a canvas has a 2D context")
+  scale = F64(pixels) / F64(sheet_size)
+  pen.set_transform(scale, 0, 0, scale, 0, 0)
+  pen.clear_rect(0, 0, sheet_size, sheet_size)
+  pen.line_cap = :round
+  pen.line_join = :round
+  pen
+}
+
+pub fn paint_garden(pen: CanvasRenderingContext2D, garden: Garden, ink: Ink) {
+  outlines = garden.drawing.outlines()
+  pen.fill_style = css_color(ink.paper)
+  pen.fill_rect(0, 0, sheet_size, sheet_size)
+  paint_walls(pen, outlines, ink)
+  fill_loops(pen, outlines, ink)
+  for index, line in garden.drawing.lines {
+    if line.role == :living { stroke_by_age(pen, garden, line, outlines[index], ink) }
+  }
+}
+
+fn paint_walls(pen: CanvasRenderingContext2D, outlines: [Outline], ink: Ink) {
+  pen.begin_path()
+  for outline in outlines {
+    if outline.role != :wall { continue }
+    pen.move_to(outline.points[0].x, outline.points[0].y)
+    for point in outline.points[1..] { pen.line_to(point.x, point.y) }
+    pen.close_path()
+  }
+
+  pen.stroke_style = css_color(ink.wall)
+  pen.line_width = wall_width
+  pen.stroke()
+}
+
+// A loop inside another is a hole in it.
+fn fill_loops(pen: CanvasRenderingContext2D, outlines: [Outline], ink: Ink) {
+  path = Path2D()
+  for outline in outlines {
+    if outline.role == :living and outline.is_closed {
+      add_curve(path, outline, 0, outline.points.size)
+    }
+  }
+
+  pen.fill_style = css_color(ink.body)
+  pen.fill(path, :evenodd)
+}
+
+fn stroke_by_age(
+  pen: CanvasRenderingContext2D,
+  garden: Garden,
+  line: Line,
+  outline: Outline,
+  ink: Ink,
+) {
+  shades = shades_along(garden, line)
+  pen.line_width = F64(garden.reach) * if line.is_closed { 0.08 } else { 0.17 }
+  for shade in 0..=shade_count {
+    pen.stroke_style = css_color(blend(ink.old, ink.young, F64(shade) / F64(shade_count)))
+    pen.stroke(path_where(outline, position => shades[position] == shade))
+  }
+}
+
+// How lately each node had room. It's smoothed along the line, which would otherwise be speckled.
+fn shades_along(garden: Garden, line: Line) -> List<Int> {
+  var youth = F64(garden.buds[line.ids[0]].roomy_at)
+  var shades = List<Int>()
+  for id in line.ids {
+    youth += (F64(garden.buds[id].roomy_at) - youth) * 0.1
+    share = (youth + 1.0) / F64(garden.age + 1)
+    shades.push((share * share * F64(shade_count)).round().to_int_clamped(0, shade_count))
+  }
+
+  shades
+}
+
+// The stretches of an outline whose nodes are chosen.
+pub fn path_where(outline: Outline, is_chosen: fn(Size) -> Bool) -> Path2D {
+  path = Path2D()
+  var start = 0
+  for position in 0..=outline.points.size {
+    if position < outline.points.size and is_chosen(position) { continue }
+    if start < position { add_curve(path, outline, start, position) }
+    start = position + 1
+  }
+
+  path
+}
+
+// Adds the stretch that belongs to the nodes `from..to`. Each has a curve that runs between the
+// middles of its two links, which rounds off the corners.
+pub fn add_curve(path: Path2D, outline: Outline, from: Size, to: Size) {
+  (points, count) = (outline.points, outline.points.size)
+  before = points[if from > 0 { from - 1 } else if outline.is_closed { count - 1 } else { 0 }]
+  path.move_to(F64(before.x + points[from].x) / 2.0, F64(before.y + points[from].y) / 2.0)
+  for position in from..to {
+    (point, next) = (points[position], points[following(position, count, outline.is_closed)])
+    path.quadratic_curve_to(
+      point.x,
+      point.y,
+      F64(point.x + next.x) / 2.0,
+      F64(point.y + next.y) / 2.0,
+    )
+  }
+}

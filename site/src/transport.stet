@@ -1,0 +1,43 @@
+// The bar under the sheet, which starts and stops growth and says how it's going.
+import icons { Icon }
+import ./geometry { units_per_mm }
+import ./studio
+
+live length_mm = studio.garden.drawing.outlines().sum(outline => {
+  if outline.role == :living { outline.length() / F64(units_per_mm) } else { 0.0 }
+})
+
+live status = if studio.garden.is_full() {
+  "Fully grown. No stretch has room to grow."
+} else if studio.is_growing {
+  "Growing wherever there's room."
+} else {
+  "Paused. Press Grow to carry on."
+}
+
+fn length_text(mm: F64) -> Text {
+  if mm < 999.5 { "{mm.to_fixed(0)} mm" } else { "{(mm / 1000.0).to_fixed(2)} m" }
+}
+
+pub view Transport() {
+  <div class="transport">
+    <button
+      class="primary grow"
+      disabled={studio.garden.is_full()}
+      on.click={studio.toggle_growth()}
+    >
+      if studio.is_growing {
+        <Icon name={icons.pause}/>
+        "Pause"
+      } else {
+        <Icon name={icons.play}/>
+        "Grow"
+      }
+    </button>
+    <p role="status">{@status}</p>
+    <p class="tally">
+      <strong id="length">{length_text(@length_mm)}</strong>
+      <small id="line-count">"in {studio.line_count.with_noun("line", "lines")}"</small>
+    </p>
+  </div>
+}
