@@ -1,7 +1,7 @@
 // Ready-made sheets to begin from.
 import ./forces { Reach }
 import ./garden { Garden }
-import ./geometry { Point, units_per_mm }
+import ./geometry { units_per_mm }
 import ./inks { Ink }
 import ./outline { Outline }
 import ./shapes
@@ -13,7 +13,7 @@ pub table Starter | label: Str   | ink: Ink | reach: Reach {
 
 pub fn Starter.outlines(self) -> List<Outline> {
   match self {
-    :stroke => [wall(shapes.box(mm(14, 14), mm(186, 186))), stroke(mm(85, 100), mm(115, 100))]
+    :stroke => [Outline.wall(shapes.box(mm(14, 14), mm(186, 186))), stroke(mm(85, 100), mm(115, 100))]
   }
 }
 
@@ -27,8 +27,5 @@ pub fn Starter.garden(self, seed: Int) -> Garden {
 }
 
 fn mm(x: F64, y: F64) -> Vector { Vector { x, y } * F64(units_per_mm) }
-fn wall(take points: List<Point>) -> Outline { Outline { role: :wall, is_closed: true, points } }
 
-fn stroke(from: Vector, to: Vector) -> Outline {
-  Outline { role: :living, is_closed: false, points: shapes.evenly_spaced([from, to], false) }
-}
+fn stroke(from: Vector, to: Vector) -> Outline { Outline.stroke(shapes.evenly_spaced([from, to], false)) }

@@ -1,0 +1,98 @@
+// The tools, and the outline that a drag with one of them stands for.
+import ./geometry { sheet_size }
+import ./outline { Outline }
+import ./shapes
+import ./vector { Vector }
+
+pub table Tool | label: Str | hint: Str {
+  box          | "Box"      | "Drag from corner to corner. A parcel inside another is an island."
+  oval         | "Oval"     | "Drag from corner to corner. A parcel inside another is an island."
+  freehand     | "Freehand" | "Draw round any shape. It closes when you let go."
+  line         | "Line"     | "Click for a short stroke, or draw your own. End where you began to close it."
+  ring         | "Ring"     | "Click for a small ring, or drag out a larger one. It stays closed."
+}
+
+// The pointer has to travel this far to add to the path, which irons out a shaky hand.
+const shortest_leg = 120.0
+
+// A drag that's shorter than this is a click.
+const click_length = 300.0
+
+const narrowest_parcel = 500.0
+const sheet_margin = 100.0
+
+// `path` is where the pointer has been, and `tip` is where it is now.
+pub type Gesture { pub readonly tool: Tool, path: List<Vector>, pub readonly tip: Vector }
+  claim @path.size > 0
+
+pub fn Gesture.new(tool: Tool, start: Vector) -> Gesture {
+  Gesture { tool, path: [on_sheet(start)], tip: on_sheet(start) }
+}
+
+pub fn Gesture.go_to(edit self, place: Vector) {
+  @tip = on_sheet(place)
+  if (@tip - @path[@path.size - 1]).length() >= shortest_leg { @path.push(@tip) }
+}
+
+fn on_sheet(place: Vector, margin: F64 = sheet_margin) -> Vector {
+  far_edge = F64(sheet_size) - margin
+  Vector { x: place.x.clamp(margin, far_edge), y: place.y.clamp(margin, far_edge) }
+}
+
+// This is none if the drag is too small to make a parcel.
+pub fn Gesture.outline(self) -> Outline? {
+  start = @path[0]
+  match @tool {
+    :box if is_roomy([start, @tip]) => Outline.wall(shapes.box(start, @tip))
+    :oval if is_roomy([start, @tip]) => Outline.wall(shapes.oval(start, @tip))
+    :freehand if is_roomy(@path) =>
+      Outline.wall(shapes.evenly_spaced(loop_in(@path) else @path, true))
+    :line => drawn_line(@path)
+    :ring => drawn_ring(start, (@tip - start).length())
+    else => none
+  }
+}
+
+fn is_roomy(path: [Vector]) -> Bool {
+  spread(path.map(place => place.x)) >= narrowest_parcel
+    and spread(path.map(place => place.y)) >= narrowest_parcel
+}
+
+fn spread(values: [F64]) -> F64 { (values.max() else 0.0) - (values.min() else 0.0) }
+
+fn drawn_line(path: [Vector]) -> Outline {
+  if loop_in(path) is some(round) { return Outline.ring(shapes.evenly_spaced(round, true)) }
+  if shapes.path_length(path) >= click_length {
+    return Outline.stroke(shapes.evenly_spaced(path, false))
+  }
+
+  half = Vector { x: 400.0 }
+  Outline.stroke(shapes.evenly_spaced([on_sheet(path[0] - half), on_sheet(path[0] + half)], false))
+}
+
+// A ring stops widening at the edge of the sheet.
+fn drawn_ring(start: Vector, dragged: F64) -> Outline {
+  center = on_sheet(start, margin: sheet_margin + click_length)
+  far_edge = F64(sheet_size)
+  room = min(min(center.x, far_edge - center.x), min(center.y, far_edge - center.y)) - sheet_margin
+  Outline.ring(shapes.circle(center, min(max(dragged, click_length), room)))
+}
+
+// A hand that draws a loop either stops a little short or overshoots. This finds where the end of
+// the path comes nearest to its beginning, and keeps what's between, if that's near enough.
+fn loop_in(path: [Vector]) -> [Vector]? {
+  length = shapes.path_length(path)
+  if path.size < 8 { return none }
+  var nearest = min(600.0, length / 10.0)
+  var ends: (Int, Int)? = none
+  for first in 0..path.size / 4 {
+    for last in path.size - path.size / 4..path.size {
+      gap = (path[last] - path[first]).length()
+      if gap < nearest { (nearest, ends) = (gap, some((first, last))) }
+    }
+  }
+
+  // The two nearest points may be just past a crossing, so they're left out too.
+  (first, last) = try ends
+  path[first + 1..last]
+}

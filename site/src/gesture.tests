@@ -1,0 +1,71 @@
+import math { tau }
+import ./drawing { Drawing }
+import ./geometry { Point }
+
+fn mm(x: F64, y: F64) -> Vector { Vector { x, y } * 100.0 }
+
+fn dragged(tool: Tool, path: [Vector]) -> Outline? {
+  var gesture = Gesture(tool, path[0])
+  for place in path[1..] { gesture.go_to(place) }
+  gesture.outline()
+}
+
+fn is_accepted(outline: Outline) -> Bool {
+  var drawing = Drawing()
+  drawing.add(outline)
+}
+
+// Goes round a circle of 20 mm that widens and narrows a little, as a hand would.
+fn hand_drawn_circle(turns: F64, samples: Int) -> List<Vector> {
+  List.filled_by(samples + 1, i => {
+    angle = turns * tau * F64(i) / F64(samples)
+    mm(100.0, 100.0) + mm(angle.cos(), angle.sin()) * (20.0 + (angle * 2.5).sin())
+  })
+}
+
+test "a loop that stops just short or overshoots is closed without a crossing" {
+  (tool, turns) = (each(Tool.line, Tool.freehand), each(0.97, 1.0, 1.03, 1.1, 1.2))
+  outline = dragged(tool, hand_drawn_circle(turns, each(40, 97, 300))) else panic("too small")
+  expect outline.is_closed and is_accepted(outline)
+  expect outline.length().is_near(tau * 2000.0, 400.0)
+}
+
+test "a horseshoe stays open as a line, and is closed as a parcel" {
+  horseshoe = hand_drawn_circle(0.8, 60)
+  expect dragged(:line, horseshoe)?.is_closed == false
+  expect dragged(:freehand, horseshoe)?.is_closed == true
+}
+
+test "a click makes a short stroke or a small ring, even in a corner, but no parcel" {
+  click = [each(mm(50.0, 50.0), mm(0.0, 0.0), mm(200.0, 200.0))]
+  for tool in [Tool.line, Tool.ring] {
+    outline = dragged(tool, click) else panic("a click makes a line")
+    expect is_accepted(outline) and outline.is_closed == (tool == :ring)
+  }
+
+  expect [Tool.box, Tool.oval, Tool.freehand].all(tool => dragged(tool, click) is none)
+}
+
+test "a sliver isn't a parcel" {
+  expect dragged(each(Tool.box, Tool.oval, Tool.freehand), [mm(10.0, 10.0), mm(90.0, 14.0)]) is none
+}
+
+test "a box that's dragged off the sheet stops just inside its edge" {
+  outline = dragged(:box, [mm(150.0, 50.0), mm(260.0, -30.0)]) else panic("too small")
+  expect outline.points.has(Point { x: 19900, y: 100 })
+  expect outline.length() == 2.0 * (4900.0 + 4900.0)
+}
+
+type Place = Int where -2000 <= it <= 22000
+
+test "any box, oval or ring can be planted on an empty sheet" (
+  x1: Place,
+  y1: Place,
+  x2: Place,
+  y2: Place,
+) {
+  path = [Vector { x: F64(x1), y: F64(y1) }, Vector { x: F64(x2), y: F64(y2) }]
+  for tool in [Tool.box, Tool.oval, Tool.ring] {
+    if dragged(tool, path) is some(outline) { expect is_accepted(outline) }
+  }
+}
