@@ -28,7 +28,10 @@ body { background: light-dark(#f4f0e9, #141211) }
 .studio > header p { margin-top: 0.6rem; color: var(--muted-foreground) }
 .studio > main { grid-area: sheet }
 
-.sheet {
+#sheet {
+  touch-action: none;
+  user-select: none;
+  cursor: crosshair;
   position: relative;
   aspect-ratio: 1;
   border-radius: 6px;
@@ -36,10 +39,34 @@ body { background: light-dark(#f4f0e9, #141211) }
   box-shadow: 0 0 0 1px var(--border), 0 14px 36px -14px rgb(0 0 0 / 0.5);
 }
 
-.sheet > * { position: absolute; inset: 0; width: 100%; height: 100% }
+#sheet > * { position: absolute; inset: 0; width: 100%; height: 100% }
 
-.transport { display: flex; align-items: center; gap: 0.9rem; min-height: 3rem; margin-top: 0.9rem }
+.draft { fill: none; stroke-width: 60; stroke-linecap: round; stroke-linejoin: round }
+.draft.refused { stroke: #ff3b30; stroke-dasharray: 60 160 }
+
+.toolbox { grid-area: tools }
+.panel { display: flex; flex-direction: column; gap: 1rem }
+.panel fieldset { display: block; margin: 0; padding: 0; border: 0; min-width: 0 }
+
+.panel legend {
+  margin-bottom: 0.4rem;
+  padding: 0;
+  font-size: 0.78rem;
+  font-weight: 600;
+  letter-spacing: 0.06em;
+  text-transform: uppercase;
+  color: var(--muted-foreground);
+}
+
+.tiles { display: grid; grid-template-columns: repeat(3, 1fr); gap: 0.4rem }
+.tiles button { flex-direction: column; gap: 0.3rem; height: auto; min-width: 0; padding: 0.6rem 0.2rem 0.45rem; font-size: 0.9rem }
+.tiles button svg { width: 1.4rem; height: 1.4rem }
+.tiles button[aria-pressed="true"] { background: var(--foreground); border-color: var(--foreground); color: var(--background) }
+.hint { min-height: 4.2em; line-height: 1.4; color: var(--muted-foreground) }
+.hint strong { color: var(--foreground) }
+
+.transport { display: flex; align-items: center; gap: 0.5rem; min-height: 3rem; margin-top: 0.9rem }
 .transport .grow { flex: none; width: 6.75rem; height: 2.6rem; font-size: 1.05rem }
-.transport [role="status"] { flex: 1; line-height: 1.3; color: var(--muted-foreground) }
-.tally { display: grid; text-align: end; line-height: 1.2; white-space: nowrap }
+#status { flex: 1; margin: 0; line-height: 1.3; color: var(--muted-foreground) }
+.tally { display: grid; margin: 0; text-align: end; line-height: 1.2; white-space: nowrap }
 .tally strong { font-size: 1.25rem; font-variant-numeric: tabular-nums }

@@ -1,8 +1,13 @@
+import widgets/toasts
+import widgets/tooltips
 import ./easel { Easel }
+import ./hand
+import ./pacing
+import ./toolbox { Toolbox }
 import ./transport { Transport }
 
 view Page() {
-  <div class="studio">
+  <div class="studio" on.keydown.escape={hand.cancel()}>
     <header>
       <h1>"The Line That Keeps Growing"</h1>
       <p>
@@ -13,5 +18,8 @@ view Page() {
       <Easel/>
       <Transport/>
     </main>
+    <Toolbox/>
+    <toasts.ToastList/>
+    <tooltips.Tooltips/>
   </div>
 }

@@ -1,4 +1,4 @@
-import test_tabs { css, open_tab, role, wait }
+import test_tabs { css, open_tab, wait }
 
 with test_tabs
 
@@ -11,7 +11,7 @@ test "the page opens on a stroke that's growing, and Pause holds it" {
   expect grown != ["30 mm"]
   wait(1s)
   expect tab.texts(css("#length")) == grown
-  expect tab.texts(role(:status)) == ["Paused. Press Grow to carry on."]
+  expect tab.texts(css("#status")) == ["Press Grow to let it grow."]
   tab.click("Grow")
   wait(1s)
   expect tab.texts(css("#length")) != grown

@@ -59,6 +59,10 @@ pub fn Drawing.outlines(self) -> List<Outline> {
   })
 }
 
+pub fn Drawing.has_place_for(self, outline: Outline) -> Bool {
+  @mesh.with_chain(outline.points, outline.is_closed) is not none
+}
+
 // Adds a line, unless it would touch itself or anything that's already there.
 pub fn Drawing.add(edit self, outline: Outline) -> Bool {
   claim if result { @lines.size == old @lines.size + 1 } else { identical(self, old self) }

@@ -1,12 +1,10 @@
 // The sets of colors that a picture can be painted in.
-
-// A color, written as 0xRRGGBB.
-pub type Color = Int where 0 <= it <= 0xffffff
+import colors { Color }
 
 // A line is `old` where it stopped growing long ago, and `young` where it has just had room. Layers
 // run from `deep` to `body`, which also fills a loop.
-pub table Ink | label: Str | paper: Color | wall: Color | deep: Color | body: Color | old: Color
-    | young: Color {
+pub table Ink | label: Str | paper: Hex | wall: Hex | deep: Hex | body: Hex | old: Hex
+    | young: Hex {
   reef      | "Reef"      | 0x0c2733 | 0x4f8794 | 0x2a2352 | 0xe8604f | 0xff9d7a | 0xfff0d2
   lettuce   | "Lettuce"   | 0xf6f2e0 | 0x9a9471 | 0x1d4a2c | 0x86bb45 | 0x173d25 | 0x3f7f2b
   cortex    | "Cortex"    | 0x24101f | 0x8c5670 | 0x3f1234 | 0xcb4d7c | 0xf593ae | 0xffe3e1
@@ -15,17 +13,18 @@ pub table Ink | label: Str | paper: Color | wall: Color | deep: Color | body: Co
   pen       | "Pen"       | 0xffffff | 0x171717 | 0x8a8a8a | 0xe6e6e6 | 0x171717 | 0x171717
 }
 
-pub fn css_color(color: Color) -> Text { "#{color.hex(6)}" }
+// A color that's written as 0xRRGGBB.
+pub type Hex = Int where 0 <= it <= 0xffffff
 
-// The color that's `share` of the way from one to the other.
-pub fn blend(from: Color, to: Color, share: F64) -> Color {
-  var color = 0
-  for shift in [16, 8, 0] {
-    (low, high) = (F64((from >> shift) & 255), F64((to >> shift) & 255))
-    color = color * 256 + (low + (high - low) * share).round().to_int_clamped(0, 255)
-  }
-
-  color
+pub fn color(hex: Hex) -> Color {
+  colors.rgb(u8.wrap(hex >> 16), u8.wrap(hex >> 8), u8.wrap(hex))
 }
 
-expect css_color(blend(0x0010ff, 0x1030ff, 0.25)) == "#0418ff"
+// The color that looks to be `share` of the way from one to the other.
+pub fn blend(from: Hex, to: Hex, share: F64) -> Color {
+  (a, b) = (color(from).to_oklab(), color(to).to_oklab())
+  colors.oklab(a.0 + (b.0 - a.0) * share, a.1 + (b.1 - a.1) * share, a.2 + (b.2 - a.2) * share)
+}
+
+expect blend(0x102030, 0xffeedd, 0.0) == colors.rgb(0x10, 0x20, 0x30)
+expect blend(0x102030, 0xffeedd, 1.0) == colors.rgb(0xff, 0xee, 0xdd)

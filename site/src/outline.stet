@@ -6,9 +6,17 @@ pub type Role = wall | living
 
 pub data Outline { role: Role, is_closed: Bool, points: List<Point> }
 
-pub fn Outline.wall(take points: List<Point>) -> Outline { Outline { role: :wall, is_closed: true, points } }
-pub fn Outline.ring(take points: List<Point>) -> Outline { Outline { role: :living, is_closed: true, points } }
-pub fn Outline.stroke(take points: List<Point>) -> Outline { Outline { role: :living, is_closed: false, points } }
+pub fn Outline.wall(take points: List<Point>) -> Outline {
+  Outline { role: :wall, is_closed: true, points }
+}
+
+pub fn Outline.ring(take points: List<Point>) -> Outline {
+  Outline { role: :living, is_closed: true, points }
+}
+
+pub fn Outline.stroke(take points: List<Point>) -> Outline {
+  Outline { role: :living, is_closed: false, points }
+}
 
 pub fn Outline.segment_count(self) -> Size {
   if @is_closed { @points.size } else { max(@points.size - 1, 0) }

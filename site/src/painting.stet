@@ -3,7 +3,7 @@ import browser
 import ./drawing { Line }
 import ./garden { Garden }
 import ./geometry { sheet_size }
-import ./inks { Ink, blend, css_color }
+import ./inks { Ink, blend, color }
 import ./outline { Outline, following }
 
 const wall_width = 50.0
@@ -27,7 +27,7 @@ pub fn fresh_pen(canvas: HTMLCanvasElement, pixels: Int) -> CanvasRenderingConte
 
 pub fn paint_garden(pen: CanvasRenderingContext2D, garden: Garden, ink: Ink) {
   outlines = garden.drawing.outlines()
-  pen.fill_style = css_color(ink.paper)
+  pen.fill_style = "{color(ink.paper)}"
   pen.fill_rect(0, 0, sheet_size, sheet_size)
   paint_walls(pen, outlines, ink)
   fill_loops(pen, outlines, ink)
@@ -45,7 +45,7 @@ fn paint_walls(pen: CanvasRenderingContext2D, outlines: [Outline], ink: Ink) {
     pen.close_path()
   }
 
-  pen.stroke_style = css_color(ink.wall)
+  pen.stroke_style = "{color(ink.wall)}"
   pen.line_width = wall_width
   pen.stroke()
 }
@@ -59,7 +59,7 @@ fn fill_loops(pen: CanvasRenderingContext2D, outlines: [Outline], ink: Ink) {
     }
   }
 
-  pen.fill_style = css_color(ink.body)
+  pen.fill_style = "{color(ink.body)}"
   pen.fill(path, :evenodd)
 }
 
@@ -73,7 +73,7 @@ fn stroke_by_age(
   shades = shades_along(garden, line)
   pen.line_width = F64(garden.reach) * if line.is_closed { 0.08 } else { 0.17 }
   for shade in 0..=shade_count {
-    pen.stroke_style = css_color(blend(ink.old, ink.young, F64(shade) / F64(shade_count)))
+    pen.stroke_style = "{blend(ink.old, ink.young, F64(shade) / F64(shade_count))}"
     pen.stroke(path_where(outline, position => shades[position] == shade))
   }
 }

@@ -13,7 +13,10 @@ pub table Starter | label: Str   | ink: Ink | reach: Reach {
 
 pub fn Starter.outlines(self) -> List<Outline> {
   match self {
-    :stroke => [Outline.wall(shapes.box(mm(14, 14), mm(186, 186))), stroke(mm(85, 100), mm(115, 100))]
+    :stroke => [
+      Outline.wall(shapes.box(mm(14, 14), mm(186, 186))),
+      stroke(mm(85, 100), mm(115, 100)),
+    ]
   }
 }
 
@@ -28,4 +31,6 @@ pub fn Starter.garden(self, seed: Int) -> Garden {
 
 fn mm(x: F64, y: F64) -> Vector { Vector { x, y } * F64(units_per_mm) }
 
-fn stroke(from: Vector, to: Vector) -> Outline { Outline.stroke(shapes.evenly_spaced([from, to], false)) }
+fn stroke(from: Vector, to: Vector) -> Outline {
+  Outline.stroke(shapes.evenly_spaced([from, to], false))
+}

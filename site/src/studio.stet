@@ -1,45 +1,58 @@
-// The sheet that's being worked on, and its growth over time.
+// The sheet that's being worked on, and every change that can be made to it.
+import extra/undo
 import ./garden { Garden }
+import ./outline { Outline }
 import ./starters { Starter }
 
-const steps_a_second = 120.0
-
-// A hidden tab gets no frames, and shouldn't make up for them when it comes back.
-const longest_frame_ms = 100.0
-
-// On a slow device, growth slows down so that the brushes stay quick.
-const time_for_steps = 10ms
-
-pub var garden = Starter.stroke.garden(Random.below(1_000_000))
+pub var garden = Starter.stroke.garden(new_seed())
 pub var is_paused = false
+pub var history = undo.History<Garden>.new(max_steps: 30)
 
 // Goes up whenever the sheet changes, so that the canvas knows to paint it again.
 pub var revision = 0
 
 pub live line_count = @garden.drawing.lines.count(line => line.role == :living)
-pub live is_growing = not @is_paused and @line_count > 0 and not @garden.is_full()
+pub live can_grow = @line_count > 0 and not @garden.is_full()
+pub live is_growing = @can_grow and not @is_paused
 
-task grow {
-  run while @is_growing
+fn new_seed() -> Int { Random.below(1_000_000) }
 
-  var last_frame = await Window.next_frame()
-  var steps_due = 0.0
-  loop {
-    now = await Window.next_frame()
-    steps_due += min(now - last_frame, longest_frame_ms) / 1000.0 * steps_a_second
-    last_frame = now
-    take_steps(steps_due.floor().to_int_clamped())
-    steps_due -= steps_due.floor()
-  }
+pub fn step() {
+  @garden.step()
+  @revision += 1
 }
 
-fn take_steps(count: Int) {
-  started = Clock.monotonic()
-  for _ in 0..count {
-    @garden.step()
-    @revision += 1
-    if @garden.is_full() or Clock.monotonic() - started > time_for_steps { return }
-  }
+// Growing is a step that can be undone, which winds the lines back to how they were.
+pub fn toggle_growth() {
+  if not @can_grow { return }
+  if @is_paused { @history.record(@garden) }
+  @is_paused = not @is_paused
 }
 
-pub fn toggle_growth() { @is_paused = not @is_paused }
+// Returns false if the outline would touch itself or a line that's there.
+pub fn plant(outline: Outline) -> Bool {
+  before = @garden
+  if not @garden.plant(outline) { return false }
+  @history.record(before)
+  @revision += 1
+  true
+}
+
+pub fn clear() {
+  if not @garden.drawing.lines.is_empty() { @history.record(@garden) }
+  @garden = Garden(new_seed(), @garden.reach)
+  show_paused()
+}
+
+pub fn step_back() {
+  if @history.undo(edit @garden) { show_paused() }
+}
+
+pub fn step_forward() {
+  if @history.redo(edit @garden) { show_paused() }
+}
+
+fn show_paused() {
+  @is_paused = true
+  @revision += 1
+}

@@ -1,18 +1,23 @@
 // The bar under the sheet, which starts and stops growth and says how it's going.
 import icons { Icon }
 import ./geometry { units_per_mm }
+import ./hand
 import ./studio
 
 live length_mm = studio.garden.drawing.outlines().sum(outline => {
   if outline.role == :living { outline.length() / F64(units_per_mm) } else { 0.0 }
 })
 
-live status = if studio.garden.is_full() {
+live status = if studio.garden.drawing.lines.is_empty() {
+  "Drag on the sheet to draw a parcel."
+} else if studio.line_count == 0 {
+  "Now put a short line inside it."
+} else if studio.garden.is_full() {
   "Fully grown. No stretch has room to grow."
 } else if studio.is_growing {
   "Growing wherever there's room."
 } else {
-  "Paused. Press Grow to carry on."
+  "Press Grow to let it grow."
 }
 
 fn length_text(mm: F64) -> Text {
@@ -21,11 +26,7 @@ fn length_text(mm: F64) -> Text {
 
 pub view Transport() {
   <div class="transport">
-    <button
-      class="primary grow"
-      disabled={studio.garden.is_full()}
-      on.click={studio.toggle_growth()}
-    >
+    <button class="primary grow" disabled={not studio.can_grow} on.click={studio.toggle_growth()}>
       if studio.is_growing {
         <Icon name={icons.pause}/>
         "Pause"
@@ -34,7 +35,25 @@ pub view Transport() {
         "Grow"
       }
     </button>
-    <p role="status">{@status}</p>
+    <button
+      class="ghost icon"
+      aria-label="Undo"
+      data-tip="Undo"
+      disabled={not studio.history.can_undo()}
+      on.click={hand.undo()}
+    >
+      <Icon name={icons.undo_2}/>
+    </button>
+    <button
+      class="ghost icon"
+      aria-label="Redo"
+      data-tip="Redo"
+      disabled={not studio.history.can_redo()}
+      on.click={hand.redo()}
+    >
+      <Icon name={icons.redo_2}/>
+    </button>
+    <p id="status" role="status">{@status}</p>
     <p class="tally">
       <strong id="length">{length_text(@length_mm)}</strong>
       <small id="line-count">"in {studio.line_count.with_noun("line", "lines")}"</small>

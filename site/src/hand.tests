@@ -1,0 +1,122 @@
+import test_tabs { css, open_tab, wait }
+import ./page_steps {
+  begin_drag, grow_until_full, is_bare, open_blank_sheet, open_small_parcel, pixels, status, tally,
+  use_tool,
+}
+
+with test_tabs
+
+const refusal = "Lines never cross or touch. Draw it in a clear space, or start a blank sheet."
+
+test "the page leads from a blank sheet to a parcel, a line and a full parcel" {
+  tab = open_blank_sheet()
+  expect status(tab) == "Drag on the sheet to draw a parcel." and tab.is_disabled("Grow")
+  expect tally(tab) == "0 mm in 0 lines"
+
+  begin_drag(tab, [(20.0, 30.0), (60.0, 70.0)])
+  tab.pointer_up()
+  expect status(tab) == "Now put a short line inside it." and tab.is_disabled("Grow")
+  expect not is_bare(tab, 20.0, 50.0) and not is_bare(tab, 40.0, 70.0) and is_bare(tab, 40.0, 50.0)
+
+  begin_drag(tab, [(30.0, 42.0), (42.0, 58.0)])
+  tab.pointer_up()
+  expect tally(tab) == "20 mm in 1 line" and not is_bare(tab, 36.0, 50.0)
+
+  grow_until_full(tab)
+  expect tab.is_disabled("Grow") and tally(tab).ends_with("mm in 1 line")
+  expect [64.0, 66.0, 68.0, 70.0].all(x => is_bare(tab, x, 50.0))
+}
+
+test "a ring is filled in, and a ring inside it is a hole" {
+  tab = open_blank_sheet()
+  use_tool(tab, "Ring", [(100.0, 100.0), (130.0, 100.0)])
+  expect tally(tab) == "188 mm in 1 line" and not is_bare(tab, 100.0, 100.0)
+  use_tool(tab, "Ring", [(100.0, 100.0), (100.0, 110.0)])
+  expect tally(tab) == "251 mm in 2 lines"
+  expect is_bare(tab, 100.0, 100.0) and not is_bare(tab, 120.0, 100.0)
+}
+
+test "a line that would cross a wall is shown as refused, and isn't planted" {
+  tab = open_small_parcel()
+  begin_drag(tab, [(40.0, 50.0), (55.0, 50.0)])
+  expect tab.count(css(".draft")) == 1 and tab.count(css(".draft.refused")) == 0
+  tab.point_at(css("#sheet"), pixels(tab, 70.0), pixels(tab, 50.0))
+  expect tab.count(css(".draft.refused")) == 1
+  tab.pointer_up()
+  expect tab.is_visible(refusal) and tally(tab) == "20 mm in 1 line"
+}
+
+test "a line that crosses itself is refused, and so is a parcel across a line" {
+  tab = open_small_parcel()
+  use_tool(tab, "Line", [(100.0, 100.0), (140.0, 140.0), (140.0, 100.0), (100.0, 140.0)])
+  use_tool(tab, "Oval", [(35.0, 30.0), (45.0, 50.0)])
+  expect tab.is_visible(refusal) and tally(tab) == "20 mm in 1 line" and is_bare(tab, 40.0, 30.0)
+}
+
+test "a click with a parcel tool says to drag" {
+  tab = open_blank_sheet()
+  use_tool(tab, "Box", [(50.0, 50.0)])
+  expect tab.is_visible("Drag out a larger parcel, so that a line has room in it.")
+  expect status(tab) == "Drag on the sheet to draw a parcel."
+}
+
+test "Escape drops the shape that's being drawn" {
+  tab = open_blank_sheet()
+  begin_drag(tab, [(20.0, 20.0), (60.0, 60.0)])
+  tab.press("escape")
+  tab.pointer_up()
+  expect status(tab) == "Drag on the sheet to draw a parcel." and tab.count(css(".draft")) == 0
+}
+
+test "a second finger is ignored, and a canceled touch plants nothing" {
+  tab = open_blank_sheet()
+  tab.click("Line")
+  sheet = css("#sheet")
+  tab.finger_down(sheet, pixels(tab, 20.0), pixels(tab, 20.0))
+  tab.finger_down(sheet, pixels(tab, 90.0), pixels(tab, 90.0), finger: 2)
+  tab.finger_move(sheet, pixels(tab, 120.0), pixels(tab, 90.0), finger: 2)
+  tab.finger_up(finger: 2)
+  tab.finger_move(sheet, pixels(tab, 60.0), pixels(tab, 20.0))
+  tab.finger_up()
+  expect tally(tab) == "40 mm in 1 line"
+
+  tab.finger_down(sheet, pixels(tab, 20.0), pixels(tab, 50.0))
+  tab.finger_move(sheet, pixels(tab, 60.0), pixels(tab, 50.0))
+  tab.cancel_touch()
+  expect tally(tab) == "40 mm in 1 line" and tab.count(css(".draft")) == 0
+}
+
+test "growth waits while a shape is being drawn" {
+  tab = open_small_parcel()
+  tab.click("Grow")
+  begin_drag(tab, [(100.0, 100.0), (120.0, 100.0)])
+  held = tally(tab)
+  wait(1s)
+  expect tally(tab) == held
+  tab.press("escape")
+  wait(1s)
+  expect tally(tab) != held
+}
+
+test "Undo winds back growth and then each shape, and Redo brings them back" {
+  tab = open_small_parcel()
+  tab.click("Grow")
+  wait(1s)
+  grown = tally(tab)
+  tab.click("Undo")
+  expect tally(tab) == "20 mm in 1 line" and tab.is_enabled("Grow")
+  tab.click("Undo")
+  expect status(tab) == "Now put a short line inside it." and is_bare(tab, 40.0, 40.0)
+  tab.click("Redo")
+  tab.click("Redo")
+  expect tally(tab) == grown and tab.is_disabled("Redo")
+}
+
+test "Blank sheet can be undone, even if it's pressed twice" {
+  tab = open_tab("/")
+  expect tab.is_disabled("Undo")
+  tab.click("Blank sheet")
+  tab.click("Blank sheet")
+  tab.click("Undo")
+  expect tally(tab).ends_with("in 1 line") and tab.is_disabled("Undo")
+}

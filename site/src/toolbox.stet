@@ -1,0 +1,35 @@
+// The tools, in the order that someone would first use them.
+import icons { Icon }
+import ./gesture { Tool }
+import ./hand
+
+table icon_of(tool: Tool) -> icons.Drawing {
+  :box      => icons.square
+  :oval     => icons.circle
+  :freehand => icons.lasso
+  :line     => icons.line_squiggle
+  :ring     => icons.circle_dot
+}
+
+pub view Toolbox() {
+  <section class="toolbox panel" aria-label="Tools">
+    <button on.click={hand.start_blank()}><Icon name={icons.file}/>"Blank sheet"</button>
+    <ToolGroup title="1 · Draw a parcel" tools={[:box, :oval, :freehand]}/>
+    <ToolGroup title="2 · Put a line in it" tools={[:line, :ring]}/>
+    <p class="hint"><strong>"{hand.tool.label}. "</strong>{hand.tool.hint}</p>
+  </section>
+}
+
+view ToolGroup(title: Str, tools: [Tool]) {
+  <fieldset>
+    <legend>{title}</legend>
+    <div class="tiles">
+      for tool in tools {
+        <button aria-pressed={tool == hand.tool} on.click={hand.choose(tool)}>
+          <Icon name={icon_of(tool)}/>
+          {tool.label}
+        </button>
+      }
+    </div>
+  </fieldset>
+}
