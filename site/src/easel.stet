@@ -15,10 +15,20 @@ pub view Easel() {
     on.pointermove={hand.move(event.id, place_of(event))}
     on.pointerup={hand.release(event.id, place_of(event))}
     on.pointercancel={hand.lose(event.id)}
+    on.pointerleave={hand.leave()}
   >
     <canvas role="img" aria-label="The sheet" on.mount={await keep_painted(element)}></canvas>
     <svg viewBox="0 0 {sheet_size} {sheet_size}" aria-hidden="true">
       if hand.draft is some(outline) { <Draft outline={outline}/> }
+      if hand.tool.brush() is not none and hand.hover is some(place) {
+        <circle
+          class="brush"
+          cx={place.x}
+          cy={place.y}
+          r={hand.brush_radius}
+          stroke="{color(Ink.reef.young)}"
+        />
+      }
     </svg>
   </div>
 }
@@ -45,7 +55,9 @@ fn keep_painted(canvas: HTMLCanvasElement) {
     pixels = (F64(canvas.client_width) * window.device_pixel_ratio).round().to_int_clamped(1, 2400)
     if painted != (studio.revision, pixels) {
       painted = (studio.revision, pixels)
-      painting.paint_garden(painting.fresh_pen(canvas, pixels), studio.garden, :reef)
+      pen = painting.fresh_pen(canvas, pixels)
+      painting.paint_garden(pen, studio.garden, :reef)
+      painting.paint_brushwork(pen, studio.garden)
     }
 
     _ = await Window.next_frame()

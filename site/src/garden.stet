@@ -7,6 +7,8 @@ import ./grid { Id }
 import ./outline { Outline }
 import ./vector { Vector, distance }
 
+part brushes
+
 // A link with room divides after this many steps, at most.
 const longest_wait = 450
 
@@ -24,8 +26,9 @@ const steps_to_settle = 90
 
 // What growth knows about a node, and about the link that follows it.
 pub data Bud {
-  wait: Int,      // Steps with room that are left until the link divides.
-  roomy_at: Int,  // The garden's age when the node last had room.
+  wait: Int,           // Steps with room that are left until the link divides.
+  roomy_at: Int,       // The garden's age when the node last had room.
+  fed_until: Int = 0,  // The age at which its food runs out.
   is_crowded: Bool = false,
   still_steps: Int = 0,
 }
@@ -106,7 +109,7 @@ fn Garden.lengthen(edit self) {
       id = @drawing.lines[line].ids[position]
       if not @has_room(id) { continue }
       @quiet_steps = 0
-      @buds[id].wait -= 1
+      @buds[id].wait -= if @is_fed(id) { food_boost } else { 1 }
       if @buds[id].wait <= 0 { @divide(line, position) }
     }
   }
@@ -126,7 +129,7 @@ fn Garden.divide(edit self, line: Size, position: Size) {
   middle = (Vector.of(start) + Vector.of(end)) * 0.5 + nudge
   @buds[id].wait = new_wait(edit @rng)
   if @drawing.insert(line, position, middle.nearest_point()) {
-    @buds.push(Bud { wait: new_wait(edit @rng), roomy_at: @age })
+    @buds.push(Bud { wait: new_wait(edit @rng), roomy_at: @age, fed_until: @buds[id].fed_until })
   }
 }
 

@@ -98,3 +98,49 @@ test "a line with no parcel keeps clear of the edges of the sheet" {
   points = points_of(garden, 0)
   expect points.size > 100 and points.all(point => point.x > 100 and point.y > 100)
 }
+
+fn dab(center: Vector, radius: F64) -> Sweep { Sweep { from: center, to: center, radius } }
+
+test "a fed line outgrows its twin, until the food runs out" {
+  var garden =
+    planted([stroke(mm(45.0, 50.0), mm(55.0, 50.0)), stroke(mm(145.0, 150.0), mm(155.0, 150.0))])
+  expect garden.brush(:feed, dab(mm(50.0, 50.0), 1000.0))
+  for _ in 0..food_steps - 1 { garden.step() }
+  expect points_of(garden, 0).size > 3 * points_of(garden, 1).size
+  expect garden.drawing.lines[0].ids.all(id => garden.is_fed(id))
+  garden.step()
+  expect not garden.drawing.lines[0].ids.any(id => garden.is_fed(id))
+}
+
+test "food doesn't make a crowded line grow" {
+  var garden = planted([wall(shapes.box(mm(10.0, 10.0), mm(40.0, 40.0))), ring(mm(25.0, 25.0))])
+  grow_until_full(edit garden)
+  size = points_of(garden, 1).size
+  expect garden.brush(:feed, dab(mm(25.0, 25.0), 3000.0))
+  for _ in 0..food_steps { garden.step() }
+  expect points_of(garden, 1).size == size
+}
+
+test "a fixed stretch keeps its exact shape while the rest grows, until it's washed" {
+  var garden = planted([stroke(mm(80.0, 100.0), mm(120.0, 100.0))])
+  start = points_of(garden, 0)[..11]
+  expect garden.brush(:fix, dab(mm(80.0, 100.0), 1050.0))
+  expect not garden.brush(:feed, dab(mm(80.0, 100.0), 1050.0))
+  for _ in 0..600 { garden.step() }
+  expect points_of(garden, 0)[..11] == start and points_of(garden, 0).size > 100
+
+  expect garden.brush(:wash, dab(mm(80.0, 100.0), 1050.0))
+  for _ in 0..200 { garden.step() }
+  expect points_of(garden, 0)[0] != start[0]
+}
+
+test "a quick sweep reaches all that it passes over, and no wall" {
+  var garden = planted([
+    wall(shapes.box(mm(10.0, 10.0), mm(90.0, 90.0))),
+    stroke(mm(50.0, 20.0), mm(50.0, 80.0)),
+  ])
+  sweep = Sweep { from: mm(0.0, 50.0), to: mm(100.0, 50.0), radius: 250.0 }
+  expect not garden.brush(:wash, sweep) and garden.brush(:fix, sweep)
+  fixed = garden.drawing.lines[1].ids.filter(id => garden.drawing.is_fixed[id])
+  expect fixed.map(id => garden.drawing.at(id).y) == [4800, 4900, 5000, 5100, 5200]
+}

@@ -1,4 +1,5 @@
 // The tools, and the outline that a drag with one of them stands for.
+import ./garden { Brush }
 import ./geometry { sheet_size }
 import ./outline { Outline }
 import ./shapes
@@ -10,6 +11,16 @@ pub table Tool | label: Str | hint: Str {
   freehand     | "Freehand" | "Draw round any shape. It closes when you let go."
   line         | "Line"     | "Click for a short stroke, or draw your own. End where you began to close it."
   ring         | "Ring"     | "Click for a small ring, or drag out a larger one. It stays closed."
+  feed         | "Feed"     | "Brush over a line to make it grow faster for a while, wherever it has room."
+  fix          | "Fix"      | "Brush over a line to freeze it. The rest grows on around it."
+  wash         | "Wash"     | "Brush over a line to thaw what's fixed and rinse off any food."
+}
+
+pub table Tool.brush(self) -> Brush? {
+  :feed => :feed
+  :fix  => :fix
+  :wash => :wash
+  else  => none
 }
 
 // The pointer has to travel this far to add to the path, which irons out a shaky hand.
@@ -39,7 +50,7 @@ fn on_sheet(place: Vector, margin: F64 = sheet_margin) -> Vector {
   Vector { x: place.x.clamp(margin, far_edge), y: place.y.clamp(margin, far_edge) }
 }
 
-// This is none if the drag is too small to make a parcel.
+// This is none for a brush, and for a drag that's too small to make a parcel.
 pub fn Gesture.outline(self) -> Outline? {
   start = @path[0]
   match @tool {

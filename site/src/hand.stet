@@ -1,43 +1,75 @@
 // The chosen tool, and what the pointer is doing with it.
 import widgets/toasts
+import ./garden { Sweep }
 import ./gesture { Gesture, Tool }
 import ./studio
 import ./vector { Vector }
 
-pub var tool = Tool.line
+pub const brush_radius = 1000.0
+
+pub var tool = Tool.feed
+
+// Where the pointer is, if it's over the sheet.
+pub var hover: Vector? = none
 
 var gesture: Gesture? = none
 
 // The pointer that the gesture follows. Any other finger is ignored until it's over.
 var pointer = 0
 
-pub live is_drawing = @gesture is not none
+// Whether this gesture's brush has changed anything yet.
+var has_brushed = false
+
+pub live is_drawing = @gesture is some(gesture) and gesture.tool.brush() is none
 pub live draft = @gesture?.outline()
+
+// A line keeps moving under a brush that's held still.
+task keep_brushing {
+  run while @gesture is not none and studio.is_growing
+
+  loop {
+    await sleep(100ms)
+    if @gesture is some(gesture) { brush_from(gesture.tip) }
+  }
+}
 
 pub fn choose(chosen: Tool) { @tool = chosen }
 
 pub fn press(id: Int, place: Vector) {
   if @gesture is not none and id != @pointer { return }
-  @pointer = id
+  (@pointer, @has_brushed) = (id, false)
   @gesture = Gesture(@tool, place)
+  move(id, place)
 }
 
 pub fn move(id: Int, place: Vector) {
-  if id != @pointer { return }
+  if @gesture is not none and id != @pointer { return }
+  @hover = place
+  from = @gesture?.tip else return
   if edit @gesture is some(gesture) { gesture.go_to(place) }
+  brush_from(from)
 }
 
 pub fn release(id: Int, place: Vector) {
   if id != @pointer { return }
   move(id, place)
-  plant(@gesture.take() else return)
+  finished = @gesture.take() else return
+  if finished.tool.brush() is none { plant(finished) }
 }
+
+pub fn leave() { @hover = none }
 
 pub fn lose(id: Int) {
   if id == @pointer { cancel() }
 }
 
 pub fn cancel() { @gesture = none }
+
+fn brush_from(from: Vector) {
+  current = @gesture else return
+  sweep = Sweep { from, to: current.tip, radius: brush_radius }
+  if studio.brush(current.tool.brush() else return, sweep, not @has_brushed) { @has_brushed = true }
+}
 
 fn plant(finished: Gesture) {
   outline = finished.outline() else {

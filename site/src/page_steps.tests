@@ -40,7 +40,7 @@ pub fn open_small_parcel() -> BrowserTab {
 pub fn grow_until_full(tab: BrowserTab) {
   tab.set_frame_rate(10)
   tab.click("Grow")
-  expect becomes_true(2m, () => status(tab) == "Fully grown. No stretch has room to grow.")
+  expect becomes_true(2m, () => status(tab) == "Fully grown. Every stretch is crowded or fixed.")
 }
 
 pub fn status(tab: BrowserTab) -> Text { tab.texts(css("#status")).join("") }

@@ -8,6 +8,8 @@ import ./outline { Outline, following }
 
 const wall_width = 50.0
 const shade_count = 12
+const food_color = "rgb(255 214 10 / 0.6)"
+const frost_color = "rgb(70 190 255 / 0.6)"
 
 // Sizes a canvas, wipes it, and gives a pen that's scaled to the sheet.
 pub fn fresh_pen(canvas: HTMLCanvasElement, pixels: Int) -> CanvasRenderingContext2D {
@@ -33,6 +35,22 @@ pub fn paint_garden(pen: CanvasRenderingContext2D, garden: Garden, ink: Ink) {
   fill_loops(pen, outlines, ink)
   for index, line in garden.drawing.lines {
     if line.role == :living { stroke_by_age(pen, garden, line, outlines[index], ink) }
+  }
+}
+
+// Shows what the brushes have done. It's no part of the picture, so it's left out of a saved one.
+pub fn paint_brushwork(pen: CanvasRenderingContext2D, garden: Garden) {
+  pen.line_width = F64(garden.reach) * 0.4
+  for index, outline in garden.drawing.outlines() {
+    if outline.role == :wall { continue }
+    ids = garden.drawing.lines[index].ids
+    pen.stroke_style = frost_color
+    pen.stroke(path_where(outline, position => garden.drawing.is_fixed[ids[position]]))
+
+    // Food only runs out as time passes, which it doesn't in a garden that's full.
+    if garden.is_full() { continue }
+    pen.stroke_style = food_color
+    pen.stroke(path_where(outline, position => garden.is_fed(ids[position])))
   }
 }
 

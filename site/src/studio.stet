@@ -1,6 +1,6 @@
 // The sheet that's being worked on, and every change that can be made to it.
 import extra/undo
-import ./garden { Garden }
+import ./garden { Brush, Garden, Sweep }
 import ./outline { Outline }
 import ./starters { Starter }
 
@@ -34,6 +34,16 @@ pub fn plant(outline: Outline) -> Bool {
   before = @garden
   if not @garden.plant(outline) { return false }
   @history.record(before)
+  @revision += 1
+  true
+}
+
+// Returns false if it changed nothing. A whole drag is one step for Undo, so only its first change
+// should say `is_new_step`.
+pub fn brush(kind: Brush, sweep: Sweep, is_new_step: Bool) -> Bool {
+  before = @garden
+  if not @garden.brush(kind, sweep) { return false }
+  if is_new_step { @history.record(before) }
   @revision += 1
   true
 }

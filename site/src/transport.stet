@@ -13,7 +13,7 @@ live status = if studio.garden.drawing.lines.is_empty() {
 } else if studio.line_count == 0 {
   "Now put a short line inside it."
 } else if studio.garden.is_full() {
-  "Fully grown. No stretch has room to grow."
+  "Fully grown. Every stretch is crowded or fixed."
 } else if studio.is_growing {
   "Growing wherever there's room."
 } else {

@@ -1,0 +1,66 @@
+import test_tabs { BrowserTab, wait }
+import ./page_steps {
+  begin_drag, color_at, grow_until_full, is_bare, open_blank_sheet, open_small_parcel, status,
+  tally, use_tool,
+}
+
+with test_tabs
+
+// The marks are wider than the line, so these look just beside it.
+fn is_frosted(tab: BrowserTab, x: F64, y: F64) -> Bool {
+  color = color_at(tab, x, y + 0.9)
+  color.b > 150 and color.r < 80
+}
+
+fn is_fed(tab: BrowserTab, x: F64, y: F64) -> Bool {
+  color = color_at(tab, x, y + 0.9)
+  color.r > 140 and color.b < 60
+}
+
+fn open_long_line() -> BrowserTab {
+  tab = open_blank_sheet()
+  use_tool(tab, "Line", [(40.0, 100.0), (160.0, 100.0)])
+  tab
+}
+
+test "each brush marks just the stretch that it passed over" {
+  tab = open_long_line()
+  use_tool(tab, "Fix", [(60.0, 60.0), (60.0, 140.0)])
+  use_tool(tab, "Feed", [(140.0, 100.0)])
+  expect is_frosted(tab, 52.0, 100.0) and is_frosted(tab, 68.0, 100.0)
+  expect is_fed(tab, 132.0, 100.0) and is_fed(tab, 148.0, 100.0)
+  expect [46.0, 74.0, 126.0, 154.0].all(x => is_bare(tab, x, 100.9))
+
+  use_tool(tab, "Wash", [(72.0, 100.0), (128.0, 100.0)])
+  expect is_frosted(tab, 52.0, 100.0) and is_fed(tab, 148.0, 100.0)
+  expect is_bare(tab, 68.0, 100.9) and is_bare(tab, 132.0, 100.9)
+}
+
+test "a drag of a brush is one step for Undo, and one that touches nothing is none" {
+  tab = open_long_line()
+  use_tool(tab, "Fix", [(50.0, 100.0), (80.0, 100.0), (110.0, 100.0)])
+  use_tool(tab, "Fix", [(50.0, 20.0), (80.0, 20.0)])
+  tab.click("Undo")
+  expect is_bare(tab, 50.0, 100.9) and is_bare(tab, 110.0, 100.9)
+  expect tally(tab) == "120 mm in 1 line"
+}
+
+test "a line that's fixed all over doesn't grow, and takes off again when it's washed" {
+  tab = open_small_parcel()
+  use_tool(tab, "Fix", [(30.0, 40.0), (50.0, 40.0)])
+  grow_until_full(tab)
+  expect tally(tab) == "20 mm in 1 line"
+  use_tool(tab, "Wash", [(30.0, 40.0), (50.0, 40.0)])
+  wait(1s)
+  expect status(tab) == "Growing wherever there's room." and tally(tab) != "20 mm in 1 line"
+}
+
+test "a fixing brush that's held still catches a line that grows into it" {
+  tab = open_small_parcel()
+  tab.click("Grow")
+  tab.click("Fix")
+  begin_drag(tab, [(40.0, 54.0)])
+  tab.set_frame_rate(10)
+  wait(15s)
+  expect [44.0, 44.5, 45.0].any(y => [38.0, 40.0, 42.0].any(x => is_frosted(tab, x, y - 0.9)))
+}
