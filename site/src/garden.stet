@@ -8,6 +8,7 @@ import ./outline { Outline }
 import ./vector { Vector, distance }
 
 part brushes
+part strands
 
 // A link with room divides after this many steps, at most.
 const longest_wait = 450

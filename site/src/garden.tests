@@ -144,3 +144,21 @@ test "a quick sweep reaches all that it passes over, and no wall" {
   fixed = garden.drawing.lines[1].ids.filter(id => garden.drawing.is_fixed[id])
   expect fixed.map(id => garden.drawing.at(id).y) == [4800, 4900, 5000, 5100, 5200]
 }
+
+test "erasing a line leaves the others just as they were, and gives them its room" {
+  var garden = planted([
+    ring(mm(20.0, 25.0)),
+    wall(shapes.box(mm(10.0, 10.0), mm(60.0, 40.0))),
+    stroke(mm(50.0, 20.0), mm(50.0, 30.0)),
+  ])
+  grow_until_full(edit garden)
+  expect garden.brush(:fix, dab(mm(58.0, 12.0), 800.0))
+    and garden.brush(:feed, dab(mm(58.0, 38.0), 800.0))
+  kept = garden.strands()[1..].list()
+  expect kept[1].marks.any(mark => mark.is_fixed) and kept[1].marks.any(mark => mark.fed_until > 0)
+
+  garden.erase(0)
+  expect garden.strands() == kept
+  grow_until_full(edit garden)
+  expect points_of(garden, 1).size > kept[1].outline.points.size + 100 and not is_tangled(garden)
+}

@@ -11,6 +11,7 @@ pub table Tool | label: Str | hint: Str {
   freehand     | "Freehand" | "Draw round any shape. It closes when you let go."
   line         | "Line"     | "Click for a short stroke, or draw your own. End where you began to close it."
   ring         | "Ring"     | "Click for a small ring, or drag out a larger one. It stays closed."
+  erase        | "Erase"    | "Click a line or a wall to take the whole of it away."
   feed         | "Feed"     | "Brush over a line to make it grow faster for a while, wherever it has room."
   fix          | "Fix"      | "Brush over a line to freeze it. The rest grows on around it."
   wash         | "Wash"     | "Brush over a line to thaw what's fixed and rinse off any food."
@@ -50,7 +51,7 @@ fn on_sheet(place: Vector, margin: F64 = sheet_margin) -> Vector {
   Vector { x: place.x.clamp(margin, far_edge), y: place.y.clamp(margin, far_edge) }
 }
 
-// This is none for a brush, and for a drag that's too small to make a parcel.
+// This is none for a brush or the eraser, and for a drag that's too small to make a parcel.
 pub fn Gesture.outline(self) -> Outline? {
   start = @path[0]
   match @tool {

@@ -6,6 +6,7 @@ import ./studio
 import ./vector { Vector }
 
 pub const brush_radius = 1000.0
+const eraser_radius = 400.0
 
 pub var tool = Tool.feed
 
@@ -54,7 +55,11 @@ pub fn release(id: Int, place: Vector) {
   if id != @pointer { return }
   move(id, place)
   finished = @gesture.take() else return
-  if finished.tool.brush() is none { plant(finished) }
+  if finished.tool == :erase {
+    erase_at(place)
+  } else if finished.tool.brush() is none {
+    plant(finished)
+  }
 }
 
 pub fn leave() { @hover = none }
@@ -69,6 +74,15 @@ fn brush_from(from: Vector) {
   current = @gesture else return
   sweep = Sweep { from, to: current.tip, radius: brush_radius }
   if studio.brush(current.tool.brush() else return, sweep, not @has_brushed) { @has_brushed = true }
+}
+
+fn erase_at(place: Vector) {
+  line = studio.garden.line_near(place, eraser_radius) else {
+    toasts.show("There's nothing there to erase. Click on a line or a wall.")
+    return
+  }
+
+  studio.erase(line)
 }
 
 fn plant(finished: Gesture) {

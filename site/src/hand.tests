@@ -120,3 +120,17 @@ test "Blank sheet can be undone, even if it's pressed twice" {
   tab.click("Undo")
   expect tally(tab).ends_with("in 1 line") and tab.is_disabled("Undo")
 }
+
+test "Erase takes away the nearest line or wall, and says so if there's none" {
+  tab = open_small_parcel()
+  use_tool(tab, "Line", [(25.0, 45.0), (55.0, 45.0)])
+  use_tool(tab, "Erase", [(40.0, 52.0)])
+  expect tab.is_visible("There's nothing there to erase. Click on a line or a wall.")
+  expect tally(tab) == "50 mm in 2 lines"
+  use_tool(tab, "Erase", [(40.0, 41.5)])
+  expect tally(tab) == "30 mm in 1 line"
+  use_tool(tab, "Erase", [(21.0, 30.0)])
+  expect tally(tab) == "30 mm in 1 line" and is_bare(tab, 20.0, 30.0)
+  tab.click("Undo")
+  expect not is_bare(tab, 20.0, 30.0)
+}

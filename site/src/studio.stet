@@ -48,6 +48,12 @@ pub fn brush(kind: Brush, sweep: Sweep, is_new_step: Bool) -> Bool {
   true
 }
 
+pub fn erase(line: Size) {
+  @history.record(@garden)
+  @garden.erase(line)
+  @revision += 1
+}
+
 pub fn clear() {
   if not @garden.drawing.lines.is_empty() { @history.record(@garden) }
   @garden = Garden(new_seed(), @garden.reach)

@@ -9,6 +9,7 @@ table icon_of(tool: Tool) -> icons.Drawing {
   :freehand => icons.lasso
   :line     => icons.line_squiggle
   :ring     => icons.circle_dot
+  :erase    => icons.eraser
   :feed     => icons.sprout
   :fix      => icons.snowflake
   :wash     => icons.droplets
@@ -18,7 +19,7 @@ pub view Toolbox() {
   <section class="toolbox panel" aria-label="Tools">
     <button on.click={hand.start_blank()}><Icon name={icons.file}/>"Blank sheet"</button>
     <ToolGroup title="1 · Draw a parcel" tools={[:box, :oval, :freehand]}/>
-    <ToolGroup title="2 · Put a line in it" tools={[:line, :ring]}/>
+    <ToolGroup title="2 · Put a line in it" tools={[:line, :ring, :erase]}/>
     <ToolGroup title="3 · Tend it" tools={[:feed, :fix, :wash]}/>
     <p class="hint"><strong>"{hand.tool.label}. "</strong>{hand.tool.hint}</p>
   </section>
