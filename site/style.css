@@ -11,7 +11,7 @@
   --sheet: max(20rem, min(100dvh - 7rem, 100vw - 2 * var(--panel) - 4 * var(--gutter)));
 }
 
-body { background: light-dark(#f4f0e9, #141211) }
+html, body { background: light-dark(#f4f0e9, #141211) }
 
 .studio {
   display: grid;
@@ -46,6 +46,7 @@ body { background: light-dark(#f4f0e9, #141211) }
 .draft.refused { stroke: #ff3b30; stroke-dasharray: 60 160 }
 
 .toolbox { grid-area: tools }
+.controls { grid-area: settings }
 .panel { display: flex; flex-direction: column; gap: 1rem }
 .panel fieldset { display: block; margin: 0; padding: 0; border: 0; min-width: 0 }
 
@@ -59,12 +60,27 @@ body { background: light-dark(#f4f0e9, #141211) }
   color: var(--muted-foreground);
 }
 
+.panel button { background-color: var(--card); box-shadow: 0 0 0 1px var(--border) }
+.panel button:hover { box-shadow: 0 0 0 1px var(--muted-foreground) }
+
 .tiles { display: grid; grid-template-columns: repeat(3, 1fr); gap: 0.4rem }
 .tiles button { flex-direction: column; gap: 0.3rem; height: auto; min-width: 0; padding: 0.6rem 0.2rem 0.45rem; font-size: 0.9rem }
 .tiles button svg { width: 1.4rem; height: 1.4rem }
-.tiles button[aria-pressed="true"] { background: var(--foreground); border-color: var(--foreground); color: var(--background) }
+.tiles button[aria-pressed="true"] { background-color: var(--foreground); color: var(--background) }
 .hint { min-height: 4.2em; line-height: 1.4; color: var(--muted-foreground) }
 .hint strong { color: var(--foreground) }
+
+.gallery button { gap: 0.2rem; padding: 0 0 0.25rem; overflow: hidden }
+.gallery button svg { width: 100%; height: 3.6rem; padding: 0.1rem; fill: none; stroke-width: 500; stroke-linecap: round }
+
+.slider { display: grid; grid-template-columns: 1fr auto; gap: 0.1rem; margin-bottom: 0.35rem }
+.slider input { grid-column: 1 / -1; width: 100% }
+.slider output { grid-area: 1 / 2; color: var(--muted-foreground); font-variant-numeric: tabular-nums }
+
+.swatches { display: flex; justify-content: space-between; margin-bottom: 0.7rem }
+.swatches button { width: 2.45rem; height: 2.45rem; padding: 0; border-radius: 50% }
+.swatches button[aria-pressed="true"] { box-shadow: 0 0 0 2px var(--background), 0 0 0 4px var(--foreground) }
+.swatches span { width: 1.15rem; height: 1.15rem; border: 2px solid; border-radius: 50% }
 
 .transport { display: flex; align-items: center; gap: 0.5rem; min-height: 3rem; margin-top: 0.9rem }
 .transport .grow { flex: none; width: 6.75rem; height: 2.6rem; font-size: 1.05rem }

@@ -1,5 +1,6 @@
 import widgets/toasts
 import widgets/tooltips
+import ./controls { Controls }
 import ./easel { Easel }
 import ./hand
 import ./pacing
@@ -19,6 +20,7 @@ view Page() {
       <Transport/>
     </main>
     <Toolbox/>
+    <Controls/>
     <toasts.ToastList/>
     <tooltips.Tooltips/>
   </div>

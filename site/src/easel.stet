@@ -5,6 +5,7 @@ import ./hand
 import ./inks { Ink, color }
 import ./outline { Outline }
 import ./painting
+import ./settings
 import ./studio
 import ./vector { Vector }
 
@@ -26,7 +27,7 @@ pub view Easel() {
           cx={place.x}
           cy={place.y}
           r={hand.brush_radius}
-          stroke="{color(Ink.reef.young)}"
+          stroke="{color(settings.ink.young)}"
         />
       }
     </svg>
@@ -39,25 +40,33 @@ fn place_of(event: PointerEvent) -> Vector {
 
 // What would be planted if the pointer were let go now.
 view Draft(outline: Outline) {
-  corners = outline.points.map(point => "{point.x},{point.y}").join(" ")
-
   <path
     class="draft"
     class.refused={not studio.garden.drawing.has_place_for(outline)}
-    stroke="{color(Ink.reef.young)}"
-    d="M{corners}{if outline.is_closed { "Z" } else { "" }}"
+    stroke="{color(settings.ink.young)}"
+    d={outline.path_data()}
   />
 }
 
+// All that the canvas depends on.
+data Scene { revision: Int, ink: Ink, shows_walls: Bool, pixels: Int }
+
 fn keep_painted(canvas: HTMLCanvasElement) {
-  var painted = (-1, 0)
+  var painted: Scene? = none
   loop {
     pixels = (F64(canvas.client_width) * window.device_pixel_ratio).round().to_int_clamped(1, 2400)
-    if painted != (studio.revision, pixels) {
-      painted = (studio.revision, pixels)
+    scene = Scene {
+      revision: studio.revision,
+      ink: settings.ink,
+      shows_walls: settings.shows_walls,
+      pixels,
+    }
+
+    if painted != scene {
       pen = painting.fresh_pen(canvas, pixels)
-      painting.paint_garden(pen, studio.garden, :reef)
+      painting.paint_garden(pen, studio.garden, scene.ink, scene.shows_walls)
       painting.paint_brushwork(pen, studio.garden)
+      painted = scene
     }
 
     _ = await Window.next_frame()

@@ -6,7 +6,7 @@ import ./mesh { Mesh }
 import ./shapes { node_spacing }
 import ./vector { Vector }
 
-// How far away a node can feel others. Folds settle at about two thirds of this apart.
+// How far away a node can feel others. Folds settle at about three quarters of this apart.
 pub type Reach = Int where 300 <= it <= 1000
 
 // These strengths were tuned by eye.

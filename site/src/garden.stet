@@ -3,6 +3,7 @@
 import random
 import ./drawing { Drawing, has_only_grown }
 import ./forces { Reach, feeling_at }
+import ./geometry { units_per_mm }
 import ./grid { Id }
 import ./outline { Outline }
 import ./vector { Vector, distance }
@@ -63,6 +64,9 @@ pub fn Garden.set_reach(edit self, reach: Reach) {
   @reach = reach
   @quiet_steps = 0
 }
+
+// Roughly how far apart neighboring folds end up.
+pub fn Garden.fold_mm(self) -> F64 { F64(@reach) * 0.75 / F64(units_per_mm) }
 
 pub fn Garden.is_full(self) -> Bool { @quiet_steps >= steps_to_settle }
 

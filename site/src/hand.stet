@@ -2,6 +2,8 @@
 import widgets/toasts
 import ./garden { Sweep }
 import ./gesture { Gesture, Tool }
+import ./settings
+import ./starters { Starter }
 import ./studio
 import ./vector { Vector }
 
@@ -104,6 +106,12 @@ pub fn start_blank() {
   cancel()
   studio.clear()
   @tool = :box
+}
+
+pub fn start_from(starter: Starter) {
+  cancel()
+  studio.start_from(starter)
+  settings.set_ink(starter.ink)
 }
 
 pub fn undo() {

@@ -38,6 +38,12 @@ pub fn Outline.length(self) -> F64 {
   length
 }
 
+// The outline as the `d` of an SVG path, in the sheet's units.
+pub fn Outline.path_data(self) -> Text {
+  corners = @points.map(point => "{point.x},{point.y}").join(" ")
+  "M{corners}{if @is_closed { "Z" } else { "" }}"
+}
+
 // The rule that the whole page is about. Any two segments, of one line or of two, have no point in
 // common, unless one simply carries on from the other.
 pub spec fn never_cross(outlines: [Outline]) -> Bool {

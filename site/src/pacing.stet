@@ -1,8 +1,9 @@
 // Takes steps of growth as time passes.
 import ./hand
+import ./settings
 import ./studio
 
-const steps_a_second = 120.0
+const usual_steps_a_second = 150.0
 
 // A hidden tab gets no frames, and shouldn't make up for them when it comes back.
 const longest_frame_ms = 100.0
@@ -18,6 +19,7 @@ task grow {
   var steps_due = 0.0
   loop {
     now = await Window.next_frame()
+    steps_a_second = usual_steps_a_second * F64(settings.speed) / 100.0
     steps_due += min(now - last_frame, longest_frame_ms) / 1000.0 * steps_a_second
     last_frame = now
     take_steps(steps_due.floor().to_int_clamped())

@@ -55,3 +55,8 @@ pub fn color_at(tab: BrowserTab, x: F64, y: F64) -> TestColor {
 pub fn is_bare(tab: BrowserTab, x: F64, y: F64) -> Bool {
   color_at(tab, x, y) == color_at(tab, 199.0, 199.0)
 }
+
+pub fn length_mm(tab: BrowserTab) -> F64 {
+  (number, unit) = tab.texts(css("#length"))[0].cut(' ')
+  (number.to_float() else panic("the length is a number")) * if unit == "m" { 1000.0 } else { 1.0 }
+}

@@ -27,11 +27,11 @@ pub fn fresh_pen(canvas: HTMLCanvasElement, pixels: Int) -> CanvasRenderingConte
   pen
 }
 
-pub fn paint_garden(pen: CanvasRenderingContext2D, garden: Garden, ink: Ink) {
+pub fn paint_garden(pen: CanvasRenderingContext2D, garden: Garden, ink: Ink, shows_walls: Bool) {
   outlines = garden.drawing.outlines()
   pen.fill_style = "{color(ink.paper)}"
   pen.fill_rect(0, 0, sheet_size, sheet_size)
-  paint_walls(pen, outlines, ink)
+  if shows_walls { paint_walls(pen, outlines, ink) }
   fill_loops(pen, outlines, ink)
   for index, line in garden.drawing.lines {
     if line.role == :living { stroke_by_age(pen, garden, line, outlines[index], ink) }

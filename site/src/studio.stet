@@ -1,5 +1,6 @@
 // The sheet that's being worked on, and every change that can be made to it.
 import extra/undo
+import ./forces { Reach }
 import ./garden { Brush, Garden, Sweep }
 import ./outline { Outline }
 import ./starters { Starter }
@@ -51,6 +52,18 @@ pub fn brush(kind: Brush, sweep: Sweep, is_new_step: Bool) -> Bool {
 pub fn erase(line: Size) {
   @history.record(@garden)
   @garden.erase(line)
+  @revision += 1
+}
+
+pub fn set_reach(reach: Reach) {
+  @garden.set_reach(reach)
+  @revision += 1
+}
+
+pub fn start_from(starter: Starter) {
+  if not @garden.drawing.lines.is_empty() { @history.record(@garden) }
+  @garden = starter.garden(new_seed())
+  @is_paused = false
   @revision += 1
 }
 

@@ -7,7 +7,7 @@ table icon_of(tool: Tool) -> icons.Drawing {
   :box      => icons.square
   :oval     => icons.circle
   :freehand => icons.lasso
-  :line     => icons.line_squiggle
+  :line     => icons.spline
   :ring     => icons.circle_dot
   :erase    => icons.eraser
   :feed     => icons.sprout

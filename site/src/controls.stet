@@ -1,0 +1,76 @@
+// The panel of settings.
+import ./gallery { Gallery }
+import ./inks { Ink, color }
+import ./settings
+import ./studio
+
+pub view Controls() {
+  <section class="controls panel" aria-label="Settings">
+    <Gallery/>
+    <GrowthControls/>
+    <ColorControls/>
+  </section>
+}
+
+view GrowthControls() {
+  <fieldset>
+    <legend>"Growth"</legend>
+    <label class="slider">
+      <span>"Fold width"</span>
+      <output id="fold-width">"{studio.garden.fold_mm().to_fixed(1)} mm"</output>
+      <input
+        type="range"
+        aria-label="Fold width"
+        min="360"
+        max="1000"
+        step="40"
+        value={studio.garden.reach}
+        on.input={studio.set_reach(value)}
+      />
+    </label>
+    <label class="slider">
+      <span>"Speed"</span>
+      <output id="speed">"{settings.speed}%"</output>
+      <input
+        type="range"
+        aria-label="Speed"
+        min="25"
+        max="300"
+        step="25"
+        value={settings.speed}
+        on.input={settings.set_speed(value)}
+      />
+    </label>
+  </fieldset>
+}
+
+view ColorControls() {
+  <fieldset>
+    <legend>"Colors"</legend>
+    <div class="swatches">
+      for ink in Ink.all {
+        <button
+          aria-label="{ink.label} colors"
+          aria-pressed={ink == settings.ink}
+          data-tip={ink.label}
+          style.background-color="{color(ink.paper)}"
+          on.click={settings.set_ink(ink)}
+        >
+          <span
+            style.background-color="{color(ink.body)}"
+            style.border-color="{color(ink.young)}"
+          ></span>
+        </button>
+      }
+    </div>
+    <label>
+      <input
+        type="checkbox"
+        role="switch"
+        checked={settings.shows_walls}
+        on.change={settings.show_walls(checked)}
+      />
+      "Show walls"
+    </label>
+  </fieldset>
+}

@@ -1,0 +1,33 @@
+// The starters, each with a picture of how it begins.
+import ./geometry { sheet_size }
+import ./hand
+import ./inks { color }
+import ./starters { Starter }
+
+pub view Gallery() {
+  <fieldset>
+    <legend>"Ready to grow"</legend>
+    <div class="tiles gallery">
+      for starter in Starter.all {
+        <button on.click={hand.start_from(starter)}>
+          <Thumbnail starter={starter}/>{starter.label}
+        </button>
+      }
+    </div>
+  </fieldset>
+}
+
+view Thumbnail(starter: Starter) {
+  <svg
+    viewBox="0 0 {sheet_size} {sheet_size}"
+    aria-hidden="true"
+    style.background-color="{color(starter.ink.paper)}"
+  >
+    for i, outline in starter.outlines() key i {
+      <path
+        d={outline.path_data()}
+        stroke="{color(if outline.role == :wall { starter.ink.wall } else { starter.ink.old })}"
+      />
+    }
+  </svg>
+}
