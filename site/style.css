@@ -70,6 +70,7 @@ html, body { background: light-dark(#f4f0e9, #141211) }
 .hint { min-height: 4.2em; line-height: 1.4; color: var(--muted-foreground) }
 .hint strong { color: var(--foreground) }
 
+.choices button { padding-block: 0.4rem }
 .gallery button { gap: 0.2rem; padding: 0 0 0.25rem; overflow: hidden }
 .gallery button svg { width: 100%; height: 3.6rem; padding: 0.1rem; fill: none; stroke-width: 500; stroke-linecap: round }
 

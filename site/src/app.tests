@@ -1,18 +1,19 @@
-import test_tabs { css, open_tab, wait }
+import test_tabs { open_tab, wait }
+import ./page_steps { length_mm, status, tally }
 
 with test_tabs
 
-test "the page opens on a stroke that's growing, and Pause holds it" {
+test "the page opens on a line that's growing, and Pause holds it" {
   tab = open_tab("/")
-  expect tab.texts(css("#length")) == ["30 mm"] and tab.texts(css("#line-count")) == ["in 1 line"]
-  wait(1s)
+  opening = length_mm(tab)
+  expect opening > 300.0 and tally(tab).ends_with("in 1 line")
+  wait(500ms)
   tab.click("Pause")
-  grown = tab.texts(css("#length"))
-  expect grown != ["30 mm"]
+  grown = length_mm(tab)
   wait(1s)
-  expect tab.texts(css("#length")) == grown
-  expect tab.texts(css("#status")) == ["Press Grow to let it grow."]
+  expect grown > opening and length_mm(tab) == grown
+  expect status(tab) == "Press Grow to let it grow."
   tab.click("Grow")
-  wait(1s)
-  expect tab.texts(css("#length")) != grown
+  wait(500ms)
+  expect length_mm(tab) > grown
 }

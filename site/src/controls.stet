@@ -1,6 +1,7 @@
 // The panel of settings.
 import ./gallery { Gallery }
 import ./inks { Ink, color }
+import ./look { Stacking }
 import ./settings
 import ./studio
 
@@ -8,6 +9,7 @@ pub view Controls() {
   <section class="controls panel" aria-label="Settings">
     <Gallery/>
     <GrowthControls/>
+    <LayerControls/>
     <ColorControls/>
   </section>
 }
@@ -17,14 +19,14 @@ view GrowthControls() {
     <legend>"Growth"</legend>
     <label class="slider">
       <span>"Fold width"</span>
-      <output id="fold-width">"{studio.garden.fold_mm().to_fixed(1)} mm"</output>
+      <output id="fold-width">"{studio.artwork.garden.fold_mm().to_fixed(1)} mm"</output>
       <input
         type="range"
         aria-label="Fold width"
         min="360"
         max="1000"
         step="40"
-        value={studio.garden.reach}
+        value={studio.artwork.garden.reach}
         on.input={studio.set_reach(value)}
       />
     </label>
@@ -44,6 +46,23 @@ view GrowthControls() {
   </fieldset>
 }
 
+view LayerControls() {
+  <fieldset>
+    <legend>"Earlier outlines"</legend>
+    <div class="tiles choices">
+      for stacking in Stacking.all {
+        <button
+          aria-pressed={stacking == settings.look.stacking}
+          data-tip={stacking.hint}
+          on.click={settings.set_stacking(stacking)}
+        >
+          {stacking.label}
+        </button>
+      }
+    </div>
+  </fieldset>
+}
+
 view ColorControls() {
   <fieldset>
     <legend>"Colors"</legend>
@@ -51,7 +70,7 @@ view ColorControls() {
       for ink in Ink.all {
         <button
           aria-label="{ink.label} colors"
-          aria-pressed={ink == settings.ink}
+          aria-pressed={ink == settings.look.ink}
           data-tip={ink.label}
           style.background-color="{color(ink.paper)}"
           on.click={settings.set_ink(ink)}
@@ -67,7 +86,7 @@ view ColorControls() {
       <input
         type="checkbox"
         role="switch"
-        checked={settings.shows_walls}
+        checked={settings.look.shows_walls}
         on.change={settings.show_walls(checked)}
       />
       "Show walls"

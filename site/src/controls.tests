@@ -1,6 +1,7 @@
 import test_tabs { TestColor, css, wait }
 import ./page_steps {
-  color_at, grow_until_full, is_bare, length_mm, open_small_parcel, status, tally,
+  color_at, grow_until_full, is_bare, length_mm, open_blank_sheet, open_small_parcel, use_tool,
+  status, tally,
 }
 
 with test_tabs
@@ -51,4 +52,39 @@ test "colors and hidden walls show at once on a sheet that's paused" {
   expect color_at(tab, 40.0, 40.0).r < 60 and not is_bare(tab, 20.0, 30.0)
   tab.click("Show walls")
   expect is_bare(tab, 20.0, 30.0) and not is_bare(tab, 40.0, 40.0)
+}
+
+test "terraces show where a ring began, and Off shows only the line as it is" {
+  tab = open_blank_sheet()
+  use_tool(tab, "Box", [(20.0, 20.0), (70.0, 70.0)])
+  use_tool(tab, "Ring", [(45.0, 45.0)])
+  tab.click("Terraces")
+  grow_until_full(tab)
+  (peak, body) = (
+    TestColor { r: 0xff, g: 0xe6, b: 0xb8, a: 255 },
+    TestColor { r: 0xe8, g: 0x60, b: 0x4f, a: 255 },
+  )
+  expect color_at(tab, 45.0, 45.0) == peak and color_at(tab, 47.0, 45.0) == peak
+  expect color_at(tab, 49.0, 45.0) != peak
+
+  tab.click("Off")
+  row = List.filled_by(40, i => color_at(tab, 25.0 + F64(i), 45.0))
+  expect row.has(body) and not row.has(peak)
+
+  tab.click("Terraces")
+  tab.click("Undo")
+  expect color_at(tab, 45.0, 45.0) != peak and is_bare(tab, 52.0, 45.0)
+}
+
+test "relief leaves shade below a line that has been fixed, and none above it" {
+  tab = open_small_parcel()
+  use_tool(tab, "Fix", [(30.0, 40.0), (50.0, 40.0)])
+  use_tool(tab, "Line", [(120.0, 120.0), (150.0, 120.0)])
+  tab.click("Relief")
+  tab.click("Grow")
+  tab.set_frame_rate(10)
+  wait(7s)
+  expect not is_bare(tab, 40.0, 42.5) and is_bare(tab, 40.0, 38.0)
+  use_tool(tab, "Erase", [(40.0, 40.0)])
+  expect is_bare(tab, 40.0, 42.5)
 }

@@ -1,10 +1,10 @@
 // The sheet as it's shown on the page.
 import browser
+import ./canvas { keep_painted }
 import ./geometry { sheet_size }
 import ./hand
-import ./inks { Ink, color }
+import ./inks { color }
 import ./outline { Outline }
-import ./painting
 import ./settings
 import ./studio
 import ./vector { Vector }
@@ -27,7 +27,7 @@ pub view Easel() {
           cx={place.x}
           cy={place.y}
           r={hand.brush_radius}
-          stroke="{color(settings.ink.young)}"
+          stroke="{color(settings.look.ink.young)}"
         />
       }
     </svg>
@@ -42,33 +42,8 @@ fn place_of(event: PointerEvent) -> Vector {
 view Draft(outline: Outline) {
   <path
     class="draft"
-    class.refused={not studio.garden.drawing.has_place_for(outline)}
-    stroke="{color(settings.ink.young)}"
+    class.refused={not studio.artwork.garden.drawing.has_place_for(outline)}
+    stroke="{color(settings.look.ink.young)}"
     d={outline.path_data()}
   />
-}
-
-// All that the canvas depends on.
-data Scene { revision: Int, ink: Ink, shows_walls: Bool, pixels: Int }
-
-fn keep_painted(canvas: HTMLCanvasElement) {
-  var painted: Scene? = none
-  loop {
-    pixels = (F64(canvas.client_width) * window.device_pixel_ratio).round().to_int_clamped(1, 2400)
-    scene = Scene {
-      revision: studio.revision,
-      ink: settings.ink,
-      shows_walls: settings.shows_walls,
-      pixels,
-    }
-
-    if painted != scene {
-      pen = painting.fresh_pen(canvas, pixels)
-      painting.paint_garden(pen, studio.garden, scene.ink, scene.shows_walls)
-      painting.paint_brushwork(pen, studio.garden)
-      painted = scene
-    }
-
-    _ = await Window.next_frame()
-  }
 }

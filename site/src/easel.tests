@@ -57,6 +57,7 @@ test "a line that's fixed all over doesn't grow, and takes off again when it's w
 
 test "a fixing brush that's held still catches a line that grows into it" {
   tab = open_small_parcel()
+  tab.click("Off")  // Frost is only this blue on bare paper.
   tab.click("Grow")
   tab.click("Fix")
   begin_drag(tab, [(40.0, 54.0)])

@@ -79,7 +79,7 @@ fn brush_from(from: Vector) {
 }
 
 fn erase_at(place: Vector) {
-  line = studio.garden.line_near(place, eraser_radius) else {
+  line = studio.artwork.garden.line_near(place, eraser_radius) else {
     toasts.show("There's nothing there to erase. Click on a line or a wall.")
     return
   }
@@ -95,7 +95,7 @@ fn plant(finished: Gesture) {
 
   if not studio.plant(outline) {
     toasts.show("Lines never cross or touch. Draw it in a clear space, or start a blank sheet.")
-  } else if studio.garden.drawing.lines.size == 1 and outline.role == :wall {
+  } else if studio.artwork.garden.drawing.lines.size == 1 and outline.role == :wall {
     // What a first parcel needs next is a line.
     @tool = :line
   }
@@ -112,6 +112,7 @@ pub fn start_from(starter: Starter) {
   cancel()
   studio.start_from(starter)
   settings.set_ink(starter.ink)
+  settings.set_stacking(starter.stacking)
 }
 
 pub fn undo() {

@@ -1,16 +1,16 @@
 // The sets of colors that a picture can be painted in.
 import colors { Color }
 
-// A line is `old` where it stopped growing long ago, and `young` where it has just had room. Layers
-// run from `deep` to `body`, which also fills a loop.
-pub table Ink | label: Str | paper: Hex | wall: Hex | deep: Hex | body: Hex | old: Hex
+// A line is `old` where it stopped growing long ago, and `young` where it has just had room. A loop
+// is filled with `body`, and layers run from that down to `deep` or up to `peak`.
+pub table Ink | label: Str | paper: Hex | wall: Hex | deep: Hex | body: Hex | peak: Hex | old: Hex
     | young: Hex {
-  reef      | "Reef"      | 0x0c2733 | 0x4f8794 | 0x2a2352 | 0xe8604f | 0xff9d7a | 0xfff0d2
-  lettuce   | "Lettuce"   | 0xf6f2e0 | 0x9a9471 | 0x1d4a2c | 0x86bb45 | 0x173d25 | 0x3f7f2b
-  cortex    | "Cortex"    | 0x24101f | 0x8c5670 | 0x3f1234 | 0xcb4d7c | 0xf593ae | 0xffe3e1
-  ember     | "Ember"     | 0x15110f | 0x7a6450 | 0x4a1208 | 0xe2661a | 0xffae3d | 0xfff3c4
-  cyanotype | "Cyanotype" | 0x123c78 | 0x7fa4d6 | 0x0a2148 | 0x4d8fd6 | 0xbcdcff | 0xffffff
-  pen       | "Pen"       | 0xffffff | 0x171717 | 0x8a8a8a | 0xe6e6e6 | 0x171717 | 0x171717
+  reef      | "Reef"      | 0x0c2733 | 0x4f8794 | 0x2a2352 | 0xe8604f | 0xffe6b8 | 0xff9d7a | 0xfff0d2
+  lettuce   | "Lettuce"   | 0xf6f2e0 | 0x9a9471 | 0x1d4a2c | 0x6fae3c | 0xf4f7b8 | 0x173d25 | 0x2f6b24
+  cortex    | "Cortex"    | 0x24101f | 0x8c5670 | 0x3f1234 | 0xcb4d7c | 0xffdcd6 | 0xf593ae | 0xffe3e1
+  ember     | "Ember"     | 0x15110f | 0x7a6450 | 0x3d0d0a | 0xdb4a1a | 0xffe27a | 0xffae3d | 0xfff3c4
+  cyanotype | "Cyanotype" | 0x123c78 | 0x7fa4d6 | 0x0a2148 | 0x4d8fd6 | 0xf0f8ff | 0xbcdcff | 0xffffff
+  pen       | "Pen"       | 0xffffff | 0x171717 | 0x8a8a8a | 0xd4d4d4 | 0xffffff | 0x171717 | 0x171717
 }
 
 // A color that's written as 0xRRGGBB.

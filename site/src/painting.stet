@@ -1,9 +1,11 @@
 // Paints a garden on a canvas. Everything here is measured in the sheet's units, and not in pixels.
 import browser
+import colors { Color }
 import ./drawing { Line }
 import ./garden { Garden }
 import ./geometry { sheet_size }
 import ./inks { Ink, blend, color }
+import ./look { Look }
 import ./outline { Outline, following }
 
 const wall_width = 50.0
@@ -27,14 +29,32 @@ pub fn fresh_pen(canvas: HTMLCanvasElement, pixels: Int) -> CanvasRenderingConte
   pen
 }
 
-pub fn paint_garden(pen: CanvasRenderingContext2D, garden: Garden, ink: Ink, shows_walls: Bool) {
-  outlines = garden.drawing.outlines()
-  pen.fill_style = "{color(ink.paper)}"
+pub fn new_canvas() -> HTMLCanvasElement { document.create_element("canvas") }
+
+// `stack` has the layers, if they've been painted yet.
+pub fn paint_garden(
+  pen: CanvasRenderingContext2D,
+  garden: Garden,
+  stack: HTMLCanvasElement?,
+  look: Look,
+) {
+  pen.fill_style = "{color(look.ink.paper)}"
   pen.fill_rect(0, 0, sheet_size, sheet_size)
-  if shows_walls { paint_walls(pen, outlines, ink) }
-  fill_loops(pen, outlines, ink)
+  outlines = garden.drawing.outlines()
+  if look.shows_walls { paint_walls(pen, outlines, look.ink) }
+
+  // A loop is the lowest of its own terraces, and everything else goes over the layers.
+  if look.stacking == :terraces {
+    fill_loops(pen, outlines, blend(look.ink.body, look.ink.deep, 0.25))
+  }
+
+  if stack is some(layers) { pen.draw_image(layers, 0, 0, sheet_size, sheet_size) }
+  if look.stacking != :terraces { fill_loops(pen, outlines, color(look.ink.body)) }
   for index, line in garden.drawing.lines {
-    if line.role == :living { stroke_by_age(pen, garden, line, outlines[index], ink) }
+    is_terrace = line.is_closed and look.stacking == :terraces
+    if line.role == :living and not is_terrace {
+      stroke_by_age(pen, garden, line, outlines[index], look.ink)
+    }
   }
 }
 
@@ -69,16 +89,9 @@ fn paint_walls(pen: CanvasRenderingContext2D, outlines: [Outline], ink: Ink) {
 }
 
 // A loop inside another is a hole in it.
-fn fill_loops(pen: CanvasRenderingContext2D, outlines: [Outline], ink: Ink) {
-  path = Path2D()
-  for outline in outlines {
-    if outline.role == :living and outline.is_closed {
-      add_curve(path, outline, 0, outline.points.size)
-    }
-  }
-
-  pen.fill_style = "{color(ink.body)}"
-  pen.fill(path, :evenodd)
+fn fill_loops(pen: CanvasRenderingContext2D, outlines: [Outline], fill: Color) {
+  pen.fill_style = "{fill}"
+  pen.fill(path_of(outlines, outline => outline.role == :living and outline.is_closed), :evenodd)
 }
 
 fn stroke_by_age(
@@ -109,8 +122,17 @@ fn shades_along(garden: Garden, line: Line) -> List<Int> {
   shades
 }
 
+pub fn path_of(outlines: [Outline], is_chosen: fn(Outline) -> Bool) -> Path2D {
+  path = Path2D()
+  for outline in outlines {
+    if is_chosen(outline) { add_curve(path, outline, 0, outline.points.size) }
+  }
+
+  path
+}
+
 // The stretches of an outline whose nodes are chosen.
-pub fn path_where(outline: Outline, is_chosen: fn(Size) -> Bool) -> Path2D {
+fn path_where(outline: Outline, is_chosen: fn(Size) -> Bool) -> Path2D {
   path = Path2D()
   var start = 0
   for position in 0..=outline.points.size {
@@ -124,7 +146,7 @@ pub fn path_where(outline: Outline, is_chosen: fn(Size) -> Bool) -> Path2D {
 
 // Adds the stretch that belongs to the nodes `from..to`. Each has a curve that runs between the
 // middles of its two links, which rounds off the corners.
-pub fn add_curve(path: Path2D, outline: Outline, from: Size, to: Size) {
+fn add_curve(path: Path2D, outline: Outline, from: Size, to: Size) {
   (points, count) = (outline.points, outline.points.size)
   before = points[if from > 0 { from - 1 } else if outline.is_closed { count - 1 } else { 0 }]
   path.move_to(F64(before.x + points[from].x) / 2.0, F64(before.y + points[from].y) / 2.0)

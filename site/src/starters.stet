@@ -3,17 +3,18 @@ import ./forces { Reach }
 import ./garden { Garden }
 import ./geometry { units_per_mm }
 import ./inks { Ink }
+import ./look { Stacking }
 import ./outline { Outline }
 import ./shapes
 import ./vector { Vector }
 
-pub table Starter | label: Str | ink: Ink   | reach: Reach {
-  stroke          | "Stroke"   | :reef      | 640
-  coral           | "Coral"    | :reef      | 760
-  brain           | "Brain"    | :cortex    | 600
-  lettuce         | "Lettuce"  | :lettuce   | 560
-  heart           | "Heart"    | :ember     | 520
-  tiles           | "Tiles"    | :cyanotype | 440
+pub table Starter | label: Str | ink: Ink   | stacking: Stacking | reach: Reach {
+  stroke          | "Stroke"   | :reef      | :relief            | 640
+  coral           | "Coral"    | :reef      | :terraces          | 760
+  brain           | "Brain"    | :cortex    | :relief            | 600
+  lettuce         | "Lettuce"  | :lettuce   | :relief            | 560
+  heart           | "Heart"    | :ember     | :terraces          | 520
+  tiles           | "Tiles"    | :cyanotype | :terraces          | 440
 }
 
 pub fn Starter.outlines(self) -> List<Outline> {

@@ -1,39 +1,53 @@
 // The sheet that's being worked on, and every change that can be made to it.
 import extra/undo
+import ./artwork { Artwork }
 import ./forces { Reach }
 import ./garden { Brush, Garden, Sweep }
 import ./outline { Outline }
 import ./starters { Starter }
 
-pub var garden = Starter.stroke.garden(new_seed())
+// The page opens with this much growth already done, so that there's something to see.
+const opening_steps = 1000
+
+pub var artwork = opening()
 pub var is_paused = false
-pub var history = undo.History<Garden>.new(max_steps: 30)
+pub var history = undo.History<Artwork>.new(max_steps: 30)
 
-// Goes up whenever the sheet changes, so that the canvas knows to paint it again.
+// These counts tell the canvas what to paint again, which is far quicker than comparing sheets.
+// `revision` goes up at any change, and `sheets_shown` when the earlier layers no longer apply.
 pub var revision = 0
+pub var layers_kept = 0
+pub var sheets_shown = 0
 
-pub live line_count = @garden.drawing.lines.count(line => line.role == :living)
-pub live can_grow = @line_count > 0 and not @garden.is_full()
+pub live is_blank = @artwork.garden.drawing.lines.is_empty()
+pub live line_count = @artwork.garden.drawing.lines.count(line => line.role == :living)
+pub live can_grow = @line_count > 0 and not @artwork.garden.is_full()
 pub live is_growing = @can_grow and not @is_paused
 
 fn new_seed() -> Int { Random.below(1_000_000) }
 
+fn opening() -> Artwork {
+  var first = Artwork { garden: Starter.stroke.garden(new_seed()) }
+  for _ in 0..opening_steps { _ = first.step() }
+  first
+}
+
 pub fn step() {
-  @garden.step()
+  if @artwork.step() { @layers_kept += 1 }
   @revision += 1
 }
 
 // Growing is a step that can be undone, which winds the lines back to how they were.
 pub fn toggle_growth() {
   if not @can_grow { return }
-  if @is_paused { @history.record(@garden) }
+  if @is_paused { @history.record(@artwork) }
   @is_paused = not @is_paused
 }
 
 // Returns false if the outline would touch itself or a line that's there.
 pub fn plant(outline: Outline) -> Bool {
-  before = @garden
-  if not @garden.plant(outline) { return false }
+  before = @artwork
+  if not @artwork.garden.plant(outline) { return false }
   @history.record(before)
   @revision += 1
   true
@@ -42,46 +56,44 @@ pub fn plant(outline: Outline) -> Bool {
 // Returns false if it changed nothing. A whole drag is one step for Undo, so only its first change
 // should say `is_new_step`.
 pub fn brush(kind: Brush, sweep: Sweep, is_new_step: Bool) -> Bool {
-  before = @garden
-  if not @garden.brush(kind, sweep) { return false }
+  before = @artwork
+  if not @artwork.garden.brush(kind, sweep) { return false }
   if is_new_step { @history.record(before) }
   @revision += 1
   true
 }
 
 pub fn erase(line: Size) {
-  @history.record(@garden)
-  @garden.erase(line)
-  @revision += 1
+  @history.record(@artwork)
+  @artwork.erase(line)
+  show_sheet(@is_paused)
 }
 
 pub fn set_reach(reach: Reach) {
-  @garden.set_reach(reach)
+  @artwork.garden.set_reach(reach)
   @revision += 1
 }
 
-pub fn start_from(starter: Starter) {
-  if not @garden.drawing.lines.is_empty() { @history.record(@garden) }
-  @garden = starter.garden(new_seed())
-  @is_paused = false
-  @revision += 1
-}
+pub fn start_from(starter: Starter) { start_over(starter.garden(new_seed())) }
+pub fn clear() { start_over(Garden(new_seed(), @artwork.garden.reach)) }
 
-pub fn clear() {
-  if not @garden.drawing.lines.is_empty() { @history.record(@garden) }
-  @garden = Garden(new_seed(), @garden.reach)
-  show_paused()
+// A blank sheet is paused, so that there's time to draw on it.
+fn start_over(take garden: Garden) {
+  if not @is_blank { @history.record(@artwork) }
+  @artwork = Artwork { garden }
+  show_sheet(@is_blank)
 }
 
 pub fn step_back() {
-  if @history.undo(edit @garden) { show_paused() }
+  if @history.undo(edit @artwork) { show_sheet(true) }
 }
 
 pub fn step_forward() {
-  if @history.redo(edit @garden) { show_paused() }
+  if @history.redo(edit @artwork) { show_sheet(true) }
 }
 
-fn show_paused() {
-  @is_paused = true
+fn show_sheet(is_paused: Bool) {
+  @is_paused = is_paused
   @revision += 1
+  @sheets_shown += 1
 }

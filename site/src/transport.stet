@@ -4,15 +4,15 @@ import ./geometry { units_per_mm }
 import ./hand
 import ./studio
 
-live length_mm = studio.garden.drawing.outlines().sum(outline => {
+live length_mm = studio.artwork.garden.drawing.outlines().sum(outline => {
   if outline.role == :living { outline.length() / F64(units_per_mm) } else { 0.0 }
 })
 
-live status = if studio.garden.drawing.lines.is_empty() {
+live status = if studio.is_blank {
   "Drag on the sheet to draw a parcel."
 } else if studio.line_count == 0 {
   "Now put a short line inside it."
-} else if studio.garden.is_full() {
+} else if studio.artwork.garden.is_full() {
   "Fully grown. Every stretch is crowded or fixed."
 } else if studio.is_growing {
   "Growing wherever there's room."
