@@ -83,6 +83,9 @@ html, body { background: light-dark(#f4f0e9, #141211) }
 .swatches button[aria-pressed="true"] { box-shadow: 0 0 0 2px var(--background), 0 0 0 4px var(--foreground) }
 .swatches span { width: 1.15rem; height: 1.15rem; border: 2px solid; border-radius: 50% }
 
+.saves { display: grid; grid-template-columns: 1fr 1fr; gap: 0.4rem }
+.saves button { height: 2.4rem; padding-inline: 0.4rem }
+
 .transport { display: flex; align-items: center; gap: 0.5rem; min-height: 3rem; margin-top: 0.9rem }
 .transport .grow { flex: none; width: 6.75rem; height: 2.6rem; font-size: 1.05rem }
 #status { flex: 1; margin: 0; line-height: 1.3; color: var(--muted-foreground) }

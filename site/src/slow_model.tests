@@ -73,3 +73,15 @@ pub fn is_inside(point: Point, corners: [Point]) -> Bool {
 
   crossings % 2 == 1
 }
+
+// Reads back the paths of a file that was saved for a plotter.
+pub fn paths_in_svg(file: Str) -> List<Path> {
+  file.split_text("d='M").list()[1..].map(rest => {
+    (corners, _) = rest.cut('\'')
+    points = corners.replace("Z", "").words().list().map(corner => {
+      (x, y) = corner.cut(',')
+      Point { x: x.to_int() else panic("no x"), y: (y else "").to_int() else panic("no y") }
+    })
+    Path { points, is_closed: corners.ends_with("Z") }
+  })
+}

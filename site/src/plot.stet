@@ -1,0 +1,56 @@
+// The finished lines as an SVG file for a pen plotter, with one unbroken path for each.
+import markup
+import ./drawing { Drawing }
+import ./geometry { Point, sheet_mm, sheet_size }
+import ./outline { Outline, following, never_cross }
+import ./vector { Vector }
+
+// The drawing's lines with their corners rounded off. Each extra point goes through the same check
+// as growth does, so smoothing can't make them cross.
+pub fn smoothed(drawing: Drawing) -> List<Outline> {
+  claim never_cross(result)
+  claim result.size == drawing.lines.size
+  claim every i, line in drawing.lines {
+    result[i].is_closed == line.is_closed and result[i].role == line.role
+  }
+
+  var finer = drawing
+  for line, outline in drawing.outlines() {
+    if outline.role == :wall { continue }
+    for position in reverse 0..outline.segment_count() {
+      finer.set_fixed(line, position, false)
+      _ = finer.insert(line, position, curved_middle(outline, position))
+    }
+  }
+
+  finer.outlines()
+}
+
+// The middle of a segment, on the cubic curve that also goes through the points on either side.
+fn curved_middle(outline: Outline, position: Size) -> Point {
+  count = outline.points.size
+  next = following(position, count, outline.is_closed)
+  before = if position > 0 { position - 1 } else if outline.is_closed { count - 1 } else { 0 }
+  after = following(next, count, outline.is_closed)
+  inner = Vector.of(outline.points[position]) + Vector.of(outline.points[next])
+  outer = Vector.of(outline.points[before]) + Vector.of(outline.points[after])
+  ((inner * 9.0 - outer) * (1.0 / 16.0)).nearest_point()
+}
+
+// Walls and lines are separate Inkscape layers, which plotting software can give different pens.
+pub fn svg(drawing: Drawing, with_walls: Bool) -> Text {
+  outlines = smoothed(drawing)
+  walls = outlines.filter(outline => with_walls and outline.role == :wall).map(path)
+  lines = outlines.filter(outline => outline.role == :living).map(path)
+  file: Html = """
+    <svg xmlns="http://www.w3.org/2000/svg" xmlns:inkscape="http://www.inkscape.org/namespaces/inkscape"
+      width="{sheet_mm}mm" height="{sheet_mm}mm" viewBox="0 0 {sheet_size} {sheet_size}"
+      fill="none" stroke="black" stroke-width="40" stroke-linecap="round" stroke-linejoin="round">
+    <g inkscape:groupmode="layer" inkscape:label="1 lines">{lines}</g>
+    <g inkscape:groupmode="layer" inkscape:label="2 walls">{walls}</g>
+    </svg>
+    """
+  file.text()
+}
+
+fn path(outline: Outline) -> Html { "<path d='{outline.path_data()}'/>" }
