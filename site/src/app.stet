@@ -1,5 +1,6 @@
 import widgets/toasts
 import widgets/tooltips
+import ./autosave
 import ./controls { Controls }
 import ./easel { Easel }
 import ./hand

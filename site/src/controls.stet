@@ -101,11 +101,18 @@ view SaveButtons() {
   <fieldset disabled={studio.line_count == 0}>
     <legend>"Save"</legend>
     <div class="saves">
-      <button data-tip="The bare line at 200 × 200 mm, one pen stroke for each" on.click={downloads.save_plot()}>
+      <button
+        data-tip="The bare line at 200 × 200 mm, one pen stroke for each"
+        on.click={downloads.save_plot()}
+      >
         <Icon name={icons.pen_tool}/>
         "Plotter SVG"
       </button>
-      <button data-tip="The picture in color, 3,600 pixels across" disabled={downloads.save_picture.running} on.click={downloads.save_picture()}>
+      <button
+        data-tip="The picture in color, 3,600 pixels across"
+        disabled={downloads.save_picture.running}
+        on.click={downloads.save_picture()}
+      >
         <Icon name={icons.printer}/>
         "Print PNG"
       </button>

@@ -10,7 +10,13 @@ import ./vector { Vector }
 pub const brush_radius = 1000.0
 const eraser_radius = 400.0
 
-pub var tool = Tool.feed
+pub var tool: Tool = if studio.is_blank {
+  :box
+} else if studio.line_count == 0 {
+  :line
+} else {
+  :feed
+}
 
 // Where the pointer is, if it's over the sheet.
 pub var hover: Vector? = none

@@ -9,13 +9,14 @@ with test_tabs
 const refusal = "Lines never cross or touch. Draw it in a clear space, or start a blank sheet."
 
 test "the page leads from a blank sheet to a parcel, a line and a full parcel" {
-  tab = open_blank_sheet()
-  expect status(tab) == "Drag on the sheet to draw a parcel." and tab.is_disabled("Grow")
+  tab = open_tab("/")
+  tab.click("Blank sheet")
+  expect status(tab) == "Draw a parcel with Box, Oval or Freehand." and tab.is_disabled("Grow")
   expect tally(tab) == "0 mm in 0 lines"
 
   begin_drag(tab, [(20.0, 30.0), (60.0, 70.0)])
   tab.pointer_up()
-  expect status(tab) == "Now put a short line inside it." and tab.is_disabled("Grow")
+  expect status(tab) == "Now put a short Line or a Ring inside it." and tab.is_disabled("Grow")
   expect not is_bare(tab, 20.0, 50.0) and not is_bare(tab, 40.0, 70.0) and is_bare(tab, 40.0, 50.0)
 
   begin_drag(tab, [(30.0, 42.0), (42.0, 58.0)])
@@ -55,9 +56,10 @@ test "a line that crosses itself is refused, and so is a parcel across a line" {
 
 test "a click with a parcel tool says to drag" {
   tab = open_blank_sheet()
-  use_tool(tab, "Box", [(50.0, 50.0)])
+  begin_drag(tab, [(50.0, 50.0)])
+  tab.pointer_up()
   expect tab.is_visible("Drag out a larger parcel, so that a line has room in it.")
-  expect status(tab) == "Drag on the sheet to draw a parcel."
+  expect status(tab) == "Draw a parcel with Box, Oval or Freehand."
 }
 
 test "Escape drops the shape that's being drawn" {
@@ -65,7 +67,8 @@ test "Escape drops the shape that's being drawn" {
   begin_drag(tab, [(20.0, 20.0), (60.0, 60.0)])
   tab.press("escape")
   tab.pointer_up()
-  expect status(tab) == "Drag on the sheet to draw a parcel." and tab.count(css(".draft")) == 0
+  expect status(tab) == "Draw a parcel with Box, Oval or Freehand."
+    and tab.count(css(".draft")) == 0
 }
 
 test "a second finger is ignored, and a canceled touch plants nothing" {
@@ -106,7 +109,7 @@ test "Undo winds back growth and then each shape, and Redo brings them back" {
   tab.click("Undo")
   expect tally(tab) == "20 mm in 1 line" and tab.is_enabled("Grow")
   tab.click("Undo")
-  expect status(tab) == "Now put a short line inside it." and is_bare(tab, 40.0, 40.0)
+  expect status(tab) == "Now put a short Line or a Ring inside it." and is_bare(tab, 40.0, 40.0)
   tab.click("Redo")
   tab.click("Redo")
   expect tally(tab) == grown and tab.is_disabled("Redo")

@@ -1,5 +1,6 @@
 // The sets of colors that a picture can be painted in.
 import colors { Color }
+import json { Json }
 
 // A line is `old` where it stopped growing long ago, and `young` where it has just had room. A loop
 // is filled with `body`, and layers run from that down to `deep` or up to `peak`.
@@ -12,6 +13,8 @@ pub table Ink | label: Str | paper: Hex | wall: Hex | deep: Hex | body: Hex | pe
   cyanotype | "Cyanotype" | 0x123c78 | 0x7fa4d6 | 0x0a2148 | 0x4d8fd6 | 0xf0f8ff | 0xbcdcff | 0xffffff
   pen       | "Pen"       | 0xffffff | 0x171717 | 0x8a8a8a | 0xd4d4d4 | 0xffffff | 0x171717 | 0x171717
 }
+
+pub Ink is Json
 
 // A color that's written as 0xRRGGBB.
 pub type Hex = Int where 0 <= it <= 0xffffff

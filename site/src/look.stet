@@ -1,4 +1,5 @@
 // The choices that decide how a picture is painted.
+import json { Json }
 import ./inks { Ink }
 
 pub table Stacking | label: Str | hint: Str {
@@ -7,4 +8,7 @@ pub table Stacking | label: Str | hint: Str {
   terraces         | "Terraces" | "Earlier outlines pile up, with the first on top"
 }
 
+pub Stacking is Json
+
 pub data Look { ink: Ink = :reef, stacking: Stacking = :relief, shows_walls: Bool = true }
+pub Look is Json

@@ -1,8 +1,10 @@
 // A line as a plain list of points, which is the form that's painted, saved and plotted.
+import json { Json }
 import ./geometry { Point, Segment, are_apart, folds_back }
 import ./vector { distance }
 
 pub type Role = wall | living
+pub Role is Json
 
 pub data Outline { role: Role, is_closed: Bool, points: List<Point> }
 

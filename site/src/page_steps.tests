@@ -1,9 +1,11 @@
 // Steps and questions that the page tests share. Places are in millimeters on the sheet.
-import test_tabs { BrowserTab, TestColor, becomes_true, css, open_tab, wait }
+import test_tabs { BrowserTab, TestColor, becomes_true, css, open_blank_tab, wait }
 
+// Coming back to a blank sheet is much quicker than growing the opening and then clearing it.
 pub fn open_blank_sheet() -> BrowserTab {
-  tab = open_tab("/")
-  tab.click("Blank sheet")
+  tab = open_blank_tab()
+  tab.store(:local, "sheet", `{"look":{},"reach":640,"age":0,"strands":[],"layers":[]}`)
+  tab.visit("/")
   tab
 }
 

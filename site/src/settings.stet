@@ -1,11 +1,12 @@
 // How the sheet looks and how fast it grows. None of this changes what grows.
 import ./inks { Ink }
 import ./look { Look, Stacking }
+import ./shelf
 
 // Percent of the usual speed.
 pub type Speed = Int where 25 <= it <= 300
 
-pub var look = Look {}
+pub var look = shelf.last_kept?.look else Look {}
 pub var speed: Speed = 100
 
 pub fn set_ink(ink: Ink) { @look.ink = ink }

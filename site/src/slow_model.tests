@@ -82,6 +82,7 @@ pub fn paths_in_svg(file: Str) -> List<Path> {
       (x, y) = corner.cut(',')
       Point { x: x.to_int() else panic("no x"), y: (y else "").to_int() else panic("no y") }
     })
+
     Path { points, is_closed: corners.ends_with("Z") }
   })
 }

@@ -4,13 +4,19 @@ import ./artwork { Artwork }
 import ./forces { Reach }
 import ./garden { Brush, Garden, Sweep }
 import ./outline { Outline }
+import ./shelf
 import ./starters { Starter }
 
 // The page opens with this much growth already done, so that there's something to see.
 const opening_steps = 1000
 
-pub var artwork = opening()
-pub var is_paused = false
+var restored = shelf.last_kept?.artwork(new_seed())
+
+pub var artwork = @restored else opening()
+
+pub var is_paused =
+  @restored is not none or Window.matches_media("(prefers-reduced-motion: reduce)")
+
 pub var history = undo.History<Artwork>.new(max_steps: 30)
 
 // These counts tell the canvas what to paint again, which is far quicker than comparing sheets.
@@ -18,6 +24,9 @@ pub var history = undo.History<Artwork>.new(max_steps: 30)
 pub var revision = 0
 pub var layers_kept = 0
 pub var sheets_shown = 0
+
+// The opening isn't worth keeping until someone has done something to it.
+pub live is_users_own = @restored is not none or @history.can_undo() or @history.can_redo()
 
 pub live is_blank = @artwork.garden.drawing.lines.is_empty()
 pub live line_count = @artwork.garden.drawing.lines.count(line => line.role == :living)

@@ -9,9 +9,9 @@ live length_mm = studio.artwork.garden.drawing.outlines().sum(outline => {
 })
 
 live status = if studio.is_blank {
-  "Drag on the sheet to draw a parcel."
+  "Draw a parcel with Box, Oval or Freehand."
 } else if studio.line_count == 0 {
-  "Now put a short line inside it."
+  "Now put a short Line or a Ring inside it."
 } else if studio.artwork.garden.is_full() {
   "Fully grown. Every stretch is crowded or fixed."
 } else if studio.is_growing {

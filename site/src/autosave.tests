@@ -1,0 +1,68 @@
+import test_tabs { css, open_tab, wait }
+import ./page_steps {
+  color_at, grow_until_full, length_mm, open_small_parcel, status, tally, use_tool,
+}
+
+with test_tabs
+
+test "a reload brings back the sheet with its layers, colors and frost, and waits for Grow" {
+  tab = open_small_parcel()
+  use_tool(tab, "Fix", [(30.0, 40.0)])
+  tab.type("Fold width", "520")
+  tab.click("Ember colors")
+  grow_until_full(tab)
+  picture = List.filled_by(12, i => color_at(tab, 22.0 + 3.0 * F64(i), 40.5))
+  grown = tally(tab)
+
+  wait(2s)
+  tab.reload()
+  expect tally(tab) == grown and status(tab) == "Press Grow to let it grow."
+  expect tab.texts(css("#fold-width")) == ["3.9 mm"]
+  expect List.filled_by(12, i => color_at(tab, 22.0 + 3.0 * F64(i), 40.5)) == picture
+}
+
+test "leaving in the middle of growth keeps what had grown" {
+  tab = open_small_parcel()
+  tab.click("Grow")
+  wait(2s)
+  grown = length_mm(tab)
+  tab.reload()
+  expect grown > 30.0 and length_mm(tab).is_near(grown, 3.0)
+}
+
+test "someone who only watched sees the opening again" {
+  tab = open_tab("/")
+  tab.click("Pause")
+  wait(2s)
+  tab.reload()
+  expect status(tab) == "Growing wherever there's room." and tab.stored(:local, "sheet") is none
+}
+
+test "a tab that's left alone doesn't save over another's work" {
+  first = open_small_parcel()
+  wait(2s)
+  second = open_tab("/")
+  expect tally(second) == "20 mm in 1 line"
+  use_tool(second, "Line", [(100.0, 100.0), (130.0, 100.0)])
+  wait(2s)
+  first.reload()
+  expect tally(first) == "50 mm in 2 lines"
+}
+
+test "a sheet that's damaged, or whose lines cross, isn't opened" {
+  tab = open_small_parcel()
+  wait(2s)
+  kept = tab.stored(:local, "sheet") else panic("nothing was saved")
+  crossing = `{"look":{},"reach":600,"age":0,"layers":[],"strands":[{"outline":{"role":"living","is_closed":false,"xs":[0,90,90,0],"ys":[0,90,0,90]},"is_fixed":[false,false,false,false],"roomy_at":[0,0,0,0],"fed_until":[0,0,0,0]}]}`
+  tab.store(:local, "sheet", crossing.replace("[0,90,0,90]", "[0,0,90,90]"))
+  tab.reload()
+  expect tally(tab) == "3 mm in 1 line"
+
+  tab.store(
+    :local,
+    "sheet",
+    each(crossing, kept[..kept.size / 2], kept.replace(`"xs":[`, `"xs":[1,`)),
+  )
+  tab.reload()
+  expect status(tab) == "Growing wherever there's room." and length_mm(tab) > 300.0
+}
