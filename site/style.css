@@ -63,6 +63,7 @@ html, body { background: light-dark(#f4f0e9, #141211) }
 .panel button { background-color: var(--card); box-shadow: 0 0 0 1px var(--border) }
 .panel button:hover { box-shadow: 0 0 0 1px var(--muted-foreground) }
 
+.beginning { display: grid; grid-template-columns: 1fr auto; gap: 0.4rem }
 .tiles { display: grid; grid-template-columns: repeat(3, 1fr); gap: 0.4rem }
 .tiles button { flex-direction: column; gap: 0.3rem; height: auto; min-width: 0; padding: 0.6rem 0.2rem 0.45rem; font-size: 0.9rem }
 .tiles button svg { width: 1.4rem; height: 1.4rem }
@@ -91,3 +92,6 @@ html, body { background: light-dark(#f4f0e9, #141211) }
 #status { flex: 1; margin: 0; line-height: 1.3; color: var(--muted-foreground) }
 .tally { display: grid; margin: 0; text-align: end; line-height: 1.2; white-space: nowrap }
 .tally strong { font-size: 1.25rem; font-variant-numeric: tabular-nums }
+
+.help { width: min(36rem, 100vw - 2rem) }
+.help dl.shortcuts { display: grid; grid-template-columns: repeat(auto-fit, minmax(13rem, 1fr)); gap: 0 2rem }

@@ -3,13 +3,14 @@ import widgets/tooltips
 import ./autosave
 import ./controls { Controls }
 import ./easel { Easel }
-import ./hand
+import ./help { Help }
+import ./keys
 import ./pacing
 import ./toolbox { Toolbox }
 import ./transport { Transport }
 
 view Page() {
-  <div class="studio" on.keydown.escape={hand.cancel()}>
+  <div class="studio" on.keydown={keys.press(event)}>
     <header>
       <h1>"The Line That Keeps Growing"</h1>
       <p>
@@ -22,6 +23,7 @@ view Page() {
     </main>
     <Toolbox/>
     <Controls/>
+    if keys.shows_help { <Help/> }
     <toasts.ToastList/>
     <tooltips.Tooltips/>
   </div>

@@ -6,4 +6,4 @@ live kept = storage.slot<Keepsake?>("sheet", none)
 
 pub live last_kept = @kept.value
 
-pub fn keep(keepsake: Keepsake) { @kept.set(keepsake) }
+pub fn keep(take keepsake: Keepsake) { @kept.set(keepsake) }

@@ -2,6 +2,7 @@
 import icons { Icon }
 import ./gesture { Tool }
 import ./hand
+import ./keys
 
 table icon_of(tool: Tool) -> icons.Drawing {
   :box      => icons.square
@@ -17,7 +18,12 @@ table icon_of(tool: Tool) -> icons.Drawing {
 
 pub view Toolbox() {
   <section class="toolbox panel" aria-label="Tools">
-    <button on.click={hand.start_blank()}><Icon name={icons.file}/>"Blank sheet"</button>
+    <div class="beginning">
+      <button on.click={hand.start_blank()}><Icon name={icons.file}/>"Blank sheet"</button>
+      <button class="icon" aria-label="Help" data-tip="Help" on.click={keys.show_help(true)}>
+        <Icon name={icons.circle_question_mark}/>
+      </button>
+    </div>
     <ToolGroup title="1 · Draw a parcel" tools={[:box, :oval, :freehand]}/>
     <ToolGroup title="2 · Put a line in it" tools={[:line, :ring, :erase]}/>
     <ToolGroup title="3 · Tend it" tools={[:feed, :fix, :wash]}/>
@@ -30,7 +36,13 @@ view ToolGroup(title: Str, tools: [Tool]) {
     <legend>{title}</legend>
     <div class="tiles">
       for tool in tools {
-        <button aria-pressed={tool == hand.tool} on.click={hand.choose(tool)}>
+        <button
+          aria-pressed={tool == hand.tool}
+          aria-keyshortcuts={tool.key}
+          data-tip={tool.label}
+          data-tip-keys={tool.key.upper_ascii()}
+          on.click={hand.choose(tool)}
+        >
           <Icon name={icon_of(tool)}/>
           {tool.label}
         </button>

@@ -1,0 +1,25 @@
+import widgets/dialog
+import widgets/shortcuts
+import ./keys
+
+pub view Help() {
+  <dialog.Dialog class="help" aria-label="How it grows" on.close={keys.show_help(false)}>
+    <h2>"How it grows"</h2>
+    <p>
+      "New length is put in all along the line, while stretches that are near each other push apart. "
+      "With nowhere else to go, the line buckles, much as a brain or a lettuce leaf does."
+    </p>
+    <ul>
+      <li>"A step that would cross a line or a wall is rejected."</li>
+      <li>"Growth never changes the number of lines, or opens a ring."</li>
+      <li>
+        "Crowded stretches stop, and those with room carry on. The sheet's edge counts as a wall."
+      </li>
+      <li>
+        "Yellow marks what's being fed, and blue what's fixed. Neither shows in a saved file."
+      </li>
+    </ul>
+    <shortcuts.Sheet commands={keys.commands}/>
+    <footer><button class="primary" on.click={keys.show_help(false)}>"Close"</button></footer>
+  </dialog.Dialog>
+}
