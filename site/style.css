@@ -68,7 +68,7 @@ html, body { background: light-dark(#f4f0e9, #141211) }
 .tiles button { flex-direction: column; gap: 0.3rem; height: auto; min-width: 0; padding: 0.6rem 0.2rem 0.45rem; font-size: 0.9rem }
 .tiles button svg { width: 1.4rem; height: 1.4rem }
 .tiles button[aria-pressed="true"] { background-color: var(--foreground); color: var(--background) }
-.hint { min-height: 4.2em; line-height: 1.4; color: var(--muted-foreground) }
+.hint { min-height: 2.8em; line-height: 1.4; color: var(--muted-foreground) }
 .hint strong { color: var(--foreground) }
 
 .choices button { padding-block: 0.4rem }

@@ -1,4 +1,4 @@
-import test_tabs { BrowserTab, wait }
+import test_tabs { BrowserTab, css, wait }
 import ./page_steps {
   begin_drag, color_at, grow_until_full, is_bare, open_blank_sheet, open_small_parcel, status,
   tally, use_tool,
@@ -64,4 +64,16 @@ test "a fixing brush that's held still catches a line that grows into it" {
   tab.set_frame_rate(10)
   wait(15s)
   expect [44.0, 44.5, 45.0].any(y => [38.0, 40.0, 42.0].any(x => is_frosted(tab, x, y - 0.9)))
+}
+
+test "a brush is as wide as its slider says, and as the circle that follows the pointer" {
+  tab = open_long_line()
+  tab.click("Fix")
+  tab.type("Brush width", "50")
+  use_tool(tab, "Fix", [(100.0, 100.0)])
+  expect tab.texts(css("#brush-width")) == ["50 mm"] and tab.attribute(css(".brush"), "r") == "2500"
+  expect is_frosted(tab, 77.0, 100.0) and is_frosted(tab, 123.0, 100.0)
+  expect is_bare(tab, 72.0, 100.9) and is_bare(tab, 128.0, 100.9)
+  tab.hover("Box")
+  expect tab.count(css(".brush")) == 0
 }

@@ -1,14 +1,20 @@
 // The chosen tool, and what the pointer is doing with it.
 import widgets/toasts
 import ./garden { Sweep }
+import ./geometry { units_per_mm }
 import ./gesture { Gesture, Tool }
 import ./settings
 import ./starters { Starter }
 import ./studio
 import ./vector { Vector }
 
-pub const brush_radius = 1000.0
 const eraser_radius = 400.0
+
+// How wide a brush is, in millimeters.
+pub type BrushWidth = Int where 4 <= it <= 60
+
+pub var brush_width: BrushWidth = 20
+pub live brush_radius = F64(@brush_width * units_per_mm) / 2.0
 
 pub var tool: Tool = if studio.is_blank {
   :box
@@ -43,6 +49,8 @@ task keep_brushing {
 }
 
 pub fn choose(chosen: Tool) { @tool = chosen }
+
+pub fn set_brush_width(width: BrushWidth) { @brush_width = width }
 
 pub fn press(id: Int, place: Vector) {
   if @gesture is not none and id != @pointer { return }
@@ -80,7 +88,7 @@ pub fn cancel() { @gesture = none }
 
 fn brush_from(from: Vector) {
   current = @gesture else return
-  sweep = Sweep { from, to: current.tip, radius: brush_radius }
+  sweep = Sweep { from, to: current.tip, radius: @brush_radius }
   if studio.brush(current.tool.brush() else return, sweep, not @has_brushed) { @has_brushed = true }
 }
 

@@ -28,6 +28,7 @@ pub view Toolbox() {
     <ToolGroup title="2 · Put a line in it" tools={[:line, :ring, :erase]}/>
     <ToolGroup title="3 · Tend it" tools={[:feed, :fix, :wash]}/>
     <p class="hint"><strong>"{hand.tool.label}. "</strong>{hand.tool.hint}</p>
+    if hand.tool.brush() is not none { <BrushWidth/> }
   </section>
 }
 
@@ -49,4 +50,12 @@ view ToolGroup(title: Str, tools: [Tool]) {
       }
     </div>
   </fieldset>
+}
+
+view BrushWidth() {
+  <label class="slider">
+    <span>"Brush width"</span>
+    <output id="brush-width">"{hand.brush_width} mm"</output>
+    <input type="range" aria-label="Brush width" min="4" max="60" step="2" value={hand.brush_width} on.input={hand.set_brush_width(value)}/>
+  </label>
 }
