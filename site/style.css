@@ -95,3 +95,27 @@ html, body { background: light-dark(#f4f0e9, #141211) }
 
 .help { width: min(36rem, 100vw - 2rem) }
 .help dl.shortcuts { display: grid; grid-template-columns: repeat(auto-fit, minmax(13rem, 1fr)); gap: 0 2rem }
+
+/* On a tablet or a phone the sheet comes first, and the panels go below it. */
+@media (max-width: 1040px) {
+  .studio {
+    grid-template: "title title" "sheet sheet" "tools settings" / 1fr 1fr;
+    gap: 0.9rem var(--gutter);
+    max-width: max(34rem, min(46rem, 100dvh - 12rem));
+    margin-inline: auto;
+    padding: 0.9rem 0.9rem 2rem;
+  }
+
+  .studio > header h1 { font-size: 1.6rem }
+  .studio > header p { margin-top: 0.25rem }
+}
+
+@media (max-width: 560px) {
+  .studio { grid-template: "title" "sheet" "tools" "settings" / minmax(0, 1fr) }
+  .transport { flex-wrap: wrap; row-gap: 0.3rem }
+  .tally { margin-inline-start: auto }
+  #status { order: 1; flex-basis: 100% }
+  .toolbox { gap: 0.6rem }
+  .toolbox legend { margin-bottom: 0.25rem }
+  .toolbox .tiles button { flex-direction: row; gap: 0.4rem; height: 2.6rem; padding-block: 0 }
+}

@@ -1,5 +1,5 @@
-import test_tabs { open_tab, wait }
-import ./page_steps { length_mm, status, tally }
+import test_tabs { css, open_blank_tab, open_tab, wait }
+import ./page_steps { is_bare, length_mm, open_small_parcel, status, tally }
 
 with test_tabs
 
@@ -16,4 +16,37 @@ test "the page opens on a line that's growing, and Pause holds it" {
   tab.click("Grow")
   wait(500ms)
   expect length_mm(tab) > grown
+}
+
+test "the page fits a phone, a tablet and a laptop, with the sheet square and in view" {
+  (width, height) = each((360, 740), (820, 1180), (1100, 700), (1366, 768))
+  tab = open_small_parcel()
+  tab.resize(width, height)
+  (sheet, grow) = (tab.bounding_box(css("#sheet")), tab.bounding_box("Grow"))
+  expect not tab.overflows_horizontally(css("html"))
+  expect sheet.width > 320.0 and sheet.width.is_near(sheet.height, 1.0)
+  expect grow.y + grow.height <= F64(height)
+  expect not is_bare(tab, 40.0, 40.0) and is_bare(tab, 40.0, 43.0)
+}
+
+test "for someone who prefers less motion, the opening waits for Grow" {
+  tab = open_blank_tab()
+  tab.set_reduced_motion(true)
+  tab.visit("/")
+  expect status(tab) == "Press Grow to let it grow."
+}
+
+test "pressing things at random breaks nothing" {
+  set_time_limit(120s)
+  tab = open_small_parcel()
+  tab.set_frame_rate(4)
+  tab.run_random_steps(60)
+}
+
+test "on a phone, choosing a starter brings the sheet back into view" {
+  tab = open_small_parcel()
+  tab.resize(360, 640)
+  tab.click("Heart")
+  wait(1s)
+  expect tab.bounding_box(css("#sheet")).y > -1.0
 }

@@ -9,12 +9,18 @@ pub view Gallery() {
     <legend>"Ready to grow"</legend>
     <div class="tiles gallery">
       for starter in Starter.all {
-        <button on.click={hand.start_from(starter)}>
+        <button on.click={begin(starter)}>
           <Thumbnail starter={starter}/>{starter.label}
         </button>
       }
     </div>
   </fieldset>
+}
+
+// On a phone the sheet is a long way up from here.
+fn begin(starter: Starter) {
+  hand.start_from(starter)
+  Window.scroll_into_view("sheet")
 }
 
 view Thumbnail(starter: Starter) {
