@@ -162,3 +162,55 @@ test "erasing a line leaves the others just as they were, and gives them its roo
   grow_until_full(edit garden)
   expect points_of(garden, 1).size > kept[1].outline.points.size + 100 and not is_tangled(garden)
 }
+
+type Spot = Int where 12 <= it <= 38
+
+type Move =
+  | plant_stroke(Spot, Spot, Spot, Spot)
+  | plant_ring(Spot, Spot)
+  | plant_island(Spot, Spot)
+  | paint(Brush, Spot, Spot)
+  | set_reach(Reach)
+  | erase_last
+
+fn make(edit garden: Garden, move: Move) {
+  count = garden.drawing.lines.size
+  match move {
+    :plant_stroke(x1, y1, x2, y2) =>
+      _ = garden.plant(stroke(mm(F64(x1), F64(y1)), mm(F64(x2), F64(y2))))
+    :plant_ring(x, y) => _ = garden.plant(ring(mm(F64(x), F64(y))))
+    :plant_island(x, y) => _ = garden.plant(wall(shapes.circle(mm(F64(x), F64(y)), 190.0)))
+    :paint(brush, x, y) => _ = garden.brush(brush, dab(mm(F64(x), F64(y)), 600.0))
+    :set_reach(reach) => garden.set_reach(reach)
+    :erase_last => if count > 1 { garden.erase(count - 1) }
+  }
+}
+
+// For each line, the loops that it's inside. No line can change this without crossing another.
+fn nesting(garden: Garden) -> List<List<Bool>> {
+  outlines = garden.drawing.outlines()
+  outlines.map(inner => {
+    outlines.map(
+      outer => outer != inner and outer.is_closed and is_inside(inner.points[0], outer.points)
+    )
+  })
+}
+
+test "whatever is done to a parcel, no line crosses or changes sides, and growth ends" (
+  moves: [Move; 8],
+) {
+  set_time_limit(120s)
+  var garden = planted([wall(shapes.box(mm(10.0, 10.0), mm(40.0, 40.0)))])
+  for move in moves {
+    make(edit garden, move)
+    before = nesting(garden)
+    for _ in 0..60 { garden.step() }
+    expect nesting(garden) == before and not is_tangled(garden)
+  }
+
+  before = nesting(garden)
+  grow_until_full(edit garden)
+  expect nesting(garden) == before and not is_tangled(garden)
+  expect Garden.from_strands(garden.strands(), 1, garden.reach, garden.age)?.strands()
+    == garden.strands()
+}
