@@ -41,6 +41,7 @@ html, body { background: light-dark(#f4f0e9, #141211) }
 
 #sheet > * { position: absolute; inset: 0; width: 100%; height: 100% }
 
+.invitation { font: italic 900px var(--font-heading); text-anchor: middle }
 .brush { fill: rgb(128 128 128 / 0.15); stroke-width: 30 }
 .draft { fill: none; stroke-width: 60; stroke-linecap: round; stroke-linejoin: round }
 .draft.refused { stroke: #ff3b30; stroke-dasharray: 60 160 }

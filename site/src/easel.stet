@@ -20,6 +20,7 @@ pub view Easel() {
   >
     <canvas role="img" aria-label="The sheet" on.mount={await keep_painted(element)}></canvas>
     <svg viewBox="0 0 {sheet_size} {sheet_size}" aria-hidden="true">
+      if studio.is_blank and hand.tool.draws() and not hand.is_drawing { <Invitation/> }
       if hand.draft is some(outline) { <Draft outline={outline}/> }
       if hand.tool.brush() is not none and hand.hover is some(place) {
         <circle
@@ -36,6 +37,12 @@ pub view Easel() {
 
 fn place_of(event: PointerEvent) -> Vector {
   Vector { x: event.x / event.width, y: event.y / event.height } * F64(sheet_size)
+}
+
+view Invitation() {
+  <text class="invitation" x="50%" y="50%" fill="{color(settings.look.ink.wall)}">
+    "Drag here to draw"
+  </text>
 }
 
 // What would be planted if the pointer were let go now.

@@ -24,6 +24,8 @@ pub table Tool.brush(self) -> Brush? {
   else  => none
 }
 
+pub fn Tool.draws(self) -> Bool { self != :erase and @brush() is none }
+
 // The pointer has to travel this far to add to the path, which irons out a shaky hand.
 const shortest_leg = 120.0
 

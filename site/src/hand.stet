@@ -35,7 +35,7 @@ var pointer = 0
 // Whether this gesture's brush has changed anything yet.
 var has_brushed = false
 
-pub live is_drawing = @gesture is some(gesture) and gesture.tool.brush() is none
+pub live is_drawing = @gesture is some(gesture) and gesture.tool.draws()
 pub live draft = @gesture?.outline()
 
 // A line keeps moving under a brush that's held still.
@@ -71,11 +71,8 @@ pub fn release(id: Int, place: Vector) {
   if id != @pointer { return }
   move(id, place)
   finished = @gesture.take() else return
-  if finished.tool == :erase {
-    erase_at(place)
-  } else if finished.tool.brush() is none {
-    plant(finished)
-  }
+  if finished.tool == :erase { erase_at(place) }
+  if finished.tool.draws() { plant(finished) }
 }
 
 pub fn leave() { @hover = none }

@@ -12,9 +12,10 @@ test "the page leads from a blank sheet to a parcel, a line and a full parcel" {
   tab = open_tab("/")
   tab.click("Blank sheet")
   expect status(tab) == "Draw a parcel with Box, Oval or Freehand." and tab.is_disabled("Grow")
-  expect tally(tab) == "0 mm in 0 lines"
+  expect tally(tab) == "0 mm in 0 lines" and tab.count(css(".invitation")) == 1
 
   begin_drag(tab, [(20.0, 30.0), (60.0, 70.0)])
+  expect tab.count(css(".invitation")) == 0
   tab.pointer_up()
   expect status(tab) == "Now put a short Line or a Ring inside it." and tab.is_disabled("Grow")
   expect not is_bare(tab, 20.0, 50.0) and not is_bare(tab, 40.0, 70.0) and is_bare(tab, 40.0, 50.0)

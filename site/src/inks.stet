@@ -3,15 +3,16 @@ import colors { Color }
 import json { Json }
 
 // A line is `old` where it stopped growing long ago, and `young` where it has just had room. A loop
-// is filled with `body`, and layers run from that down to `deep` or up to `peak`.
-pub table Ink | label: Str | paper: Hex | wall: Hex | deep: Hex | body: Hex | peak: Hex | old: Hex
-    | young: Hex {
-  reef      | "Reef"      | 0x0c2733 | 0x4f8794 | 0x2a2352 | 0xe8604f | 0xffe6b8 | 0xff9d7a | 0xfff0d2
-  lettuce   | "Lettuce"   | 0xf6f2e0 | 0x9a9471 | 0x1d4a2c | 0x6fae3c | 0xf4f7b8 | 0x173d25 | 0x2f6b24
-  cortex    | "Cortex"    | 0x24101f | 0x8c5670 | 0x3f1234 | 0xcb4d7c | 0xffdcd6 | 0xf593ae | 0xffe3e1
-  ember     | "Ember"     | 0x15110f | 0x7a6450 | 0x3d0d0a | 0xdb4a1a | 0xffe27a | 0xffae3d | 0xfff3c4
-  cyanotype | "Cyanotype" | 0x123c78 | 0x7fa4d6 | 0x0a2148 | 0x4d8fd6 | 0xf0f8ff | 0xbcdcff | 0xffffff
-  pen       | "Pen"       | 0xffffff | 0x171717 | 0x8a8a8a | 0xd4d4d4 | 0xffffff | 0x171717 | 0x171717
+// is filled with `body`, and its layers run from that down to `deep` or up to `peak`. An open
+// line's layers run to `haze`, which it has to stand out against.
+pub table Ink | label: Str | paper: Hex | wall: Hex | old: Hex | young: Hex | body: Hex | deep: Hex
+    | peak: Hex | haze: Hex {
+  reef      | "Reef"      | 0x0c2733 | 0x4f8794 | 0xff9d7a | 0xfff0d2 | 0xe8604f | 0x2a2352 | 0xffe6b8 | 0x2a2352
+  lettuce   | "Lettuce"   | 0xf6f2e0 | 0x9a9471 | 0x173d25 | 0x2f6b24 | 0x6fae3c | 0x1d4a2c | 0xf4f7b8 | 0xe2ecb4
+  cortex    | "Cortex"    | 0x24101f | 0x8c5670 | 0xf593ae | 0xffe3e1 | 0xcb4d7c | 0x3f1234 | 0xffdcd6 | 0x3f1234
+  ember     | "Ember"     | 0x15110f | 0x7a6450 | 0xffae3d | 0xfff3c4 | 0xdb4a1a | 0x3d0d0a | 0xffe27a | 0x3d0d0a
+  cyanotype | "Cyanotype" | 0x123c78 | 0x7fa4d6 | 0xbcdcff | 0xffffff | 0x4d8fd6 | 0x0a2148 | 0xf0f8ff | 0x0a2148
+  pen       | "Pen"       | 0xffffff | 0x171717 | 0x171717 | 0x171717 | 0xbdbdbd | 0x555555 | 0xffffff | 0xf4f4f4
 }
 
 pub Ink is Json

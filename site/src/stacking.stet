@@ -35,11 +35,11 @@ pub fn coats_for(artwork: Artwork, stacking: Stacking, ink: Ink) -> List<Coat> {
 fn relief(layers: [Frozen<Layer>], reach: F64, ink: Ink) -> List<Coat> {
   List.filled_by(layers.size, index => {
     depth = F64(layers.size - index) / F64(relief_depth)
-    shade = blend(ink.body, ink.deep, 0.15 + 0.85 * depth.sqrt())
+    fade = 0.15 + 0.85 * depth.sqrt()
     Coat {
       layer: layers[index],
-      loop_color: shade,
-      line_color: shade,
+      loop_color: blend(ink.body, ink.deep, fade),
+      line_color: blend(ink.body, ink.haze, fade),
       width: reach * (0.22 + 0.22 * depth),
       offset: Vector { x: 0.3, y: 0.75 } * (reach * depth),
     }
@@ -53,7 +53,7 @@ fn terraces(layers: [Frozen<Layer>], reach: F64, ink: Ink) -> List<Coat> {
     Coat {
       layer: layers[layers.size - 1 - index],
       loop_color: blend(ink.body, ink.peak, height),
-      line_color: blend(ink.deep, ink.body, 0.85 * height),
+      line_color: blend(ink.haze, ink.body, 0.85 * height),
       width: reach * 0.95,
       has_shadow: true,
     }

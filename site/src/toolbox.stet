@@ -56,6 +56,14 @@ view BrushWidth() {
   <label class="slider">
     <span>"Brush width"</span>
     <output id="brush-width">"{hand.brush_width} mm"</output>
-    <input type="range" aria-label="Brush width" min="4" max="60" step="2" value={hand.brush_width} on.input={hand.set_brush_width(value)}/>
+    <input
+      type="range"
+      aria-label="Brush width"
+      min="4"
+      max="60"
+      step="2"
+      value={hand.brush_width}
+      on.input={hand.set_brush_width(value)}
+    />
   </label>
 }
