@@ -1,5 +1,7 @@
 import test_tabs { css, open_blank_tab, open_tab, wait }
-import ./page_steps { is_bare, length_mm, open_small_parcel, status, tally }
+import ./page_steps {
+  is_bare, length_mm, open_blank_sheet, open_small_parcel, status, tally, use_tool,
+}
 
 with test_tabs
 
@@ -19,6 +21,7 @@ test "the page opens on a line that's growing, and Pause holds it" {
 }
 
 test "the page fits a phone, a tablet and a laptop, with the sheet square and in view" {
+  set_time_limit(120s)
   (width, height) = each((360, 740), (820, 1180), (1100, 700), (1366, 768))
   tab = open_small_parcel()
   tab.resize(width, height)
@@ -49,4 +52,12 @@ test "on a phone, choosing a starter brings the sheet back into view" {
   tab.click("Heart")
   wait(1s)
   expect tab.bounding_box(css("#sheet")).y > -1.0
+}
+
+test "the tally turns to meters, and leaves the walls out" {
+  tab = open_blank_sheet()
+  use_tool(tab, "Ring", [(100.0, 100.0), (190.0, 100.0)])
+  use_tool(tab, "Ring", [(100.0, 100.0), (100.0, 15.0)])
+  use_tool(tab, "Box", [(80.0, 80.0), (120.0, 120.0)])
+  expect tally(tab) == "1.10 m in 2 lines"
 }

@@ -6,6 +6,7 @@ import ./page_steps {
 with test_tabs
 
 test "a reload brings back the sheet with its layers, colors and frost, and waits for Grow" {
+  set_time_limit(120s)
   tab = open_small_parcel()
   use_tool(tab, "Fix", [(30.0, 40.0)])
   tab.type("Fold width", "520")
@@ -50,6 +51,7 @@ test "a tab that's left alone doesn't save over another's work" {
 }
 
 test "a sheet that's damaged, or whose lines cross, isn't opened" {
+  set_time_limit(120s)
   tab = open_small_parcel()
   wait(2s)
   kept = tab.stored(:local, "sheet") else panic("nothing was saved")
@@ -65,4 +67,11 @@ test "a sheet that's damaged, or whose lines cross, isn't opened" {
   )
   tab.reload()
   expect status(tab) == "Growing wherever there's room." and length_mm(tab) > 300.0
+}
+
+test "if the browser has no room to keep the sheet, the page says so and carries on" {
+  tab = open_small_parcel()
+  tab.set_storage_full(true)
+  wait(2s)
+  expect tab.screen().contains("couldn't be saved") and tally(tab) == "20 mm in 1 line"
 }

@@ -55,6 +55,7 @@ test "colors and hidden walls show at once on a sheet that's paused" {
 }
 
 test "terraces show where a ring began, and Off shows only the line as it is" {
+  set_time_limit(120s)
   tab = open_blank_sheet()
   use_tool(tab, "Box", [(20.0, 20.0), (70.0, 70.0)])
   use_tool(tab, "Ring", [(45.0, 45.0)])

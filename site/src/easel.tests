@@ -1,4 +1,4 @@
-import test_tabs { BrowserTab, css, wait }
+import test_tabs { BrowserTab, TestColor, css, wait }
 import ./page_steps {
   begin_drag, color_at, grow_until_full, is_bare, open_blank_sheet, open_small_parcel, status,
   tally, use_tool,
@@ -76,4 +76,18 @@ test "a brush is as wide as its slider says, and as the circle that follows the 
   expect is_bare(tab, 72.0, 100.9) and is_bare(tab, 128.0, 100.9)
   tab.hover("Box")
   expect tab.count(css(".brush")) == 0
+}
+
+test "a line that has just had room is pale, and one that stopped long ago is darker" {
+  tab = open_small_parcel()
+  tab.click("Off")
+  use_tool(tab, "Fix", [(30.0, 40.0), (50.0, 40.0)])
+  use_tool(tab, "Ring", [(130.0, 130.0)])
+  tab.click("Grow")
+  wait(1s)
+  tab.click("Pause")
+  use_tool(tab, "Wash", [(30.0, 40.0), (50.0, 40.0)])
+  use_tool(tab, "Line", [(30.0, 150.0), (50.0, 150.0)])
+  expect color_at(tab, 40.0, 40.0) == TestColor { r: 0xff, g: 0x9d, b: 0x7a, a: 255 }
+  expect color_at(tab, 40.0, 150.0) == TestColor { r: 0xff, g: 0xf0, b: 0xd2, a: 255 }
 }
