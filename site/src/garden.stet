@@ -82,8 +82,6 @@ fn Garden.give_way(edit self) {
   claim has_only_grown(old @drawing, @drawing)
 
   for id in 0..@buds.size {
-    invariant has_only_grown(old @drawing, @drawing) and @buds.size == @drawing.mesh.nodes.size
-
     is_napping = @buds[id].still_steps >= nap_steps and (id + @age) % nap_steps != 0
     if is_napping or @drawing.is_fixed[id] { continue }
     feeling = feeling_at(@drawing.mesh, id, @reach)

@@ -72,11 +72,13 @@ proof fn meeting_is_between_ends(a: Segment, b: Segment, s: Int, t: Int, n: Int)
   require n > 0, 0 <= s <= n, 0 <= t <= n, meet_at(a, b, s, t, n)
   claim not is_left_or_above(a, b) and not is_to_one_side(a, b)
 
+  // The meeting place is in the box round each segment, so those boxes overlap.
   blend_is_between(a.start.x, a.end.x, s, n)
   blend_is_between(a.start.y, a.end.y, s, n)
   blend_is_between(b.start.x, b.end.x, t, n)
   blend_is_between(b.start.y, b.end.y, t, n)
-  prove not is_left_or_above(a, b)
+
+  // It's also on b's line, so a's ends can't both be on one side of that.
   prove side(b, a.start) * (n - s) + side(b, a.end) * s == 0
   blend_is_between(side(b, a.start), side(b, a.end), s, n)
 }
@@ -89,7 +91,4 @@ proof fn blend_is_between(from: Int, to: Int, s: Int, n: Int) {
 proof fn same_direction(ax: Int, ay: Int, bx: Int, by: Int, p: Int, q: Int) {
   require p > 0, q >= 0, ax * p == bx * q, ay * p == by * q
   claim (ax == 0 and ay == 0) or (ax * by == ay * bx and ax * bx + ay * by > 0)
-
-  prove (ax * by - ay * bx) * p == 0
-  prove (ax * bx + ay * by) * q == (ax * ax + ay * ay) * p
 }

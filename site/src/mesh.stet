@@ -74,6 +74,7 @@ pub fn Mesh.new() -> Mesh {
 
 // Whether there's a place for `wanted`, once the links from the `replaced` nodes have gone.
 fn Mesh.fits(self, wanted: Link, replaced: (Id, Id)) -> Bool {
+  claim never panics
   claim if result { has_good_length(wanted) }
   claim if result {
     every id in 0..@nodes.size {
@@ -178,8 +179,6 @@ pub fn Mesh.with_chain(self, points: [Point], is_closed: Bool) -> Mesh? {
   if not mesh.begin_chain(try points.first()) { return none }
   for i in 1..points.size {
     invariant mesh.nodes.size == first + i and keeps_links(@nodes, mesh.nodes)
-    invariant every done in 0..i { mesh.nodes[first + done].at == points[done] }
-    invariant every id in first..first + i { mesh.nodes[id].next == min(id + 1, first + i - 1) }
 
     if not mesh.insert_after(first + i - 1, points[i]) { return none }
   }
