@@ -11,6 +11,7 @@ test "a starter brings its own lines, colors and fold width, and Undo brings bac
   tab.click("Tiles")
   expect tally(tab).ends_with("in 9 lines") and status(tab) == "Growing wherever there's room."
   expect tab.texts(css("#fold-width")) == ["3.3 mm"]
+  expect tab.texts(css(".choices [aria-pressed=true]")) == ["Terraces"]
   expect color_at(tab, 2.0, 2.0) == TestColor { r: 0x12, g: 0x3c, b: 0x78, a: 255 }
   tab.click("Undo")
   expect tally(tab) == "20 mm in 1 line" and tab.texts(css("#fold-width")) == ["4.8 mm"]

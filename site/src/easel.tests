@@ -40,6 +40,9 @@ test "a drag of a brush is one step for Undo, and one that touches nothing is no
   tab = open_long_line()
   use_tool(tab, "Fix", [(50.0, 100.0), (80.0, 100.0), (110.0, 100.0)])
   use_tool(tab, "Fix", [(50.0, 20.0), (80.0, 20.0)])
+  use_tool(tab, "Fix", [(150.0, 100.0)])
+  tab.click("Undo")
+  expect is_bare(tab, 150.0, 100.9) and is_frosted(tab, 110.0, 100.0)
   tab.click("Undo")
   expect is_bare(tab, 50.0, 100.9) and is_bare(tab, 110.0, 100.9)
   expect tally(tab) == "120 mm in 1 line"
