@@ -25,7 +25,7 @@ Where the brief was silent:
 - A line doesn't need a parcel, since the edge of the sheet holds it in too.
 - A shape that would touch anything is refused whole, and not trimmed.
 - Food runs out after a few seconds of growth, and doesn't make a crowded stretch grow.
-- Lines never shrink, so widening the folds only affects what's still to grow.
+- Growth never takes a point away, so wider folds can't thin out a part that has already grown.
 - The sheet is kept in the browser and comes back paused, without its undo history. If two tabs are
   open, the one that was changed last is kept.
 
@@ -37,8 +37,8 @@ tests for crossing are exact. Unproved physics proposes each change, and a prove
 **Proved**
 - **Nothing crosses.** In any drawing that the code can make, no two segments of any lines or walls
   share a point, except where one carries on from the other. That includes a drawing that's loaded
-  from storage, and the smoothed outlines from which the SVG is written. The test for "share no
-  point" is itself proved against the geometry.
+  from storage, and the smoothed outlines from which the SVG is written. It's also proved that
+  segments which the code calls apart really have no point in common.
 - **A point never jumps over anything.** A move is rejected unless the straight way to its new place
   is clear of every other point, and of every segment but its own two.
 - **Growth keeps the lines.** A step never changes the number of lines, never opens a loop or closes
