@@ -2,7 +2,7 @@
 // them: by moving a node, and by putting a new node into a line.
 import ./geometry { Point }
 import ./grid { Id }
-import ./mesh { Mesh, is_way_clear }
+import ./mesh { Mesh, can_slide }
 import ./outline { Outline, Role, following, never_cross }
 
 // `ids` has the line's nodes, in order along it.
@@ -107,7 +107,7 @@ pub spec fn has_only_grown(before: Drawing, after: Drawing) -> Bool {
 pub fn Drawing.move(edit self, id: Id, to: Point) -> Bool {
   require id < @mesh.nodes.size
   claim has_only_grown(old self, self) and @mesh.nodes.size == old @mesh.nodes.size
-  claim if result { @at(id) == to and is_way_clear(old @mesh.nodes, id, to) }
+  claim if result { @at(id) == to and can_slide(old @mesh.nodes, id, to) }
   claim every other, node in old @mesh.nodes {
     @mesh.nodes[other].next == node.next and ((result and other == id) or @at(other) == node.at)
   }

@@ -40,3 +40,31 @@ test "a dot, an open wall and a loop of two points aren't lines" {
   expect not drawing.add(outline(:living, true, square[..2]))
   expect drawing.outlines().is_empty()
 }
+
+const diamond: List<(Int, Int)> = [(1000, 840), (1160, 1000), (1000, 1160), (840, 1000)]
+
+fn ring_beside(speck: [(Int, Int)]) -> Drawing {
+  var drawing = Drawing()
+  expect drawing.add(outline(:living, true, diamond))
+    and drawing.add(outline(:living, false, speck))
+  drawing
+}
+
+test "a move can't sweep either of its links over a tiny line" {
+  speck = each([(1030, 862), (1040, 873)], [(970, 862), (960, 873)])
+  var drawing = ring_beside(speck)
+  expect not drawing.move(0, Point { x: 1000, y: 820 })
+  expect drawing.move(0, Point { x: 1000, y: 835 })
+}
+
+test "a ring can't let a tiny line out by drawing back from it" {
+  var drawing = ring_beside([(1030, 878), (1040, 887)])
+  expect not drawing.move(0, Point { x: 1000, y: 860 })
+  expect drawing.move(0, Point { x: 1000, y: 845 })
+}
+
+test "a new node can't bend its link round a tiny line" {
+  var drawing = ring_beside([(1090, 920), (1094, 924)])
+  expect not drawing.insert(0, 0, Point { x: 1100, y: 900 })
+  expect drawing.insert(0, 0, Point { x: 1082, y: 918 })
+}

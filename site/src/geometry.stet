@@ -1,4 +1,4 @@
-// Places on the sheet, and exact tests for whether two straight pieces of line touch.
+// Places on the sheet, and exact tests for whether points, segments and triangles touch.
 //
 // Coordinates are whole numbers, so no test here depends on rounding.
 
@@ -11,6 +11,7 @@ pub type Coordinate = Int where 0 <= it <= sheet_size
 // y points down.
 pub data Point { x: Coordinate, y: Coordinate }
 pub data Segment { start: Point, end: Point }
+pub data Triangle { a: Point, b: Point, c: Point }
 
 // Which side of the segment's line the point is on, as a sign. It's 0 on the line itself.
 fn side(segment: Segment, point: Point) -> Int {
@@ -40,6 +41,26 @@ pub fn folds_back(segment: Segment, next: Point) -> Bool {
     and (start.x - end.x) * (next.x - end.x) + (start.y - end.y) * (next.y - end.y) > 0
 }
 
+// Whether a point is neither in a triangle nor on its edge. The triangle may be flat.
+pub fn is_outside(point: Point, triangle: Triangle) -> Bool {
+  Triangle { a, b, c } = triangle
+  is_beyond(point.x, a.x, b.x, c.x)
+    or is_beyond(point.y, a.y, b.y, c.y)
+    or have_both_signs(
+      side(Segment { start: a, end: b }, point),
+      side(Segment { start: b, end: c }, point),
+      side(Segment { start: c, end: a }, point),
+    )
+}
+
+fn is_beyond(value: Int, a: Int, b: Int, c: Int) -> Bool {
+  value < min(a, min(b, c)) or value > max(a, max(b, c))
+}
+
+fn have_both_signs(a: Int, b: Int, c: Int) -> Bool {
+  min(a, min(b, c)) < 0 and max(a, max(b, c)) > 0
+}
+
 // Whether going `s` parts in `n` along `a` leads to the same place as `t` parts along `b`.
 spec fn meet_at(a: Segment, b: Segment, s: Int, t: Int, n: Int) -> Bool {
   a.start.x * (n - s) + a.end.x * s == b.start.x * (n - t) + b.end.x * t
@@ -66,6 +87,29 @@ pub proof fn joints_meet_once(a: Segment, next: Point, s: Int, t: Int, n: Int) {
   (ax, ay) = (a.start.x - a.end.x, a.start.y - a.end.y)
   (bx, by) = (next.x - a.end.x, next.y - a.end.y)
   if s < n { same_direction(ax, ay, bx, by, n - s, t) }
+}
+
+// A triangle is made of the blends of its corners, and `is_outside` is false for all of those.
+pub proof fn blends_are_never_outside(point: Point, triangle: Triangle, r: Int, s: Int, t: Int) {
+  require r >= 0, s >= 0, t >= 0, r + s + t > 0
+  require point.x * (r + s + t) == triangle.a.x * r + triangle.b.x * s + triangle.c.x * t
+  require point.y * (r + s + t) == triangle.a.y * r + triangle.b.y * s + triangle.c.y * t
+  claim not is_outside(point, triangle)
+
+  Triangle { a, b, c } = triangle
+  blend_is_not_beyond(point.x, a.x, b.x, c.x, r, s, t)
+  blend_is_not_beyond(point.y, a.y, b.y, c.y, r, s, t)
+
+  // Each side and the point make a share of the whole triangle, so none has the opposite sign.
+  whole = side(Segment { start: a, end: b }, c)
+  prove side(Segment { start: a, end: b }, point) * (r + s + t) == whole * t
+  prove side(Segment { start: b, end: c }, point) * (r + s + t) == whole * r
+  prove side(Segment { start: c, end: a }, point) * (r + s + t) == whole * s
+}
+
+proof fn blend_is_not_beyond(value: Int, a: Int, b: Int, c: Int, r: Int, s: Int, t: Int) {
+  require r >= 0, s >= 0, t >= 0, r + s + t > 0, value * (r + s + t) == a * r + b * s + c * t
+  claim not is_beyond(value, a, b, c)
 }
 
 proof fn meeting_is_between_ends(a: Segment, b: Segment, s: Int, t: Int, n: Int) {

@@ -1,3 +1,5 @@
+import ./slow_model { is_covered }
+
 fn segment(x1: Coordinate, y1: Coordinate, x2: Coordinate, y2: Coordinate) -> Segment {
   Segment { start: Point { x: x1, y: y1 }, end: Point { x: x2, y: y2 } }
 }
@@ -49,4 +51,17 @@ test "segments are apart exactly when a search finds no common point" (
 ) {
   expect are_apart(segment(a.x1, a.y1, a.x2, a.y2), segment(b.x1, b.y1, b.x2, b.y2))
     == not meet_by_search(a, b)
+}
+
+test "a point is outside a triangle, even a flat one, exactly when the slow model says so" {
+  spots = List.filled_by(16, i => Point { x: i % 4, y: i / 4 })
+  for a in spots {
+    for b in spots {
+      for c in spots {
+        expect spots.all(
+          spot => is_outside(spot, Triangle { a, b, c }) != is_covered(spot, a, b, c)
+        )
+      }
+    }
+  }
 }

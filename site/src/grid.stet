@@ -1,5 +1,5 @@
 // An index of what's where on the sheet, so that finding neighbors doesn't mean trying everything.
-import ./geometry { Point, Segment, sheet_size }
+import ./geometry { Point, Segment, Triangle, sheet_size }
 
 const cell_size = 256
 const cells_across = sheet_size / cell_size + 1
@@ -22,6 +22,14 @@ pub fn Area.around(segment: Segment, margin: Margin) -> Area {
       x: min(max(start.x, end.x) + margin, sheet_size),
       y: min(max(start.y, end.y) + margin, sheet_size),
     },
+  }
+}
+
+pub fn Area.of(triangle: Triangle) -> Area {
+  Triangle { a, b, c } = triangle
+  Area {
+    low: Point { x: min(a.x, min(b.x, c.x)), y: min(a.y, min(b.y, c.y)) },
+    high: Point { x: max(a.x, max(b.x, c.x)), y: max(a.y, max(b.y, c.y)) },
   }
 }
 

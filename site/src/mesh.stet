@@ -2,7 +2,7 @@
 //
 // Every change is checked against the links nearby, and is refused if it would break that rule.
 // Walls and growing lines are all chains here, so the one rule covers both.
-import ./geometry { Point, Segment, are_apart, folds_back }
+import ./geometry { Point, Segment, Triangle, are_apart, folds_back, is_outside }
 import ./grid { Area, Grid, Id, max_ids }
 
 // No link reaches further than this across or down, which limits how far a check has to look.
@@ -89,6 +89,27 @@ fn Mesh.fits(self, wanted: Link, replaced: (Id, Id)) -> Bool {
     )
 }
 
+// Whether a link that's held at `pivot` can swing its other end from `id` to `to`, and pass over no
+// other node. A line that lay wholly in its way would change sides without ever being crossed.
+pub spec fn sweeps_no_node(nodes: [Node], pivot: Id, id: Id, to: Point) -> Bool {
+  pivot < nodes.size and id < nodes.size and every other, node in nodes {
+    other == pivot
+      or other == id
+      or is_outside(node.at, Triangle { a: nodes[pivot].at, b: nodes[id].at, c: to })
+  }
+}
+
+fn Mesh.can_swing(self, pivot: Id, id: Id, to: Point) -> Bool {
+  require pivot < @nodes.size, id < @nodes.size
+  claim if result { sweeps_no_node(@nodes, pivot, id, to) }
+
+  swept = Triangle { a: @nodes[pivot].at, b: @nodes[id].at, c: to }
+  @grid.all(
+    Area.of(swept),
+    other => other == pivot or other == id or is_outside(@nodes[other].at, swept),
+  )
+}
+
 // Begins a new chain with a single node.
 fn Mesh.begin_chain(edit self, at: Point) -> Bool {
   spec id = old @nodes.size
@@ -108,6 +129,7 @@ pub fn Mesh.insert_after(edit self, id: Id, at: Point) -> Bool {
   spec count = old @nodes.size
   claim if result { @nodes.size == count + 1 and @nodes[id].next == count }
   claim if result { @nodes[count].at == at }
+  claim if result { sweeps_no_node(old @nodes, (old @nodes)[id].next, id, at) }
   claim if result {
     @nodes[count].next == if (old @nodes)[id].next == id { count } else { (old @nodes)[id].next }
   }
@@ -129,9 +151,11 @@ pub fn Mesh.insert_after(edit self, id: Id, at: Point) -> Bool {
   }
 
   (before, after) = (new_link(id, @nodes[id].at, added, at), new_link(added, at, next, next_at))
-  if not (get_along(before, after) and @fits(before, (id, id)) and @fits(after, (id, id))) {
-    return false
-  }
+  is_allowed = get_along(before, after)
+    and @fits(before, (id, id))
+    and @fits(after, (id, id))
+    and @can_swing(@nodes[id].next, id, at)
+  if not is_allowed { return false }
 
   @nodes.push(Node { at, previous: id, next })
   @nodes[id].next = added
@@ -192,6 +216,13 @@ pub spec fn keeps_links(before: [Node], after: [Node]) -> Bool {
     and every id, node in before { after[id].at == node.at and after[id].next == node.next }
 }
 
+// Whether a node can slide to `to` with neither it nor its links passing over anything.
+pub spec fn can_slide(nodes: [Node], id: Id, to: Point) -> Bool {
+  is_way_clear(nodes, id, to)
+    and sweeps_no_node(nodes, nodes[id].previous, id, to)
+    and sweeps_no_node(nodes, nodes[id].next, id, to)
+}
+
 // Whether a node can travel straight to `to`, and touch no other node and no link but its own.
 pub spec fn is_way_clear(nodes: [Node], id: Id, to: Point) -> Bool {
   is_chained(nodes) and id < nodes.size and every other, node in nodes {
@@ -211,7 +242,7 @@ pub fn Mesh.move(edit self, id: Id, to: Point) -> Bool {
     @nodes == (old @nodes).with_item_at(id, Node { ..(old @nodes)[id], at: to })
   }
 
-  claim if result { is_way_clear(old @nodes, id, to) }
+  claim if result { can_slide(old @nodes, id, to) }
   claim result or identical(self, old self)
 
   (from, previous, next) = (@nodes[id].at, @nodes[id].previous, @nodes[id].next)
@@ -224,6 +255,8 @@ pub fn Mesh.move(edit self, id: Id, to: Point) -> Bool {
     and @fits(before, (previous, id))
     and @fits(after, (previous, id))
     and @fits(way, (previous, id))
+    and @can_swing(previous, id, to)
+    and @can_swing(next, id, to)
   if not is_allowed { return false }
 
   @nodes[id].at = to

@@ -1,5 +1,5 @@
 import random
-import ./slow_model { Path, edges_of, has_crossing, touch }
+import ./slow_model { Path, edges_of, has_crossing, is_covered, touch }
 
 fn points(pairs: [(Int, Int)]) -> List<Point> { pairs.map(((x, y)) => Point { x, y }) }
 
@@ -61,11 +61,23 @@ fn is_blocked(paths: [Path], path: Int, position: Int, to: Point) -> Bool {
   })
 }
 
+// Whether a segment that's held at `pivot` passes over a third point, as its other end moves.
+fn sweeps_a_point(paths: [Path], pivot: Point, from: Point, to: Point) -> Bool {
+  paths.any(path => {
+    path.points.any(
+      point => point != pivot and point != from and is_covered(point, pivot, from, to)
+    )
+  })
+}
+
 test "a change is refused exactly when the slow model refuses it" (seed: u8) {
   var rng = random.new(seed)
   var paths: List<Path> = [
     Path { points: points([(150, 150), (250, 150), (200, 250)]), is_closed: true },
     Path { points: points([(300, 300), (400, 350), (450, 450)]), is_closed: false },
+    // These are never changed, and are small enough for a link to sweep over.
+    Path { points: points([(310, 215), (313, 219)]), is_closed: false },
+    Path { points: points([(215, 365), (219, 368)]), is_closed: false },
   ]
   var ids: List<List<Id>> = [[0, 1, 2], [3, 4, 5]]
   var mesh = Mesh()
@@ -76,15 +88,21 @@ test "a change is refused exactly when the slow model refuses it" (seed: u8) {
   for _ in 0..150 {
     path = rng.below(2)
     (position, spot) = (rng.below(ids[path].size), any_spot(edit rng))
+    from = paths[path].points[position]
+    ahead = edges_of(paths).filter(edge => edge.start == from).map(edge => edge.end)
+    behind = edges_of(paths).filter(edge => edge.end == from).map(edge => edge.start)
     var wanted = paths
     if rng.chance(0.2) {
       wanted[path].points.insert(position + 1, spot)
-      expect mesh.insert_after(ids[path][position], spot) == is_allowed(wanted)
-      if not is_allowed(wanted) { continue }
+      is_free = is_allowed(wanted) and not ahead.any(end => sweeps_a_point(paths, end, from, spot))
+      expect mesh.insert_after(ids[path][position], spot) == is_free
+      if not is_free { continue }
       ids[path].insert(position + 1, mesh.nodes.size - 1)
     } else {
       wanted[path].points[position] = spot
-      is_free = is_allowed(wanted) and not is_blocked(paths, path, position, spot)
+      is_free = is_allowed(wanted)
+        and not is_blocked(paths, path, position, spot)
+        and not (behind + ahead).any(end => sweeps_a_point(paths, end, from, spot))
       expect mesh.move(ids[path][position], spot) == is_free
       if not is_free { continue }
     }

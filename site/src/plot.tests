@@ -1,6 +1,6 @@
 import ./garden { Garden, Sweep }
 import ./shapes
-import ./slow_model { Path, has_crossing, paths_in_svg }
+import ./slow_model { Path, has_crossing, is_inside, paths_in_svg }
 
 fn drawing_of(outlines: [Outline]) -> Drawing {
   var drawing = Drawing()
@@ -24,6 +24,12 @@ test "a side isn't smoothed if that would take it across a neighbor" {
   neighbor = Outline.stroke(points([(1090, 910), (1200, 800)]))
   ring = smoothed(drawing_of([Outline.ring(points(diamond)), neighbor]))[0]
   expect ring.points.size == 7 and not ring.points.has(Point { x: 1100, y: 900 })
+}
+
+test "a side isn't smoothed if that would take in a tiny line" {
+  speck = Outline.stroke(points([(1090, 920), (1094, 924)]))
+  ring = smoothed(drawing_of([Outline.ring(points(diamond)), speck]))[0]
+  expect ring.points.size == 7 and not is_inside(speck.points[0], ring.points)
 }
 
 test "the file has one uncrossed path for each line, fixed or not, and the walls if they're wanted" {
