@@ -1,4 +1,5 @@
 // A garden together with the outlines that it had on the way.
+import ./drawing { has_only_grown }
 import ./garden { Garden }
 import ./outline { Outline }
 
@@ -17,6 +18,8 @@ pub data Artwork { garden: Garden, layers: List<Frozen<Layer>> = [] }
 
 // Returns true if it kept a new layer.
 pub fn Artwork.step(edit self) -> Bool {
+  claim has_only_grown(old @garden.drawing, @garden.drawing)
+
   is_due = @is_layer_due()
   if is_due {
     if @layers.size >= most_layers { _ = @layers.remove(0) }

@@ -5,6 +5,8 @@ import ./grid { Id }
 import ./mesh { Mesh, can_slide }
 import ./outline { Outline, Role, following, never_cross }
 
+part proofs/drawing
+
 // `ids` has the line's nodes, in order along it.
 pub data Line { role: Role, is_closed: Bool, ids: List<Id> }
 
@@ -84,24 +86,35 @@ pub fn Drawing.set_fixed(edit self, line: Size, position: Size, is_fixed: Bool) 
   if @lines[line].role == :living { @is_fixed[@lines[line].ids[position]] = is_fixed }
 }
 
-// What growth leaves alone. There are as many lines as before, each loop is still a loop, and
-// whatever was fixed is still fixed, is in the same place and has had nothing put after it.
+// What growth leaves alone.
 pub spec fn has_only_grown(before: Drawing, after: Drawing) -> Bool {
+  keeps_lines(before, after) and keeps_fixed(before, after)
+}
+
+// There are as many lines as before, and each loop is still a loop. Without its new nodes, which
+// take the later ids, a line has just the nodes that it had, in order. A wall has no new ones.
+pub spec fn keeps_lines(before: Drawing, after: Drawing) -> Bool {
   after.lines.size == before.lines.size
     and after.mesh.nodes.size >= before.mesh.nodes.size
-    and (every index, line in before.lines {
+    and every index, line in before.lines {
       after.lines[index].role == line.role
         and after.lines[index].is_closed == line.is_closed
-        and after.lines[index].ids.size >= line.ids.size
+        and ids_below(after.lines[index].ids, before.mesh.nodes.size) == line.ids
         and (line.role == :living or after.lines[index].ids == line.ids)
-    })
-    and every id, node in before.mesh.nodes {
-      if before.is_fixed[id] {
-        after.is_fixed[id]
-          and after.mesh.nodes[id].at == node.at
-          and after.mesh.nodes[id].next == node.next
-      }
     }
+}
+
+pub spec fn ids_below(ids: [Id], limit: Int) -> [Id] { ids.filter(id => id < limit) }
+
+// Whatever was fixed is still fixed, is in the same place and has had nothing put after it.
+pub spec fn keeps_fixed(before: Drawing, after: Drawing) -> Bool {
+  after.mesh.nodes.size >= before.mesh.nodes.size and every id, node in before.mesh.nodes {
+    if before.is_fixed[id] {
+      after.is_fixed[id]
+        and after.mesh.nodes[id].at == node.at
+        and after.mesh.nodes[id].next == node.next
+    }
+  }
 }
 
 pub fn Drawing.move(edit self, id: Id, to: Point) -> Bool {
@@ -132,6 +145,7 @@ pub fn Drawing.insert(edit self, line: Size, position: Size, at: Point) -> Bool 
 
   earlier = @lines[line].ids[position]
   if @is_fixed[earlier] or not @mesh.insert_after(earlier, at) { return false }
+  proof new_id_is_left_out(@lines[line].ids, position + 1, @mesh.nodes.size - 1)
   @lines[line].ids.insert(position + 1, @mesh.nodes.size - 1)
   @is_fixed.push(false)
   true

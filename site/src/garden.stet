@@ -107,8 +107,12 @@ fn Garden.lengthen(edit self) {
 
   @quiet_steps += 1
   for line in 0..@drawing.lines.size {
+    invariant has_only_grown(old @drawing, @drawing)
+
     // Going backward, a new node doesn't shift the positions that are still to come.
     for position in reverse 0..@drawing.lines[line].ids.size {
+      invariant has_only_grown(old @drawing, @drawing)
+
       id = @drawing.lines[line].ids[position]
       if not @has_room(id) { continue }
       @quiet_steps = 0

@@ -26,7 +26,10 @@ pub fn touch(a: Point, b: Point, c: Point, d: Point) -> Bool {
 
 // Whether the point is in the triangle or on its edge.
 pub fn is_covered(point: Point, a: Point, b: Point, c: Point) -> Bool {
-  lies_on(point, a, b) or lies_on(point, b, c) or lies_on(point, c, a) or is_inside(point, [a, b, c])
+  lies_on(point, a, b)
+    or lies_on(point, b, c)
+    or lies_on(point, c, a)
+    or is_inside(point, [a, b, c])
 }
 
 // A segment of a path, with the positions of its two ends in that path.
