@@ -1,7 +1,8 @@
 // A garden together with the outlines that it had on the way.
 import ./drawing { has_only_grown }
-import ./garden { Garden }
+import ./garden { Garden, spares_crowded }
 import ./outline { Outline }
+import ./turns { never_jumps }
 
 const most_layers = 48
 
@@ -19,6 +20,8 @@ pub data Artwork { garden: Garden, layers: List<Frozen<Layer>> = [] }
 // Returns true if it kept a new layer.
 pub fn Artwork.step(edit self) -> Bool {
   claim has_only_grown(old @garden.drawing, @garden.drawing)
+  claim never_jumps((old @garden).nodes(), @garden.nodes())
+  claim spares_crowded(old @garden, @garden)
 
   is_due = @is_layer_due()
   if is_due {

@@ -4,6 +4,7 @@ import ./geometry { Point }
 import ./grid { Id }
 import ./mesh { Mesh, can_slide }
 import ./outline { Outline, Role, following, never_cross }
+import ./turns { bends_one }
 
 part proofs/drawing
 
@@ -139,6 +140,7 @@ pub fn Drawing.insert(edit self, line: Size, position: Size, at: Point) -> Bool 
     identical(self, old self)
   }
 
+  claim if (old @mesh.nodes)[id].next != id { bends_one(old @mesh.nodes, @mesh.nodes, id) }
   claim every other, node in old @mesh.nodes {
     @at(other) == node.at and (other == id or @mesh.nodes[other].next == node.next)
   }

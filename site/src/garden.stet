@@ -5,7 +5,11 @@ import ./drawing { Drawing, has_only_grown }
 import ./forces { Reach, feeling_at }
 import ./geometry { units_per_mm }
 import ./grid { Id }
+import ./mesh { Node }
 import ./outline { Outline }
+import ./turns {
+  at_turn, bends_one, bends_stand, has_only_bent, has_only_slid, never_jumps, slides_stand,
+}
 import ./vector { Vector, distance }
 
 part brushes
@@ -70,23 +74,53 @@ pub fn Garden.fold_mm(self) -> F64 { F64(@reach) * 0.75 / F64(units_per_mm) }
 
 pub fn Garden.is_full(self) -> Bool { @quiet_steps >= steps_to_settle }
 
+// No node that's now marked as crowded has had a new one put after it.
+pub spec fn spares_crowded(before: Garden, after: Garden) -> Bool {
+  before.buds.size <= after.buds.size and every id, node in before.drawing.mesh.nodes {
+    if after.buds[id].is_crowded { after.drawing.mesh.nodes[id].next == node.next }
+  }
+}
+
+pub spec fn Garden.nodes(self) -> [Node] { @drawing.mesh.nodes }
+
 pub fn Garden.step(edit self) {
   claim has_only_grown(old @drawing, @drawing)
+  claim never_jumps((old self).nodes(), @nodes())
+  claim spares_crowded(old self, self)
 
   @give_way()
+  spec moved = @nodes()
   @lengthen()
+  proof slides_stand((old self).nodes(), moved, @nodes(), moved.size)
   @age += 1
 }
 
 fn Garden.give_way(edit self) {
+  spec start = (old self).nodes()
   claim has_only_grown(old @drawing, @drawing)
+  claim @nodes().size == start.size
+  claim every id, node in start { @nodes()[id].next == node.next }
+  claim every id in 0..start.size { has_only_slid(start, @nodes(), id) }
 
   for id in 0..@buds.size {
+    invariant has_only_grown(old @drawing, @drawing)
+    invariant @nodes().size == start.size
+    invariant every other, node in start {
+      @nodes()[other].next == node.next
+        and @nodes()[other].previous == node.previous
+        and (other < id or @nodes()[other].at == node.at)
+    }
+
+    invariant every earlier in 0..id { has_only_slid(start, @nodes(), earlier) }
+
     is_napping = @buds[id].still_steps >= nap_steps and (id + @age) % nap_steps != 0
     if is_napping or @drawing.is_fixed[id] { continue }
     feeling = feeling_at(@drawing.mesh, id, @reach)
     target = Vector.of(@drawing.at(id)) + feeling.push.limited_to(longest_stride)
+    spec waiting = @nodes()
     has_moved = feeling.push.length() > weakest_push and @drawing.move(id, target.nearest_point())
+    proof slides_stand(start, waiting, @nodes(), id)
+    prove waiting == at_turn(start, @nodes(), id)
 
     edit bud = @buds[id]
     bud.is_crowded = feeling.is_crowded()
@@ -95,41 +129,84 @@ fn Garden.give_way(edit self) {
   }
 }
 
+// No node has moved or been judged afresh, and only the links with room have changed.
+spec fn has_only_divided(before: Garden, after: Garden) -> Bool {
+  spares_crowded(before, after) and every id, node in before.nodes() {
+    after.nodes()[id].at == node.at
+      and after.buds[id].is_crowded == before.buds[id].is_crowded
+      and has_only_bent(before.nodes(), after.nodes(), id)
+  }
+}
+
+// Whether a line's first `count` nodes and their links are as they were.
+spec fn is_undivided(before: Drawing, after: Drawing, line: Size, count: Size) -> Bool {
+  line < before.lines.size
+    and line < after.lines.size
+    and before.mesh.nodes.size <= after.mesh.nodes.size
+    and count <= before.lines[line].ids.size
+    and count <= after.lines[line].ids.size
+    and every position in 0..count {
+      id = before.lines[line].ids[position]
+      after.lines[line].ids[position] == id
+        and after.mesh.nodes[id].next == before.mesh.nodes[id].next
+    }
+}
+
 fn Garden.lengthen(edit self) {
   claim has_only_grown(old @drawing, @drawing)
-
-  // A crowded stretch doesn't grow.
-  claim every id, bud in old @buds {
-    if bud.is_crowded {
-      @drawing.mesh.nodes[id].next == (old @drawing).mesh.nodes[id].next
-    }
-  }
+  claim has_only_divided(old self, self)
 
   @quiet_steps += 1
   for line in 0..@drawing.lines.size {
-    invariant has_only_grown(old @drawing, @drawing)
+    invariant has_only_grown(old @drawing, @drawing) and has_only_divided(old self, self)
+    invariant every later in line..@drawing.lines.size {
+      is_undivided(old @drawing, @drawing, later, @drawing.lines[later].ids.size)
+    }
 
     // Going backward, a new node doesn't shift the positions that are still to come.
     for position in reverse 0..@drawing.lines[line].ids.size {
-      invariant has_only_grown(old @drawing, @drawing)
+      invariant has_only_grown(old @drawing, @drawing) and has_only_divided(old self, self)
+      invariant is_undivided(old @drawing, @drawing, line, position)
+      invariant every later in line + 1..@drawing.lines.size {
+        is_undivided(old @drawing, @drawing, later, @drawing.lines[later].ids.size)
+      }
 
       id = @drawing.lines[line].ids[position]
       if not @has_room(id) { continue }
       @quiet_steps = 0
       @buds[id].wait -= if @is_fed(id) { food_boost } else { 1 }
-      if @buds[id].wait <= 0 { @divide(line, position) }
+      spec waiting = self
+      if @buds[id].wait <= 0 {
+        @divide(line, position)
+        proof bends_stand((old self).nodes(), waiting.nodes(), @nodes(), id)
+      }
     }
   }
 }
 
 fn Garden.has_room(self, id: Id) -> Bool {
+  next = @drawing.mesh.nodes[id].next
   not @buds[id].is_crowded
     and not @drawing.is_fixed[id]
-    and distance(@drawing.at(id), @drawing.at(@drawing.mesh.nodes[id].next)) >= shortest_to_divide
+    and next != id
+    and distance(@drawing.at(id), @drawing.at(next)) >= shortest_to_divide
 }
 
 // The new node is a little off center, or else a straight line would never begin to buckle.
 fn Garden.divide(edit self, line: Size, position: Size) {
+  require line < @drawing.lines.size, position < @drawing.lines[line].ids.size
+  proved require @has_room(@drawing.lines[line].ids[position])
+  spec ids = (old @drawing).lines[line].ids
+  claim has_only_grown(old @drawing, @drawing)
+  claim bends_one((old self).nodes(), @nodes(), ids[position])
+  claim every id, bud in old @buds { @buds[id].is_crowded == bud.is_crowded }
+  claim every other, kept in old @drawing.lines {
+    other == line or @drawing.lines[other].ids == kept.ids
+  }
+
+  claim @drawing.lines[line].ids.size >= ids.size
+    and every earlier in 0..=position { @drawing.lines[line].ids[earlier] == ids[earlier] }
+
   id = @drawing.lines[line].ids[position]
   (start, end) = (@drawing.at(id), @drawing.at(@drawing.mesh.nodes[id].next))
   nudge = Vector { x: @rng.float() - 0.5, y: @rng.float() - 0.5 } * 10.0
