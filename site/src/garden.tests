@@ -99,6 +99,49 @@ test "a line with no parcel keeps clear of the edges of the sheet" {
   expect points.size > 100 and points.all(point => point.x > 100 and point.y > 100)
 }
 
+// How much company a node has, counted over every point on the sheet and with no grid.
+fn plain_company(points: [Point], id: Int, reach: F64) -> F64 {
+  (x, y) = (F64(points[id].x), F64(points[id].y))
+  of_points = points.sum(other => max(1.0 - distance(points[id], other) / reach, 0.0))
+  of_edges = [x, y, 20000.0 - x, 20000.0 - y].sum(gap => max(1.0 - gap / reach, 0.0))
+  of_points * 100.0 / reach + 0.8 * of_edges
+}
+
+test "a link divides only in a step in which a plain count finds that it has room" {
+  set_time_limit(120s)
+  (corner, reach) = each((mm(0.0, 0.0), 400), (mm(200.0, 200.0), 700))
+  inward = (mm(100.0, 100.0) - corner) * 0.01
+  var garden = planted([
+    wall(shapes.box(corner, corner + inward * 25.0)),
+    stroke(corner + inward * 3.0, corner + inward * 15.0),
+  ])
+  garden.set_reach(reach)
+
+  var divided = 0, crowded = 0
+  for _ in 0..900 {
+    before = garden
+    garden.step()
+
+    // The nodes move in turn, so each is judged among those that have moved before it.
+    var points = before.drawing.mesh.nodes.map(node => node.at)
+    for id, node in before.drawing.mesh.nodes {
+      if before.drawing.is_fixed[id] { continue }
+      has_room = plain_company(points, id, F64(reach)) <= 1.35
+      if garden.drawing.mesh.nodes[id].next != node.next {
+        expect has_room
+        divided += 1
+      }
+
+      is_napping = before.buds[id].still_steps >= nap_steps
+      if not is_napping { expect garden.buds[id].is_crowded != has_room }
+      if not has_room { crowded += 1 }
+      points[id] = garden.drawing.at(id)
+    }
+  }
+
+  expect divided > 20 and crowded > 1000
+}
+
 fn dab(center: Vector, radius: F64) -> Sweep { Sweep { from: center, to: center, radius } }
 
 test "a fed line outgrows its twin, until the food runs out" {
