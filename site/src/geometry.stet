@@ -14,7 +14,7 @@ pub data Segment { start: Point, end: Point }
 pub data Triangle { a: Point, b: Point, c: Point }
 
 // Which side of the segment's line the point is on, as a sign. It's 0 on the line itself.
-fn side(segment: Segment, point: Point) -> Int {
+pub fn side(segment: Segment, point: Point) -> Int {
   (start, end) = (segment.start, segment.end)
   (end.x - start.x) * (point.y - start.y) - (end.y - start.y) * (point.x - start.x)
 }
