@@ -1,9 +1,12 @@
 // The walls and the living lines on the sheet, and the only two ways in which growth can change
 // them: by moving a node, and by putting a new node into a line.
-import ./geometry { Point }
+import ./geometry { Point, Segment, are_apart }
 import ./grid { Id }
-import ./mesh { Mesh, can_slide }
+import ./mesh { Mesh, can_slide, link_from, get_along, sweeps_no_node }
 import ./outline { Outline, Role, following, never_cross }
+import ./sides {
+  bending_keeps_side, corner, is_bent_at, sliding_keeps_side, travel_keeps_side, winding,
+}
 import ./turns { bends_one }
 
 part proofs/drawing
@@ -47,6 +50,12 @@ pub fn Drawing.new() -> Drawing {
 
 pub fn Drawing.at(self, id: Id) -> Point { @mesh.nodes[id].at }
 
+pub spec fn Drawing.points(self, line: Size) -> [Point] {
+  require line < @lines.size
+
+  @lines[line].ids.map(id => @mesh.nodes[id].at)
+}
+
 pub fn Drawing.outlines(self) -> List<Outline> {
   claim never_cross(result)
   claim result.size == @lines.size
@@ -89,7 +98,7 @@ pub fn Drawing.set_fixed(edit self, line: Size, position: Size, is_fixed: Bool) 
 
 // What growth leaves alone.
 pub spec fn has_only_grown(before: Drawing, after: Drawing) -> Bool {
-  keeps_lines(before, after) and keeps_fixed(before, after)
+  keeps_lines(before, after) and keeps_fixed(before, after) and keeps_sides(before, after)
 }
 
 // There are as many lines as before, and each loop is still a loop. Without its new nodes, which
@@ -118,6 +127,39 @@ pub spec fn keeps_fixed(before: Drawing, after: Drawing) -> Bool {
   }
 }
 
+// Every line that was inside a wall or a loop still is, and every one that was outside still is.
+pub spec fn keeps_sides(before: Drawing, after: Drawing) -> Bool {
+  after.lines.size == before.lines.size and every ring in 0..before.lines.size {
+    every line in 0..before.lines.size {
+      if line != ring and before.lines[ring].is_closed {
+        after.winding_round(line, ring) == before.winding_round(line, ring)
+      }
+    }
+  }
+}
+
+// How often `ring` goes round the first point of `line`, which is 0 if that's outside it.
+pub spec fn Drawing.winding_round(self, line: Size, ring: Size) -> Int {
+  opaque
+
+  require line < @lines.size, ring < @lines.size
+
+  winding(@points(ring), @points(line)[0])
+}
+
+// The first point speaks for the whole of its line.
+pub proof fn a_line_is_all_on_one_side(drawing: Drawing, line: Size, ring: Size, position: Size) {
+  require line < drawing.lines.size, ring < drawing.lines.size, line != ring
+  require drawing.lines[ring].is_closed, position < drawing.lines[line].ids.size
+  claim winding(drawing.points(ring), drawing.points(line)[position])
+    == drawing.winding_round(line, ring)
+
+  if position > 0 {
+    a_line_is_all_on_one_side(drawing, line, ring, position - 1)
+    link_keeps_side(drawing, line, ring, position - 1)
+  }
+}
+
 pub fn Drawing.move(edit self, id: Id, to: Point) -> Bool {
   require id < @mesh.nodes.size
   claim has_only_grown(old self, self) and @mesh.nodes.size == old @mesh.nodes.size
@@ -126,7 +168,9 @@ pub fn Drawing.move(edit self, id: Id, to: Point) -> Bool {
     @mesh.nodes[other].next == node.next and ((result and other == id) or @at(other) == node.at)
   }
 
-  not @is_fixed[id] and @mesh.move(id, to)
+  if @is_fixed[id] or not @mesh.move(id, to) { return false }
+  proof move_keeps_sides(old self, self, id, to)
+  true
 }
 
 // Puts a new node at `at`, just after the one at `position`. It takes the next id.
@@ -150,5 +194,6 @@ pub fn Drawing.insert(edit self, line: Size, position: Size, at: Point) -> Bool 
   proof new_id_is_left_out(@lines[line].ids, position + 1, @mesh.nodes.size - 1)
   @lines[line].ids.insert(position + 1, @mesh.nodes.size - 1)
   @is_fixed.push(false)
+  proof insert_keeps_sides(old self, self, line, position, at)
   true
 }
