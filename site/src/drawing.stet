@@ -2,7 +2,7 @@
 // them: by moving a node, and by putting a new node into a line.
 import ./geometry { Point, Segment, are_apart }
 import ./grid { Id }
-import ./mesh { Mesh, can_slide, link_from, get_along, sweeps_no_node }
+import ./mesh { Mesh, Node, can_slide, link_from, get_along, sweeps_no_node }
 import ./outline { Outline, Role, following, never_cross }
 import ./sides {
   bending_keeps_side, corner, is_bent_at, sliding_keeps_side, travel_keeps_side, winding,
@@ -92,6 +92,7 @@ pub fn Drawing.add(edit self, outline: Outline) -> Bool {
 // Fixes or frees one node of a living line.
 pub fn Drawing.set_fixed(edit self, line: Size, position: Size, is_fixed: Bool) {
   claim identical(@mesh, old @mesh) and identical(@lines, old @lines)
+  claim keeps_lines(old self, self) and keeps_sides(old self, self)
 
   if @lines[line].role == :living { @is_fixed[@lines[line].ids[position]] = is_fixed }
 }
@@ -127,6 +128,11 @@ pub spec fn keeps_fixed(before: Drawing, after: Drawing) -> Bool {
   }
 }
 
+pub spec fn keeps_points(before: Drawing, after: Drawing) -> Bool {
+  after.mesh.nodes.size >= before.mesh.nodes.size
+    and every id, node in before.mesh.nodes { after.mesh.nodes[id].at == node.at }
+}
+
 // Every line that was inside a wall or a loop still is, and every one that was outside still is.
 pub spec fn keeps_sides(before: Drawing, after: Drawing) -> Bool {
   after.lines.size == before.lines.size and every ring in 0..before.lines.size {
@@ -149,8 +155,11 @@ pub spec fn Drawing.winding_round(self, line: Size, ring: Size) -> Int {
 
 // The first point speaks for the whole of its line.
 pub proof fn a_line_is_all_on_one_side(drawing: Drawing, line: Size, ring: Size, position: Size) {
+  about drawing.winding_round(line, ring), drawing.points(line)[position]
+
   require line < drawing.lines.size, ring < drawing.lines.size, line != ring
   require drawing.lines[ring].is_closed, position < drawing.lines[line].ids.size
+
   claim winding(drawing.points(ring), drawing.points(line)[position])
     == drawing.winding_round(line, ring)
 

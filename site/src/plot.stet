@@ -1,8 +1,9 @@
 // The finished lines as an SVG file for a pen plotter, with one unbroken path for each.
 import markup
-import ./drawing { Drawing }
+import ./drawing { Drawing, keeps_lines, keeps_points, keeps_sides, old_points_remain }
 import ./geometry { Point, sheet_mm, sheet_size }
 import ./outline { Outline, following, never_cross }
+import ./sides { winding }
 import ./vector { Vector }
 
 // The drawing's lines with their corners rounded off. Each extra point goes through the same check
@@ -14,16 +15,58 @@ pub fn smoothed(drawing: Drawing) -> List<Outline> {
     result[i].is_closed == line.is_closed and result[i].role == line.role
   }
 
+  // Without the points that it adds, each line is just as it was drawn. It adds none to a wall.
+  claim every i, line in drawing.lines {
+    result[i].points.filter(point => drawing.points(i).has(point)) == drawing.points(i)
+      and (line.role == :living or result[i].points == drawing.points(i))
+  }
+
+  // Every point is on the side of each wall and loop that its line was on.
+  claim every ring, line in drawing.lines {
+    every i, outline in result {
+      if line.is_closed and i != ring {
+        every point in outline.points {
+          winding(result[ring].points, point) == drawing.winding_round(i, ring)
+        }
+      }
+    }
+  }
+
+  finer = with_middles(drawing)
+  outlines = finer.outlines()
+  prove every i in 0..drawing.lines.size { outlines[i].points == finer.points(i) }
+  prove every i in 0..drawing.lines.size {
+    finer.points(i).filter(point => drawing.points(i).has(point)) == drawing.points(i)
+  } by {
+    old_points_remain(drawing, finer, i)
+  }
+
+  outlines
+}
+
+fn with_middles(drawing: Drawing) -> Drawing {
+  claim keeps_lines(drawing, result)
+    and keeps_sides(drawing, result)
+    and keeps_points(drawing, result)
+
   var finer = drawing
   for line, outline in drawing.outlines() {
+    invariant keeps_lines(drawing, finer)
+      and keeps_sides(drawing, finer)
+      and keeps_points(drawing, finer)
+
     if outline.role == :wall { continue }
     for position in reverse 0..outline.segment_count() {
+      invariant keeps_lines(drawing, finer)
+        and keeps_sides(drawing, finer)
+        and keeps_points(drawing, finer)
+
       finer.set_fixed(line, position, false)
       _ = finer.insert(line, position, curved_middle(outline, position))
     }
   }
 
-  finer.outlines()
+  finer
 }
 
 // The middle of a segment, on the cubic curve that also goes through the points on either side.

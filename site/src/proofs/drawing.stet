@@ -157,3 +157,38 @@ proof fn insert_keeps_side(
     bending_keeps_side(before.points(ring), after.points(ring), position, before.points(line)[0])
   }
 }
+
+// No new node is where an old one is, so a line's old points can be told by their places.
+pub proof fn old_points_remain(before: Drawing, after: Drawing, line: Size) {
+  require keeps_lines(before, after), keeps_points(before, after), line < before.lines.size
+
+  spec drawn = before.points(line)
+  claim after.points(line).filter(point => drawn.has(point)) == drawn
+
+  (ids, count) = (after.lines[line].ids, before.mesh.nodes.size)
+  prove every id in ids { drawn.has(after.mesh.nodes[id].at) == (id < count) } by {
+    prove every earlier in before.lines[line].ids {
+      earlier == id or after.mesh.nodes[earlier].at != after.mesh.nodes[id].at
+    } by {
+      nodes_have_own_places(after.mesh, earlier, id)
+    }
+
+    prove if id < count { before.lines[line].ids.has(id) }
+  }
+
+  places_of_ids_below(after.mesh.nodes, ids, count, drawn)
+  prove ids_below(ids, count).map(id => after.mesh.nodes[id].at) == drawn
+}
+
+proof fn nodes_have_own_places(mesh: Mesh, a: Id, b: Id) {
+  require a < mesh.nodes.size, b < mesh.nodes.size
+  claim a == b or mesh.nodes[a].at != mesh.nodes[b].at
+
+  prove a == b or get_along(link_from(mesh.nodes, a), link_from(mesh.nodes, b))
+}
+
+proof fn places_of_ids_below(nodes: [Node], ids: [Id], count: Int, drawn: [Point]) {
+  require every id in ids { id < nodes.size and drawn.has(nodes[id].at) == (id < count) }
+  claim ids.map(id => nodes[id].at).filter(point => drawn.has(point))
+    == ids_below(ids, count).map(id => nodes[id].at)
+}
