@@ -1,6 +1,6 @@
 // A garden together with the outlines that it had on the way.
 import ./drawing { has_only_grown }
-import ./garden { Garden, spares_crowded }
+import ./garden { Garden, lacks_only, spares_crowded }
 import ./outline { Outline }
 import ./turns { never_jumps }
 
@@ -51,6 +51,8 @@ fn thinned(outline: Outline) -> Outline {
 
 // Takes away a line, and its earlier outlines with it.
 pub fn Artwork.erase(edit self, line: Size) {
+  claim lacks_only(old @garden, @garden, line)
+
   lines = @garden.drawing.lines
   if lines[line].role == :living {
     place = lines[..line].count(earlier => earlier.role == :living)

@@ -2,7 +2,7 @@
 // them: by moving a node, and by putting a new node into a line.
 import ./geometry { Point, Segment, are_apart }
 import ./grid { Id }
-import ./mesh { Mesh, Node, can_slide, link_from, get_along, sweeps_no_node }
+import ./mesh { Mesh, Node, can_slide, keeps_links, link_from, get_along, sweeps_no_node }
 import ./outline { Outline, Role, following, never_cross }
 import ./sides {
   bending_keeps_side, corner, is_bent_at, sliding_keeps_side, travel_keeps_side, winding,
@@ -56,6 +56,14 @@ pub spec fn Drawing.points(self, line: Size) -> [Point] {
   @lines[line].ids.map(id => @mesh.nodes[id].at)
 }
 
+pub spec fn Drawing.has_outline(self, line: Size, outline: Outline) -> Bool {
+  line < @lines.size
+    and @lines[line].role == outline.role
+    and @lines[line].is_closed == outline.is_closed
+    and @lines[line].ids.size == outline.points.size
+    and every position, id in @lines[line].ids { @mesh.nodes[id].at == outline.points[position] }
+}
+
 pub fn Drawing.outlines(self) -> List<Outline> {
   claim never_cross(result)
   claim result.size == @lines.size
@@ -78,6 +86,10 @@ pub fn Drawing.has_place_for(self, outline: Outline) -> Bool {
 // Adds a line, unless it would touch itself or anything that's already there.
 pub fn Drawing.add(edit self, outline: Outline) -> Bool {
   claim if result { @lines.size == old @lines.size + 1 } else { identical(self, old self) }
+  claim if result { @has_outline(old @lines.size, outline) }
+  claim keeps_links(old @mesh.nodes, @mesh.nodes)
+  claim every index, line in old @lines { identical(@lines[index], line) }
+  claim every id, is_fixed in old @is_fixed { @is_fixed[id] == is_fixed }
 
   is_wall = outline.role == :wall
   if outline.points.size < 2 or (is_wall and not outline.is_closed) { return false }

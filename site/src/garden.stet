@@ -55,6 +55,14 @@ pub fn Garden.new(seed: Int, reach: Reach) -> Garden {
 
 // Returns false if the line would touch itself or another.
 pub fn Garden.plant(edit self, outline: Outline) -> Bool {
+  spec count = old @drawing.lines.size
+  claim result or identical(self, old self)
+  claim if result {
+    @drawing.lines.size == count + 1 and @drawing.has_outline(count, outline)
+  }
+
+  claim every line in 0..count { is_same_line(old self, line, self, line) }
+
   if not @drawing.add(outline) { return false }
   while @buds.size < @drawing.mesh.nodes.size {
     @buds.push(Bud { wait: new_wait(edit @rng), roomy_at: @age })
