@@ -1,13 +1,20 @@
 import widgets/toasts
 import widgets/tooltips
+import ./artwork { Artwork }
 import ./autosave
 import ./controls { Controls }
+import ./drawing { Drawing }
 import ./easel { Easel }
 import ./help { Help }
 import ./keys
 import ./pacing
+import ./plot { smoothed }
 import ./toolbox { Toolbox }
 import ./transport { Transport }
+
+// The page moves a point, or puts one into a line, only by way of functions that have the claims.
+claim never uses Drawing.move except [Artwork.step]
+claim never uses Drawing.insert except [Artwork.step, smoothed]
 
 view Page() {
   <div class="studio" on.keydown={keys.press(event)}>

@@ -3,7 +3,7 @@
 import json { Json }
 import ./artwork { Artwork, Layer }
 import ./forces { Reach }
-import ./garden { Garden, Mark, Strand }
+import ./garden { Garden, Mark, Strand, is_same_line }
 import ./geometry { Coordinate, Point }
 import ./look { Look }
 import ./outline { Outline, Role }
@@ -49,6 +49,21 @@ pub fn Keepsake.artwork(self, seed: Int) -> Artwork? {
   Artwork {
     garden: try Garden.from_strands(@strands.map(unpack_strand), seed, @reach, @age),
     layers: @layers.map(outlines => Frozen.of(Layer { outlines: outlines.map(unpack_outline) })),
+  }
+}
+
+// A sheet that comes back has the lines that were kept, point for point and mark for mark.
+pub proof fn lines_come_back(artwork: Artwork, look: Look, seed: Int) {
+  spec garden = artwork.garden
+  claim if Keepsake(artwork, look) returns kept {
+    if kept.artwork(seed) returns some(back) {
+      back.garden.drawing.lines.size == garden.drawing.lines.size
+        and back.garden.reach == garden.reach
+        and back.garden.age == garden.age
+        and every line in 0..garden.drawing.lines.size {
+          is_same_line(garden, line, back.garden, line)
+        }
+    }
   }
 }
 
