@@ -1,6 +1,9 @@
-import test_tabs { BrowserTab, becomes_true }
+import test_tabs { BrowserTab, TestColor, becomes_true }
 import ./geometry { Point }
-import ./page_steps { grow_until_full, length_mm, open_blank_sheet, open_small_parcel, use_tool }
+import ./page_steps {
+  color_at, grow_until_full, length_mm, open_blank_sheet, open_small_parcel, use_tool,
+}
+import ./picture { Picture }
 import ./slow_model { edges_of, has_crossing, is_inside, paths_in_svg }
 import ./vector { distance }
 
@@ -48,4 +51,85 @@ test "the picture is a large PNG that has the layers, but not the brushes' marks
   expect saved_picture(tab) == layered
   tab.click("Off")
   expect saved_picture(tab).size < layered.size
+}
+
+// The picture's color at a place that's given in the sheet's units.
+fn printed_at(picture: Picture, x: Int, y: Int) -> TestColor {
+  picture.pixel(x * picture.width / 20000, y * picture.height / 20000)
+}
+
+fn opaque_color(hex: Int) -> TestColor {
+  TestColor { r: hex >> 16, g: (hex >> 8) & 255, b: hex & 255, a: 255 }
+}
+
+fn difference(a: TestColor, b: TestColor) -> Int {
+  max(max((a.r - b.r).abs(), (a.g - b.g).abs()), max((a.b - b.b).abs(), (a.a - b.a).abs()))
+}
+
+test "the picture has ink all along the plotter's lines, and bare paper everywhere else" {
+  set_time_limit(120s)
+
+  // Nothing here is symmetrical, so a picture that was flipped, turned or shifted would show it.
+  tab = open_blank_sheet()
+  use_tool(tab, "Box", [(130.0, 20.0), (185.0, 50.0)])
+  use_tool(tab, "Line", [(140.0, 30.0), (160.0, 35.0)])
+  tab.click("Pen colors")
+  tab.click("Off")
+  grow_until_full(tab)
+  picture = Picture(saved_picture(tab))
+  tab.click("Plotter SVG")
+  expect becomes_true(5s, () => tab.downloads().size == 2)
+  points = paths_in_svg(tab.downloads()[1].text()).flat_map(path => path.points)
+
+  (ink, paper) = (opaque_color(0x171717), opaque_color(0xffffff))
+  expect points.size > 500
+
+  // Where the soft edge of one stroke lies over another, the canvas rounds the ink down by 1.
+  for point in points {
+    expect difference(printed_at(picture, point.x, point.y), ink) <= 1
+  }
+
+  // The line is about 1.1 mm wide, so there's paper between its folds too.
+  var between_folds = 0
+  for x in 0..20000 by 70 {
+    for y in 0..20000 by 70 {
+      is_in_box = 12900 < x < 18600 and 1900 < y < 5100
+      if is_in_box and points.any(point => distance(point, Point { x, y }) < 90.0) { continue }
+      expect printed_at(picture, x, y) == paper
+      if is_in_box { between_folds += 1 }
+    }
+  }
+
+  expect between_folds > 1000
+}
+
+test "the picture has the chosen colors and layers, as the screen does, and no hidden wall" {
+  set_time_limit(120s)
+  tab = open_blank_sheet()
+  use_tool(tab, "Box", [(20.0, 120.0), (70.0, 170.0)])
+  use_tool(tab, "Ring", [(45.0, 145.0)])
+  tab.click("Ember colors")
+  tab.click("Terraces")
+  grow_until_full(tab)
+  tab.click("Show walls")
+  picture = Picture(saved_picture(tab))
+
+  // The ring as it was first drawn is the top terrace.
+  (paper, peak) = (opaque_color(0x15110f), opaque_color(0xffe27a))
+  expect printed_at(picture, 4500, 14500) == peak and printed_at(picture, 4700, 14500) == peak
+  expect printed_at(picture, 4900, 14500) != peak
+  expect picture.pixel(0, 0) == paper and picture.pixel(3599, 3599) == paper
+  expect printed_at(picture, 4500, 12000) == paper
+
+  // The screen has fewer pixels, so the two are only compared away from the edges of a terrace.
+  var compared = List<TestColor>()
+  for x in 2200..6800 by 50 {
+    printed = printed_at(picture, x, 14050)
+    corners = [(x - 40, 14010), (x + 40, 14010), (x - 40, 14090), (x + 40, 14090)]
+    if corners.any(it => difference(printed_at(picture, it.0, it.1), printed) > 8) { continue }
+    expect difference(color_at(tab, F64(x) / 100.0, 140.5), printed) <= 8
+    compared.push(printed)
+  }
+
+  expect compared.count(color => color.r > 150) >= 20 and compared.any(color => color.r < 40)
 }
