@@ -111,7 +111,6 @@ fn Garden.give_way(edit self) {
   claim every id in 0..start.size { has_only_slid(start, @nodes(), id) }
 
   for id in 0..@buds.size {
-    invariant has_only_grown(old @drawing, @drawing)
     invariant @nodes().size == start.size
     invariant every other, node in start {
       @nodes()[other].next == node.next
@@ -175,9 +174,6 @@ fn Garden.lengthen(edit self) {
     for position in reverse 0..@drawing.lines[line].ids.size {
       invariant has_only_grown(old @drawing, @drawing) and has_only_divided(old self, self)
       invariant is_undivided(old @drawing, @drawing, line, position)
-      invariant every later in line + 1..@drawing.lines.size {
-        is_undivided(old @drawing, @drawing, later, @drawing.lines[later].ids.size)
-      }
 
       id = @drawing.lines[line].ids[position]
       if not @has_room(id) { continue }

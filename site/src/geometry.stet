@@ -119,8 +119,8 @@ proof fn meeting_is_between_ends(a: Segment, b: Segment, s: Int, t: Int, n: Int)
   // The meeting place is in the box round each segment, so those boxes overlap.
   blend_is_between(a.start.x, a.end.x, s, n)
   blend_is_between(a.start.y, a.end.y, s, n)
-  blend_is_between(b.start.x, b.end.x, t, n)
-  blend_is_between(b.start.y, b.end.y, t, n)
+  blend_is_between(b.start.x, b.end.x, t, n)  // The same goes for b,
+  blend_is_between(b.start.y, b.end.y, t, n)  // both across and down.
 
   // It's also on b's line, so a's ends can't both be on one side of that.
   prove side(b, a.start) * (n - s) + side(b, a.end) * s == 0

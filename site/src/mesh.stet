@@ -202,8 +202,6 @@ pub fn Mesh.with_chain(self, points: [Point], is_closed: Bool) -> Mesh? {
   first = @nodes.size
   if not mesh.begin_chain(try points.first()) { return none }
   for i in 1..points.size {
-    invariant mesh.nodes.size == first + i and keeps_links(@nodes, mesh.nodes)
-
     if not mesh.insert_after(first + i - 1, points[i]) { return none }
   }
 

@@ -57,10 +57,6 @@ fn with_middles(drawing: Drawing) -> Drawing {
 
     if outline.role == :wall { continue }
     for position in reverse 0..outline.segment_count() {
-      invariant keeps_lines(drawing, finer)
-        and keeps_sides(drawing, finer)
-        and keeps_points(drawing, finer)
-
       finer.set_fixed(line, position, false)
       _ = finer.insert(line, position, curved_middle(outline, position))
     }

@@ -46,13 +46,9 @@ pub proof fn a_box_winds_round_its_inside(low: Point, high: Point, point: Point)
 
   (top_right, bottom_left) = (Point { x: high.x, y: low.y }, Point { x: low.x, y: high.y })
   corners = [low, top_right, high, bottom_left]
-  prove crossings(corners, 1, point) == 0
-  prove crossing(top_right, high, point)
-    == if low.y <= point.y < high.y and point.x < high.x { 1 } else { 0 }
+
+  // The ray can't cross the top, so the right side is the first that counts.
   prove crossings(corners, 2, point) == crossing(top_right, high, point)
-  prove crossings(corners, 3, point) == crossing(top_right, high, point)
-  prove crossing(bottom_left, low, point)
-    == if low.y <= point.y < high.y and point.x < low.x { -1 } else { 0 }
 }
 
 // A point can't change sides by going along a way that never meets the loop.

@@ -42,10 +42,6 @@ pub proof fn slides_stand(before: [Node], after: [Node], later: [Node], count: S
   }
 
   claim every id in 0..count { has_only_slid(before, later, id) }
-
-  prove every id in 0..count { has_only_slid(before, later, id) } by {
-    prove at_turn(before, later, id) == at_turn(before, after, id)
-  }
 }
 
 // No node has moved, and only the link from `id` may have changed, by being bent.

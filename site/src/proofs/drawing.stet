@@ -41,9 +41,7 @@ proof fn link_keeps_side(drawing: Drawing, line: Size, ring: Size, position: Siz
   spec (corners, points) = (drawing.points(ring), drawing.points(line))
   claim winding(corners, points[position + 1]) == winding(corners, points[position])
 
-  edges_are_links(drawing, ring)
   link = link_from(drawing.mesh.nodes, drawing.lines[line].ids[position])
-  prove link.segment == Segment { start: points[position], end: points[position + 1] }
   prove every i, id in drawing.lines[ring].ids {
     are_apart(link.segment, Segment { start: corners[i], end: corner(corners, i + 1) })
   } by {
@@ -150,10 +148,7 @@ proof fn insert_keeps_side(
   require line != ring, before.lines[ring].is_closed
   claim after.winding_round(line, ring) == before.winding_round(line, ring)
 
-  prove after.points(line)[0] == before.points(line)[0]
-
   if ring == bent {
-    edges_are_links(before, ring)
     bending_keeps_side(before.points(ring), after.points(ring), position, before.points(line)[0])
   }
 }
@@ -177,14 +172,11 @@ pub proof fn old_points_remain(before: Drawing, after: Drawing, line: Size) {
   }
 
   places_of_ids_below(after.mesh.nodes, ids, count, drawn)
-  prove ids_below(ids, count).map(id => after.mesh.nodes[id].at) == drawn
 }
 
 proof fn nodes_have_own_places(mesh: Mesh, a: Id, b: Id) {
   require a < mesh.nodes.size, b < mesh.nodes.size
   claim a == b or mesh.nodes[a].at != mesh.nodes[b].at
-
-  prove a == b or get_along(link_from(mesh.nodes, a), link_from(mesh.nodes, b))
 }
 
 proof fn places_of_ids_below(nodes: [Node], ids: [Id], count: Int, drawn: [Point]) {

@@ -41,12 +41,9 @@ proof fn travel_past_edge(a: Point, b: Point, from: Point, to: Point) {
   (edge, way) = (Segment { start: a, end: b }, Segment { start: from, end: to })
   (p, q, r, s) = (side(edge, to), -side(edge, from), side(way, b), -side(way, a))
 
-  // With these weights the four points balance, whichever of them the heights are measured from.
+  // With these weights the four points balance, from whichever end of the way they're measured.
   signs_cancel(q, to.y - from.y, r, a.y - from.y, s, b.y - from.y)
   signs_cancel(p, from.y - to.y, r, a.y - to.y, s, b.y - to.y)
-  signs_cancel(p, from.y - a.y, q, to.y - a.y, s, b.y - a.y)
-  signs_cancel(p, from.y - b.y, q, to.y - b.y, r, a.y - b.y)
-  prove p + q + r + s == 0
 
   side_of_a_level_point(a, b, from)
   side_of_a_level_point(a, b, to)
@@ -94,11 +91,6 @@ proof fn swing_past_point(
   if is_outside(point, Triangle { a: end, b: start, c: new_start }) {
     triangle_misses(end, start, new_start, point)
   }
-
-  reversing_negates(start, new_end, point)
-  reversing_negates(start, end, point)
-  reversing_negates(start, start, point)
-  reversing_negates(end, end, point)
 }
 
 proof fn bending_so_far(before: [Point], after: [Point], position: Size, count: Int, point: Point) {
@@ -114,11 +106,6 @@ proof fn bending_so_far(before: [Point], after: [Point], position: Size, count: 
 
   if count > 0 { bending_so_far(before, after, position, count - 1, point) }
   triangle_misses(corner(before, position + 1), before[position], after[position + 1], point)
-  reversing_negates(corner(before, position + 1), before[position], point)
-}
-
-proof fn reversing_negates(a: Point, b: Point, point: Point) {
-  claim crossing(a, b, point) == -crossing(b, a, point)
 }
 
 proof fn triangle_misses(a: Point, b: Point, c: Point, point: Point) {
@@ -140,8 +127,6 @@ proof fn side_of_a_level_point(start: Point, end: Point, point: Point) {
   spec is_level = min(start.y, end.y) <= point.y <= max(start.y, end.y) and start.y != end.y
   claim if is_level and point.x < min(start.x, end.x) { have_one_sign(turn, end.y - start.y) }
   claim if is_level and point.x > max(start.x, end.x) { have_one_sign(turn, start.y - end.y) }
-
-  signs_cancel(turn, -1, start.x - point.x, end.y - point.y, point.y - start.y, end.x - point.x)
 }
 
 // If three products add up to nothing, then one is positive only if another is negative.
