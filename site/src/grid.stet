@@ -33,6 +33,18 @@ pub fn Area.of(triangle: Triangle) -> Area {
   }
 }
 
+pub fn Area.including(self, point: Point) -> Area {
+  Area {
+    low: Point { x: min(@low.x, point.x), y: min(@low.y, point.y) },
+    high: Point { x: max(@high.x, point.x), y: max(@high.y, point.y) },
+  }
+}
+
+// Whether both points are beyond the same edge of the area.
+pub fn Area.misses(self, a: Point, b: Point) -> Bool {
+  max(a.x, b.x) < @low.x or min(a.x, b.x) > @high.x or max(a.y, b.y) < @low.y or min(a.y, b.y) > @high.y
+}
+
 pub spec fn Area.has(self, point: Point) -> Bool {
   @low.x <= point.x <= @high.x and @low.y <= point.y <= @high.y
 }

@@ -72,20 +72,18 @@ pub fn Mesh.new() -> Mesh {
   Mesh { nodes: [], grid: Grid() }
 }
 
-// Whether there's a place for `wanted`, once the links from the `replaced` nodes have gone.
-fn Mesh.fits(self, wanted: Link, replaced: (Id, Id)) -> Bool {
+// Whether there's a place for `wanted`, once the link from `replaced` has gone.
+fn Mesh.fits(self, wanted: Link, replaced: Id) -> Bool {
   claim never panics
   claim if result { has_good_length(wanted) }
   claim if result {
-    every id in 0..@nodes.size {
-      id == replaced.0 or id == replaced.1 or get_along(wanted, link_from(@nodes, id))
-    }
+    every id in 0..@nodes.size { id == replaced or get_along(wanted, link_from(@nodes, id)) }
   }
 
   has_good_length(wanted)
     and @grid.all(
       Area.around(wanted.segment, longest_link),
-      id => id == replaced.0 or id == replaced.1 or get_along(wanted, link_from(@nodes, id)),
+      id => id == replaced or get_along(wanted, link_from(@nodes, id)),
     )
 }
 
@@ -117,7 +115,7 @@ fn Mesh.begin_chain(edit self, at: Point) -> Bool {
   claim result or identical(self, old self)
 
   added = Id.of(@nodes.size) else return false
-  if not @fits(new_link(added, at, added, at), (added, added)) { return false }
+  if not @fits(new_link(added, at, added, at), added) { return false }
   @nodes.push(Node { at, previous: added, next: added })
   @grid.add(added, at)
   true
@@ -152,8 +150,8 @@ pub fn Mesh.insert_after(edit self, id: Id, at: Point) -> Bool {
 
   (before, after) = (new_link(id, @nodes[id].at, added, at), new_link(added, at, next, next_at))
   is_allowed = get_along(before, after)
-    and @fits(before, (id, id))
-    and @fits(after, (id, id))
+    and @fits(before, id)
+    and @fits(after, id)
     and @can_swing(@nodes[id].next, id, at)
   if not is_allowed { return false }
 
@@ -176,9 +174,7 @@ fn Mesh.join(edit self, last: Id, first: Id) -> Bool {
 
   claim result or identical(self, old self)
 
-  if not @fits(new_link(last, @nodes[last].at, first, @nodes[first].at), (last, last)) {
-    return false
-  }
+  if not @fits(new_link(last, @nodes[last].at, first, @nodes[first].at), last) { return false }
 
   @nodes[last].next = first
   @nodes[first].previous = last
@@ -234,6 +230,41 @@ pub spec fn is_way_clear(nodes: [Node], id: Id, to: Point) -> Bool {
   }
 }
 
+// A node's two links as they'd be after a move, and the way that it would go.
+data Slide { before: Link, after: Link, way: Link }
+
+// Whether a node, and the link from it, are out of the way of a slide.
+fn Slide.spares(self, link: Link) -> Bool {
+  (previous, id, next) = (@before.from, @way.from, @after.to)
+  (place, from, to) = (link.segment.start, @way.segment.start, @way.segment.end)
+  link.from == id or {
+    (link.from == next or is_outside(place, Triangle { a: @after.segment.end, b: from, c: to }))
+      and (link.from == previous
+        or (is_outside(place, Triangle { a: @before.segment.start, b: from, c: to })
+          and get_along(@before, link)
+          and get_along(@after, link)
+          and get_along(@way, link)))
+  }
+}
+
+// Growth asks this of nearly every node in every step, so it looks through the grid only once.
+fn Mesh.has_room_for(self, slide: Slide) -> Bool {
+  proved require slide.before.segment.end == slide.way.segment.end
+  proved require slide.after.segment.start == slide.way.segment.end
+  claim never panics
+  claim if result {
+    every id in 0..@nodes.size { slide.spares(link_from(@nodes, id)) }
+  }
+
+  (behind, ahead) = (slide.before.segment.start, slide.after.segment.end)
+  touched = Area.around(slide.way.segment, 0).including(behind).including(ahead)
+  @grid.all(
+    Area.around(Segment { start: touched.low, end: touched.high }, longest_link),
+    id => touched.misses(@nodes[id].at, @nodes[@nodes[id].next].at)
+      or slide.spares(link_from(@nodes, id)),
+  )
+}
+
 pub fn Mesh.move(edit self, id: Id, to: Point) -> Bool {
   require id < @nodes.size
   claim if result {
@@ -250,11 +281,10 @@ pub fn Mesh.move(edit self, id: Id, to: Point) -> Bool {
   way = new_link(id, from, id, to)
   is_allowed = get_along(before, after)
     and (previous == id or are_apart(way.segment, Segment { start: behind, end: behind }))
-    and @fits(before, (previous, id))
-    and @fits(after, (previous, id))
-    and @fits(way, (previous, id))
-    and @can_swing(previous, id, to)
-    and @can_swing(next, id, to)
+    and has_good_length(before)
+    and has_good_length(after)
+    and has_good_length(way)
+    and @has_room_for(Slide { before, after, way })
   if not is_allowed { return false }
 
   @nodes[id].at = to
