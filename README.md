@@ -34,27 +34,54 @@ Where the brief was silent:
 A line is a chain of short straight segments between points with whole-number coordinates, so the
 tests for crossing are exact. Unproved physics proposes each change, and a proved check decides.
 
-**Proved**
+**Proved of every drawing**
 - **Nothing crosses.** In any drawing that the code can make, no two segments of any lines or walls
   share a point, except where one carries on from the other. That includes a drawing that's loaded
-  from storage, and the smoothed outlines from which the SVG is written. It's also proved that
-  segments which the code calls apart really have no point in common.
-- **A point never jumps over anything.** A move is rejected unless the straight way to its new place
-  is clear of every other point, and of every segment but its own two.
-- **Growth keeps the lines.** A step never changes the number of lines, never opens a loop or closes
-  an open line, and leaves each line one unbroken chain.
-- **Growth leaves walls and fixed points alone.** It doesn't move them, or put a new point after one.
-  The brushes move nothing.
-- **A stretch that has been found crowded gets no new length.** Measuring the crowding is only tested.
+  from storage. Each line is one unbroken chain.
+- The tests that these proofs rest on mean what they say. Segments that the code calls apart have no
+  point in common, and a point that it calls outside a triangle isn't in it or on its edge.
 
-These proofs say that nothing bad happens. Code that never grew would satisfy them.
+**Proved of a whole step of growth,** which is `Artwork.step`. The compiler checks that the page has
+no other way to move a point, and only smoothing as another way to put one into a line.
+- **The lines are kept.** A step never changes the number of lines, never opens a loop or closes an
+  open line, and leaves each line all of its own points, in their order.
+- **Every line stays on its own side** of every wall, and of every other line that's a loop, however
+  small the line is. Inside and outside are defined by the winding number.
+- **Nothing jumps over anything.** The points move in turn, each at most once and in a straight line.
+  The way is clear of every other point, and of every segment but the point's own two, and those two
+  sweep over no other point. Then a segment may be bent out to one new point, and it sweeps over no
+  other point either.
+- **Walls and fixed points are left alone.** They don't move, and get no new point after them.
+- **A point that's marked as crowded gets no new point after it.** It still gives way to its
+  neighbors, so its segment can stretch a little. Doing the marking rightly is only tested.
+
+**Proved of the other changes**
+- **Planting** adds just the line that it's given, or else changes nothing. **Erasing** takes away
+  just the line that it's given. Both leave every other line as it was, with the same points, fixed
+  parts, food and age. Which line a click picks, and erasing its layers, are only tested.
+- **The brushes** move nothing.
+- **Smoothing,** for the SVG, keeps every drawn point in its place and order, and leaves the walls
+  as they are. The smoothed lines don't cross or change sides. Writing them as text is only tested.
+- **A kept sheet,** if it opens, has the lines that were kept, in that same detail. That it does
+  open, its layers, and its trip through JSON and the browser's storage are only tested.
+
+These proofs say that nothing bad happens. Code that never grew, and refused every shape, would
+satisfy them. They're about calls that return, and `stet prove` lists four of the mesh's helpers as
+assumed to.
+
+**Checked as it runs**
+- Erasing plants the remaining lines again. If one were refused, the erasing would stop with a panic
+  and change nothing. That none ever is refused is only tested.
+- An index or a sum that isn't proved to be in range is checked where it's used.
 
 **Only tested**
 - That lines do grow, fill their parcels and stop, and that those with room carry on.
 - That a change is rejected only when it has to be. This is compared with a slow, separate model.
-- That a line stays on its own side of every wall and loop.
-- What the brushes reach and what feeding does, turning drags into shapes, the layers, Undo, saving,
-  the text of the SVG, and all that the page shows.
+- Which points are crowded. In every step of two runs, this is compared with a plain count.
+- What's in the Print PNG. The tests decode it, and compare its pixels with the SVG's lines, the
+  chosen colors and the screen.
+- What the brushes reach and what feeding does, turning drags into shapes, the layers, Undo, and all
+  that the page shows.
 
 The canvas and the PNG round off corners and give the line a width, so the proofs aren't about their
 pixels. Earlier outlines are shading, and do overlap each other and sometimes a wall.
@@ -66,6 +93,7 @@ It's all in site/src.
 | Part | Files |
 |-|-|
 | The proved rules | geometry, grid, mesh, outline, drawing |
+| What the claims mean, and their lemmas | sides, turns, proofs/ |
 | Growth | forces, garden (with brushes and strands), artwork |
 | Shapes | vector, shapes, gesture, starters |
 | Pictures and files | inks, look, painting, stacking, plot, keepsake |
