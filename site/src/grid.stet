@@ -42,7 +42,10 @@ pub fn Area.including(self, point: Point) -> Area {
 
 // Whether both points are beyond the same edge of the area.
 pub fn Area.misses(self, a: Point, b: Point) -> Bool {
-  max(a.x, b.x) < @low.x or min(a.x, b.x) > @high.x or max(a.y, b.y) < @low.y or min(a.y, b.y) > @high.y
+  max(a.x, b.x) < @low.x
+    or min(a.x, b.x) > @high.x
+    or max(a.y, b.y) < @low.y
+    or min(a.y, b.y) > @high.y
 }
 
 pub spec fn Area.has(self, point: Point) -> Bool {
