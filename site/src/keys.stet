@@ -25,7 +25,7 @@ pub fn press(event: KeyEvent) {
   wanted = @listener.press(event, @commands) else return
   match wanted {
     :choose(tool) => hand.choose(tool)
-    :toggle_growth => studio.toggle_growth()
+    :toggle_growth => if not event.repeat { studio.toggle_growth() }
     :undo => hand.undo()
     :redo => hand.redo()
     :help => show_help(true)

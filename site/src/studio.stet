@@ -10,6 +10,9 @@ import ./starters { Starter }
 // The page opens with this much growth already done, so that there's something to see.
 const opening_steps = 1000
 
+// Changes of the fold width that follow one another this closely are one step for Undo.
+const longest_slider_rest = 1s
+
 var restored = shelf.last_kept?.artwork(new_seed())
 
 pub var artwork = @restored else opening()
@@ -18,6 +21,9 @@ pub var is_paused =
   @restored is not none or Window.matches_media("(prefers-reduced-motion: reduce)")
 
 pub var history = undo.History<Artwork>.new(max_steps: 30)
+
+// When the fold width last changed, if that's the latest step of the history.
+var slid_at: MonotonicTime? = none
 
 // These counts tell the canvas what to paint again, which is far quicker than comparing sheets.
 // `revision` goes up at any change, and `sheets_shown` when the earlier layers no longer apply.
@@ -49,7 +55,7 @@ pub fn step() {
 // Growing is a step that can be undone, which winds the lines back to how they were.
 pub fn toggle_growth() {
   if not @can_grow { return }
-  if @is_paused { @history.record(@artwork) }
+  if @is_paused { record(@artwork) }
   @is_paused = not @is_paused
 }
 
@@ -57,7 +63,7 @@ pub fn toggle_growth() {
 pub fn plant(outline: Outline) -> Bool {
   before = @artwork
   if not @artwork.garden.plant(outline) { return false }
-  @history.record(before)
+  record(before)
   @revision += 1
   true
 }
@@ -67,18 +73,22 @@ pub fn plant(outline: Outline) -> Bool {
 pub fn brush(kind: Brush, sweep: Sweep, is_new_step: Bool) -> Bool {
   before = @artwork
   if not @artwork.garden.brush(kind, sweep) { return false }
-  if is_new_step { @history.record(before) }
+  if is_new_step { record(before) }
   @revision += 1
   true
 }
 
 pub fn erase(line: Size) {
-  @history.record(@artwork)
+  record(@artwork)
   @artwork.erase(line)
   show_sheet(@is_paused)
 }
 
 pub fn set_reach(reach: Reach) {
+  now = Clock.monotonic()
+  is_sliding = @slid_at is some(earlier) and now - earlier <= longest_slider_rest
+  if not is_sliding { record(@artwork) }
+  @slid_at = now
   @artwork.garden.set_reach(reach)
   @revision += 1
 }
@@ -88,7 +98,7 @@ pub fn clear() { start_over(Garden(new_seed(), @artwork.garden.reach)) }
 
 // A blank sheet is paused, so that there's time to draw on it.
 fn start_over(take garden: Garden) {
-  if not @is_blank { @history.record(@artwork) }
+  if not @is_blank { record(@artwork) }
   @artwork = Artwork { garden }
   show_sheet(@is_blank)
 }
@@ -101,7 +111,13 @@ pub fn step_forward() {
   if @history.redo(edit @artwork) { show_sheet(true) }
 }
 
+fn record(take before: Artwork) {
+  @history.record(before)
+  @slid_at = none
+}
+
 fn show_sheet(is_paused: Bool) {
+  @slid_at = none
   @is_paused = is_paused
   @revision += 1
   @sheets_shown += 1
