@@ -1,4 +1,4 @@
-import test_tabs { css, open_tab, wait }
+import test_tabs { BrowserTab, css, open_blank_tab, open_tab, wait }
 import ./page_steps {
   color_at, grow_until_full, length_mm, open_small_parcel, status, tally, use_tool,
 }
@@ -74,4 +74,47 @@ test "if the browser has no room to keep the sheet, the page says so and carries
   tab.set_storage_full(true)
   wait(2s)
   expect tab.screen().contains("couldn't be saved") and tally(tab) == "20 mm in 1 line"
+}
+
+test "a save that failed is tried again on leaving" {
+  tab = open_small_parcel()
+  tab.set_storage_full(true)
+  wait(2s)
+  tab.set_storage_full(false)
+  tab.reload()
+  expect tally(tab) == "20 mm in 1 line"
+}
+
+// What the next visit would find, if this tab died now with no chance to save.
+fn after_crash(tab: BrowserTab) -> BrowserTab {
+  next = open_blank_tab(browser: "after the crash")
+  if tab.stored(:local, "sheet") is some(kept) { next.store(:local, "sheet", kept) }
+  next.visit("/")
+  next
+}
+
+test "a crash in the middle of a long growth doesn't lose the drawing" {
+  tab = open_small_parcel()
+  tab.set_frame_rate(10)
+  tab.type("Speed", "25")
+  tab.click("Grow")
+  wait(12s)
+  expect status(tab) == "Growing wherever there's room."
+  expect length_mm(after_crash(tab)) > 30.0
+}
+
+test "colors that are chosen for the opening are kept, even if they're then changed back" {
+  set_time_limit(120s)
+  choices: List<Text> = each(["Ember colors"], ["Ember colors", "Reef colors"])
+  tab = open_tab("/")
+  tab.click("Pause")
+  for choice in choices {
+    tab.click(choice)
+    wait(2s)
+  }
+
+  paused_at = tally(tab)
+  tab.reload()
+  expect tab.attribute(choices[choices.size - 1], "aria-pressed") == "true"
+  expect tally(tab) == paused_at
 }
