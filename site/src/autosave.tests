@@ -1,4 +1,6 @@
+import random
 import test_tabs { BrowserTab, css, open_blank_tab, open_tab, wait }
+import ./deeds { Deed, open_two_parcels, perform }
 import ./page_steps {
   color_at, grow_until_full, length_mm, open_small_parcel, status, tally, use_tool,
 }
@@ -117,4 +119,35 @@ test "colors that are chosen for the opening are kept, even if they're then chan
   tab.reload()
   expect tab.attribute(choices[choices.size - 1], "aria-pressed") == "true"
   expect tally(tab) == paused_at
+}
+
+// All that the page says about its sheet and its look, apart from what growth changes.
+fn summary(tab: BrowserTab) -> List<Text> {
+  tab.texts(css("#line-count, #fold-width, .choices [aria-pressed=true]"))
+    + [tab.name_of(css(".swatches [aria-pressed=true]")), "{tab.is_checked("Show walls")}"]
+}
+
+test "after any session, leaving loses nothing, and a crash only the last ten seconds of growth" {
+  set_time_limit(120s)
+  (seed, crashes) = (each(0..5), each(false, true))
+  var rng = random.new(if crashes { seed + 100 } else { seed })
+  tab = open_two_parcels()
+  tab.set_frame_rate(4)
+  tab.type("Speed", "25")
+  if rng.chance(0.5) { tab.click("Grow") }
+  for _ in 0..3 {
+    // What the browser refused just before a crash can't have been kept.
+    tab.set_storage_full(not crashes and rng.chance(0.5))
+    perform(tab, Deed.all[rng.below(Deed.all.size)])
+    wait(rng.below(3) * 1100ms)
+  }
+
+  tab.set_storage_full(false)
+  (shown, length) = (summary(tab), length_mm(tab))
+  if crashes { wait(11s) } else { tab.reload() }
+  longest = length_mm(tab)
+  next = if crashes { after_crash(tab) } else { tab }
+
+  // A line can shorten a little as it settles.
+  expect summary(next) == shown and length - 1.0 <= length_mm(next) <= longest + 1.0
 }
