@@ -6,6 +6,7 @@ import ./shelf
 import ./studio
 
 var saved: (Int, Look) = (0, settings.look)
+var has_saved = false
 
 // Saving a full sheet takes several frames, so it waits for a moment when nothing's moving.
 task save_when_still {
@@ -13,6 +14,16 @@ task save_when_still {
 
   await sleep(1s)
   save()
+}
+
+// Growth can go on for minutes, and a tab that crashes gives no warning.
+task save_while_growing {
+  run while studio.is_growing
+
+  loop {
+    await sleep(10s)
+    save()
+  }
 }
 
 task save_on_leaving {
@@ -23,7 +34,8 @@ task save_on_leaving {
 }
 
 fn save() {
-  if not studio.is_users_own or @saved == (studio.revision, settings.look) { return }
-  @saved = (studio.revision, settings.look)
-  shelf.keep(Keepsake(studio.artwork, settings.look))
+  shown = (studio.revision, settings.look)
+  is_only_watched = not studio.is_users_own and not @has_saved and settings.look == @saved.1
+  if is_only_watched or @saved == shown { return }
+  if shelf.keep(Keepsake(studio.artwork, settings.look)) { (@saved, @has_saved) = (shown, true) }
 }

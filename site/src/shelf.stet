@@ -6,4 +6,8 @@ live kept = storage.slot<Keepsake?>("sheet", none)
 
 pub live last_kept = @kept.value
 
-pub fn keep(take keepsake: Keepsake) { @kept.set(keepsake) }
+// Returns false if the browser refused it.
+pub fn keep(take keepsake: Keepsake) -> Bool {
+  @kept.set(keepsake)
+  not @kept.has_failed
+}
