@@ -1,6 +1,6 @@
 import random
 import test_tabs { BrowserTab, css, open_blank_tab, open_tab, wait }
-import ./deeds { Deed, open_two_parcels, perform }
+import ./deeds { Deed, open_two_parcels, perform, summary }
 import ./page_steps {
   color_at, grow_until_full, length_mm, open_small_parcel, status, tally, use_tool,
 }
@@ -119,12 +119,6 @@ test "colors that are chosen for the opening are kept, even if they're then chan
   tab.reload()
   expect tab.attribute(choices[choices.size - 1], "aria-pressed") == "true"
   expect tally(tab) == paused_at
-}
-
-// All that the page says about its sheet and its look, apart from what growth changes.
-fn summary(tab: BrowserTab) -> List<Text> {
-  tab.texts(css("#line-count, #fold-width, .choices [aria-pressed=true]"))
-    + [tab.name_of(css(".swatches [aria-pressed=true]")), "{tab.is_checked("Show walls")}"]
 }
 
 test "after any session, leaving loses nothing, and a crash only the last ten seconds of growth" {

@@ -1,6 +1,6 @@
 // Each kind of thing that someone can do to a sheet, for the tests of rules that hold of them all.
 import json
-import test_tabs { BrowserTab, wait }
+import test_tabs { BrowserTab, css, wait }
 import ./keepsake { Keepsake }
 import ./page_steps { open_small_parcel, use_tool }
 
@@ -60,4 +60,10 @@ pub fn come_to_rest(tab: BrowserTab) -> Keepsake {
   if tab.is_visible("Pause") { tab.click("Pause") }
   wait(1500ms)
   json.try_decode<Keepsake>(tab.stored(:local, "sheet") else "") else panic("no sheet was kept")
+}
+
+// All that the page says about its sheet and its look, apart from what growth changes.
+pub fn summary(tab: BrowserTab) -> List<Text> {
+  tab.texts(css("#line-count, #fold-width, .choices [aria-pressed=true]"))
+    + [tab.name_of(css(".swatches [aria-pressed=true]")), "{tab.is_checked("Show walls")}"]
 }
