@@ -1,4 +1,5 @@
-// Decides when the sheet is put on the shelf.
+// Decides when the sheet is put on the shelf, and takes up what other tabs put there.
+import ./hand
 import ./keepsake { Keepsake }
 import ./look { Look }
 import ./settings
@@ -31,6 +32,18 @@ task save_on_leaving {
     await Window.wait_for(["pagehide", "visibilitychange"])
     save()
   }
+}
+
+// A tab that fell behind would save its old sheet over newer work.
+task follow_other_tabs {
+  run while shelf.saves_by_other_tabs > 0
+  restart on shelf.saves_by_other_tabs
+
+  kept = shelf.last_kept else return
+  if not studio.follow(kept) { return }
+  hand.cancel()
+  settings.set_look(kept.look)
+  @saved = (studio.revision, settings.look)
 }
 
 fn save() {

@@ -9,6 +9,7 @@ pub type Speed = Int where 25 <= it <= 300
 pub var look = shelf.last_kept?.look else Look {}
 pub var speed: Speed = 100
 
+pub fn set_look(chosen: Look) { @look = chosen }
 pub fn set_ink(ink: Ink) { @look.ink = ink }
 pub fn set_stacking(stacking: Stacking) { @look.stacking = stacking }
 pub fn show_walls(is_shown: Bool) { @look.shows_walls = is_shown }

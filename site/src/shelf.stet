@@ -2,7 +2,9 @@
 import storage
 import ./keepsake { Keepsake }
 
-live kept = storage.slot<Keepsake?>("sheet", none)
+pub var saves_by_other_tabs = 0
+
+live kept = storage.slot<Keepsake?>("sheet", none, on.outside_change: @saves_by_other_tabs += 1)
 
 pub live last_kept = @kept.value
 

@@ -24,6 +24,7 @@ fn open_two_tabs() -> List<BrowserTab> {
   _ = come_to_rest(first)
   second = open_tab("/")
   second.set_frame_rate(10)
+  expect second.is_disabled("Undo")
   [first, second]
 }
 

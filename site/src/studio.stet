@@ -3,6 +3,7 @@ import extra/undo
 import ./artwork { Artwork }
 import ./forces { Reach }
 import ./garden { Brush, Garden, Sweep }
+import ./keepsake { Keepsake }
 import ./outline { Outline }
 import ./shelf
 import ./starters { Starter }
@@ -22,8 +23,10 @@ pub var is_paused =
 
 pub var history = undo.History<Artwork>.new(max_steps: 30)
 
-// When the fold width last changed, if that's the latest step of the history.
-var slid_at: MonotonicTime? = none
+// What the history's latest step is, if more of the same can join it.
+type Run = sliding(last_at: MonotonicTime) | following
+
+var open_run: Run? = none
 
 // These counts tell the canvas what to paint again, which is far quicker than comparing sheets.
 // `revision` goes up at any change, and `sheets_shown` when the earlier layers no longer apply.
@@ -86,9 +89,9 @@ pub fn erase(line: Size) {
 
 pub fn set_reach(reach: Reach) {
   now = Clock.monotonic()
-  is_sliding = @slid_at is some(earlier) and now - earlier <= longest_slider_rest
+  is_sliding = @open_run is some(:sliding(last_at)) and now - last_at <= longest_slider_rest
   if not is_sliding { record(@artwork) }
-  @slid_at = now
+  @open_run = :sliding(now)
   @artwork.garden.set_reach(reach)
   @revision += 1
 }
@@ -103,6 +106,17 @@ fn start_over(take garden: Garden) {
   show_sheet(@is_blank)
 }
 
+// Shows a sheet that another tab has kept, or returns false if it can't be opened. However many
+// come in a row, one Undo leads back to this tab's own.
+pub fn follow(kept: Keepsake) -> Bool {
+  theirs = kept.artwork(new_seed()) else return false
+  if @open_run is not some(:following) { record(@artwork) }
+  @artwork = theirs
+  show_sheet(true)
+  @open_run = :following
+  true
+}
+
 pub fn step_back() {
   if @history.undo(edit @artwork) { show_sheet(true) }
 }
@@ -113,11 +127,11 @@ pub fn step_forward() {
 
 fn record(take before: Artwork) {
   @history.record(before)
-  @slid_at = none
+  @open_run = none
 }
 
 fn show_sheet(is_paused: Bool) {
-  @slid_at = none
+  @open_run = none
   @is_paused = is_paused
   @revision += 1
   @sheets_shown += 1
