@@ -9,6 +9,7 @@ import ./look { Look }
 import ./outline { Outline, following }
 
 const wall_width = 50.0
+const rim_width = 40.0
 const shade_count = 12
 const food_color = "rgb(255 214 10 / 0.6)"
 const frost_color = "rgb(70 190 255 / 0.6)"
@@ -41,7 +42,6 @@ pub fn paint_garden(
   pen.fill_style = "{color(look.ink.paper)}"
   pen.fill_rect(0, 0, sheet_size, sheet_size)
   outlines = garden.drawing.outlines()
-  if look.shows_walls { paint_walls(pen, outlines, look.ink) }
 
   // A loop is the lowest of its own terraces, and everything else goes over the layers.
   if look.stacking == :terraces {
@@ -50,12 +50,39 @@ pub fn paint_garden(
 
   if stack is some(layers) { pen.draw_image(layers, 0, 0, sheet_size, sheet_size) }
   if look.stacking != :terraces { fill_loops(pen, outlines, color(look.ink.body)) }
+  if look.shows_walls { paint_walls(pen, outlines, look.ink) }
   for index, line in garden.drawing.lines {
-    is_terrace = line.is_closed and look.stacking == :terraces
-    if line.role == :living and not is_terrace {
-      stroke_by_age(pen, garden, line, outlines[index], look.ink)
+    if line.role == :wall { continue }
+    if look.stacking == :terraces {
+      if is_in_a_ring(outlines, index) {
+        paint_rim(pen, garden, outlines[index], look.ink)
+      } else if line.is_closed {
+        continue
+      }
     }
+
+    stroke_by_age(pen, garden, line, outlines[index], look.ink)
   }
+}
+
+fn is_in_a_ring(outlines: [Outline], inner: Size) -> Bool {
+  point = outlines[inner].points[0]
+  for index, outer in outlines {
+    if index != inner and outer.role == :living and outer.encloses(point) { return true }
+  }
+
+  false
+}
+
+// A ring's terraces are as pale as a line that's drawn on them, so that needs a dark rim.
+fn paint_rim(pen: CanvasRenderingContext2D, garden: Garden, outline: Outline, ink: Ink) {
+  pen.line_width = line_width(garden, outline) + 2.0 * rim_width
+  pen.stroke_style = "{color(ink.deep)}"
+  pen.stroke(path_where(outline, _ => true))
+}
+
+fn line_width(garden: Garden, outline: Outline) -> F64 {
+  F64(garden.reach) * if outline.is_closed { 0.08 } else { 0.17 }
 }
 
 // Shows what the brushes have done. It's no part of the picture, so it's left out of a saved one.
@@ -102,7 +129,7 @@ fn stroke_by_age(
   ink: Ink,
 ) {
   shades = shades_along(garden, line)
-  pen.line_width = F64(garden.reach) * if line.is_closed { 0.08 } else { 0.17 }
+  pen.line_width = line_width(garden, outline)
   for shade in 0..=shade_count {
     pen.stroke_style = "{blend(ink.old, ink.young, F64(shade) / F64(shade_count))}"
     pen.stroke(path_where(outline, position => shades[position] == shade))

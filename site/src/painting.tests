@@ -1,4 +1,4 @@
-import test_tabs { BrowserTab, wait }
+import test_tabs { TestColor, wait }
 import ./inks { Ink }
 import ./look { Stacking }
 import ./page_steps { color_at, open_blank_sheet, use_tool }
@@ -23,9 +23,8 @@ test "a ring that's drawn on another's terraces can be seen" {
   expect color_at(tab, 80.0, 100.0) != color_at(tab, 70.0, 100.0)
 }
 
-fn lightness_at(tab: BrowserTab, x: F64) -> Int {
-  color = color_at(tab, x, 100.0)
-  color.r + color.g + color.b
+fn contrast(a: TestColor, b: TestColor) -> Int {
+  (a.r - b.r).abs() + (a.g - b.g).abs() + (a.b - b.b).abs()
 }
 
 // Each shape has an edge at x = 80 mm, which is about a pixel wide.
@@ -49,7 +48,7 @@ test "every kind of shape shows on a ring and its layers, in every look" {
   use_tool(tab, tool, path)
   for ink in Ink.all {
     tab.click("{ink.label} colors")
-    ground = lightness_at(tab, 70.0)
-    expect [80.0, 79.7, 79.4, 79.1].any(x => (lightness_at(tab, x) - ground).abs() >= 50)
+    ground = color_at(tab, 70.0, 100.0)
+    expect [80.0, 79.7, 79.4, 79.1].any(x => contrast(color_at(tab, x, 100.0), ground) >= 50)
   }
 }
