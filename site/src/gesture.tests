@@ -69,3 +69,14 @@ test "any box, oval or ring can be planted on an empty sheet" (
     if dragged(tool, path) is some(outline) { expect is_accepted(outline) }
   }
 }
+
+// Goes from corner to corner, a millimeter at a time.
+fn traced(corners: [Vector]) -> List<Vector> { shapes.evenly_spaced(corners, false).map(Vector.of) }
+
+test "a bottle that's drawn from its stopper keeps the stopper" {
+  right = [(104, 30), (115, 30), (115, 50), (102, 50), (102, 60), (160, 60), (160, 160)]
+  corners = right + right.reversed().map(((x, y)) => (200 - x, y))
+  path = traced(corners.map(((x, y)) => mm(F64(x), F64(y))))
+  outline = dragged(each(Tool.freehand, Tool.line), path) else panic("too small")
+  expect is_accepted(outline) and outline.points.any(point => point.y == 3000)
+}
