@@ -80,3 +80,32 @@ test "a bottle that's drawn from its stopper keeps the stopper" {
   outline = dragged(each(Tool.freehand, Tool.line), path) else panic("too small")
   expect is_accepted(outline) and outline.points.any(point => point.y == 3000)
 }
+
+type HalfWidth = Int where 1 <= it <= 6
+type Percent = Int where 0 <= it < 100
+type Overshoot = Int where -12 <= it <= 12
+
+test "wherever a vase is begun, and a little short or long, all that was drawn is planted" (
+  widths: [HalfWidth; 5],
+  start: Percent,
+  overshoot_mm: Overshoot,
+) {
+  // Squaring the widths gives narrow necks and wide bellies alike.
+  right = List.filled_by(5, i => mm(100.0 + F64(widths[i] * widths[i]), 40.0 + 30.0 * F64(i)))
+  left = right.reversed().map(place => Vector { x: 20000.0 - place.x, y: place.y })
+  round = shapes.evenly_spaced(right + left, true).map(Vector.of)
+  first = round.size * start / 100
+  path = List.filled_by(round.size + overshoot_mm + 1, i => round[(first + i) % round.size])
+  for tool in [Tool.freehand, Tool.line] {
+    outline = dragged(tool, path) else {
+      expect tool == :freehand and widths.all(width => width == 1)
+      continue
+    }
+
+    expect is_accepted(outline)
+    expect outline.is_closed or (tool == :line and overshoot_mm < -4)
+    for place in path {
+      expect outline.points.any(point => (Vector.of(point) - place).length() < 700.0)
+    }
+  }
+}
