@@ -1,6 +1,7 @@
 // The tools, and the outline that a drag with one of them stands for.
 import ./garden { Brush }
 import ./geometry { sheet_size }
+import ./mesh { Mesh }
 import ./outline { Outline }
 import ./shapes
 import ./vector { Vector }
@@ -32,6 +33,9 @@ const shortest_leg = 120.0
 // A drag that's shorter than this is a click.
 const click_length = 300.0
 
+// A hand can miss the beginning of its loop by this much.
+const widest_miss = 600.0
+
 const narrowest_parcel = 500.0
 const sheet_margin = 100.0
 
@@ -60,7 +64,7 @@ pub fn Gesture.outline(self) -> Outline? {
     :box if is_roomy([start, @tip]) => Outline.wall(shapes.box(start, @tip))
     :oval if is_roomy([start, @tip]) => Outline.wall(shapes.oval(start, @tip))
     :freehand if is_roomy(@path) =>
-      Outline.wall(shapes.evenly_spaced(loop_in(@path) else @path, true))
+      Outline.wall(shapes.evenly_spaced(loop_in(@path, must_close: true) else @path, true))
     :line => drawn_line(@path)
     :ring => drawn_ring(start, (@tip - start).length())
     else => none
@@ -93,20 +97,50 @@ fn drawn_ring(start: Vector, dragged: F64) -> Outline {
 }
 
 // A hand that draws a loop either stops a little short or overshoots. This finds where the end of
-// the path comes nearest to its beginning, and keeps what's between, if that's near enough.
-fn loop_in(path: [Vector]) -> [Vector]? {
-  length = shapes.path_length(path)
+// the path comes back to its beginning, and keeps what's between. It's none if the path should be
+// taken as it was drawn.
+fn loop_in(path: [Vector], must_close: Bool = false) -> [Vector]? {
   if path.size < 8 { return none }
-  var nearest = min(600.0, length / 10.0)
-  var ends: (Int, Int)? = none
-  for first in 0..path.size / 4 {
-    for last in path.size - path.size / 4..path.size {
+  nearest = try nearest_ends(path, path.size / 4)
+
+  // A narrow neck comes near itself too, so look closer to the ends until nothing would be lost.
+  var span = path.size / 4
+  while nearest_ends(path, span) is some(ends) {
+    if is_only_overlap(path, ends) { return between(path, ends) }
+    span /= 2
+  }
+
+  // Loose ends are only cut off a path that would otherwise be refused for crossing itself.
+  if Mesh().with_chain(shapes.evenly_spaced(path, must_close), must_close) is not none {
+    return none
+  }
+
+  between(path, nearest)
+}
+
+// Two positions in a path, at which it could be closed.
+data Ends { first: Int, last: Int }
+
+// The nearest pair among the first and the last `span` places, if that's near enough.
+fn nearest_ends(path: [Vector], span: Int) -> Ends? {
+  var least = min(widest_miss, shapes.path_length(path) / 10.0)
+  var ends: Ends? = none
+  for first in 0..span {
+    for last in path.size - span..path.size {
       gap = (path[last] - path[first]).length()
-      if gap < nearest { (nearest, ends) = (gap, some((first, last))) }
+      if gap < least { (least, ends) = (gap, some(Ends { first, last })) }
     }
   }
 
-  // The two nearest points may be just past a crossing, so they're left out too.
-  (first, last) = try ends
-  path[first + 1..last]
+  ends
 }
+
+// Whether all that lies beyond the ends just runs alongside the loop.
+fn is_only_overlap(path: [Vector], ends: Ends) -> Bool {
+  round = shapes.evenly_spaced(between(path, ends), true).map(Vector.of)
+  beyond = path[..ends.first] + path[ends.last + 1..]
+  beyond.all(place => round.any(kept => (kept - place).length() < widest_miss))
+}
+
+// The ends themselves may be just past a crossing, so they're left out too.
+fn between(path: [Vector], ends: Ends) -> [Vector] { path[ends.first + 1..ends.last] }

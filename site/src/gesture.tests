@@ -109,3 +109,10 @@ test "wherever a vase is begun, and a little short or long, all that was drawn i
     }
   }
 }
+
+test "a lasso whose ends cross and run on loses them, and isn't refused" {
+  corners = [(30, 50), (150, 50), (150, 150), (50, 150), (50, 30)]
+  path = traced(corners.map(((x, y)) => mm(F64(x), F64(y))))
+  outline = dragged(each(Tool.freehand, Tool.line), path) else panic("too small")
+  expect outline.is_closed and is_accepted(outline) and outline.length().is_near(40000.0, 600.0)
+}
