@@ -94,3 +94,10 @@ test "a line that has just had room is pale, and one that stopped long ago is da
   expect color_at(tab, 40.0, 40.0) == TestColor { r: 0xff, g: 0x9d, b: 0x7a, a: 255 }
   expect color_at(tab, 40.0, 150.0) == TestColor { r: 0xff, g: 0xf0, b: 0xd2, a: 255 }
 }
+
+test "a brush that's dragged round outside the sheet fixes nothing" {
+  tab = open_blank_sheet()
+  use_tool(tab, "Line", [(4.0, 100.0), (40.0, 100.0)])
+  use_tool(tab, "Fix", [(20.0, 20.0), (-40.0, 20.0), (-40.0, 180.0)])
+  expect is_bare(tab, 6.0, 100.9)
+}
