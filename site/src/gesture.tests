@@ -116,3 +116,16 @@ test "a lasso whose ends cross and run on loses them, and isn't refused" {
   outline = dragged(each(Tool.freehand, Tool.line), path) else panic("too small")
   expect outline.is_closed and is_accepted(outline) and outline.length().is_near(40000.0, 600.0)
 }
+
+test "a brush is wherever the pointer is, on the sheet or off it" (
+  start: (Place, Place),
+  moves: List<(Place, Place)>,
+) {
+  places = ([start] + moves).map(((x, y)) => Vector { x: F64(x), y: F64(y) })
+  var gesture = Gesture(each(Tool.feed, Tool.fix, Tool.wash), places[0])
+  expect gesture.tip == places[0]
+  for place in places[1..] {
+    gesture.go_to(place)
+    expect gesture.tip == place
+  }
+}
