@@ -39,17 +39,18 @@ const widest_miss = 600.0
 const narrowest_parcel = 500.0
 const sheet_margin = 100.0
 
-// `path` is where the pointer has been, and `tip` is where it is now.
+// `path` is where the pointer has been, held to the sheet, and `tip` is where it really is now.
 pub type Gesture { pub readonly tool: Tool, path: List<Vector>, pub readonly tip: Vector }
   claim @path.size > 0
 
 pub fn Gesture.new(tool: Tool, start: Vector) -> Gesture {
-  Gesture { tool, path: [on_sheet(start)], tip: on_sheet(start) }
+  Gesture { tool, path: [on_sheet(start)], tip: start }
 }
 
 pub fn Gesture.go_to(edit self, place: Vector) {
-  @tip = on_sheet(place)
-  if (@tip - @path[@path.size - 1]).length() >= shortest_leg { @path.push(@tip) }
+  @tip = place
+  held = on_sheet(place)
+  if (held - @path[@path.size - 1]).length() >= shortest_leg { @path.push(held) }
 }
 
 fn on_sheet(place: Vector, margin: F64 = sheet_margin) -> Vector {
@@ -59,14 +60,14 @@ fn on_sheet(place: Vector, margin: F64 = sheet_margin) -> Vector {
 
 // This is none for a brush or the eraser, and for a drag that's too small to make a parcel.
 pub fn Gesture.outline(self) -> Outline? {
-  start = @path[0]
+  (start, end) = (@path[0], on_sheet(@tip))
   match @tool {
-    :box if is_roomy([start, @tip]) => Outline.wall(shapes.box(start, @tip))
-    :oval if is_roomy([start, @tip]) => Outline.wall(shapes.oval(start, @tip))
+    :box if is_roomy([start, end]) => Outline.wall(shapes.box(start, end))
+    :oval if is_roomy([start, end]) => Outline.wall(shapes.oval(start, end))
     :freehand if is_roomy(@path) =>
       Outline.wall(shapes.evenly_spaced(loop_in(@path, must_close: true) else @path, true))
     :line => drawn_line(@path)
-    :ring => drawn_ring(start, (@tip - start).length())
+    :ring => drawn_ring(start, (end - start).length())
     else => none
   }
 }
