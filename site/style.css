@@ -46,6 +46,11 @@ html, body { background: light-dark(#f4f0e9, #141211) }
 .draft { fill: none; stroke-width: 60; stroke-linecap: round; stroke-linejoin: round }
 .draft.refused { stroke: #ff3b30; stroke-dasharray: 60 160 }
 
+.crosshair { pointer-events: none; opacity: 0; outline-offset: -2px }
+.crosshair:focus { opacity: 1 }
+.crosshair span { position: absolute; width: 12px; height: 12px; translate: -50% -50%; border: 2px solid white; border-radius: 50%; box-shadow: 0 0 0 2px black }
+.crosshair p { position: absolute; inset: auto 0 0; margin: 0; padding: 0.2rem; text-align: center; color: white; background: rgb(0 0 0 / 0.6) }
+
 .toolbox { grid-area: tools }
 .controls { grid-area: settings }
 .panel { display: flex; flex-direction: column; gap: 1rem }

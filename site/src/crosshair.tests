@@ -1,4 +1,4 @@
-import test_tabs { BrowserTab }
+import test_tabs { BrowserTab, css }
 import ./deeds { come_to_rest }
 import ./gesture { Tool }
 import ./keepsake { Keepsake }
@@ -37,8 +37,8 @@ test "every tool does the same from the keyboard as from a mouse" {
   tool = each(Tool.all)
   tab = open_blank_sheet()
   tab.set_frame_rate(10)
-  use_tool(tab, "Line", [(60.0, 122.0), (140.0, 122.0)])
-  use_tool(tab, "Fix", [(100.0, 122.0)])
+  use_tool(tab, "Line", [(60.0, 123.0), (140.0, 123.0)])
+  use_tool(tab, "Fix", [(100.0, 123.0)])
   before = measures(come_to_rest(tab))
   use_tool(tab, tool.label, [(100.0, 100.0), (130.0, 100.0), (130.0, 120.0), (110.0, 120.0)])
   by_mouse = measures(come_to_rest(tab))
@@ -52,4 +52,14 @@ test "every tool does the same from the keyboard as from a mouse" {
   // A mouse is only as exact as a pixel, which can take in one more point of a line.
   expect by_mouse != before and by_keys.size == by_mouse.size
   for i, measure in by_keys { expect measure.is_near(by_mouse[i], 1.0) }
+}
+
+test "Escape or Tab drops the keyboard's shape, and the mouse can draw again" {
+  tab = open_blank_sheet()
+  press_all(tab, "l tab space shift+right")
+  expect tab.count(css(".draft")) == 1
+  tab.press(each("escape", "tab"))
+  expect tab.count(css(".draft")) == 0
+  use_tool(tab, "Line", [(20.0, 20.0), (50.0, 20.0)])
+  expect tally(tab) == "30 mm in 1 line"
 }

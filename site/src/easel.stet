@@ -1,6 +1,7 @@
 // The sheet as it's shown on the page.
 import browser
 import ./canvas { keep_painted }
+import ./crosshair { Crosshair }
 import ./geometry { sheet_size }
 import ./hand
 import ./inks { color }
@@ -32,6 +33,7 @@ pub view Easel() {
         />
       }
     </svg>
+    <Crosshair/>
   </div>
 }
 

@@ -52,6 +52,8 @@ pub fn choose(chosen: Tool) { @tool = chosen }
 
 pub fn set_brush_width(width: BrushWidth) { @brush_width = width }
 
+pub fn is_held_by(id: Int) -> Bool { @gesture is not none and id == @pointer }
+
 pub fn press(id: Int, place: Vector) {
   if @gesture is not none and id != @pointer { return }
   (@pointer, @has_brushed) = (id, false)

@@ -18,6 +18,7 @@ pub view Help() {
       <li>
         "Yellow marks what's being fed, and blue what's fixed. Neither shows in a saved file."
       </li>
+      <li>"To draw without a mouse, Tab to the sheet, and use the arrows and Space."</li>
     </ul>
     <shortcuts.Sheet commands={keys.commands}/>
     <footer><button class="primary" on.click={keys.show_help(false)}>"Close"</button></footer>
