@@ -18,15 +18,72 @@ pub fn Sweep.covers(self, place: Vector) -> Bool {
 
 pub fn Garden.is_fed(self, id: Id) -> Bool { @buds[id].fed_until > @age }
 
+// Whether a node is as a brush should leave it.
+spec fn is_brushed(
+  before: Garden,
+  after: Garden,
+  brush: Brush,
+  sweep: Sweep,
+  role: Role,
+  id: Id,
+) -> Bool {
+  id < before.buds.size
+    and id < after.buds.size
+    and if role == :wall or not sweep.covers(Vector.of(before.drawing.at(id))) {
+      is_untouched(before, after, id)
+    } else {
+      match brush {
+        :fix => after.drawing.is_fixed[id]
+        :wash => not after.drawing.is_fixed[id] and not after.is_fed(id)
+        :feed => if before.drawing.is_fixed[id] {
+          after.drawing.is_fixed[id]
+        } else {
+          after.is_fed(id) and not after.drawing.is_fixed[id]
+        }
+      }
+    }
+}
+
+spec fn is_untouched(before: Garden, after: Garden, id: Id) -> Bool {
+  id < before.buds.size
+    and id < after.buds.size
+    and after.drawing.is_fixed[id] == before.drawing.is_fixed[id]
+    and after.buds[id] == before.buds[id]
+}
+
 // Returns false if the brush changed nothing.
 pub fn Garden.brush(edit self, brush: Brush, sweep: Sweep) -> Bool {
   claim identical(@drawing.mesh, old @drawing.mesh)
     and identical(@drawing.lines, old @drawing.lines)
 
+  claim every line in @drawing.lines {
+    every id in line.ids { is_brushed(old self, self, brush, sweep, line.role, id) }
+  }
+
   var has_changed = false
   for line in 0..@drawing.lines.size {
+    invariant every index, other in @drawing.lines {
+      every id in other.ids {
+        if index < line {
+          is_brushed(old self, self, brush, sweep, other.role, id)
+        } else {
+          is_untouched(old self, self, id)
+        }
+      }
+    }
+
     if @drawing.lines[line].role == :wall { continue }
     for position in 0..@drawing.lines[line].ids.size {
+      invariant every index, other in @drawing.lines {
+        every at, id in other.ids {
+          if index < line or (index == line and at < position) {
+            is_brushed(old self, self, brush, sweep, other.role, id)
+          } else {
+            is_untouched(old self, self, id)
+          }
+        }
+      }
+
       place = Vector.of(@drawing.at(@drawing.lines[line].ids[position]))
       if sweep.covers(place) and @brush_node(brush, line, position) { has_changed = true }
     }

@@ -111,7 +111,10 @@ pub fn Drawing.set_fixed(edit self, line: Size, position: Size, is_fixed: Bool) 
 
 // What growth leaves alone.
 pub spec fn has_only_grown(before: Drawing, after: Drawing) -> Bool {
-  keeps_lines(before, after) and keeps_fixed(before, after) and keeps_sides(before, after)
+  keeps_lines(before, after)
+    and keeps_fixed(before, after)
+    and fixes_nothing(before, after)
+    and keeps_sides(before, after)
 }
 
 // There are as many lines as before, and each loop is still a loop. Without its new nodes, which
@@ -137,6 +140,13 @@ pub spec fn keeps_fixed(before: Drawing, after: Drawing) -> Bool {
         and after.mesh.nodes[id].at == node.at
         and after.mesh.nodes[id].next == node.next
     }
+  }
+}
+
+// No free node has become fixed, and every new one is free.
+pub spec fn fixes_nothing(before: Drawing, after: Drawing) -> Bool {
+  every id, is_fixed in after.is_fixed {
+    if is_fixed { id < before.is_fixed.size and before.is_fixed[id] }
   }
 }
 

@@ -6,7 +6,7 @@ import ./forces { Reach, feeling_at }
 import ./geometry { units_per_mm }
 import ./grid { Id }
 import ./mesh { Node }
-import ./outline { Outline }
+import ./outline { Outline, Role }
 import ./turns {
   at_turn, bends_one, bends_stand, has_only_bent, has_only_slid, never_jumps, slides_stand,
 }
@@ -73,6 +73,8 @@ pub fn Garden.plant(edit self, outline: Outline) -> Bool {
 }
 
 pub fn Garden.set_reach(edit self, reach: Reach) {
+  claim identical(@drawing, old @drawing)
+
   @reach = reach
   @quiet_steps = 0
 }
