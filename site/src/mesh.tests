@@ -70,6 +70,12 @@ fn sweeps_a_point(paths: [Path], pivot: Point, from: Point, to: Point) -> Bool {
   })
 }
 
+fn mesh_of(paths: [Path]) -> Mesh? {
+  var mesh = Mesh()
+  for path in paths { mesh = try mesh.with_chain(path.points, path.is_closed) }
+  mesh
+}
+
 test "a change is refused exactly when the slow model refuses it" (seed: u8) {
   var rng = random.new(seed)
   var paths: List<Path> = [
@@ -80,11 +86,7 @@ test "a change is refused exactly when the slow model refuses it" (seed: u8) {
     Path { points: points([(215, 365), (219, 368)]), is_closed: false },
   ]
   var ids: List<List<Id>> = [[0, 1, 2], [3, 4, 5]]
-  var mesh = Mesh()
-  for path in paths {
-    mesh = mesh.with_chain(path.points, path.is_closed) else panic("the start is refused")
-  }
-
+  var mesh = mesh_of(paths) else panic("the start is refused")
   for _ in 0..150 {
     path = rng.below(2)
     (position, spot) = (rng.below(ids[path].size), any_spot(edit rng))
@@ -109,4 +111,7 @@ test "a change is refused exactly when the slow model refuses it" (seed: u8) {
 
     paths = wanted
   }
+
+  // Erasing and reloading plant every line again, however tight it has become.
+  expect mesh_of(paths) is not none
 }
