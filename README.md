@@ -18,16 +18,31 @@ experimental. It has only been tried in Chromium.
 4. Show earlier outlines as shaded layers, in **Relief** or as **Terraces**.
 5. Save a **Plotter SVG**, which is 200 × 200 mm with one path for each line, or a **Print PNG**.
 
-Undo winds back growth as well as drawing. Press `?` for the keys. Drawing and brushing need a
-mouse, a pen or a finger.
+Undo winds back growth and the fold width as well as drawing, for 30 steps. Press `?` for the keys.
+To draw or brush without a pointer, Tab to the sheet, move with the arrows, and use Space to press
+down and to let go.
 
 Where the brief was silent:
 - A line doesn't need a parcel, since the edge of the sheet holds it in too.
-- A shape that would touch anything is refused whole, and not trimmed.
+- A shape that would touch another is refused whole. A loop that's drawn by hand loses only what
+  overlaps within 6 mm of it, or its loose ends if they cross.
 - Food runs out after a few seconds of growth, and doesn't make a crowded stretch grow.
 - Growth never takes a point away, so wider folds can't thin out a part that has already grown.
-- The sheet is kept in the browser and comes back paused, without its undo history. If two tabs are
-  open, the one that was changed last is kept.
+- The sheet is kept in the browser and comes back paused, without its undo history. It's saved after
+  a second of rest, every ten seconds while it grows, and on leaving.
+- All tabs share the one sheet. When one saves, the others show that sheet, paused, and what they
+  had before is one Undo away.
+
+### Questions for the owner
+- **Should wider folds apply to what has already grown?** They do now. Going from the narrowest to
+  the widest presses a full line up against its wall, so that they merge in a print, though they
+  never cross. The width could apply only to new growth, or lines could keep a pen's width clear.
+- **Should more than one sheet be kept?** Blank sheet or a starter replaces the kept one, and after
+  a reload Undo can't bring it back. Nor does Undo bring back the colors that a starter replaced.
+- **Should a crowded stretch be rigid?** It gets no new points, but it still shifts. One full parcel
+  gained 2% in length when its folds were widened.
+- **Should a narrow parcel get narrower folds?** At the widest folds, a line in a box that's 10 mm
+  wide counts as crowded from the start, and the page calls it fully grown.
 
 ## The rules, and how they're checked
 
@@ -41,8 +56,9 @@ tests for crossing are exact. Unproved physics proposes each change, and a prove
 - The tests that these proofs rest on mean what they say. Segments that the code calls apart have no
   point in common, and a point that it calls outside a triangle isn't in it or on its edge.
 
-**Proved of a whole step of growth,** which is `Artwork.step`. The compiler checks that the page has
-no other way to move a point, and only smoothing as another way to put one into a line.
+**Proved of a whole step of growth,** which is `Artwork.step`. The compiler checks that nothing else
+in the page moves a point, and that only smoothing also puts one into a line. That doesn't cover
+swapping in a whole sheet, as Undo and loading do. That the page swaps in the right one is only tested.
 - **The lines are kept.** A step never changes the number of lines, never opens a loop or closes an
   open line, and leaves each line all of its own points, in their order.
 - **Every line stays on its own side** of every wall, and of every other line that's a loop, however
@@ -52,6 +68,7 @@ no other way to move a point, and only smoothing as another way to put one into 
   sweep over no other point. Then a segment may be bent out to one new point, and it sweeps over no
   other point either.
 - **Walls and fixed points are left alone.** They don't move, and get no new point after them.
+  Growth never fixes or frees a point.
 - **A point that's marked as crowded gets no new point after it.** It still gives way to its
   neighbors, so its segment can stretch a little. Doing the marking rightly is only tested.
 
@@ -59,7 +76,10 @@ no other way to move a point, and only smoothing as another way to put one into 
 - **Planting** adds just the line that it's given, or else changes nothing. **Erasing** takes away
   just the line that it's given. Both leave every other line as it was, with the same points, fixed
   parts, food and age. Which line a click picks, and erasing its layers, are only tested.
-- **The brushes** move nothing.
+- **The brushes** move nothing. Of a line's points that a brush covers, Fix freezes them all, Wash
+  leaves them free and unfed, and Feed feeds the free ones and thaws none. No other point changes.
+  Which points a brush covers is only tested.
+- **Setting the fold width** changes no line until the next step.
 - **Smoothing,** for the SVG, keeps every drawn point in its place and order, and leaves the walls
   as they are. The smoothed lines don't cross or change sides. Writing them as text is only tested.
 - **A kept sheet,** if it opens, has the lines that were kept, in that same detail. That it does
@@ -80,11 +100,11 @@ assumed to.
 - Which points are crowded. In every step of two runs, this is compared with a plain count.
 - What's in the Print PNG. The tests decode it, and compare its pixels with the SVG's lines, the
   chosen colors and the screen.
-- What the brushes reach and what feeding does, turning drags into shapes, the layers, Undo, and all
-  that the page shows.
+- What the brushes reach, that food speeds a line up, turning drags and keys into shapes, the layers,
+  Undo, when the sheet is saved, several tabs, and all that the page shows.
 
 The canvas and the PNG round off corners and give the line a width, so the proofs aren't about their
-pixels. Earlier outlines are shading, and do overlap each other and sometimes a wall.
+pixels. Earlier outlines are shading, and do overlap each other and sometimes reach past a wall.
 
 ## The code
 
@@ -98,7 +118,7 @@ It's all in site/src.
 | Shapes | vector, shapes, gesture, starters |
 | Pictures and files | inks, look, painting, stacking, plot, keepsake |
 | The page's state | studio, hand, settings, pacing, canvas, keys, downloads, shelf, autosave |
-| Views | app, easel, transport, toolbox, controls, gallery, help |
+| Views | app, easel, crosshair, transport, toolbox, controls, gallery, help |
 
 The page uses Stet's look, icons, dialog, toasts, tooltips, shortcuts and extra/undo. It leaves out
 extra/zoomable, because that takes a drag to mean panning, and here a drag draws.
