@@ -62,16 +62,6 @@ pub fn Garden.brush(edit self, brush: Brush, sweep: Sweep) -> Bool {
 
   var has_changed = false
   for line in 0..@drawing.lines.size {
-    invariant every index, other in @drawing.lines {
-      every id in other.ids {
-        if index < line {
-          is_brushed(old self, self, brush, sweep, other.role, id)
-        } else {
-          is_untouched(old self, self, id)
-        }
-      }
-    }
-
     if @drawing.lines[line].role == :wall { continue }
     for position in 0..@drawing.lines[line].ids.size {
       invariant every index, other in @drawing.lines {

@@ -167,7 +167,6 @@ fn Garden.lengthen(edit self) {
 
   @quiet_steps += 1
   for line in 0..@drawing.lines.size {
-    invariant has_only_grown(old @drawing, @drawing) and has_only_divided(old self, self)
     invariant every later in line..@drawing.lines.size {
       is_undivided(old @drawing, @drawing, later, @drawing.lines[later].ids.size)
     }

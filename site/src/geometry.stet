@@ -118,7 +118,7 @@ proof fn meeting_is_between_ends(a: Segment, b: Segment, s: Int, t: Int, n: Int)
 
   // The meeting place is in the box round each segment, so those boxes overlap.
   blend_is_between(a.start.x, a.end.x, s, n)
-  blend_is_between(a.start.y, a.end.y, s, n)
+  blend_is_between(a.start.y, a.end.y, s, n)  // That's a's box.
   blend_is_between(b.start.x, b.end.x, t, n)  // The same goes for b,
   blend_is_between(b.start.y, b.end.y, t, n)  // both across and down.
 

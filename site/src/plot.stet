@@ -51,10 +51,6 @@ fn with_middles(drawing: Drawing) -> Drawing {
 
   var finer = drawing
   for line, outline in drawing.outlines() {
-    invariant keeps_lines(drawing, finer)
-      and keeps_sides(drawing, finer)
-      and keeps_points(drawing, finer)
-
     if outline.role == :wall { continue }
     for position in reverse 0..outline.segment_count() {
       finer.set_fixed(line, position, false)

@@ -88,6 +88,7 @@ proof fn swing_past_point(
     triangle_misses(start, end, new_end, point)
   }
 
+  // It's the same if the edge's start moves instead.
   if is_outside(point, Triangle { a: end, b: start, c: new_start }) {
     triangle_misses(end, start, new_start, point)
   }
