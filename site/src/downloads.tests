@@ -4,7 +4,7 @@ import ./page_steps {
   color_at, grow_until_full, length_mm, open_blank_sheet, open_small_parcel, use_tool,
 }
 import ./picture { Picture }
-import ./slow_model { edges_of, has_crossing, is_inside, paths_in_svg }
+import ./slow_model { edges_of, gap_between, gap_within, has_crossing, is_inside, paths_in_svg }
 import ./vector { distance }
 
 with test_tabs
@@ -132,4 +132,36 @@ test "the picture has the chosen colors and layers, as the screen does, and no h
   }
 
   expect compared.count(color => color.r > 150) >= 20 and compared.any(color => color.r < 40)
+}
+
+test "widening the folds of a full box leaves paper between the line and the wall, all round" {
+  set_time_limit(120s)
+  tab = open_blank_sheet()
+  tab.type("Fold width", "360")
+  use_tool(tab, "Box", [(70.0, 70.0), (130.0, 130.0)])
+  use_tool(tab, "Line", [(90.0, 100.0), (110.0, 100.0)])
+  tab.click("Pen colors")
+  tab.click("Off")
+  grow_until_full(tab)
+  tab.type("Fold width", "1000")
+  expect becomes_true(2m, () => tab.is_disabled("Grow"))
+  picture = Picture(saved_picture(tab))
+  tab.click("Plotter SVG")
+  expect becomes_true(5s, () => tab.downloads().size == 2)
+
+  [line, box] = paths_in_svg(tab.downloads()[1].text())[..] else panic("it has two paths")
+  expect not line.is_closed and box.is_closed
+  expect gap_between(line, box) >= 80.0 and gap_within(line) >= 80.0
+
+  // The wall is 0.5 mm wide, so this goes round just inside it.
+  (corner, opposite) = (box.points[0], box.points[box.points.size / 2])
+  (left, top, right, bottom) = (corner.x + 40, corner.y + 40, opposite.x - 40, opposite.y - 40)
+  expect right - left > 5800 and bottom - top > 5800
+  for x in left..right by 5 {
+    for y in [top, bottom] { expect printed_at(picture, x, y) == opaque_color(0xffffff) }
+  }
+
+  for y in top..bottom by 5 {
+    for x in [left, right] { expect printed_at(picture, x, y) == opaque_color(0xffffff) }
+  }
 }

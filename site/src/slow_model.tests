@@ -1,4 +1,4 @@
-// A slow and obvious check for crossings, which shares no code with the real one.
+// Slow and obvious checks for crossings and narrow places, which share no code with the real ones.
 import ./geometry { Point }
 
 pub data Path { points: List<Point>, is_closed: Bool }
@@ -67,6 +67,70 @@ pub fn has_crossing(paths: [Path]) -> Bool {
   }
 
   false
+}
+
+fn length(a: Point, b: Point) -> F64 { F64(b.x - a.x).hypot(F64(b.y - a.y)) }
+
+fn distance_to(point: Point, a: Point, b: Point) -> F64 {
+  if a == b { return length(point, a) }
+  (x, y, way_x, way_y) = (F64(point.x - a.x), F64(point.y - a.y), F64(b.x - a.x), F64(b.y - a.y))
+  share = ((x * way_x + y * way_y) / (way_x * way_x + way_y * way_y)).clamp(0.0, 1.0)
+  (x - share * way_x).hypot(y - share * way_y)
+}
+
+// How near the segment from a to b comes to the one from c to d.
+pub fn distance_between(a: Point, b: Point, c: Point, d: Point) -> F64 {
+  if touch(a, b, c, d) { return 0.0 }
+  min(
+    min(distance_to(a, c, d), distance_to(b, c, d)),
+    min(distance_to(c, a, b), distance_to(d, a, b)),
+  )
+}
+
+fn nearer_of(least: F64, a: Edge, b: Edge) -> F64 {
+  // No segment is 3 mm long, so most pairs needn't be measured.
+  if F64(max((a.start.x - b.start.x).abs(), (a.start.y - b.start.y).abs())) > least + 600.0 {
+    return least
+  }
+
+  min(least, distance_between(a.start, a.end, b.start, b.end))
+}
+
+// How near one path comes to another.
+pub fn gap_between(first: Path, second: Path) -> F64 {
+  others = edges_of([second])
+  var least = 20000.0
+  for a in edges_of([first]) {
+    for b in others { least = nearer_of(least, a, b) }
+  }
+
+  least
+}
+
+// How near a path comes to a part of itself that's more than 5 mm away along it. Two segments
+// count if any of their points are that far apart.
+pub fn gap_within(path: Path) -> F64 {
+  edges = edges_of([path])
+  lengths = edges.map(edge => length(edge.start, edge.end))
+  whole = lengths.sum()
+  var least = 20000.0
+  for i, a in edges {
+    var between = 0.0
+    for j in i + 1..edges.size {
+      one_way = lengths[i] + between + lengths[j]
+      if one_way > 500.0 and (not path.is_closed or whole - between > 500.0) {
+        least = nearer_of(least, a, edges[j])
+      }
+
+      between += lengths[j]
+    }
+  }
+
+  least
+}
+
+pub fn gap_to_edge(path: Path) -> F64 {
+  F64(path.points.flat_map(it => [it.x, it.y, 20000 - it.x, 20000 - it.y]).min() else 20000)
 }
 
 // Counts how often a ray to the right crosses the loop.
