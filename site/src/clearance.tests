@@ -1,8 +1,9 @@
-import ./garden { Garden, Sweep }
+import random
+import ./garden { Brush, Garden, Sweep }
 import ./outline { Outline }
 import ./plot
 import ./shapes
-import ./slow_model { Path, gap_between, gap_to_edge, gap_within, paths_in_svg }
+import ./slow_model { Path, gap_between, gap_in_bends, gap_to_edge, gap_within, paths_in_svg }
 import ./vector { Vector }
 
 fn mm(x: F64, y: F64) -> Vector { Vector { x, y } * 100.0 }
@@ -71,4 +72,65 @@ test "a line that's drawn close to a wall gets no nearer to it, and still fills 
   }
 
   expect garden.drawing.outlines()[1].length() > 50_000.0
+}
+
+// The narrowest place between each two paths, within each, and between each and the sheet's edge.
+fn gaps(paths: [Path], within: fn(Path) -> F64) -> List<F64> {
+  var found = List<F64>()
+  for i, path in paths {
+    found.extend([within(path), gap_to_edge(path)])
+    for other in paths[..i] { found.push(gap_between(path, other)) }
+  }
+
+  found
+}
+
+// These are in the sheet's top left corner, and half of them are within 1 mm of a wall or the edge.
+fn any_place(edit rng: random.Rng) -> Vector {
+  (along, across) =
+    (24.0 * rng.float(), if rng.chance(0.5) { rng.float() } else { 24.0 * rng.float() })
+  if rng.chance(0.5) { mm(along, across) } else { mm(24.0 - across, along) }
+}
+
+// A shape that would touch another is refused, and then this does nothing.
+fn do_anything(edit garden: Garden, edit rng: random.Rng) {
+  (a, b) = (any_place(edit rng), any_place(edit rng))
+  match rng.below(8) {
+    0 => _ = garden.plant(stroke([a, b]))
+    1 => _ = garden.plant(stroke([a, b, a + mm(rng.float(), rng.float()) * 3.0]))
+    2 => _ = garden.plant(Outline.ring(shapes.circle(a * 0.5 + mm(4.0, 4.0), 300.0)))
+    3 => _ = garden.plant(box(a, a + mm(5.0, 5.0)))
+    4 | 5 => _ = garden.brush(Brush.all[rng.below(3)], Sweep { from: a, to: b, radius: 400.0 })
+    else => garden.set_reach([360, 640, 1000][rng.below(3)])
+  }
+}
+
+test "whatever is drawn or done, growth makes no narrow place, narrows none, and ends" {
+  set_time_limit(120s)
+  var rng = random.new(each(0..12))
+
+  // A parcel, or else a pen between two walls and two edges of the sheet.
+  walls: List<Outline> = if rng.chance(0.5) {
+    [box(mm(0.0, 0.0), mm(24.0, 24.0))]
+  } else {
+    [box(mm(24.0, 0.0), mm(29.0, 29.0)), box(mm(0.0, 24.0), mm(23.5, 29.0))]
+  }
+
+  var garden = planted(360, walls)
+  for turn in 0..20 {
+    do_anything(edit garden, edit rng)
+    if turn < 6 { continue }
+    for steps in [1, 4, 15, 100] {
+      // A tight bend that was drawn is a narrow place too, even before there's 5 mm of line in it.
+      before = gaps(plotted(garden), path => gap_in_bends(path))
+      for _ in 0..steps { garden.step() }
+
+      // Growth rounds the square of a gap to a whole number.
+      for i, gap in gaps(plotted(garden), path => gap_within(path)) {
+        expect gap >= 80.0 or gap * gap > before[i] * before[i] - 1.0
+      }
+    }
+  }
+
+  grow_until_full(edit garden)
 }

@@ -1,7 +1,13 @@
-import test_tabs { TestColor, wait }
+import json
+import test_tabs { TestColor, css, open_blank_tab, wait }
+import ./artwork { Artwork }
+import ./garden { Brush, Sweep }
 import ./inks { Ink }
+import ./keepsake { Keepsake }
 import ./look { Stacking }
-import ./page_steps { color_at, open_blank_sheet, use_tool }
+import ./page_steps { color_at, open_blank_sheet, pixels, use_tool }
+import ./shapes
+import ./vector { Vector }
 
 with test_tabs
 
@@ -50,5 +56,49 @@ test "every kind of shape shows on a ring and its layers, in every look" {
     tab.click("{ink.label} colors")
     ground = color_at(tab, 70.0, 100.0)
     expect [80.0, 79.7, 79.4, 79.1].any(x => contrast(color_at(tab, x, 100.0), ground) >= 50)
+  }
+}
+
+fn dab(edit garden: Garden, brush: Brush, center: Vector, radius: F64) {
+  expect garden.brush(brush, Sweep { from: center, to: center, radius })
+}
+
+// A box from 20 to 50 mm with a line that wider folds have pressed outward. The fixed ring round
+// it gives the line a rim on terraces.
+fn pressed_artwork() -> Artwork {
+  var garden = Garden(1, 360)
+  center = Vector { x: 3500.0, y: 3500.0 }
+  (corner, half) = (Vector { x: 1500.0, y: 1500.0 }, Vector { x: 400.0 })
+  expect garden.plant(Outline.ring(shapes.circle(center, 3000.0)))
+  dab(edit garden, :fix, center, 4000.0)
+  expect garden.plant(Outline.wall(shapes.box(center - corner, center + corner)))
+  expect garden.plant(Outline.stroke(shapes.evenly_spaced([center - half, center + half], false)))
+
+  var artwork = Artwork { garden }
+  for reach in [360, 1000] {
+    artwork.garden.set_reach(reach)
+    while not artwork.garden.is_full() { _ = artwork.step() }
+  }
+
+  artwork
+}
+
+test "nothing that's painted along the widest line covers the wall that it's pressed toward" {
+  set_time_limit(120s)
+  (stacking, brush) = (each(Stacking.all), each(Brush.feed, Brush.fix))
+  var artwork = pressed_artwork()
+  dab(edit artwork.garden, brush, Vector { x: 3500.0, y: 3500.0 }, 2500.0)
+  tab = open_blank_tab()
+  tab.resize(1500, 1000, pixel_ratio: 3.0)
+  tab.store(:local, "sheet", json.encode(Keepsake(artwork, Look { stacking })))
+  tab.visit("/")
+  wait(500ms)
+
+  // This is just within the side of the wall that faces the line.
+  for along in 21..50 {
+    for (x, y) in [(F64(along), 20.1), (20.1, F64(along))] {
+      expect tab.color_at(css("#sheet canvas"), pixels(tab, x), pixels(tab, y))
+        == TestColor { r: 0x4f, g: 0x87, b: 0x94, a: 255 }
+    }
   }
 }

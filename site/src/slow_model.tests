@@ -129,6 +129,19 @@ pub fn gap_within(path: Path) -> F64 {
   least
 }
 
+// The same for parts that may be nearer along it, so long as two segments lie between them.
+pub fn gap_in_bends(path: Path) -> F64 {
+  edges = edges_of([path])
+  var least = 20000.0
+  for i, a in edges {
+    for j in i + 3..edges.size {
+      if not path.is_closed or edges.size - (j - i) >= 3 { least = nearer_of(least, a, edges[j]) }
+    }
+  }
+
+  least
+}
+
 pub fn gap_to_edge(path: Path) -> F64 {
   F64(path.points.flat_map(it => [it.x, it.y, 20000 - it.x, 20000 - it.y]).min() else 20000)
 }
