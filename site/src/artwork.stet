@@ -20,6 +20,7 @@ pub data Artwork { garden: Garden, layers: List<Frozen<Layer>> = [] }
 // Returns true if it kept a new layer.
 pub fn Artwork.step(edit self) -> Bool {
   claim has_only_grown(old @garden.drawing, @garden.drawing)
+  claim if (old @garden).drawing.is_clear() { @garden.drawing.is_clear() }
   claim never_jumps((old @garden).nodes(), @garden.nodes())
   claim spares_crowded(old @garden, @garden)
 

@@ -3,7 +3,9 @@ import ./garden { Brush, Garden, Sweep }
 import ./outline { Outline }
 import ./plot
 import ./shapes
-import ./slow_model { Path, gap_between, gap_in_bends, gap_to_edge, gap_within, paths_in_svg }
+import ./slow_model {
+  Path, distance_between, gap_between, gap_in_bends, gap_to_edge, gap_within, paths_in_svg,
+}
 import ./vector { Vector }
 
 fn mm(x: F64, y: F64) -> Vector { Vector { x, y } * 100.0 }
@@ -133,4 +135,17 @@ test "whatever is drawn or done, growth makes no narrow place, narrows none, and
   }
 
   grow_until_full(edit garden)
+}
+
+type Nearby = Int where 1000 <= it <= 1300
+
+test "a gap is measured as the slow model measures it" (xs: [Nearby; 4], ys: [Nearby; 4]) {
+  [a, b, c, d] =
+    List.filled_by(4, i => Point { x: xs[i], y: ys[i] })[..] else panic("there are four")
+  plain = distance_between(a, b, c, d)
+  if plain == 0.0 { return }
+  for gap in [80, 160] {
+    found = shortfall(Segment { start: a, end: b }, Segment { start: c, end: d }, gap)
+    expect F64(found).is_near(max(F64(gap * gap) - plain * plain, 0.0) + 0.5, 0.5001)
+  }
 }

@@ -1,14 +1,19 @@
 // The walls and the living lines on the sheet, and the only two ways in which growth can change
 // them: by moving a node, and by putting a new node into a line.
-import ./geometry { Point, Segment, are_apart }
-import ./grid { Id }
-import ./mesh { Mesh, Node, can_slide, keeps_links, link_from, get_along, sweeps_no_node }
+import ./geometry {
+  Coordinate, Point, Segment, Triangle, are_apart, sheet_size, squared_gap, squared_length,
+}
+import ./grid { Area, Id, Margin }
+import ./mesh {
+  Mesh, Node, can_slide, keeps_links, link_from, longest_link, get_along, sweeps_no_node,
+}
 import ./outline { Outline, Role, following, never_cross }
 import ./sides {
   bending_keeps_side, corner, is_bent_at, sliding_keeps_side, travel_keeps_side, winding,
 }
 import ./turns { bends_one }
 
+part clearance
 part proofs/drawing
 
 // `ids` has the line's nodes, in order along it.
@@ -18,8 +23,9 @@ pub type Drawing {
   pub readonly mesh: Mesh,
   pub readonly lines: List<Line>,
   pub readonly is_fixed: List<Bool>,
+  pub readonly is_wall: List<Bool>,
 }
-  claim @is_fixed.size == @mesh.nodes.size
+  claim @is_fixed.size == @mesh.nodes.size and @is_wall.size == @mesh.nodes.size
   // Each line is one unbroken chain of the mesh, and a closed one leads back to its start.
   claim every line in @lines {
     line.ids.size >= 2 and every position, id in line.ids {
@@ -35,6 +41,13 @@ pub type Drawing {
       }
     }
   }
+  // `is_wall` says which nodes are a wall's, and those are all fixed.
+  claim every line in @lines {
+    every id in line.ids { @is_wall[id] == (line.role == :wall) }
+  }
+  claim every id, node in @mesh.nodes {
+    @is_wall[node.next] == @is_wall[id] and (@is_fixed[id] or not @is_wall[id])
+  }
   // A wall is closed, and is fixed for good.
   claim every line in @lines {
     if line.role == :wall {
@@ -45,7 +58,7 @@ pub type Drawing {
 pub fn Drawing.new() -> Drawing {
   claim result.lines.is_empty() and result.mesh.nodes.is_empty()
 
-  Drawing { mesh: Mesh(), lines: [], is_fixed: [] }
+  Drawing { mesh: Mesh(), lines: [], is_fixed: [], is_wall: [] }
 }
 
 pub fn Drawing.at(self, id: Id) -> Point { @mesh.nodes[id].at }
@@ -66,6 +79,7 @@ pub spec fn Drawing.has_outline(self, line: Size, outline: Outline) -> Bool {
 
 pub fn Drawing.outlines(self) -> List<Outline> {
   claim never_cross(result)
+  claim if @is_clear() { have_room(result) }
   claim result.size == @lines.size
   claim every index, line in @lines {
     result[index].role == line.role
@@ -98,13 +112,14 @@ pub fn Drawing.add(edit self, outline: Outline) -> Bool {
   ids: List<Id> = List.filled_by(outline.points.size, position => first + position)
   @lines.push(Line { role: outline.role, is_closed: outline.is_closed, ids })
   @is_fixed.grow_by(outline.points.size, is_wall)
+  @is_wall.grow_by(outline.points.size, is_wall)
   true
 }
 
 // Fixes or frees one node of a living line.
 pub fn Drawing.set_fixed(edit self, line: Size, position: Size, is_fixed: Bool) {
   claim identical(@mesh, old @mesh) and identical(@lines, old @lines)
-  claim keeps_lines(old self, self) and keeps_sides(old self, self)
+  claim keeps_lines(old self, self) and keeps_sides(old self, self) and keeps_clear(old self, self)
 
   if @lines[line].role == :living { @is_fixed[@lines[line].ids[position]] = is_fixed }
 }
@@ -115,6 +130,7 @@ pub spec fn has_only_grown(before: Drawing, after: Drawing) -> Bool {
     and keeps_fixed(before, after)
     and fixes_nothing(before, after)
     and keeps_sides(before, after)
+    and keeps_clear(before, after)
 }
 
 // There are as many lines as before, and each loop is still a loop. Without its new nodes, which
@@ -222,9 +238,11 @@ pub fn Drawing.insert(edit self, line: Size, position: Size, at: Point) -> Bool 
 
   earlier = @lines[line].ids[position]
   if @is_fixed[earlier] or not @mesh.insert_after(earlier, at) { return false }
+
   proof new_id_is_left_out(@lines[line].ids, position + 1, @mesh.nodes.size - 1)
   @lines[line].ids.insert(position + 1, @mesh.nodes.size - 1)
   @is_fixed.push(false)
+  @is_wall.push(false)
   proof insert_keeps_sides(old self, self, line, position, at)
   true
 }

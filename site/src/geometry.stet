@@ -61,6 +61,28 @@ fn have_both_signs(a: Int, b: Int, c: Int) -> Bool {
   min(a, min(b, c)) < 0 and max(a, max(b, c)) > 0
 }
 
+pub fn squared_length(segment: Segment) -> Int {
+  (x, y) = (segment.end.x - segment.start.x, segment.end.y - segment.start.y)
+  x * x + y * y
+}
+
+// The square of the distance from a point to the nearest part of a segment, rounded down.
+fn squared_distance(point: Point, segment: Segment) -> Int {
+  (start, end, whole) = (segment.start, segment.end, squared_length(segment))
+  along = (point.x - start.x) * (end.x - start.x) + (point.y - start.y) * (end.y - start.y)
+  if along <= 0 { return squared_length(Segment { start, end: point }) }
+  if along >= whole { return squared_length(Segment { start: end, end: point }) }
+  side(segment, point) * side(segment, point) / whole
+}
+
+// The same between two segments that don't cross, which are nearest at an end of one of them.
+pub fn squared_gap(a: Segment, b: Segment) -> Int {
+  min(
+    min(squared_distance(a.start, b), squared_distance(a.end, b)),
+    min(squared_distance(b.start, a), squared_distance(b.end, a)),
+  )
+}
+
 // Whether going `s` parts in `n` along `a` leads to the same place as `t` parts along `b`.
 spec fn meet_at(a: Segment, b: Segment, s: Int, t: Int, n: Int) -> Bool {
   a.start.x * (n - s) + a.end.x * s == b.start.x * (n - t) + b.end.x * t

@@ -1,6 +1,8 @@
 // The finished lines as an SVG file for a pen plotter, with one unbroken path for each.
 import markup
-import ./drawing { Drawing, keeps_lines, keeps_points, keeps_sides, old_points_remain }
+import ./drawing {
+  Drawing, have_room, keeps_clear, keeps_lines, keeps_points, keeps_sides, old_points_remain,
+}
 import ./geometry { Point, sheet_mm, sheet_size }
 import ./outline { Outline, following, never_cross }
 import ./sides { winding }
@@ -10,6 +12,7 @@ import ./vector { Vector }
 // as growth does, so smoothing can't make them cross.
 pub fn smoothed(drawing: Drawing) -> List<Outline> {
   claim never_cross(result)
+  claim if drawing.is_clear() { have_room(result) }
   claim result.size == drawing.lines.size
   claim every i, line in drawing.lines {
     result[i].is_closed == line.is_closed and result[i].role == line.role
@@ -48,6 +51,7 @@ fn with_middles(drawing: Drawing) -> Drawing {
   claim keeps_lines(drawing, result)
     and keeps_sides(drawing, result)
     and keeps_points(drawing, result)
+    and keeps_clear(drawing, result)
 
   var finer = drawing
   for line, outline in drawing.outlines() {
