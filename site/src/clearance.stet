@@ -115,3 +115,69 @@ fn Drawing.leads_to(self, id: Id, later: Id) -> Bool {
   next = @mesh.nodes[id].next
   next == later or @mesh.nodes[next].next == later
 }
+
+// The links whose gaps reach into an area.
+fn Drawing.links_near(self, area: Area) -> List<Id> {
+  claim @has_only_near(area, result)
+
+  starts = Area.around(Segment { start: area.low, end: area.high }, wall_gap + longest_link)
+  @mesh.grid.filter(starts, id => not @stays_off(id, area))
+}
+
+spec fn Drawing.has_only_near(self, area: Area, ids: [Id]) -> Bool {
+  (every id in ids { id < @mesh.nodes.size })
+    and every id in 0..@mesh.nodes.size { ids.has(id) or @stays_off(id, area) }
+}
+
+fn Drawing.stays_off(self, id: Id, area: Area) -> Bool {
+  area.misses(@at(id), @at(@mesh.nodes[id].next), @gap_round(id))
+}
+
+// Whether a node can move without making any narrow place narrower, or making a new one.
+fn Drawing.can_move(self, id: Id, to: Point, nearby: [Id]) -> Bool {
+  Node { at, previous, next } = @mesh.nodes[id]
+  before = Segment { start: if previous == id { to } else { @at(previous) }, end: to }
+  after = Segment { start: to, end: if next == id { to } else { @at(next) } }
+  edge_shortfall(to.x) <= edge_shortfall(at.x)
+    and edge_shortfall(to.y) <= edge_shortfall(at.y)
+    and excess_length(before) <= excess_length(@link(previous))
+    and excess_length(after) <= excess_length(@link(id))
+    and nearby.all(
+      other => @spares(id, after, other) and (previous == id or @spares(previous, before, other))
+    )
+}
+
+// Whether the link from `id` would press no harder on the one from `other`, if it lay on `wanted`.
+fn Drawing.spares(self, id: Id, wanted: Segment, other: Id) -> Bool {
+  @are_neighbors(id, other)
+    or @is_clear_of(wanted, other)
+    or shortfall(wanted, @link(other), @gap_round(other))
+      <= shortfall(@link(id), @link(other), @gap_round(other))
+}
+
+fn Drawing.is_clear_of(self, segment: Segment, other: Id) -> Bool {
+  shortfall(segment, @link(other), @gap_round(other)) == 0
+}
+
+// Whether a link has all the room that it needs, both as it is and with a new node in it. A narrow
+// place isn't divided at all, so smoothing never makes it look wider than growth has to keep it.
+pub fn Drawing.can_divide(self, id: Id, at: Point) -> Bool {
+  (previous, next, whole) = (@mesh.nodes[id].previous, @mesh.nodes[id].next, @link(id))
+  (first, second) = (Segment { start: whole.start, end: at }, Segment { start: at, end: whole.end })
+
+  // A new node pushes the neighbors on its two sides a place further apart, so some of them have to
+  // start keeping clear of one another.
+  next != id
+    and edge_shortfall(at.x) == 0
+    and edge_shortfall(at.y) == 0
+    and excess_length(first) == 0
+    and excess_length(second) == 0
+    and (previous == id or @leads_to(next, previous) or @is_clear_of(@link(previous), next))
+    and @links_near(Area.of(Triangle { a: whole.start, b: at, c: whole.end })).all(other => {
+      other == id or other == previous or other == next or {
+        (@leads_to(other, id) or @is_clear_of(first, other))
+          and (@leads_to(id, other) or @is_clear_of(second, other))
+          and (@are_neighbors(id, other) or @is_clear_of(whole, other))
+      }
+    })
+}

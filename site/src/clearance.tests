@@ -76,6 +76,16 @@ test "a line that's drawn close to a wall gets no nearer to it, and still fills 
   expect garden.drawing.outlines()[1].length() > 50_000.0
 }
 
+test "growth ends though a link has room to grow, if it's held too near a wall to divide" {
+  var garden = planted(360, [
+    box(mm(70.0, 70.0), mm(130.0, 130.0)),
+    stroke([mm(100.0, 72.5), mm(100.0, 71.5)]),
+  ])
+  expect garden.brush(:fix, Sweep { from: mm(100.0, 70.0), to: mm(100.0, 70.0), radius: 200.0 })
+  grow_until_full(edit garden)
+  expect not garden.buds[garden.drawing.lines[1].ids[0]].is_crowded
+}
+
 // The narrowest place between each two paths, within each, and between each and the sheet's edge.
 fn gaps(paths: [Path], within: fn(Path) -> F64) -> List<F64> {
   var found = List<F64>()

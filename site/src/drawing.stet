@@ -14,6 +14,7 @@ import ./sides {
 import ./turns { bends_one }
 
 part clearance
+part proofs/clearance
 part proofs/drawing
 
 // `ids` has the line's nodes, in order along it.
@@ -215,8 +216,11 @@ pub fn Drawing.move(edit self, id: Id, to: Point) -> Bool {
     @mesh.nodes[other].next == node.next and ((result and other == id) or @at(other) == node.at)
   }
 
-  if @is_fixed[id] or not @mesh.move(id, to) { return false }
+  if @is_fixed[id] { return false }
+  nearby = @links_near(@mesh.area_of_move(id, to))
+  if not @can_move(id, to, nearby) or not @mesh.move(id, to, nearby) { return false }
   proof move_keeps_sides(old self, self, id, to)
+  proof move_keeps_clear(old self, self, id, to, nearby)
   true
 }
 
@@ -237,12 +241,15 @@ pub fn Drawing.insert(edit self, line: Size, position: Size, at: Point) -> Bool 
   }
 
   earlier = @lines[line].ids[position]
-  if @is_fixed[earlier] or not @mesh.insert_after(earlier, at) { return false }
+  if @is_fixed[earlier] or not @can_divide(earlier, at) or not @mesh.insert_after(earlier, at) {
+    return false
+  }
 
   proof new_id_is_left_out(@lines[line].ids, position + 1, @mesh.nodes.size - 1)
   @lines[line].ids.insert(position + 1, @mesh.nodes.size - 1)
   @is_fixed.push(false)
   @is_wall.push(false)
   proof insert_keeps_sides(old self, self, line, position, at)
+  proof division_keeps_clear(old self, self, earlier, at)
   true
 }

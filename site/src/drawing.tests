@@ -1,36 +1,44 @@
+import ./shapes
+import ./vector { Vector }
+
 fn outline(role: Role, is_closed: Bool, pairs: [(Int, Int)]) -> Outline {
   Outline { role, is_closed, points: pairs.map(((x, y)) => Point { x, y }) }
 }
 
 const square: List<(Int, Int)> = [(100, 100), (300, 100), (300, 300), (100, 300)]
 
+// A box from 10 to 15 mm each way, whose nodes take the first 20 ids.
+fn wall() -> Outline {
+  Outline.wall(shapes.box(Vector { x: 1000.0, y: 1000.0 }, Vector { x: 1500.0, y: 1500.0 }))
+}
+
 fn walled_line() -> Drawing {
   var drawing = Drawing()
-  expect drawing.add(outline(:wall, true, square))
-  expect drawing.add(outline(:living, false, [(150, 200), (250, 200)]))
+  expect drawing.add(wall())
+  expect drawing.add(outline(:living, false, [(1200, 1250), (1300, 1250)]))
   drawing
 }
 
-test "a line bends where it's told to, but not through a wall" {
+test "a line bends where it's told to, but not through a wall or within 1.6 mm of it" {
   var drawing = walled_line()
-  expect not drawing.insert(1, 0, Point { x: 200, y: 320 })
-  expect drawing.insert(1, 0, Point { x: 200, y: 280 })
-  expect not drawing.move(5, Point { x: 300, y: 200 })
-  expect drawing.move(5, Point { x: 299, y: 200 })
+  expect not drawing.insert(1, 0, Point { x: 1250, y: 1341 })
+  expect drawing.insert(1, 0, Point { x: 1250, y: 1340 })
+  for x in [1500, 1341] { expect not drawing.move(21, Point { x, y: 1250 }) }
+  expect drawing.move(21, Point { x: 1340, y: 1250 })
   expect drawing.outlines()
-    == [outline(:wall, true, square), outline(:living, false, [(150, 200), (200, 280), (299, 200)])]
+    == [wall(), outline(:living, false, [(1200, 1250), (1250, 1340), (1340, 1250)])]
 }
 
 test "a fixed node stays put until it's freed, and a wall can't be freed" {
   var drawing = walled_line()
   drawing.set_fixed(1, 0, true)
-  expect not drawing.move(4, Point { x: 150, y: 190 })
-  expect not drawing.insert(1, 0, Point { x: 200, y: 190 })
+  expect not drawing.move(20, Point { x: 1200, y: 1240 })
+  expect not drawing.insert(1, 0, Point { x: 1250, y: 1240 })
   drawing.set_fixed(1, 0, false)
-  expect drawing.move(4, Point { x: 150, y: 190 })
+  expect drawing.move(20, Point { x: 1200, y: 1240 })
 
   drawing.set_fixed(0, 0, false)
-  expect not drawing.move(0, Point { x: 90, y: 90 })
+  expect not drawing.move(0, Point { x: 990, y: 990 })
 }
 
 test "a dot, an open wall and a loop of two points aren't lines" {
@@ -41,30 +49,28 @@ test "a dot, an open wall and a loop of two points aren't lines" {
   expect drawing.outlines().is_empty()
 }
 
-const diamond: List<(Int, Int)> = [(1000, 840), (1160, 1000), (1000, 1160), (840, 1000)]
-
-fn ring_beside(speck: [(Int, Int)]) -> Drawing {
+fn strokes(lines: [List<(Int, Int)>]) -> Drawing {
   var drawing = Drawing()
-  expect drawing.add(outline(:living, true, diamond))
-    and drawing.add(outline(:living, false, speck))
+  for pairs in lines { expect drawing.add(outline(:living, false, pairs)) }
   drawing
 }
 
-test "a move can't sweep either of its links over a tiny line" {
-  speck = each([(1030, 862), (1040, 873)], [(970, 862), (960, 873)])
-  var drawing = ring_beside(speck)
-  expect not drawing.move(0, Point { x: 1000, y: 820 })
-  expect drawing.move(0, Point { x: 1000, y: 835 })
+test "a line may come to 0.8 mm from another, and a narrower place may only widen" {
+  var drawing = strokes([[(1000, 1030), (1000, 1130)], [(950, 1000), (1050, 1000)]])
+  expect not drawing.move(0, Point { x: 1000, y: 1029 })
+  expect not drawing.insert(0, 0, Point { x: 1000, y: 1100 })
+  expect drawing.move(0, Point { x: 990, y: 1030 }) and drawing.move(0, Point { x: 1000, y: 1050 })
+  expect not drawing.move(0, Point { x: 1000, y: 1049 })
+  expect drawing.move(0, Point { x: 1000, y: 1090 }) and drawing.move(0, Point { x: 1000, y: 1080 })
+  expect not drawing.move(0, Point { x: 1000, y: 1079 })
 }
 
-test "a ring can't let a tiny line out by drawing back from it" {
-  var drawing = ring_beside([(1030, 878), (1040, 887)])
-  expect not drawing.move(0, Point { x: 1000, y: 860 })
-  expect drawing.move(0, Point { x: 1000, y: 845 })
-}
-
-test "a new node can't bend its link round a tiny line" {
-  var drawing = ring_beside([(1090, 920), (1094, 924)])
-  expect not drawing.insert(0, 0, Point { x: 1100, y: 900 })
-  expect drawing.insert(0, 0, Point { x: 1082, y: 918 })
+test "the tip of a hairpin can't lengthen, which would leave its two sides pressed together" {
+  (narrow, wide) = (
+    [(1000, 1000), (1100, 1000), (1100, 1079), (1000, 1079)],
+    [(1000, 1000), (1100, 1000), (1100, 1080), (1000, 1080)],
+  )
+  var refused = strokes([narrow]), allowed = strokes([wide])
+  expect not refused.insert(0, 1, Point { x: 1150, y: 1040 })
+  expect allowed.insert(0, 1, Point { x: 1150, y: 1040 })
 }

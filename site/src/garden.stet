@@ -178,7 +178,12 @@ fn Garden.lengthen(edit self) {
 
       id = @drawing.lines[line].ids[position]
       if not @has_room(id) { continue }
-      @quiet_steps = 0
+
+      // A link that's held in a narrow place could wait for ever, so it doesn't keep growth going.
+      if @quiet_steps > 0 and @drawing.can_divide(id, @middle_after(id).nearest_point()) {
+        @quiet_steps = 0
+      }
+
       @buds[id].wait -= if @is_fed(id) { food_boost } else { 1 }
       spec waiting = self
       if @buds[id].wait <= 0 {
@@ -197,6 +202,10 @@ fn Garden.has_room(self, id: Id) -> Bool {
     and distance(@drawing.at(id), @drawing.at(next)) >= shortest_to_divide
 }
 
+fn Garden.middle_after(self, id: Id) -> Vector {
+  (Vector.of(@drawing.at(id)) + Vector.of(@drawing.at(@drawing.mesh.nodes[id].next))) * 0.5
+}
+
 // The new node is a little off center, or else a straight line would never begin to buckle.
 fn Garden.divide(edit self, line: Size, position: Size) {
   require line < @drawing.lines.size, position < @drawing.lines[line].ids.size
@@ -213,9 +222,8 @@ fn Garden.divide(edit self, line: Size, position: Size) {
     and every earlier in 0..=position { @drawing.lines[line].ids[earlier] == ids[earlier] }
 
   id = @drawing.lines[line].ids[position]
-  (start, end) = (@drawing.at(id), @drawing.at(@drawing.mesh.nodes[id].next))
   nudge = Vector { x: @rng.float() - 0.5, y: @rng.float() - 0.5 } * 10.0
-  middle = (Vector.of(start) + Vector.of(end)) * 0.5 + nudge
+  middle = @middle_after(id) + nudge
   @buds[id].wait = new_wait(edit @rng)
   if @drawing.insert(line, position, middle.nearest_point()) {
     @buds.push(Bud { wait: new_wait(edit @rng), roomy_at: @age, fed_until: @buds[id].fed_until })

@@ -40,12 +40,12 @@ pub fn Area.including(self, point: Point) -> Area {
   }
 }
 
-// Whether both points are beyond the same edge of the area.
-pub fn Area.misses(self, a: Point, b: Point) -> Bool {
-  max(a.x, b.x) < @low.x
-    or min(a.x, b.x) > @high.x
-    or max(a.y, b.y) < @low.y
-    or min(a.y, b.y) > @high.y
+// Whether both points are more than `margin` beyond the same edge of the area.
+pub fn Area.misses(self, a: Point, b: Point, margin: Margin = 0) -> Bool {
+  max(a.x, b.x) + margin < @low.x
+    or min(a.x, b.x) - margin > @high.x
+    or max(a.y, b.y) + margin < @low.y
+    or min(a.y, b.y) - margin > @high.y
 }
 
 pub spec fn Area.has(self, point: Point) -> Bool {
@@ -118,4 +118,32 @@ pub fn Grid.all(self, area: Area, passes: fn(Id) -> Bool) -> Bool {
   }
 
   true
+}
+
+// Everything in the area's cells that passes the test.
+pub fn Grid.filter(self, area: Area, passes: fn(Id) -> Bool) -> List<Id> {
+  claim every id in result { @has(id) }
+  claim every id: Id {
+    every point: Point {
+      if area.has(point) and @has_at(id, point) and passes(id) { result.has(id) }
+    }
+  }
+
+  Block { left, right, top, bottom } = area.block()
+  var found = List<Id>()
+  for row in top..bottom {
+    for cell in row * cells_across + left..row * cells_across + right {
+      invariant every earlier in 0..cell {
+        if top <= earlier / cells_across and left <= earlier % cells_across < right {
+          every id in @cells[earlier] { found.has(id) or not passes(id) }
+        }
+      }
+
+      for id in @cells[cell] {
+        if passes(id) { found.push(id) }
+      }
+    }
+  }
+
+  found
 }

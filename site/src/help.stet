@@ -10,7 +10,7 @@ pub view Help() {
       "With nowhere else to go, the line buckles, much as a brain or a lettuce leaf does."
     </p>
     <ul>
-      <li>"A step that would cross a line or a wall is rejected."</li>
+      <li>"A step that would cross a line or a wall, or press up against one, is rejected."</li>
       <li>"Growth never changes the number of lines, or opens a ring."</li>
       <li>
         "Crowded stretches stop, and those with room carry on. The sheet's edge counts as a wall."

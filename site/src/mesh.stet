@@ -247,26 +247,40 @@ fn Slide.spares(self, link: Link) -> Bool {
   }
 }
 
-// Growth asks this of nearly every node in every step, so it looks through the grid only once.
-fn Mesh.has_room_for(self, slide: Slide) -> Bool {
+// All the ground that a node and its two links pass over as it moves.
+pub fn Mesh.area_of_move(self, id: Id, to: Point) -> Area {
+  Node { at, previous, next } = @nodes[id]
+  Area.of(Triangle { a: @nodes[previous].at, b: at, c: @nodes[next].at }).including(to)
+}
+
+// Whether every link that reaches into an area is among `ids`.
+pub spec fn Mesh.has_only_in(self, area: Area, ids: [Id]) -> Bool {
+  (every id in ids { id < @nodes.size })
+    and every id, node in @nodes { ids.has(id) or area.misses(node.at, @nodes[node.next].at) }
+}
+
+fn Mesh.has_room_for(self, slide: Slide, touched: Area, nearby: [Id]) -> Bool {
   proved require slide.before.segment.end == slide.way.segment.end
   proved require slide.after.segment.start == slide.way.segment.end
+  proved require touched.has(slide.before.segment.start), touched.has(slide.after.segment.end)
+  proved require touched.has(slide.way.segment.start), touched.has(slide.way.segment.end)
+  proved require @has_only_in(touched, nearby)
   claim never panics
   claim if result {
     every id in 0..@nodes.size { slide.spares(link_from(@nodes, id)) }
   }
 
-  (behind, ahead) = (slide.before.segment.start, slide.after.segment.end)
-  touched = Area.around(slide.way.segment, 0).including(behind).including(ahead)
-  @grid.all(
-    Area.around(Segment { start: touched.low, end: touched.high }, longest_link),
+  nearby.all(
     id => touched.misses(@nodes[id].at, @nodes[@nodes[id].next].at)
-      or slide.spares(link_from(@nodes, id)),
+      or slide.spares(link_from(@nodes, id))
   )
 }
 
-pub fn Mesh.move(edit self, id: Id, to: Point) -> Bool {
+// Growth moves nearly every node in every step, so it finds the links nearby just once, for this
+// and for checks of its own.
+pub fn Mesh.move(edit self, id: Id, to: Point, nearby: [Id]) -> Bool {
   require id < @nodes.size
+  proved require @has_only_in(@area_of_move(id, to), nearby)
   claim if result {
     @nodes == (old @nodes).with_item_at(id, Node { ..(old @nodes)[id], at: to })
   }
@@ -284,7 +298,7 @@ pub fn Mesh.move(edit self, id: Id, to: Point) -> Bool {
     and has_good_length(before)
     and has_good_length(after)
     and has_good_length(way)
-    and @has_room_for(Slide { before, after, way })
+    and @has_room_for(Slide { before, after, way }, @area_of_move(id, to), nearby)
   if not is_allowed { return false }
 
   @nodes[id].at = to

@@ -7,6 +7,10 @@ fn with_fence(mesh: Mesh, x: Int) -> Mesh {
   mesh.with_chain(points([(x, 100), (x, 200), (x, 300)]), false) else panic("the fence is refused")
 }
 
+fn Mesh.slide(edit self, id: Id, to: Point) -> Bool {
+  @move(id, to, List.filled_by(@nodes.size, other => Id(other)))
+}
+
 test "a chain may not cross another chain or itself" {
   mesh = with_fence(Mesh(), 500)
   expect mesh.with_chain(points([(450, 150), (550, 150)]), false) is none
@@ -21,23 +25,23 @@ test "a chain may not cross another chain or itself" {
 test "an end may not hop over the tip of another chain, though it would land clear of it" {
   var mesh = with_fence(Mesh(), 500).with_chain(points([(500, 0), (480, 120)]), false)
     else panic("the second chain is refused")
-  expect not mesh.move(4, Point { x: 520, y: 120 })
-  expect mesh.move(4, Point { x: 480, y: 90 }) and mesh.move(4, Point { x: 520, y: 90 })
-  expect mesh.move(4, Point { x: 520, y: 120 })
+  expect not mesh.slide(4, Point { x: 520, y: 120 })
+  expect mesh.slide(4, Point { x: 480, y: 90 }) and mesh.slide(4, Point { x: 520, y: 90 })
+  expect mesh.slide(4, Point { x: 520, y: 120 })
 }
 
 test "two nodes can't be in the same place" {
   var mesh = with_fence(Mesh(), 500)
   expect not mesh.insert_after(0, Point { x: 500, y: 100 })
-  expect not mesh.move(0, Point { x: 500, y: 200 })
+  expect not mesh.slide(0, Point { x: 500, y: 200 })
 }
 
 test "a node can't pass through the end of its own chain" {
   bent = points([(100, 100), (100, 150), (150, 100)])
   var mesh = Mesh().with_chain(bent, false) else panic("the chain is refused")
-  expect not mesh.move(1, Point { x: 100, y: 50 })
-  expect not mesh.move(1, Point { x: 200, y: 50 })
-  expect mesh.move(1, Point { x: 90, y: 160 })
+  expect not mesh.slide(1, Point { x: 100, y: 50 })
+  expect not mesh.slide(1, Point { x: 200, y: 50 })
+  expect mesh.slide(1, Point { x: 90, y: 160 })
 }
 
 // The spots are few, so that they often line up exactly, and they straddle several grid cells.
@@ -105,7 +109,7 @@ test "a change is refused exactly when the slow model refuses it" (seed: u8) {
       is_free = is_allowed(wanted)
         and not is_blocked(paths, path, position, spot)
         and not (behind + ahead).any(end => sweeps_a_point(paths, end, from, spot))
-      expect mesh.move(ids[path][position], spot) == is_free
+      expect mesh.slide(ids[path][position], spot) == is_free
       if not is_free { continue }
     }
 
@@ -114,4 +118,32 @@ test "a change is refused exactly when the slow model refuses it" (seed: u8) {
 
   // Erasing and reloading plant every line again, however tight it has become.
   expect mesh_of(paths) is not none
+}
+
+const diamond: List<(Int, Int)> = [(1000, 840), (1160, 1000), (1000, 1160), (840, 1000)]
+
+fn ring_beside(speck: [(Int, Int)]) -> Mesh {
+  mesh_of([
+    Path { points: points(diamond), is_closed: true },
+    Path { points: points(speck), is_closed: false },
+  ]) else panic("the start is refused")
+}
+
+test "a move can't sweep either of its links over a tiny line" {
+  speck = each([(1030, 862), (1040, 873)], [(970, 862), (960, 873)])
+  var mesh = ring_beside(speck)
+  expect not mesh.slide(0, Point { x: 1000, y: 820 })
+  expect mesh.slide(0, Point { x: 1000, y: 835 })
+}
+
+test "a ring can't let a tiny line out by drawing back from it" {
+  var mesh = ring_beside([(1030, 878), (1040, 887)])
+  expect not mesh.slide(0, Point { x: 1000, y: 860 })
+  expect mesh.slide(0, Point { x: 1000, y: 845 })
+}
+
+test "a new node can't bend its link round a tiny line" {
+  var mesh = ring_beside([(1090, 920), (1094, 924)])
+  expect not mesh.insert_after(0, Point { x: 1100, y: 900 })
+  expect mesh.insert_after(0, Point { x: 1082, y: 918 })
 }

@@ -9,7 +9,7 @@ import ./sides { winding }
 import ./vector { Vector }
 
 // The drawing's lines with their corners rounded off. Each extra point goes through the same check
-// as growth does, so smoothing can't make them cross.
+// as growth does, so smoothing can't make them cross or press them together.
 pub fn smoothed(drawing: Drawing) -> List<Outline> {
   claim never_cross(result)
   claim if drawing.is_clear() { have_room(result) }
@@ -58,22 +58,30 @@ fn with_middles(drawing: Drawing) -> Drawing {
     if outline.role == :wall { continue }
     for position in reverse 0..outline.segment_count() {
       finer.set_fixed(line, position, false)
-      _ = finer.insert(line, position, curved_middle(outline, position))
+
+      // In a tight bend the middle may be too near the point that has just been added, since only
+      // the two segments on either side of one are let off keeping clear of it.
+      if not finer.insert(line, position, on_curve(outline, position, 0.5)) {
+        _ = finer.insert(line, position, on_curve(outline, position, 0.35))
+      }
     }
   }
 
   finer
 }
 
-// The middle of a segment, on the cubic curve that also goes through the points on either side.
-fn curved_middle(outline: Outline, position: Size) -> Point {
+// A point part of the way along a segment, on the cubic curve that also goes through the points on
+// either side.
+fn on_curve(outline: Outline, position: Size, share: F64) -> Point {
   count = outline.points.size
   next = following(position, count, outline.is_closed)
   before = if position > 0 { position - 1 } else if outline.is_closed { count - 1 } else { 0 }
   after = following(next, count, outline.is_closed)
-  inner = Vector.of(outline.points[position]) + Vector.of(outline.points[next])
-  outer = Vector.of(outline.points[before]) + Vector.of(outline.points[after])
-  ((inner * 9.0 - outer) * (1.0 / 16.0)).nearest_point()
+  (a, b) = (Vector.of(outline.points[before]), Vector.of(outline.points[position]))
+  (c, d) = (Vector.of(outline.points[next]), Vector.of(outline.points[after]))
+  rest = 1.0 - share
+  bow = (b * 2.0 - a - c) * (1.0 + rest) + (c * 2.0 - b - d) * (1.0 + share)
+  (b * rest + c * share + bow * (share * rest) / 6.0).nearest_point()
 }
 
 // Walls and lines are separate Inkscape layers, which plotting software can give different pens.
