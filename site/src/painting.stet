@@ -1,7 +1,7 @@
 // Paints a garden on a canvas. Everything here is measured in the sheet's units, and not in pixels.
 import browser
 import colors { Color }
-import ./drawing { Line }
+import ./drawing { Line, wall_gap }
 import ./garden { Garden }
 import ./geometry { sheet_size }
 import ./inks { Ink, blend, color }
@@ -87,7 +87,8 @@ fn line_width(garden: Garden, outline: Outline) -> F64 {
 
 // Shows what the brushes have done. It's no part of the picture, so it's left out of a saved one.
 pub fn paint_brushwork(pen: CanvasRenderingContext2D, garden: Garden) {
-  pen.line_width = F64(garden.reach) * 0.4
+  // The marks stop short of a wall that a line has been pressed toward.
+  pen.line_width = min(F64(garden.reach) * 0.4, 2.0 * F64(wall_gap) - wall_width)
   for index, outline in garden.drawing.outlines() {
     if outline.role == :wall { continue }
     ids = garden.drawing.lines[index].ids
