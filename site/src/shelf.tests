@@ -69,3 +69,19 @@ test "however much is done in another tab, one Undo brings back this tab's own s
   tabs[0].click("Undo")
   expect tally(tabs[0]) == "20 mm in 1 line"
 }
+
+test "undoing another tab's sheet brings back this tab's own colors, layers and walls" {
+  tabs = open_two_tabs()
+  own = shown(tabs[0])
+  for deed in [Deed.pick_colors, Deed.pick_layers, Deed.switch_walls] {
+    perform(tabs[1], deed)
+    _ = come_to_rest(tabs[1])
+  }
+
+  theirs = shown(tabs[1])
+  expect shown(tabs[0]) == theirs
+  tabs[0].click("Undo")
+  expect shown(tabs[0]) == own
+  tabs[0].click("Redo")
+  expect shown(tabs[0]) == theirs
+}

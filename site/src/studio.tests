@@ -1,7 +1,7 @@
 import test_tabs { BrowserTab, css, wait }
-import ./deeds { Deed, come_to_rest, open_two_parcels, perform }
+import ./deeds { Deed, come_to_rest, open_two_parcels, perform, summary }
 import ./keepsake { Keepsake }
-import ./page_steps { grow_until_full, open_small_parcel, tally }
+import ./page_steps { grow_until_full, open_blank_sheet, open_small_parcel, tally }
 
 with test_tabs
 
@@ -48,4 +48,40 @@ test "whatever changes a sheet at rest, one Undo takes back just that, and Redo 
   expect has_sheet(tab, before)
   tab.click("Redo")
   expect has_sheet(tab, after)
+}
+
+// The Earlier outlines choice, the colors, and whether walls are shown.
+fn look_of(tab: BrowserTab) -> Text { summary(tab)[2..].join(", ") }
+
+test "undoing a starter brings back the colors, and Redo those that it was left in" {
+  tab = open_small_parcel()
+  for choice in ["Pen colors", "Off", "Heart", "Lettuce colors", "Undo"] { tab.click(choice) }
+  expect tally(tab) == "20 mm in 1 line" and look_of(tab) == "Off, Pen colors, true"
+  tab.click("Redo")
+  expect tab.texts(css("#fold-width")) == ["3.9 mm"]
+  expect look_of(tab) == "Terraces, Lettuce colors, true"
+  tab.click("Undo")
+  wait(2s)
+  tab.reload()
+  expect tally(tab) == "20 mm in 1 line" and look_of(tab) == "Off, Pen colors, true"
+}
+
+test "undoing a line leaves the colors that were chosen after it" {
+  tab = open_small_parcel()
+  tab.click("Ember colors")
+  tab.click("Undo")
+  expect tally(tab) == "0 mm in 0 lines" and look_of(tab) == "Relief, Ember colors, true"
+}
+
+test "one Undo after Blank sheet and a starter brings back the drawing, in its own colors" {
+  tab = open_small_parcel()
+  for choice in ["Pen colors", "Blank sheet", "Heart", "Undo"] { tab.click(choice) }
+  expect tally(tab) == "20 mm in 1 line" and look_of(tab) == "Relief, Pen colors, true"
+}
+
+test "colors that were chosen for a blank sheet come back from a starter too" {
+  has_drawn = each(false, true)
+  tab = if has_drawn { open_small_parcel() } else { open_blank_sheet() }
+  for choice in ["Blank sheet", "Pen colors", "Heart", "Undo"] { tab.click(choice) }
+  expect tally(tab) == "0 mm in 0 lines" and look_of(tab) == "Relief, Pen colors, true"
 }
