@@ -85,3 +85,33 @@ test "colors that were chosen for a blank sheet come back from a starter too" {
   for choice in ["Blank sheet", "Pen colors", "Heart", "Undo"] { tab.click(choice) }
   expect tally(tab) == "0 mm in 0 lines" and look_of(tab) == "Relief, Pen colors, true"
 }
+
+// `look` has the Earlier outlines choice and the colors. This also switches the walls.
+fn restyle(tab: BrowserTab, look: Str) {
+  for choice in look.split_text(", ") { tab.click(choice) }
+  tab.click("Show walls")
+}
+
+test "Undo and Redo put back just the look that a step replaced, as it was last seen" {
+  set_time_limit(120s)
+  deed = each(Deed.all)
+  (first, second, third) = ("Off, Pen colors", "Relief, Cortex colors", "Terraces, Lettuce colors")
+  tab = open_two_parcels()
+  restyle(tab, first)
+  perform(tab, deed)
+  if deed == :switch_walls { tab.click("Show walls") }
+  restyle(tab, second)
+
+  is_starter = deed == :pick_starter
+  tab.click("Undo")
+  expect look_of(tab) == "{if is_starter { first } else { second }}, true"
+  restyle(tab, third)
+  tab.click("Redo")
+  expect look_of(tab) == "{if is_starter { second } else { third }}, false"
+
+  // The step before that one drew a shape.
+  for _ in 0..2 {
+    tab.click("Undo")
+    expect look_of(tab) == "{third}, false"
+  }
+}
