@@ -42,7 +42,6 @@ task follow_other_tabs {
   kept = shelf.last_kept else return
   if not studio.follow(kept) { return }
   hand.cancel()
-  settings.set_look(kept.look)
   @saved = (studio.revision, settings.look)
 }
 

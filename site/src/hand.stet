@@ -3,7 +3,6 @@ import widgets/toasts
 import ./garden { Sweep }
 import ./geometry { units_per_mm }
 import ./gesture { Gesture, Tool }
-import ./settings
 import ./starters { Starter }
 import ./studio
 import ./vector { Vector }
@@ -124,8 +123,6 @@ pub fn start_blank() {
 pub fn start_from(starter: Starter) {
   cancel()
   studio.start_from(starter)
-  settings.set_ink(starter.ink)
-  settings.set_stacking(starter.stacking)
 }
 
 pub fn undo() {

@@ -4,7 +4,9 @@ import ./artwork { Artwork }
 import ./forces { Reach }
 import ./garden { Brush, Garden, Sweep }
 import ./keepsake { Keepsake }
+import ./look { Look }
 import ./outline { Outline }
+import ./settings
 import ./shelf
 import ./starters { Starter }
 
@@ -21,10 +23,18 @@ pub var artwork = @restored else opening()
 pub var is_paused =
   @restored is not none or Window.matches_media("(prefers-reduced-motion: reduce)")
 
-pub var history = undo.History<Artwork>.new(max_steps: 30)
+// What a step was. That decides how much of the look it replaced, which Undo then puts back.
+pub type Cause = by_hand | starter | other_tab
+
+// A sheet, how it looked when it was last on the screen, and the step that led to it.
+pub data Version { artwork: Artwork, look: Look, cause: Cause }
+
+pub var history = undo.History<Version>.new(max_steps: 30)
+
+var cause = Cause.by_hand
 
 // What the history's latest step is, if more of the same can join it.
-type Run = sliding(last_at: MonotonicTime) | following
+type Run = sliding(last_at: MonotonicTime) | following | cleared(Look)
 
 var open_run: Run? = none
 
@@ -96,37 +106,71 @@ pub fn set_reach(reach: Reach) {
   @revision += 1
 }
 
-pub fn start_from(starter: Starter) { start_over(starter.garden(new_seed())) }
-pub fn clear() { start_over(Garden(new_seed(), @artwork.garden.reach)) }
+// Straight after Blank sheet, a starter joins that step, so one Undo leads back to the drawing.
+// If the look has been changed in between, there are two to go back to, and so two steps.
+pub fn start_from(starter: Starter) {
+  if @open_run == some(:cleared(settings.look)) {
+    @cause = :starter
+  } else {
+    record(@artwork, :starter)
+  }
+
+  @artwork = Artwork { garden: starter.garden(new_seed()) }
+  settings.set_ink(starter.ink)
+  settings.set_stacking(starter.stacking)
+  show_sheet(false)
+}
 
 // A blank sheet is paused, so that there's time to draw on it.
-fn start_over(take garden: Garden) {
-  if not @is_blank { record(@artwork) }
-  @artwork = Artwork { garden }
-  show_sheet(@is_blank)
+pub fn clear() {
+  @is_paused = true
+  if @is_blank { return }
+  record(@artwork)
+  @artwork = Artwork { garden: Garden(new_seed(), @artwork.garden.reach) }
+  show_sheet(true)
+  @open_run = :cleared(settings.look)
 }
 
 // Shows a sheet that another tab has kept, or returns false if it can't be opened. However many
 // come in a row, one Undo leads back to this tab's own.
 pub fn follow(kept: Keepsake) -> Bool {
   theirs = kept.artwork(new_seed()) else return false
-  if @open_run is not some(:following) { record(@artwork) }
+  if @open_run is not some(:following) { record(@artwork, :other_tab) }
   @artwork = theirs
+  settings.set_look(kept.look)
   show_sheet(true)
   @open_run = :following
   true
 }
 
 pub fn step_back() {
-  if @history.undo(edit @artwork) { show_sheet(true) }
+  var version = version_of(@artwork)
+  if @history.undo(edit version) { go_to(version, across: @cause) }
 }
 
 pub fn step_forward() {
-  if @history.redo(edit @artwork) { show_sheet(true) }
+  var version = version_of(@artwork)
+  if @history.redo(edit version) { go_to(version, across: version.cause) }
 }
 
-fn record(take before: Artwork) {
-  @history.record(before)
+fn go_to(version: Version, across: Cause) {
+  match across {
+    :by_hand => {}
+    :starter => settings.set_look(Look { ..version.look, shows_walls: settings.look.shows_walls })
+    :other_tab => settings.set_look(version.look)
+  }
+
+  (@artwork, @cause) = (version.artwork, version.cause)
+  show_sheet(true)
+}
+
+fn version_of(take sheet: Artwork) -> Version {
+  Version { artwork: sheet, look: settings.look, cause: @cause }
+}
+
+fn record(take before: Artwork, step: Cause = :by_hand) {
+  @history.record(version_of(before))
+  @cause = step
   @open_run = none
 }
 

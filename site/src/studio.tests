@@ -26,7 +26,7 @@ test "holding G down is one press, and doesn't use up the steps of Undo" {
   expect tally(tab) == "0 mm in 0 lines"
 }
 
-// The colors and the like are no part of Undo.
+// What Undo does to the look has its own tests.
 fn has_sheet(tab: BrowserTab, sheet: Keepsake) -> Bool {
   Keepsake { ..come_to_rest(tab), look: sheet.look } == sheet
 }
@@ -97,6 +97,7 @@ test "Undo and Redo put back just the look that a step replaced, as it was last 
   deed = each(Deed.all)
   (first, second, third) = ("Off, Pen colors", "Relief, Cortex colors", "Terraces, Lettuce colors")
   tab = open_two_parcels()
+  tab.set_frame_rate(4)
   restyle(tab, first)
   perform(tab, deed)
   if deed == :switch_walls { tab.click("Show walls") }
