@@ -1,4 +1,6 @@
+import colors
 import test_tabs { BrowserTab, TestColor, css, wait }
+import ./inks { Ink }
 import ./page_steps {
   begin_drag, color_at, grow_until_full, is_bare, open_blank_sheet, open_small_parcel, status,
   tally, use_tool,
@@ -100,4 +102,45 @@ test "a brush that's dragged round outside the sheet fixes nothing" {
   use_tool(tab, "Line", [(4.0, 100.0), (40.0, 100.0)])
   use_tool(tab, "Fix", [(20.0, 20.0), (-40.0, 20.0), (-40.0, 180.0)])
   expect is_bare(tab, 6.0, 100.9)
+}
+
+fn luminance(shade: TestColor) -> F64 {
+  [(shade.r, 0.2126), (shade.g, 0.7152), (shade.b, 0.0722)].sum(((level, weight)) => {
+    share = F64(level) / 255.0
+    weight * if share <= 0.04045 { share / 12.92 } else { ((share + 0.055) / 1.055).pow(2.4) }
+  })
+}
+
+fn contrast(a: TestColor, b: TestColor) -> F64 {
+  (max(luminance(a), luminance(b)) + 0.05) / (min(luminance(a), luminance(b)) + 0.05)
+}
+
+// The colors of all that's drawn over the canvas.
+fn overlay_colors(tab: BrowserTab) -> List<TestColor> {
+  List.filled_by(tab.count(css("#sheet svg > *")), i => {
+    stroke = tab.attribute(css("#sheet svg > :nth-child({i + 1})"), "stroke") else ""
+    shade = colors.parse(stroke) else panic("it has a color")
+    TestColor { r: shade.red(), g: shade.green(), b: shade.blue(), a: 255 }
+  })
+}
+
+test "the preview of a line stands out on a ring's palest terrace, in every set of colors" {
+  set_time_limit(120s)
+  tab = open_blank_sheet()
+  tab.set_frame_rate(10)
+  tab.click("Terraces")
+  use_tool(tab, "Ring", [(100.0, 100.0), (140.0, 100.0)])
+  tab.click("Grow")
+  wait(3s)
+  tab.click("Pause")
+  tab.click("Line")
+  for ink in Ink.all {
+    tab.click("{ink.label} colors")
+    wait(1s)
+    begin_drag(tab, [(85.0, 100.0), (115.0, 100.0)])
+    terrace = color_at(tab, 100.0, 100.0)
+    expect terrace.g > 220 and overlay_colors(tab).any(shade => contrast(shade, terrace) >= 3.0)
+    tab.press("escape")
+    tab.pointer_up()
+  }
 }
