@@ -144,3 +144,29 @@ test "the preview of a line stands out on a ring's palest terrace, in every set 
     tab.pointer_up()
   }
 }
+
+// Contrast depends only on how light a color is, so the grays stand for every ground.
+test "a preview, a refused one and a brush's circle stand out on any ground, in every set of colors" {
+  set_time_limit(120s)
+  tab = open_small_parcel()
+  tab.set_frame_rate(10)
+  for ink in Ink.all {
+    tab.click("{ink.label} colors")
+    var looks = List<List<TestColor>>()
+    for (tool, end) in [("Line", 55.0), ("Line", 70.0), ("Wash", 55.0)] {
+      tab.click(tool)
+      begin_drag(tab, [(40.0, 50.0), (end, 50.0)])
+      look = overlay_colors(tab)
+      for level in 0..=255 {
+        ground = TestColor { r: level, g: level, b: level, a: 255 }
+        expect look.any(shade => contrast(shade, ground) >= 3.0)
+      }
+
+      looks.push(look)
+      tab.press("escape")
+      tab.pointer_up()
+    }
+
+    expect looks[0] != looks[1]
+  }
+}
