@@ -42,9 +42,13 @@ html, body { background: light-dark(#f4f0e9, #141211) }
 #sheet > * { position: absolute; inset: 0; width: 100%; height: 100% }
 
 .invitation { font: italic 900px var(--font-heading); text-anchor: middle }
-.brush { fill: rgb(128 128 128 / 0.15); stroke-width: 30 }
-.draft { fill: none; stroke-width: 60; stroke-linecap: round; stroke-linejoin: round }
-.draft.refused { stroke: #ff3b30; stroke-dasharray: 60 160 }
+/* These widths are in pixels, so that they don't thin away on a phone. */
+.rim, .draft, .brush { fill: none; stroke-width: 2px; stroke-linecap: round; stroke-linejoin: round; vector-effect: non-scaling-stroke }
+.rim { stroke-width: 6px }
+.brush { fill: rgb(128 128 128 / 0.15) }
+.refused { stroke-dasharray: 4px 12px }
+.draft.refused { stroke-width: 4px }
+.rim.refused { stroke-width: 8px }
 
 .crosshair { pointer-events: none; opacity: 0; outline-offset: -2px }
 .crosshair:focus { opacity: 1 }

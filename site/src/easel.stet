@@ -10,6 +10,11 @@ import ./settings
 import ./studio
 import ./vector { Vector }
 
+// What follows the pointer is a light stroke in a dark rim, so one of the two shows on any ground.
+const rim_color: Literal = "#000000"
+const core_color: Literal = "#ffffff"
+const refused_color: Literal = "#ff8a80"
+
 pub view Easel() {
   <div
     id="sheet"
@@ -24,13 +29,7 @@ pub view Easel() {
       if studio.is_blank and hand.tool.draws() and not hand.is_drawing { <Invitation/> }
       if hand.draft is some(outline) { <Draft outline={outline}/> }
       if hand.tool.brush() is not none and hand.hover is some(place) {
-        <circle
-          class="brush"
-          cx={place.x}
-          cy={place.y}
-          r={hand.brush_radius}
-          stroke="{color(settings.look.ink.young)}"
-        />
+        <BrushCircle place={place}/>
       }
     </svg>
     <Crosshair/>
@@ -49,10 +48,19 @@ view Invitation() {
 
 // What would be planted if the pointer were let go now.
 view Draft(outline: Outline) {
+  is_refused = not studio.artwork.garden.drawing.has_place_for(outline)
+  path = outline.path_data()
+
+  <path class="rim" class.refused={is_refused} stroke={rim_color} d={path}/>
   <path
     class="draft"
-    class.refused={not studio.artwork.garden.drawing.has_place_for(outline)}
-    stroke="{color(settings.look.ink.young)}"
-    d={outline.path_data()}
+    class.refused={is_refused}
+    stroke={if is_refused { refused_color } else { core_color }}
+    d={path}
   />
+}
+
+view BrushCircle(place: Vector) {
+  <circle class="rim" cx={place.x} cy={place.y} r={hand.brush_radius} stroke={rim_color}/>
+  <circle class="brush" cx={place.x} cy={place.y} r={hand.brush_radius} stroke={core_color}/>
 }

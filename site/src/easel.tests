@@ -139,7 +139,8 @@ test "the preview of a line stands out on a ring's palest terrace, in every set 
     wait(1s)
     begin_drag(tab, [(85.0, 100.0), (115.0, 100.0)])
     terrace = color_at(tab, 100.0, 100.0)
-    expect terrace.g > 220 and overlay_colors(tab).any(shade => contrast(shade, terrace) >= 3.0)
+    expect (terrace.r << 16) + (terrace.g << 8) + terrace.b == ink.peak
+    expect overlay_colors(tab).any(shade => contrast(shade, terrace) >= 3.0)
     tab.press("escape")
     tab.pointer_up()
   }
