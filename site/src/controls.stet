@@ -1,6 +1,7 @@
 // The panel of settings.
 import icons { Icon }
 import ./downloads
+import ./forces { narrowest_reach }
 import ./gallery { Gallery }
 import ./inks { Ink, color }
 import ./look { Stacking }
@@ -26,7 +27,7 @@ view GrowthControls() {
       <input
         type="range"
         aria-label="Fold width"
-        min="360"
+        min={narrowest_reach}
         max="1000"
         step="40"
         value={studio.artwork.garden.reach}

@@ -9,6 +9,9 @@ import ./vector { Vector }
 // How far away a node can feel others. Folds settle at about three quarters of this apart.
 pub type Reach = Int where 300 <= it <= 1000
 
+// The least that the Fold width slider offers.
+pub const narrowest_reach = 360
+
 // These strengths were tuned by eye.
 const repulsion = 36.0
 const springiness = 0.3

@@ -2,7 +2,7 @@
 // room for long enough divide in two.
 import random
 import ./drawing { Drawing, has_only_grown }
-import ./forces { Reach, feeling_at }
+import ./forces { Reach, feeling_at, narrowest_reach }
 import ./geometry { units_per_mm }
 import ./grid { Id }
 import ./mesh { Node }
@@ -83,6 +83,11 @@ pub fn Garden.set_reach(edit self, reach: Reach) {
 pub fn Garden.fold_mm(self) -> F64 { F64(@reach) * 0.75 / F64(units_per_mm) }
 
 pub fn Garden.is_full(self) -> Bool { @quiet_steps >= steps_to_settle }
+
+// Whether the folds can be narrowed, and some node is free to follow. A wall's never is.
+pub fn Garden.can_fold_tighter(self) -> Bool {
+  @reach > narrowest_reach and @drawing.is_fixed.has(false)
+}
 
 // No node that's now marked as crowded has had a new one put after it.
 pub spec fn spares_crowded(before: Garden, after: Garden) -> Bool {

@@ -42,7 +42,7 @@ pub fn open_small_parcel() -> BrowserTab {
 pub fn grow_until_full(tab: BrowserTab) {
   tab.set_frame_rate(10)
   tab.click("Grow")
-  expect becomes_true(2m, () => status(tab) == "Fully grown. Every stretch is crowded or fixed.")
+  expect becomes_true(2m, () => status(tab).starts_with("Fully grown. "))
 }
 
 pub fn status(tab: BrowserTab) -> Text { tab.texts(css("#status")).join("") }

@@ -12,6 +12,8 @@ live status = if studio.is_blank {
   "Draw a parcel with Box, Oval or Freehand."
 } else if studio.line_count == 0 {
   "Now put a short Line or a Ring inside it."
+} else if studio.artwork.garden.is_full() and studio.artwork.garden.can_fold_tighter() {
+  "Fully grown. Narrower folds would fit into tighter places."
 } else if studio.artwork.garden.is_full() {
   "Fully grown. Every stretch is crowded or fixed."
 } else if studio.is_growing {

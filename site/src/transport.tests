@@ -33,7 +33,7 @@ test "narrower folds are advised just when there are some, and a point is free t
   use_tool(tab, "Line", [(24.0, 24.0), (34.0, 24.0)])
   use_tool(tab, "Line", [(38.0, 24.0), (56.0, 24.0)])
 
-  // The brush reaches neither line, or all but the end of the second, or all of both.
+  // The brush reaches neither line, or all of the first and a little of the second, or all of both.
   use_tool(tab, "Fix", [(1.0, 24.0), (1.0 + fixed_to, 24.0)])
   tab.click("Grow")
   can_help = width != "360" and fixed_to < 60.0
