@@ -18,9 +18,13 @@ experimental. It has only been tried in Chromium.
 4. Show earlier outlines as shaded layers, in **Relief** or as **Terraces**.
 5. Save a **Plotter SVG**, which is 200 × 200 mm with one path for each line, or a **Print PNG**.
 
-Undo winds back growth and the fold width as well as drawing, for 30 steps. Press `?` for the keys.
-To draw or brush without a pointer, Tab to the sheet, move with the arrows, and use Space to press
-down and to let go.
+Undo winds back growth and the fold width as well as drawing, for 30 steps. Choosing colors,
+Earlier outlines or Show walls is no step. But undoing a starter brings back the colors and Earlier
+outlines that it replaced, undoing another tab's sheet brings back all three, and Redo brings back
+what was showing at the Undo.
+
+Press `?` for the keys. To draw or brush without a pointer, Tab to the sheet, move with the arrows,
+and use Space to press down and to let go.
 
 Where the brief was silent:
 - A line doesn't need a parcel, since the edge of the sheet holds it in too.
@@ -28,21 +32,23 @@ Where the brief was silent:
   overlaps within 6 mm of it, or its loose ends if they cross.
 - Food runs out after a few seconds of growth, and doesn't make a crowded stretch grow.
 - Growth never takes a point away, so wider folds can't thin out a part that has already grown.
+- A starter straight after Blank sheet, with the look unchanged, is one step for Undo with it.
 - The sheet is kept in the browser and comes back paused, without its undo history. It's saved after
   a second of rest, every ten seconds while it grows, and on leaving.
 - All tabs share the one sheet. When one saves, the others show that sheet, paused, and what they
   had before is one Undo away.
 
-### Questions for the owner
-- **Should wider folds apply to what has already grown?** They do now. Going from the narrowest to
-  the widest presses a full line up against its wall, so that they merge in a print, though they
-  never cross. The width could apply only to new growth, or lines could keep a pen's width clear.
-- **Should more than one sheet be kept?** Blank sheet or a starter replaces the kept one, and after
-  a reload Undo can't bring it back. Nor does Undo bring back the colors that a starter replaced.
-- **Should a crowded stretch be rigid?** It gets no new points, but it still shifts. One full parcel
-  gained 2% in length when its folds were widened.
-- **Should a narrow parcel get narrower folds?** At the widest folds, a line in a box that's 10 mm
-  wide counts as crowded from the start, and the page calls it fully grown.
+### What the owner has settled
+- **Wider folds apply to what has already grown, but lines keep clear.** Growth never brings a line
+  within 0.8 mm of another line, or of a part of itself that's more than 5 mm away along it, from
+  center to center in the Plotter SVG. From a wall or the sheet's edge it keeps 1.6 mm, so that the
+  widest painted line doesn't cover a wall. A place that was drawn or kept narrower than that may
+  stay or widen, but never narrows, and gets no new points while it's narrow.
+- **The browser keeps one sheet only.** Blank sheet or a starter replaces it, and after a reload
+  Undo can't bring it back.
+- **A crowded stretch isn't rigid.** It gets no new points, but may still shift and stretch a little.
+- **The page never narrows the folds by itself.** When growth is over, the status suggests narrower
+  folds, unless they're at their narrowest or every point is fixed.
 
 ## The rules, and how they're checked
 
@@ -67,6 +73,11 @@ swapping in a whole sheet, as Undo and loading do. That the page swaps in the ri
   The way is clear of every other point, and of every segment but the point's own two, and those two
   sweep over no other point. Then a segment may be bent out to one new point, and it sweeps over no
   other point either.
+- **Nothing is pressed together.** No segment of a line comes within 1.6 mm of a wall or the sheet's
+  edge, or within 0.8 mm of any other segment but the two before it and the two after. One that was
+  nearer already gets no nearer to that segment or edge. No segment is stretched beyond 1.66 mm, so
+  three in a row are under 5 mm, unless an old kept sheet has longer ones. The formula for the gap
+  between two segments, which rounds its square to 0.0001 mm², is only tested.
 - **Walls and fixed points are left alone.** They don't move, and get no new point after them.
   Growth never fixes or frees a point.
 - **A point that's marked as crowded gets no new point after it.** It still gives way to its
@@ -81,13 +92,13 @@ swapping in a whole sheet, as Undo and loading do. That the page swaps in the ri
   Which points a brush covers is only tested.
 - **Setting the fold width** changes no line until the next step.
 - **Smoothing,** for the SVG, keeps every drawn point in its place and order, and leaves the walls
-  as they are. The smoothed lines don't cross or change sides. Writing them as text is only tested.
+  as they are. The smoothed lines don't cross or change sides. If the drawing has no narrow place,
+  nor do they, and smoothing narrows none that it has. Writing them as text is only tested.
 - **A kept sheet,** if it opens, has the lines that were kept, in that same detail. That it does
   open, its layers, and its trip through JSON and the browser's storage are only tested.
 
 These proofs say that nothing bad happens. Code that never grew, and refused every shape, would
-satisfy them. They're about calls that return, and `stet prove` lists four of the mesh's helpers as
-assumed to.
+satisfy them. They're about calls that return, and `stet prove` lists four helpers as assumed to.
 
 **Checked as it runs**
 - Erasing plants the remaining lines again. If one were refused, the erasing would stop with a panic
@@ -96,10 +107,12 @@ assumed to.
 
 **Only tested**
 - That lines do grow, fill their parcels and stop, and that those with room carry on.
-- That a change is rejected only when it has to be. This is compared with a slow, separate model.
+- That the check for crossing rejects a change only when it has to. This is compared with a slow,
+  separate model, which also measures every gap in the SVG as random drawings grow.
 - Which points are crowded. In every step of two runs, this is compared with a plain count.
 - What's in the Print PNG. The tests decode it, and compare its pixels with the SVG's lines, the
-  chosen colors and the screen.
+  chosen colors and the screen. That a pressed line doesn't cover its wall is tested in both.
+- That the colors of a preview and of the brush's circle have a contrast of 3 to 1 with any ground.
 - What the brushes reach, that food speeds a line up, turning drags and keys into shapes, the layers,
   Undo, when the sheet is saved, several tabs, and all that the page shows.
 
@@ -112,7 +125,7 @@ It's all in site/src.
 
 | Part | Files |
 |-|-|
-| The proved rules | geometry, grid, mesh, outline, drawing |
+| The proved rules | geometry, grid, mesh, outline, drawing (with clearance) |
 | What the claims mean, and their lemmas | sides, turns, proofs/ |
 | Growth | forces, garden (with brushes and strands), artwork |
 | Shapes | vector, shapes, gesture, starters |
