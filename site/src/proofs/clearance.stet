@@ -21,7 +21,6 @@ proof fn move_keeps_clear(before: Drawing, after: Drawing, id: Id, to: Point, ne
     move_spares_pair(before, after, id, to, nearby, a, b)
     move_spares_pair(before, after, id, to, nearby, b, a)
     squeeze_is_mutual(before, a, b)
-    squeeze_is_mutual(after, a, b)
   }
 }
 
