@@ -76,6 +76,18 @@ test "a line that's drawn close to a wall gets no nearer to it, and still fills 
   expect garden.drawing.outlines()[1].length() > 50_000.0
 }
 
+test "a line that's drawn tight in a corner gets out, and fills the parcel" {
+  set_time_limit(120s)
+  (reach, start) = (each(360, 640, 1000), each(mm(70.3, 70.3), mm(70.1, 71.2), mm(71.2, 70.1)))
+  var garden =
+    planted(reach, [box(mm(70.0, 70.0), mm(100.0, 100.0)), stroke([start, start + mm(8.0, 0.0)])])
+  grow_until_full(edit garden)
+  points = plotted(garden)[0].points
+  for (x, y) in [(7500, 9500), (9500, 9500), (9500, 7500)] {
+    expect points.any(point => (point.x - x).abs() + (point.y - y).abs() < reach)
+  }
+}
+
 test "growth ends though a link has room to grow, if it's held too near a wall to divide" {
   var garden = planted(360, [
     box(mm(70.0, 70.0), mm(130.0, 130.0)),
