@@ -75,9 +75,9 @@ swapping in a whole sheet, as Undo and loading do. That the page swaps in the ri
   other point either.
 - **Nothing is pressed together.** No segment of a line comes within 1.6 mm of a wall or the sheet's
   edge, or within 0.8 mm of any other segment but the two before it and the two after. One that was
-  nearer already gets no nearer to that segment or edge. No segment is stretched beyond 1.66 mm, so
-  three in a row are under 5 mm, unless an old kept sheet has longer ones. The formula for the gap
-  between two segments, which rounds its square to 0.0001 mm², is only tested.
+  nearer already gets no nearer to that wall, edge or segment. No segment is stretched beyond
+  1.66 mm, so three in a row are under 5 mm, unless an old kept sheet has longer ones. The formula
+  for the gap between two segments, which rounds its square to 0.0001 mm², is only tested.
 - **Walls and fixed points are left alone.** They don't move, and get no new point after them.
   Growth never fixes or frees a point.
 - **A point that's marked as crowded gets no new point after it.** It still gives way to its
@@ -98,7 +98,7 @@ swapping in a whole sheet, as Undo and loading do. That the page swaps in the ri
   open, its layers, and its trip through JSON and the browser's storage are only tested.
 
 These proofs say that nothing bad happens. Code that never grew, and refused every shape, would
-satisfy them. They're about calls that return, and `stet prove` lists four helpers as assumed to.
+satisfy them. They're about calls that return, and `stet prove` lists nine helpers as assumed to.
 
 **Checked as it runs**
 - Erasing plants the remaining lines again. If one were refused, the erasing would stop with a panic

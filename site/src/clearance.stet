@@ -12,12 +12,17 @@ pub const wall_gap = 160
 // away along the line, growth stretches no link beyond a third of that.
 const longest_stretch = 166
 
-// No two links are nearer than they may be, no node is nearer to the edge, and no link is longer,
-// unless that was so before and has got no worse.
+// No link is nearer than it may be to another or to a wall, no node is nearer to the edge, and no
+// link is longer, unless that was so before and has got no worse.
 pub spec fn keeps_clear(before: Drawing, after: Drawing) -> Bool {
   (every a: Id {
     every b: Id { after.squeeze(a, b) <= before.squeeze(a, b) }
   })
+    and (every id: Id {
+      every wall: Size {
+        after.wall_squeeze(id, wall) <= before.wall_squeeze(id, wall)
+      }
+    })
     and every id: Id {
       after.strain(id).across <= before.strain(id).across
         and after.strain(id).down <= before.strain(id).down
@@ -28,7 +33,9 @@ pub spec fn keeps_clear(before: Drawing, after: Drawing) -> Bool {
 // Whether there's no narrow place at all, which `keeps_clear` then keeps true.
 pub spec fn Drawing.is_clear(self) -> Bool {
   every a: Id {
-    @strain(a) == Strain {} and every b: Id { @squeeze(a, b) == 0 }
+    @strain(a) == Strain {}
+      and (every b: Id { @squeeze(a, b) == 0 })
+      and every wall: Size { @wall_squeeze(a, wall) == 0 }
   }
 }
 
@@ -42,17 +49,18 @@ pub spec fn have_room(outlines: [Outline]) -> Bool {
         and 160 <= point.y <= 19_840
         and 9 * squared_length(line.segment(i)) < 500 * 500
         and every b, other in outlines {
-          every j in 0..other.points.size {
-            (a == b and (comes_soon_after(line, i, j) or comes_soon_after(line, j, i)))
-              or shortfall(
-                line.segment(i),
-                other.segment(j),
-                if other.role == :wall { 160 } else { 80 },
-              ) == 0
-          }
+          every j in 0..other.points.size { have_gap(line, i, other, j, a == b) }
         }
     }
   }
+}
+
+spec fn have_gap(line: Outline, i: Size, other: Outline, j: Size, is_same: Bool) -> Bool {
+  require i < line.points.size, j < other.points.size
+
+  gap: Margin = if other.role == :wall { 160 } else { 80 }
+  (is_same and (comes_soon_after(line, i, j) or comes_soon_after(line, j, i)))
+    or shortfall(line.segment(i), other.segment(j), gap) == 0
 }
 
 spec fn comes_soon_after(line: Outline, i: Size, j: Size) -> Bool {
@@ -60,18 +68,35 @@ spec fn comes_soon_after(line: Outline, i: Size, j: Size) -> Bool {
   j == i or j == next or j == following(next, line.points.size, line.is_closed)
 }
 
-// How much too near two links are. It's 0 if they have room, or if one isn't there yet.
+// How much too near two links of living lines are. It's 0 if they have room, or one isn't there
+// yet.
 pub spec fn Drawing.squeeze(self, a: Id, b: Id) -> Int {
-  if a >= @mesh.nodes.size or b >= @mesh.nodes.size or @are_neighbors(a, b) { return 0 }
-  if @is_wall[a] and @is_wall[b] { return 0 }
-  shortfall(@link(a), @link(b), max(@gap_round(a), @gap_round(b)))
+  if not @is_living(a) or not @is_living(b) or @are_neighbors(a, b) { return 0 }
+  shortfall(@link(a), @link(b), line_gap)
 }
+
+// The same for a living link and the nearest part of a wall.
+pub spec fn Drawing.wall_squeeze(self, id: Id, wall: Size) -> Int {
+  opaque
+
+  spec applies = @is_living(id) and wall < @lines.size and @lines[wall].role == :wall
+  claim result >= 0 and (applies or result == 0)
+  claim if applies {
+    (every other in @lines[wall].ids { @pressure(@link(id), other) <= result })
+      and (result == 0 or any other in @lines[wall].ids { @pressure(@link(id), other) == result })
+  }
+
+  if not @is_living(id) or wall >= @lines.size or @lines[wall].role != :wall { return 0 }
+  @lines[wall].ids.map(other => @pressure(@link(id), other)).max() else 0
+}
+
+spec fn Drawing.is_living(self, id: Id) -> Bool { id < @mesh.nodes.size and not @is_wall[id] }
 
 // How much too near a line's node is to the sheet's edges, and how much too long its link is.
 pub data Strain { across: Int = 0, down: Int = 0, length: Int = 0 }
 
 pub spec fn Drawing.strain(self, id: Id) -> Strain {
-  if id >= @mesh.nodes.size or @is_wall[id] { return Strain {} }
+  if not @is_living(id) { return Strain {} }
   Strain {
     across: edge_shortfall(@at(id).x),
     down: edge_shortfall(@at(id).y),
@@ -142,22 +167,26 @@ fn Drawing.can_move(self, id: Id, to: Point, nearby: [Id]) -> Bool {
     and edge_shortfall(to.y) <= edge_shortfall(at.y)
     and excess_length(before) <= excess_length(@link(previous))
     and excess_length(after) <= excess_length(@link(id))
-    and nearby.all(
-      other => @spares(id, after, other) and (previous == id or @spares(previous, before, other))
-    )
+    and nearby.all(other => {
+      @spares(id, after, other) and (previous == id or @spares(previous, before, other))
+    })
 }
 
 // Whether the link from `id` would press no harder on the one from `other`, if it lay on `wanted`.
+// It may take over a gap from the next link of a wall, or it could never slide out of a corner.
 fn Drawing.spares(self, id: Id, wanted: Segment, other: Id) -> Bool {
-  @are_neighbors(id, other)
-    or @is_clear_of(wanted, other)
-    or shortfall(wanted, @link(other), @gap_round(other))
-      <= shortfall(@link(id), @link(other), @gap_round(other))
+  if @are_neighbors(id, other) or @is_clear_of(wanted, other) { return true }
+  (pressure, node) = (@pressure(wanted, other), @mesh.nodes[other])
+  pressure <= @pressure(@link(id), other)
+    or (@is_wall[other] and pressure <= @pressure(@link(id), node.previous))
+    or (@is_wall[other] and pressure <= @pressure(@link(id), node.next))
 }
 
-fn Drawing.is_clear_of(self, segment: Segment, other: Id) -> Bool {
-  shortfall(segment, @link(other), @gap_round(other)) == 0
+fn Drawing.pressure(self, segment: Segment, other: Id) -> Int {
+  shortfall(segment, @link(other), @gap_round(other))
 }
+
+fn Drawing.is_clear_of(self, segment: Segment, other: Id) -> Bool { @pressure(segment, other) == 0 }
 
 // Whether a link has all the room that it needs, both as it is and with a new node in it. A narrow
 // place isn't divided at all, so smoothing never makes it look wider than growth has to keep it.

@@ -80,7 +80,6 @@ pub spec fn Drawing.has_outline(self, line: Size, outline: Outline) -> Bool {
 
 pub fn Drawing.outlines(self) -> List<Outline> {
   claim never_cross(result)
-  claim if @is_clear() { have_room(result) }
   claim result.size == @lines.size
   claim every index, line in @lines {
     result[index].role == line.role

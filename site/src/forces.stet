@@ -1,7 +1,8 @@
 // What a node feels from its surroundings. This only proposes moves, and the mesh decides on them,
 // so nothing here has to be right for the lines to stay uncrossed.
+import ./drawing { wall_gap }
 import ./geometry { Point, Segment, sheet_size }
-import ./grid { Area, Id }
+import ./grid { Area, Id, Margin }
 import ./mesh { Mesh }
 import ./shapes { node_spacing }
 import ./vector { Vector }
@@ -34,9 +35,14 @@ pub fn feeling_at(mesh: Mesh, id: Id, reach: Reach) -> Feeling {
   }
 }
 
+// The push of just the nearest nodes. In a corner, those further along the walls push into it.
+pub fn way_out(mesh: Mesh, id: Id) -> Vector {
+  pressure_of_nodes(mesh, mesh.nodes[id].at, wall_gap).push * repulsion
+}
+
 // Every node within reach pushes, whether it's of this line, another line or a wall. Growth
 // spends most of its time here, and a browser runs it slower if it's written with a closure.
-fn pressure_of_nodes(mesh: Mesh, point: Point, reach: Reach) -> Feeling {
+fn pressure_of_nodes(mesh: Mesh, point: Point, reach: Margin) -> Feeling {
   var push_x = 0.0, push_y = 0.0, company = 0.0
   block = Area.around(Segment { start: point, end: point }, reach).block()
   for row in block.top..block.bottom {

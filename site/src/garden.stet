@@ -2,10 +2,10 @@
 // room for long enough divide in two.
 import random
 import ./drawing { Drawing, has_only_grown }
-import ./forces { Reach, feeling_at, narrowest_reach }
+import ./forces { Reach, feeling_at, narrowest_reach, way_out }
 import ./geometry { units_per_mm }
 import ./grid { Id }
-import ./mesh { Node }
+import ./mesh { Node, can_slide }
 import ./outline { Outline, Role }
 import ./turns {
   at_turn, bends_one, bends_stand, has_only_bent, has_only_slid, never_jumps, slides_stand,
@@ -130,9 +130,8 @@ fn Garden.give_way(edit self) {
     is_napping = @buds[id].still_steps >= nap_steps and (id + @age) % nap_steps != 0
     if is_napping or @drawing.is_fixed[id] { continue }
     feeling = feeling_at(@drawing.mesh, id, @reach)
-    target = Vector.of(@drawing.at(id)) + feeling.push.limited_to(longest_stride)
     spec waiting = @nodes()
-    has_moved = feeling.push.length() > weakest_push and @drawing.move(id, target.nearest_point())
+    has_moved = feeling.push.length() > weakest_push and yield_to(edit @drawing, id, feeling.push)
     proof slides_stand(start, waiting, @nodes(), id)
     prove waiting == at_turn(start, @nodes(), id)
 
@@ -141,6 +140,24 @@ fn Garden.give_way(edit self) {
     if not bud.is_crowded { bud.roomy_at = @age }
     bud.still_steps = if has_moved or not bud.is_crowded { 0 } else { bud.still_steps + 1 }
   }
+}
+
+// A node that can't go where it's pushed may be wedged in a narrow place, so it tries to back out.
+fn yield_to(edit drawing: Drawing, id: Id, push: Vector) -> Bool {
+  require id < drawing.mesh.nodes.size
+  claim has_only_grown(old drawing, drawing)
+    and drawing.mesh.nodes.size == old drawing.mesh.nodes.size
+  claim if result { can_slide(old drawing.mesh.nodes, id, drawing.at(id)) }
+  claim every other, node in old drawing.mesh.nodes {
+    drawing.mesh.nodes[other].next == node.next
+      and ((result and other == id) or drawing.at(other) == node.at)
+  }
+
+  from = Vector.of(drawing.at(id))
+  if drawing.move(id, (from + push.limited_to(longest_stride)).nearest_point()) { return true }
+  escape = way_out(drawing.mesh, id)
+  escape.length() > weakest_push
+    and drawing.move(id, (from + escape.limited_to(longest_stride)).nearest_point())
 }
 
 // No node has moved or been judged afresh, and only the links with room have changed.

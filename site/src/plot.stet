@@ -1,7 +1,8 @@
 // The finished lines as an SVG file for a pen plotter, with one unbroken path for each.
 import markup
 import ./drawing {
-  Drawing, have_room, keeps_clear, keeps_lines, keeps_points, keeps_sides, old_points_remain,
+  Drawing, clear_outlines_have_room, have_room, keeps_clear, keeps_lines, keeps_points, keeps_sides,
+  old_points_remain,
 }
 import ./geometry { Point, sheet_mm, sheet_size }
 import ./outline { Outline, following, never_cross }
@@ -37,6 +38,7 @@ pub fn smoothed(drawing: Drawing) -> List<Outline> {
 
   finer = with_middles(drawing)
   outlines = finer.outlines()
+  proof if drawing.is_clear() { clear_outlines_have_room(finer, outlines) }
   prove every i in 0..drawing.lines.size { outlines[i].points == finer.points(i) }
   prove every i in 0..drawing.lines.size {
     finer.points(i).filter(point => drawing.points(i).has(point)) == drawing.points(i)
