@@ -74,3 +74,14 @@ test "the tip of a hairpin can't lengthen, which would leave its two sides press
   expect not refused.insert(0, 1, Point { x: 1150, y: 1040 })
   expect allowed.insert(0, 1, Point { x: 1150, y: 1040 })
 }
+
+test "the roomy end of a link can't be pressed to a wall, though its other end is close to it" {
+  ends: List<(Int, Int)> = [(1250, 1130), (1250, 1030)]
+  is_first = each(true, false)
+  var drawing = Drawing()
+  expect drawing.add(wall())
+  expect drawing.add(outline(:living, false, if is_first { ends } else { ends.reversed() }))
+  id = if is_first { 20 } else { 21 }
+  expect not drawing.move(id, Point { x: 1300, y: 1070 })
+  expect drawing.move(id, Point { x: 1260, y: 1140 })
+}
