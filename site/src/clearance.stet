@@ -168,18 +168,21 @@ fn Drawing.can_move(self, id: Id, to: Point, nearby: [Id]) -> Bool {
     and excess_length(before) <= excess_length(@link(previous))
     and excess_length(after) <= excess_length(@link(id))
     and nearby.all(other => {
-      @spares(id, after, other) and (previous == id or @spares(previous, before, other))
+      @spares(id, @link(id), after, other)
+        and (previous == id or @spares(previous, @link(previous), before, other))
+        // A link is judged by its nearest part, which would let its other end be pressed in too.
+        and @spares(id, Segment { start: at, end: at }, Segment { start: to, end: to }, other)
     })
 }
 
-// Whether the link from `id` would press no harder on the one from `other`, if it lay on `wanted`.
+// Whether a part of the link from `id` would press no harder than it did on the one from `other`.
 // It may take over a gap from the next link of a wall, or it could never slide out of a corner.
-fn Drawing.spares(self, id: Id, wanted: Segment, other: Id) -> Bool {
+fn Drawing.spares(self, id: Id, was: Segment, wanted: Segment, other: Id) -> Bool {
   if @are_neighbors(id, other) or @is_clear_of(wanted, other) { return true }
   (pressure, node) = (@pressure(wanted, other), @mesh.nodes[other])
-  pressure <= @pressure(@link(id), other)
-    or (@is_wall[other] and pressure <= @pressure(@link(id), node.previous))
-    or (@is_wall[other] and pressure <= @pressure(@link(id), node.next))
+  pressure <= @pressure(was, other)
+    or (@is_wall[other] and pressure <= @pressure(was, node.previous))
+    or (@is_wall[other] and pressure <= @pressure(was, node.next))
 }
 
 fn Drawing.pressure(self, segment: Segment, other: Id) -> Int {

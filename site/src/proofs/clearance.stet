@@ -54,7 +54,7 @@ proof fn move_spares_wall(
     prove after.pressure(after.link(a), b) == before.pressure(after.link(a), b)
     if a == id or a == before.mesh.nodes[id].previous {
       if nearby.has(b) {
-        prove before.spares(a, after.link(a), b)
+        prove before.spares(a, before.link(a), after.link(a), b)
         sparing_keeps_off_wall(before, a, after.link(a), wall, b)
       } else {
         far_link_is_clear(before, before.mesh.area_of_move(id, to), after.link(a), b)
@@ -67,7 +67,7 @@ proof fn move_spares_wall(
 
 proof fn sparing_keeps_off_wall(drawing: Drawing, id: Id, wanted: Segment, wall: Size, other: Id) {
   require drawing.is_living(id), wall < drawing.lines.size, drawing.lines[wall].role == :wall
-  require drawing.lines[wall].ids.has(other), drawing.spares(id, wanted, other)
+  require drawing.lines[wall].ids.has(other), drawing.spares(id, drawing.link(id), wanted, other)
   claim drawing.pressure(wanted, other) <= drawing.wall_squeeze(id, wall)
 
   wall_goes_on(drawing, wall, other)
@@ -117,7 +117,7 @@ proof fn move_spares_pair(
   if own.has(a) {
     prove not before.is_wall[a]
     if nearby.has(b) {
-      prove before.spares(a, after.link(a), b)
+      prove before.spares(a, before.link(a), after.link(a), b)
     } else {
       far_link_is_clear(before, before.mesh.area_of_move(id, to), after.link(a), b)
     }
