@@ -41,9 +41,9 @@ Where the brief was silent:
 ### What the owner has settled
 - **Wider folds apply to what has already grown, but lines keep clear.** Growth never brings a line
   within 0.8 mm of another line, or of a part of itself that's more than 5 mm away along it, from
-  center to center in the Plotter SVG. From a wall or the sheet's edge it keeps 1.6 mm, so that the
-  widest painted line doesn't cover a wall. A place that was drawn or kept narrower than that may
-  stay or widen, but never narrows, and gets no new points while it's narrow.
+  center to center in the Plotter SVG. From a wall or the sheet's edge the owner asked for at least
+  that, and it keeps 1.6 mm, so that the widest painted line doesn't cover a wall. A place that was
+  drawn or kept narrower may stay or widen, but never narrows, and meanwhile gets no new points.
 - **The browser keeps one sheet only.** Blank sheet or a starter replaces it, and after a reload
   Undo can't bring it back.
 - **A crowded stretch isn't rigid.** It gets no new points, but may still shift and stretch a little.
@@ -93,7 +93,8 @@ swapping in a whole sheet, as Undo and loading do. That the page swaps in the ri
 - **Setting the fold width** changes no line until the next step.
 - **Smoothing,** for the SVG, keeps every drawn point in its place and order, and leaves the walls
   as they are. The smoothed lines don't cross or change sides. If the drawing has no narrow place,
-  nor do they, and smoothing narrows none that it has. Writing them as text is only tested.
+  nor do they. That a narrow place is no narrower in the file, and writing the lines as text, are
+  only tested.
 - **A kept sheet,** if it opens, has the lines that were kept, in that same detail. That it does
   open, its layers, and its trip through JSON and the browser's storage are only tested.
 
