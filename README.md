@@ -17,11 +17,13 @@ experimental. It has only been tried in Chromium.
 3. Brush with **Feed** to speed up a stretch, **Fix** to freeze it, and **Wash** to undo either.
 4. Show earlier outlines as shaded layers, in **Relief** or as **Terraces**.
 5. Save a **Plotter SVG**, which is 200 × 200 mm with one path for each line, or a **Print PNG**.
+6. **Save sheet** keeps the sheet in a file. **Open** takes such a file, or an SVG of your own
+   shapes, and so does dropping one on the page.
 
 Undo winds back growth and the fold width as well as drawing, for 30 steps. Choosing colors,
 Earlier outlines or Show walls is no step. But undoing a starter brings back the colors and Earlier
-outlines that it replaced, undoing another tab's sheet brings back all three, and Redo brings back
-what was showing at the Undo.
+outlines that it replaced, undoing another tab's sheet or a sheet file brings back all three, and
+Redo brings back what was showing at the Undo.
 
 Press `?` for the keys. To draw or brush without a pointer, Tab to the sheet, move with the arrows,
 and use Space to press down and to let go.
@@ -44,11 +46,33 @@ Where the brief was silent:
   center to center in the Plotter SVG. From a wall or the sheet's edge the owner asked for at least
   that, and it keeps 1.6 mm, so that the widest painted line doesn't cover a wall. A place that was
   drawn or kept narrower may stay or widen, but never narrows, and meanwhile gets no new points.
-- **The browser keeps one sheet only.** Blank sheet or a starter replaces it, and after a reload
-  Undo can't bring it back.
+- **The browser keeps one sheet only.** Blank sheet, a starter or Open replaces it, and after a
+  reload Undo can't bring it back. Save sheet is the way to keep more.
 - **A crowded stretch isn't rigid.** It gets no new points, but may still shift and stretch a little.
 - **The page never narrows the folds by itself.** When growth is over, the status suggests narrower
   folds, unless they're at their narrowest or every point is fixed.
+
+## Opening files
+
+Either kind of file replaces the sheet, paused, as one step for Undo. A sheet file has all that a
+reload brings back, and one that you saved always opens exactly as it was. An SVG leaves the fold
+width and the look alone.
+
+1. Each subpath of an SVG's paths and shapes is one outline. What's hidden or only defined is
+   ignored, and so is a rectangle that covers the page. Text, images and clones are left out as
+   unread. Nothing in a file is run or fetched.
+2. A page of at most 200 mm each way, given in mm, cm or inches, is centered at true size. Any other
+   has its outlines scaled to 180 mm and centered.
+3. A closed outline becomes a wall, within 0.1 mm, and any other a line, within 0.5 mm. In a layer
+   named "1 lines", a closed one becomes a ring.
+4. In the file's order, an outline is left out whole if it's under 2 mm both ways, leaves the sheet,
+   or would touch itself or one that's been taken.
+5. A region that's inside an odd number of walls, and has no line, gets a short one. It may go
+   without if no 7 mm circle fits in it.
+6. A message counts all of that, and stays until it's dismissed or something else is opened.
+
+A file is refused, with the reason, if it's neither kind, is damaged or is over 10 MB. So is an SVG
+with nothing to take, or with over 20 m of outlines. A refusal changes nothing.
 
 ## The rules, and how they're checked
 
