@@ -108,7 +108,7 @@ pub fn Drawing.add(edit self, outline: Outline) -> Bool {
   is_wall = outline.role == :wall
   if outline.points.size < 2 or (is_wall and not outline.is_closed) { return false }
   first = @mesh.nodes.size
-  @mesh = @mesh.with_chain(outline.points, outline.is_closed) else return false
+  if not @mesh.add_chain(outline.points, outline.is_closed) { return false }
   ids: List<Id> = List.filled_by(outline.points.size, position => first + position)
   @lines.push(Line { role: outline.role, is_closed: outline.is_closed, ids })
   @is_fixed.grow_by(outline.points.size, is_wall)

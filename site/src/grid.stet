@@ -71,6 +71,37 @@ pub spec fn Grid.has_at(self, id: Id, point: Point) -> Bool { @cells[cell_of(poi
 
 pub fn Grid.add(edit self, id: Id, point: Point) { @cells[cell_of(point)].push(id) }
 
+// Whether all that's been added since `before` has an id from `first` on, and is at one of
+// `points`.
+pub spec fn Grid.has_only_gained(self, before: Grid, first: Int, points: [Point]) -> Bool {
+  every index, cell in @cells {
+    cell.filter(id => id < first) == before.cells[index]
+      and (cell == before.cells[index] or any point in points { cell_of(point) == index })
+  }
+}
+
+pub proof fn nothing_is_gained_yet(grid: Grid, first: Int) {
+  require every id: Id {
+    if grid.has(id) { id < first }
+  }
+
+  claim grid.has_only_gained(grid, first, [])
+
+  prove every cell in grid.cells { cell.filter(id => id < first) == cell } by {
+    prove every id in cell { grid.has(id) }
+    filter_all(cell, id => id < first)
+  }
+}
+
+// Forgets the ids from `first` on that were added at these points.
+pub fn Grid.take_back(edit self, first: Int, points: [Point]) {
+  claim every before: Grid {
+    if (old self).has_only_gained(before, first, points) { identical(self, before) }
+  }
+
+  for point in points { @cells[cell_of(point)].retain(id => id < first) }
+}
+
 pub fn Grid.move(edit self, id: Id, from: Point, to: Point) {
   if cell_of(from) == cell_of(to) { return }
   @cells[cell_of(from)].retain(other => other != id)

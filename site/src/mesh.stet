@@ -3,7 +3,7 @@
 // Every change is checked against the links nearby, and is refused if it would break that rule.
 // Walls and growing lines are all chains here, so the one rule covers both.
 import ./geometry { Point, Segment, Triangle, are_apart, folds_back, is_outside }
-import ./grid { Area, Grid, Id, max_ids }
+import ./grid { Area, Grid, Id, max_ids, nothing_is_gained_yet }
 
 // No link reaches further than this across or down, which limits how far a check has to look.
 pub const longest_link = 200
@@ -182,27 +182,40 @@ fn Mesh.join(edit self, last: Id, first: Id) -> Bool {
 }
 
 // Adds a whole chain, whose nodes take the next ids in order, unless any part of it is refused.
-pub fn Mesh.with_chain(self, points: [Point], is_closed: Bool) -> Mesh? {
-  spec count = @nodes.size
-  claim if result is some(mesh) {
+// A file can have thousands, so this takes a refused one back, and doesn't try it on a copy.
+pub fn Mesh.add_chain(edit self, points: [Point], is_closed: Bool) -> Bool {
+  spec count = old @nodes.size
+  claim result or identical(self, old self)
+  claim if result {
     points.size > 0
-      and mesh.nodes.size == count + points.size
-      and keeps_links(@nodes, mesh.nodes)
-      and (every i, point in points { mesh.nodes[count + i].at == point })
-      and (every id in count..mesh.nodes.size - 1 { mesh.nodes[id].next == id + 1 })
-      and mesh.nodes[mesh.nodes.size - 1].next
-        == if is_closed { count } else { mesh.nodes.size - 1 }
+      and @nodes.size == count + points.size
+      and keeps_links(old @nodes, @nodes)
+      and (every i, point in points { @nodes[count + i].at == point })
+      and (every id in count..@nodes.size - 1 { @nodes[id].next == id + 1 })
+      and @nodes[@nodes.size - 1].next == if is_closed { count } else { @nodes.size - 1 }
   }
 
-  var mesh = copy self
   first = @nodes.size
-  if not mesh.begin_chain(try points.first()) { return none }
-  for i in 1..points.size {
-    if not mesh.insert_after(first + i - 1, points[i]) { return none }
+  proof nothing_is_gained_yet(@grid, first)
+  if points.is_empty() or not @begin_chain(points[0]) { return false }
+  var added = 1
+  while added < points.size and @insert_after(first + added - 1, points[added]) {
+    invariant 1 <= added <= points.size and @nodes.size == first + added
+    invariant @nodes[..first] == old @nodes
+    invariant @grid.has_only_gained(old @grid, first, points[..added])
+
+    added += 1
   }
 
-  if is_closed and not mesh.join(mesh.nodes.size - 1, first) { return none }
-  mesh
+  if added == points.size and (not is_closed or @join(first + added - 1, first)) { return true }
+  @nodes.truncate(first)
+  @grid.take_back(first, points[..added])
+  false
+}
+
+pub fn Mesh.with_chain(self, points: [Point], is_closed: Bool) -> Mesh? {
+  var mesh = copy self
+  if mesh.add_chain(points, is_closed) { mesh } else { none }
 }
 
 pub spec fn keeps_links(before: [Node], after: [Node]) -> Bool {

@@ -22,6 +22,14 @@ test "a chain may not cross another chain or itself" {
   expect Mesh().with_chain(hook, false) is not none and Mesh().with_chain(hook, true) is none
 }
 
+test "a chain that's refused part of the way along, or as it closes, leaves nothing behind" {
+  before = with_fence(Mesh(), 500)
+  var mesh = copy before
+  expect not mesh.add_chain(points([(150, 150), (300, 150), (450, 150), (550, 150)]), false)
+  expect not mesh.add_chain(points([(450, 110), (450, 50), (550, 50), (550, 110)]), true)
+  expect mesh == before
+}
+
 test "an end may not hop over the tip of another chain, though it would land clear of it" {
   var mesh = with_fence(Mesh(), 500).with_chain(points([(500, 0), (480, 120)]), false)
     else panic("the second chain is refused")
