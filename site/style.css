@@ -13,6 +13,9 @@
 
 html, body { background: light-dark(#f4f0e9, #141211) }
 
+/* A file can be dropped anywhere in the window. */
+.page { min-height: 100dvh }
+
 .studio {
   display: grid;
   grid-template:
@@ -74,6 +77,7 @@ html, body { background: light-dark(#f4f0e9, #141211) }
 .panel button:hover { box-shadow: 0 0 0 1px var(--muted-foreground) }
 
 .beginning { display: grid; grid-template-columns: 1fr auto; gap: 0.4rem }
+.beginning .saves { grid-column: 1 / -1 }
 .tiles { display: grid; grid-template-columns: repeat(3, 1fr); gap: 0.4rem }
 .tiles button { flex-direction: column; gap: 0.3rem; height: auto; min-width: 0; padding: 0.6rem 0.2rem 0.45rem; font-size: 0.9rem }
 .tiles button svg { width: 1.4rem; height: 1.4rem }

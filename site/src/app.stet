@@ -1,3 +1,4 @@
+import uploads
 import widgets/toasts
 import widgets/tooltips
 import ./artwork { Artwork }
@@ -7,6 +8,7 @@ import ./drawing { Drawing }
 import ./easel { Easel }
 import ./help { Help }
 import ./keys
+import ./opener
 import ./pacing
 import ./plot { smoothed }
 import ./toolbox { Toolbox }
@@ -17,21 +19,23 @@ claim never uses Drawing.move except [Artwork.step]
 claim never uses Drawing.insert except [Artwork.step, smoothed]
 
 view Page() {
-  <div class="studio" on.keydown={keys.press(event)}>
-    <header>
-      <h1>"The Line That Keeps Growing"</h1>
-      <p>
-        "It lengthens, buckles and fills whatever you draw around it, and never crosses itself."
-      </p>
-    </header>
-    <main>
-      <Easel/>
-      <Transport/>
-    </main>
-    <Toolbox/>
-    <Controls/>
-    if keys.shows_help { <Help/> }
-    <toasts.ToastList/>
-    <tooltips.Tooltips/>
-  </div>
+  <uploads.DropZone class="page" on.files={opener.open(value)} on.keydown={keys.press(event)}>
+    <div class="studio">
+      <header>
+        <h1>"The Line That Keeps Growing"</h1>
+        <p>
+          "It lengthens, buckles and fills whatever you draw around it, and never crosses itself."
+        </p>
+      </header>
+      <main>
+        <Easel/>
+        <Transport/>
+      </main>
+      <Toolbox/>
+      <Controls/>
+      if keys.shows_help { <Help/> }
+      <toasts.ToastList/>
+      <tooltips.Tooltips/>
+    </div>
+  </uploads.DropZone>
 }

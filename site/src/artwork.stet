@@ -4,7 +4,7 @@ import ./garden { Garden, lacks_only, spares_crowded }
 import ./outline { Outline }
 import ./turns { never_jumps }
 
-const most_layers = 48
+pub const most_layers = 48
 
 // A layer is kept each time the square root of the lines' size goes up by this much. That square
 // root follows the width of a growing patch, so the layers come out evenly spaced.

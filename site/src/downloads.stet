@@ -1,9 +1,11 @@
 // Saves the sheet as a file.
 import browser
 import widgets/toasts
+import ./keepsake { Keepsake }
 import ./painting
 import ./plot
 import ./settings
+import ./sheet_file
 import ./stacking
 import ./studio
 
@@ -13,6 +15,11 @@ const picture_pixels = 3600
 pub fn save_plot() {
   svg = plot.svg(studio.artwork.garden.drawing, settings.look.shows_walls)
   Files.download(Files.from_bytes("growing-line.svg", "image/svg+xml", svg.bytes))
+}
+
+pub fn save_sheet() {
+  file = sheet_file.write(Keepsake(studio.artwork, settings.look))
+  Files.download(Files.from_bytes("growing-line-sheet.json", "application/json", file.bytes))
 }
 
 pub action save_picture() {

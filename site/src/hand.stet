@@ -1,8 +1,10 @@
 // The chosen tool, and what the pointer is doing with it.
 import widgets/toasts
+import ./artwork { Artwork }
 import ./garden { Sweep }
 import ./geometry { units_per_mm }
 import ./gesture { Gesture, Tool }
+import ./look { Look }
 import ./starters { Starter }
 import ./studio
 import ./vector { Vector }
@@ -123,6 +125,11 @@ pub fn start_blank() {
 pub fn start_from(starter: Starter) {
   cancel()
   studio.start_from(starter)
+}
+
+pub fn open(take sheet: Artwork, look: Look?) {
+  cancel()
+  studio.open(sheet, look)
 }
 
 pub fn undo() {

@@ -45,6 +45,21 @@ pub fn grow_until_full(tab: BrowserTab) {
   expect becomes_true(2m, () => status(tab).starts_with("Fully grown. "))
 }
 
+// Chooses a file with Open, and waits for it to be read.
+pub fn open_file(tab: BrowserTab, name: Str, contents: [u8]) {
+  tab.add_file(name, "", contents)
+  tab.type(css("input[type=file]"), name)
+  wait(100ms)
+}
+
+// Presses one of the buttons that save a file.
+pub fn saved(tab: BrowserTab, button: Str) -> List<u8> {
+  count = tab.downloads().size
+  tab.click(button)
+  expect becomes_true(30s, () => tab.downloads().size > count)
+  tab.downloads()[count].body
+}
+
 pub fn status(tab: BrowserTab) -> Text { tab.texts(css("#status")).join("") }
 pub fn tally(tab: BrowserTab) -> Text { tab.texts(css(".tally > *")).join(" ") }
 

@@ -24,7 +24,7 @@ pub var is_paused =
   @restored is not none or Window.matches_media("(prefers-reduced-motion: reduce)")
 
 // What a step was. That decides how much of the look it replaced, which Undo then puts back.
-pub type Cause = by_hand | starter | other_tab
+pub type Cause = by_hand | starter | other_tab | sheet_file
 
 // A sheet, how it looked when it was last on the screen, and the step that led to it.
 pub data Version { artwork: Artwork, look: Look, cause: Cause }
@@ -52,7 +52,7 @@ pub live line_count = @artwork.garden.drawing.lines.count(line => line.role == :
 pub live can_grow = @line_count > 0 and not @artwork.garden.is_full()
 pub live is_growing = @can_grow and not @is_paused
 
-fn new_seed() -> Int { Random.below(1_000_000) }
+pub fn new_seed() -> Int { Random.below(1_000_000) }
 
 fn opening() -> Artwork {
   var first = Artwork { garden: Starter.stroke.garden(new_seed()) }
@@ -143,6 +143,14 @@ pub fn follow(kept: Keepsake) -> Bool {
   true
 }
 
+// Shows what was in a file. A sheet file has a look of its own, and an SVG has none.
+pub fn open(take sheet: Artwork, look: Look?) {
+  record(@artwork, if look is none { :by_hand } else { :sheet_file })
+  @artwork = sheet
+  if look is some(saved) { settings.set_look(saved) }
+  show_sheet(true)
+}
+
 pub fn step_back() {
   var version = version_of(@artwork)
   if @history.undo(edit version) { go_to(version, across: @cause) }
@@ -157,7 +165,7 @@ fn go_to(version: Version, across: Cause) {
   match across {
     :by_hand => {}
     :starter => settings.set_look(Look { ..version.look, shows_walls: settings.look.shows_walls })
-    :other_tab => settings.set_look(version.look)
+    :other_tab | :sheet_file => settings.set_look(version.look)
   }
 
   (@artwork, @cause) = (version.artwork, version.cause)

@@ -3,6 +3,7 @@ import icons { Icon }
 import ./gesture { Tool }
 import ./hand
 import ./keys
+import ./opener { FileButtons }
 
 table icon_of(tool: Tool) -> icons.Drawing {
   :box      => icons.square
@@ -23,6 +24,7 @@ pub view Toolbox() {
       <button class="icon" aria-label="Help" data-tip="Help" on.click={keys.show_help(true)}>
         <Icon name={icons.circle_question_mark}/>
       </button>
+      <FileButtons/>
     </div>
     <ToolGroup title="1 · Draw a parcel" tools={[:box, :oval, :freehand]}/>
     <ToolGroup title="2 · Put a line in it" tools={[:line, :ring, :erase]}/>

@@ -1,0 +1,58 @@
+import ./artwork { Layer }
+import ./garden { Sweep }
+import ./keepsake { Keepsake }
+import ./starters { Starter }
+import ./vector { Vector }
+
+fn reopened(file: [u8]) -> Keepsake {
+  check_size(file[..min(file.size, 100)], file.size)
+  :sheet(sheet, look) = open(file, 1)
+  Keepsake(sheet, look)
+}
+
+test "a sheet opens exactly as it was saved, at any stage of growth" {
+  set_time_limit(120s)
+  var sheet = Artwork { garden: each(Starter.tiles, Starter.lettuce).garden(3) }
+  look = Look { ink: :ember, stacking: :off, shows_walls: false }
+  for stage in 0..5 {
+    place = Vector { x: 4000.0 + 3000.0 * F64(stage), y: 16000.0 }
+    sweep = Sweep { from: place, to: place, radius: 1500.0 }
+    _ = sheet.garden.brush(if stage % 2 == 0 { :feed } else { :fix }, sweep)
+    kept = Keepsake(sheet, look)
+    expect reopened(sheet_file.write(kept).bytes) == kept
+    for _ in 0..300 { _ = sheet.step() }
+  }
+}
+
+fn heart() -> Keepsake {
+  Keepsake(Artwork { garden: Starter.heart.garden(1) }, Look {})
+}
+
+test "a file of 10 MB opens, and one that's a byte longer doesn't" {
+  file = sheet_file.write(heart())
+  expect reopened(file.pad_end(10 * 1024 * 1024).bytes) == heart()
+  expect reopened(file.pad_end(10 * 1024 * 1024 + 1).bytes) fails Refusal.too_large
+}
+
+test "a sheet that was saved here opens even if it's over 10 MB" {
+  set_time_limit(120s)
+  garden = Starter.heart.garden(1)
+  layer = Frozen.of(Layer { outlines: List.filled(40, garden.drawing.outlines()[0]) })
+  kept = Keepsake(Artwork { garden, layers: List.filled(48, layer) }, Look {})
+  file = sheet_file.write(kept)
+  expect file.size > most_bytes and reopened(file.bytes) == kept
+}
+
+test "a sheet that could never have been saved is damaged" {
+  var kept = heart()
+  match each(0..3) {
+    0 => kept.strands[1].fed_until[0] = 601
+    1 => kept.layers = List.filled(49, [kept.strands[1].outline])
+    else => kept.age = 1 << 50
+  }
+
+  expect open(sheet_file.write(kept).bytes, 1) fails Refusal.damaged_sheet
+}
+
+expect open(`{"name": "some other JSON"}`.bytes, 1) fails Refusal.unknown_kind
+expect open([0xef, 0xbb, 0xbf, '\n'], 1) fails Refusal.empty
