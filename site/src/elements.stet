@@ -1,0 +1,153 @@
+// Splits an SVG file into its elements. It's only ever text here, and the browser never sees it as
+// a document, so nothing in it can be run or fetched.
+import scan { Scanner }
+import ./refusal { Refusal }
+
+pub data Attribute { name: Str, value: Str }
+
+// `depth` is how many elements it's in, and `content` is all that's between its two tags.
+pub data Element { name: Str, attributes: List<Attribute>, depth: Size, content: Str = "" }
+
+pub const blanks = ascii_set(" \t\r\n")
+const name_ends = ascii_set(" \t\r\n/<>=\"'")
+
+pub fn Element.get(self, name: Str) -> Str? {
+  for attribute in @attributes {
+    if attribute.name == name { return attribute.value }
+  }
+
+  none
+}
+
+// Its content, without any comments, and with what's in CDATA as plain text.
+pub fn Element.text(self) -> Text {
+  var s = scan.new(@content), text: Text = ""
+  while not s.is_at_end() {
+    text += s.eat_until('<')
+    if s.eat("<![CDATA[") {
+      text += eat_through(edit s, "]]>")
+    } else if s.eat("<") {
+      _ = eat_through(edit s, if s.eat("!--") { "-->" } else { ">" })
+    }
+  }
+
+  text
+}
+
+// An element whose end tag is still to come, and where its content starts.
+data Unclosed { name: Str, index: Size, start: Size }
+
+// They're in the file's order, so the root is first. It doesn't recurse, since any depth is valid.
+pub fn read(file: Str) -> List<Element> {
+  var s = scan.new(file), elements = List<Element>(), unclosed = List<Unclosed>()
+  loop {
+    if unclosed.is_empty() { s.skip_while(blanks) } else { _ = s.eat_until('<') }
+    if s.is_at_end() { break }
+    tag_start = s.offset()
+    if not s.eat("<") { fail Refusal.damaged_svg }
+    if s.peek_byte() is some('!' | '?') {
+      skip_aside(edit s)
+    } else if s.eat("/") {
+      last = unclosed.pop() else fail Refusal.damaged_svg
+      if eat_through(edit s, ">").trim_end() != last.name { fail Refusal.damaged_svg }
+      elements[last.index].content = file[last.start..tag_start]
+    } else {
+      name = s.eat_until_one_of(name_ends)
+      if name.is_empty() or s.is_at_end() { fail Refusal.damaged_svg }
+      if elements.is_empty() and name.trim_prefix("svg:") != "svg" { fail Refusal.unknown_kind }
+      depth = unclosed.size
+      if depth == 0 and not elements.is_empty() { fail Refusal.damaged_svg }
+      attributes = read_attributes(edit s)
+      if s.eat(">") {
+        unclosed.push(Unclosed { name, index: elements.size, start: s.offset() })
+      } else if not s.eat("/>") {
+        fail Refusal.damaged_svg
+      }
+
+      elements.push(Element { name: name.trim_prefix("svg:"), attributes, depth })
+    }
+  }
+
+  if elements.is_empty() or not unclosed.is_empty() { fail Refusal.damaged_svg }
+  elements
+}
+
+fn read_attributes(edit s: Scanner) -> List<Attribute> {
+  var attributes = List<Attribute>()
+  loop {
+    s.skip_while(blanks)
+    name = s.eat_until_one_of(name_ends)
+    if name.is_empty() { return attributes }
+    s.skip_while(blanks)
+    if not s.eat("=") { fail Refusal.damaged_svg }
+    s.skip_while(blanks)
+    value = eat_quoted(edit s) else fail Refusal.damaged_svg
+    if value.has('<') { fail Refusal.damaged_svg }
+    attributes.push(Attribute { name, value })
+  }
+}
+
+const declaration_stops = ascii_set("\"'[>")
+const subset_stops = ascii_set("<]")
+
+// Passes over a comment, CDATA, an instruction or a declaration. A DOCTYPE's own declarations are
+// each passed over in turn, so an entity is never expanded.
+fn skip_aside(edit s: Scanner) {
+  if s.eat("!--") {
+    _ = eat_through(edit s, "-->")
+  } else if s.eat("![CDATA[") {
+    _ = eat_through(edit s, "]]>")
+  } else if s.eat("?") {
+    _ = eat_through(edit s, "?>")
+  } else if skip_declaration(edit s) {
+    loop {
+      _ = s.eat_until_one_of(subset_stops)
+      if not s.eat("<") { break }
+      if s.eat("!--") { _ = eat_through(edit s, "-->") } else { _ = skip_declaration(edit s) }
+    }
+
+    _ = eat_through(edit s, ">")
+  }
+}
+
+// Returns true if it stopped at a list of more declarations.
+fn skip_declaration(edit s: Scanner) -> Bool {
+  loop {
+    _ = s.eat_until_one_of(declaration_stops)
+    if s.eat("[") { return true }
+    if s.eat(">") { return false }
+    _ = eat_quoted(edit s) else fail Refusal.damaged_svg
+  }
+}
+
+fn eat_quoted(edit s: Scanner) -> Str? {
+  if s.eat("\"") { return eat_through(edit s, "\"") }
+  if s.eat("'") { eat_through(edit s, "'") } else { none }
+}
+
+// Returns what comes before `end`.
+fn eat_through(edit s: Scanner, end: Str) -> Str {
+  before = s.eat_until_text(end)
+  if not s.eat(end) { fail Refusal.damaged_svg }
+  before
+}
+
+const hex_digits = ascii_set("0123456789abcdefABCDEF")
+
+// Writes out each character that's given by number, as `&#10;` is in many files' paths. Those that
+// could be taken for markup stay as they are, since they mean nothing to a shape.
+pub fn with_plain_characters(file: Str) -> Text {
+  var s = scan.new(file), text: Text = ""
+  loop {
+    text += s.eat_until_text("&#")
+    start = s.offset()
+    if not s.eat("&#") { return text }
+    radix = if s.eat("x") { 16 } else { 10 }
+    code = s.eat_while(hex_digits).parse_digits(radix) else 0
+    if 0 < code < 128 and not "<>\"']".has(u8(code)) and s.eat(";") {
+      text.push(Ascii(code))
+    } else {
+      text += s.text_since(start)
+    }
+  }
+}
