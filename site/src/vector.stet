@@ -9,6 +9,9 @@ pub fn Vector.of(point: Point) -> Vector { Vector { x: F64(point.x), y: F64(poin
 pub fn Vector.dot(self, other: Vector) -> F64 { @x * other.x + @y * other.y }
 pub fn Vector.length(self) -> F64 { @dot(self).sqrt() }
 
+// A quarter turn clockwise.
+pub fn Vector.turned(self) -> Vector { Vector { x: -@y, y: @x } }
+
 pub fn Vector.limited_to(self, limit: F64) -> Vector {
   length = @length()
   if length <= limit { self } else { self * (limit / length) }
