@@ -127,6 +127,25 @@ pub fn Tracing.arc_to(edit self, arc: Arc, place: Vector) {
 
 fn Tracing.at(self, index: Size) -> Vector { Vector { x: @xs[index], y: @ys[index] } }
 
+pub fn Tracing.has_four_sides(self, subpath: Subpath) -> Bool {
+  Subpath { first, end, is_closed } = subpath
+  is_back = @at(end - 1) == @at(first)
+  (if is_back { end - first == 5 } else { end - first == 4 and is_closed })
+    and not @is_handle[first..end].has(true)
+}
+
+// Whether a place is inside a convex subpath, going by its points and handles.
+pub fn Tracing.surrounds(self, subpath: Subpath, place: Vector) -> Bool {
+  var least = 0.0, most = 0.0
+  for i in subpath.first..subpath.end {
+    next = @at(if i + 1 < subpath.end { i + 1 } else { subpath.first })
+    side = (next - @at(i)).turned().dot(place - next)
+    (least, most) = (min(least, side), max(most, side))
+  }
+
+  (least < 0.0) != (most > 0.0)
+}
+
 pub fn Tracing.bounds(self, subpath: Subpath) -> Bounds {
   ((left, right), (top, bottom)) = (@span(@xs, subpath), @span(@ys, subpath))
   Bounds { low: Vector { x: left, y: top }, high: Vector { x: right, y: bottom } }
