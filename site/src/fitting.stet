@@ -1,0 +1,149 @@
+// Turns a path from a file into points that are about 1 mm apart, as a drawn shape's are, with more
+// where it takes more to follow the path.
+import ./geometry { Point }
+import ./outline { Outline }
+import ./shapes { node_spacing }
+import ./vector { Vector }
+
+// A wall has to be within 0.1 mm of the file's, and a line within 0.5 mm. The rest of that is left
+// for flattening, cusps and rounding.
+const wall_leeway = 6.0
+const line_leeway = 35.0
+
+const longest_stride = 140.0
+
+pub fn wall(path: [Vector]) -> Outline { Outline.wall(fitted(path, true, wall_leeway)) }
+pub fn ring(path: [Vector]) -> Outline { Outline.ring(fitted(path, true, line_leeway)) }
+pub fn stroke(path: [Vector]) -> Outline { Outline.stroke(fitted(path, false, line_leeway)) }
+
+// `walked` is how far along the path each of its places is.
+data Route { places: List<Vector>, walked: List<F64>, leeway: F64 }
+
+// A place on a route. It's the one at `index`, or else between that and the next.
+data Stop { at: Vector, index: Size, walked: F64 }
+
+fn fitted(path: [Vector], is_closed: Bool, leeway: F64) -> List<Point> {
+  first = path.first() else return []
+  places = if is_closed { path + [first] } else { path.list() }
+  var walked: List<F64> = [0.0]
+  for i in 1..places.size {
+    walked.push(walked[i - 1] + (places[i] - places[i - 1]).length())
+  }
+
+  route = Route { places, walked, leeway }
+
+  var nodes: List<Vector> = [first], from = route.stop(0)
+  for corner in route.corners() {
+    route.fill(from, route.stop(corner), edit nodes)
+    from = route.stop(corner)
+  }
+
+  if is_closed { _ = nodes.pop() }
+  widen_cusps(edit nodes, is_closed)
+  var points = List<Point>()
+  for node in nodes {
+    if points.last() != some(node.nearest_point()) { points.push(node.nearest_point()) }
+  }
+
+  if is_closed and points.size > 1 and points.last() == points.first() { _ = points.pop() }
+  points
+}
+
+fn Route.stop(self, index: Size) -> Stop {
+  Stop { at: @places[index], index, walked: @walked[index] }
+}
+
+// The places that are kept just as they are, which include the last. A wall keeps its outermost
+// ones too, so that round shapes which just touch in the file are found to.
+fn Route.corners(self) -> List<Size> {
+  outermost = if @leeway == wall_leeway { outermost_of(@places) } else { [] }
+  last = @places.size - 1
+  var corners = List<Size>()
+  for i in 1..=last {
+    is_kept = i == last
+      or distance_from(@places[i], @places[i - 1], @places[i + 1]) > @leeway
+      or (outermost.has(i) and @are_distinct(i, corners.last() else 0) and @are_distinct(i, last))
+    if is_kept { corners.push(i) }
+  }
+
+  corners
+}
+
+// Rounded numbers often leave a tiny kink where two pieces join, which mustn't count as touching.
+fn Route.are_distinct(self, a: Size, b: Size) -> Bool {
+  (@places[a] - @places[b]).length() > @leeway
+}
+
+fn outermost_of(places: [Vector]) -> List<Size> {
+  var left: Size = 0, top: Size = 0, right: Size = 0, bottom: Size = 0
+  for i, place in places {
+    if place.x < places[left].x { left = i }
+    if place.y < places[top].y { top = i }
+    if place.x > places[right].x { right = i }
+    if place.y > places[bottom].y { bottom = i }
+  }
+
+  [left, top, right, bottom]
+}
+
+// Adds the nodes that come after `from`, as far as `to`.
+fn Route.fill(self, from: Stop, to: Stop, edit nodes: List<Vector>) {
+  length = to.walked - from.walked
+  strides = max((length / node_spacing).round(), 2.0)
+  var middle = @stop_after(from.walked + length * (strides / 2.0).floor() / strides)
+  if (to.at - from.at).length() <= longest_stride {
+    furthest = @furthest_astray(from, to) else return nodes.push(to.at)
+    if strides == 2.0 { middle = @stop(furthest) }
+  }
+
+  @fill(from, middle, edit nodes)
+  @fill(middle, to, edit nodes)
+}
+
+fn Route.stop_after(self, walked: F64) -> Stop {
+  index = (@walked.partition_point(it => it <= walked) - 1).clamp(0, @places.size - 2)
+  share = (walked - @walked[index]) / (@walked[index + 1] - @walked[index])
+  Stop { at: @places[index] + (@places[index + 1] - @places[index]) * share, index, walked }
+}
+
+// The place that's furthest from the straight way between two stops, if any is too far from it.
+fn Route.furthest_astray(self, from: Stop, to: Stop) -> Size? {
+  var furthest: Size? = none, most = @leeway
+  for index in from.index + 1..=to.index {
+    distance = distance_from(@places[index], from.at, to.at)
+    if distance > most { (furthest, most) = (index, distance) }
+  }
+
+  furthest
+}
+
+// Where two curves meet in a fine point, as in a crescent, rounding would make them touch. So the
+// sides are eased apart, for as long as they're too close to tell one from the other.
+fn widen_cusps(edit nodes: List<Vector>, is_closed: Bool) {
+  count = nodes.size
+  for tip in 0..count {
+    room = if is_closed { (count - 1) / 2 } else { min(tip, count - 1 - tip) }
+    for far in 1..=min(room, 30) {
+      (behind, ahead) = ((tip + count - far) % count, (tip + far) % count)
+      way = nodes[behind] - nodes[(behind + 1) % count]
+      if way.dot(nodes[ahead] - nodes[(ahead + count - 1) % count]) <= 0.0 { break }
+      across = way.turned() / way.length()
+      gap = across.dot(nodes[ahead] - nodes[behind])
+      if gap.abs() < 4.0 { continue }
+      for near in 1..far {
+        nodes[(tip + count - near) % count] -= across * 1.5.copysign(gap)
+        nodes[(tip + near) % count] += across * 1.5.copysign(gap)
+      }
+
+      break
+    }
+  }
+}
+
+// How far a place is from the straight piece between two others.
+pub fn distance_from(place: Vector, start: Vector, end: Vector) -> F64 {
+  (way, offset) = (end - start, place - start)
+  along = way.dot(offset)
+  if along <= 0.0 { return offset.length() }
+  (offset - way * min(along / way.dot(way), 1.0)).length()
+}
