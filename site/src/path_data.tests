@@ -1,4 +1,5 @@
 import math { tau }
+import ./tracing { Subpath }
 import ./transform { Transform }
 
 fn traced(data: Str) -> Tracing? {
@@ -8,11 +9,15 @@ fn traced(data: Str) -> Tracing? {
   if is_read { tracing } else { none }
 }
 
+fn flat(tracing: Tracing, subpath: Subpath) -> List<Vector> {
+  tracing.flattened(subpath, Transform {}, 1e9) else panic("it's too long")
+}
+
 // Each subpath's points, with a Z if it's closed.
 fn written_out(data: Str) -> List<Text> {
   tracing = traced(data) else panic("it wasn't read")
   tracing.subpaths.map(subpath => {
-    points = tracing.flattened(subpath, Transform {}).map(it => it.nearest_point())
+    points = flat(tracing, subpath).map(it => it.nearest_point())
     points.map(it => "{it.x},{it.y}").join(" ") + if subpath.is_closed { "Z" } else { "" }
   })
 }
@@ -73,7 +78,7 @@ test "an arc follows its ellipse" (
   (start, end) = (places[0], places[2000])
   tracing = traced("M{start.x} {start.y}A{wide} {tall} {tilt} {flags} {end.x} {end.y}")
     else panic("it wasn't read")
-  for place in tracing.flattened(tracing.subpaths[0], Transform {}) {
+  for place in flat(tracing, tracing.subpaths[0]) {
     expect places.any(it => (it - place).length() < 15.0)
   }
 

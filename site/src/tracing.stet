@@ -180,9 +180,9 @@ fn on_cubic(p: F64, q: F64, r: F64, s: F64, t: F64) -> F64 {
 }
 
 // The subpath on the sheet, as straight pieces that keep within 0.015 mm of it. Points that are
-// within 0.01 mm of the one before are left out.
-pub fn Tracing.flattened(self, subpath: Subpath, to_sheet: Transform) -> List<Vector> {
-  var path: List<Vector> = [to_sheet.apply(@at(subpath.first))]
+// within 0.01 mm of the one before are left out. It gives up if it's longer than `longest`.
+pub fn Tracing.flattened(self, subpath: Subpath, to_sheet: Transform, longest: F64) -> List<Vector>? {
+  var path: List<Vector> = [to_sheet.apply(@at(subpath.first))], length = 0.0
   for i in subpath.first + 1..subpath.end {
     if @is_handle[i] { continue }
     s = to_sheet.apply(@at(i))
@@ -196,16 +196,21 @@ pub fn Tracing.flattened(self, subpath: Subpath, to_sheet: Transform) -> List<Ve
       for step in 1..steps {
         t = F64(step) / F64(steps)
         (x, y) = (on_cubic(p.x, q.x, r.x, s.x, t), on_cubic(p.y, q.y, r.y, s.y, t))
-        lead_on(edit path, Vector { x, y })
+        length += lead_on(edit path, Vector { x, y })
       }
     }
 
-    lead_on(edit path, s)
+    length += lead_on(edit path, s)
+    if length > longest { return none }
   }
 
   path
 }
 
-fn lead_on(edit path: List<Vector>, place: Vector) {
-  if (place - path[path.size - 1]).length() >= 1.0 { path.push(place) }
+// Returns how much longer that made the path.
+fn lead_on(edit path: List<Vector>, place: Vector) -> F64 {
+  stride = (place - path[path.size - 1]).length()
+  if stride < 1.0 { return 0.0 }
+  path.push(place)
+  stride
 }
