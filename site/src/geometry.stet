@@ -67,7 +67,7 @@ pub fn squared_length(segment: Segment) -> Int {
 }
 
 // The square of the distance from a point to the nearest part of a segment, rounded down.
-fn squared_distance(point: Point, segment: Segment) -> Int {
+pub fn squared_distance(point: Point, segment: Segment) -> Int {
   (start, end, whole) = (segment.start, segment.end, squared_length(segment))
   along = (point.x - start.x) * (end.x - start.x) + (point.y - start.y) * (end.y - start.y)
   if along <= 0 { return squared_length(Segment { start, end: point }) }
