@@ -1,20 +1,5 @@
 import ./svg_file
-
-pub fn full_page(contents: Str) -> Text {
-  page(`width="200mm" height="200mm" viewBox="0 0 200 200"`, contents)
-}
-
-pub fn page(attributes: Str, contents: Str) -> Text {
-  "<svg xmlns=\"http://www.w3.org/2000/svg\" {attributes}>{contents}</svg>"
-}
-
-// Its kind, and its left, top, right and bottom in mm.
-pub fn described(outline: Outline) -> Text {
-  kind = if outline.role == :wall { "wall" } else if outline.is_closed { "ring" } else { "line" }
-  (xs, ys) = (outline.points.map(it => it.x).sorted(), outline.points.map(it => it.y).sorted())
-  sides = [xs[0], ys[0], xs[xs.size - 1], ys[ys.size - 1]]
-  "{kind} {sides.map(side => (F64(side) / mm).to_fixed(1).without_trailing_zeros()).join(" ")}"
-}
+import ./svg_samples { described, full_page, page }
 
 fn placed_in(file: Str) -> List<Text> {
   placed(svg_file.read(file)).map(it => match it {

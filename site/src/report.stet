@@ -1,0 +1,34 @@
+// What became of all that was in an SVG.
+
+pub data Report {
+  taken: Int,
+  touching: Int,
+  too_small: Int,
+  off_sheet: Int,
+  unread: Int,
+  bare_regions: Int,
+  has_text: Bool,
+}
+
+// The sentences that follow the count of what was taken.
+pub fn Report.remarks(self) -> List<Text> {
+  reasons = [
+    (@touching, "touching"),
+    (@too_small, "too small"),
+    (@off_sheet, "off the sheet"),
+    (@unread, "unread"),
+  ].filter_map(((count, reason)) => if count > 0 { some("{count} {reason}") } else { none })
+
+  var remarks: List<Text> =
+    [if reasons.is_empty() { "None left out." } else { "Left out: {reasons.join(", ")}." }]
+  if @bare_regions > 0 {
+    remarks.push("{counted(@bare_regions, "region")} went without a line, for lack of room.")
+  }
+
+  if @has_text { remarks.push("Text isn't read, so convert it to paths first.") }
+  remarks
+}
+
+pub fn Report.headline(self) -> Text { "{counted(@taken, "outline")} taken." }
+
+fn counted(count: Int, noun: Str) -> Text { "{count} {noun}{if count == 1 { "" } else { "s" }}" }
