@@ -77,7 +77,10 @@ html, body { background: light-dark(#f4f0e9, #141211) }
 .panel button:hover { box-shadow: 0 0 0 1px var(--muted-foreground) }
 
 .beginning { display: grid; grid-template-columns: 1fr auto; gap: 0.4rem }
-.beginning .saves { grid-column: 1 / -1 }
+.beginning .saves, #report { grid-column: 1 / -1 }
+#report .alert { position: relative; padding: 0.5rem 0.7rem; background: var(--card); box-shadow: 0 0 0 1px var(--foreground) }
+#report p { margin: 0.1rem 0; line-height: 1.3 }
+#report button { position: absolute; inset: 0.1rem 0.1rem auto auto; background: none; box-shadow: none }
 .tiles { display: grid; grid-template-columns: repeat(3, 1fr); gap: 0.4rem }
 .tiles button { flex-direction: column; gap: 0.3rem; height: auto; min-width: 0; padding: 0.6rem 0.2rem 0.45rem; font-size: 0.9rem }
 .tiles button svg { width: 1.4rem; height: 1.4rem }

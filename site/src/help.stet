@@ -16,7 +16,17 @@ pub view Help() {
         "Crowded stretches stop, and those with room carry on. The sheet's edge counts as a wall."
       </li>
       <li>
-        "Yellow marks what's being fed, and blue what's fixed. Neither shows in a saved file."
+        "Yellow marks what's being fed, and blue what's fixed. Neither shows in the SVG or the PNG."
+      </li>
+      <li>
+        <strong>"Open"</strong>
+        " takes an SVG or a sheet file, and so does dropping one on the page. An SVG's closed "
+        "shapes become walls and its open paths become lines, and each empty parcel gets a line. "
+        "Convert any text to paths first."
+      </li>
+      <li>
+        <strong>"Save sheet"</strong>
+        " keeps the whole sheet and its look in a file, which Open brings back just as it was."
       </li>
       <li>"To draw without a mouse, Tab to the sheet, and use the arrows and Space."</li>
     </ul>

@@ -49,6 +49,7 @@ test "the help opens from its button or its key, and keeps the other keys to its
   tab.click("Help")
   tab.press("g")
   expect tab.has_text(role(:dialog), "Grow or pause")
+  expect tab.texts(css(".help li strong")) == ["Open", "Save sheet"]
   tab.click("Close")
   expect tab.count(role(:dialog)) == 0 and status(tab) == "Press Grow to let it grow."
   tab.press("?")

@@ -4,25 +4,42 @@ import uploads
 import widgets/toasts
 import ./downloads
 import ./hand
-import ./opening
+import ./opening { NothingTaken }
 import ./refusal { Refusal }
+import ./report { Report }
 import ./studio
+
+// What became of the last file that was opened, if that was an SVG.
+var report: Report? = none
 
 // There's only one sheet, so of several files this opens the first.
 pub action open(files: List<File>) {
   queue if running
 
   file = files.first() else return
-  await replace_sheet(file) catch Refusal(refusal) {
-    toasts.show("{Files.name(file)} wasn't opened. {refusal.reason}", kind: :error, duration: 10s)
+  await replace_sheet(file) catch refusal {
+    reason = match refusal {
+      Refusal(plain) => plain.reason.text()
+      NothingTaken(empty) =>
+        "It has no outline that can be taken. {empty.report.remarks().join(" ")}"
+    }
+
+    toasts.show("{Files.name(file)} wasn't opened. {reason}", kind: :error, duration: 10s)
   }
 }
 
 fn replace_sheet(file: File) {
   opening.check_size(await bytes_of(Files.slice(file, 0, 100)), Files.size(file))
   bytes = await bytes_of(file)
-  match take opening.open(bytes, studio.new_seed()) {
-    :sheet(sheet, look) => hand.open(sheet, look)
+  match take opening.open(bytes, studio.new_seed(), studio.artwork.garden.reach) {
+    :sheet(sheet, look) => {
+      hand.open(sheet, look)
+      @report = none
+    }
+    :shapes(sheet, counts) => {
+      hand.open(sheet, none)
+      @report = counts
+    }
   }
 }
 
@@ -47,5 +64,26 @@ pub view FileButtons() {
       <Icon name={icons.save}/>
       "Save sheet"
     </button>
+  </div>
+}
+
+pub view ReportNotice() {
+  <div id="report" role="status">
+    if @report is some(counts) {
+      <div class="alert">
+        <div>
+          <p><strong>{counts.headline()}</strong></p>
+          for remark in counts.remarks() { <p>{remark}</p> }
+        </div>
+        <button
+          class="ghost icon small"
+          aria-label="Dismiss"
+          data-tip="Dismiss"
+          on.click={@report = none}
+        >
+          <Icon name={icons.x}/>
+        </button>
+      </div>
+    }
   </div>
 }

@@ -1,12 +1,14 @@
+import test_server { TestRequest, TestResponse, text_response }
 import test_tabs { BrowserTab, css, wait }
 import ./deeds { come_to_rest, summary }
 import ./keepsake { Keepsake }
 import ./page_steps {
-  begin_drag, length_mm, open_blank_sheet, open_file, open_small_parcel, saved, status, tally,
-  use_tool,
+  begin_drag, grow_until_full, length_mm, open_blank_sheet, open_file, open_small_parcel, saved,
+  status, tally, use_tool,
 }
 
 import ./sheet_file
+import ./svg_samples { described, full_page, mixed_bag, page }
 
 with test_tabs
 
@@ -80,6 +82,7 @@ fn notice_for(tab: BrowserTab, name: Str, contents: [u8]) -> Text {
 }
 
 test "each bad file is refused with its reason, and Redo still works afterward" {
+  set_time_limit(120s)
   tab = open_small_parcel()
   use_tool(tab, "Line", [(35.0, 30.0), (45.0, 30.0)])
   var crossed = come_to_rest(tab)
@@ -91,6 +94,18 @@ test "each bad file is refused with its reason, and Redo still works afterward" 
   cases: List<(Text, List<u8>, Text)> = [
     ("empty.svg", [], "It's empty."),
     ("photo.png", [0x89, 'P', 'N', 'G', 13, 10, 26, 10], "It's neither an SVG nor a sheet file."),
+    ("cut.svg", full_page(mixed_bag).bytes[..150], "It's an SVG, but it's damaged or cut short."),
+    (
+      "words.svg",
+      full_page("<text>Hi</text>").into_bytes(),
+      "It has no outline that can be taken. Left out: 1 unread. Text isn't read, so convert it",
+    ),
+    (
+      "long.svg",
+      full_page("<path d='M9 9h20001'/>").into_bytes(),
+      "Its outlines come to over 20 m.",
+    ),
+    ("huge.svg", full_page(" ".repeat(10 << 20)).into_bytes(), "It's over 10 MB."),
     ("half.json", file[..file.size / 2], "It's a sheet file, but it's damaged."),
     ("crossed.json", file, "It's a damaged sheet file, whose lines cross, touch or are broken."),
   ]
@@ -101,4 +116,94 @@ test "each bad file is refused with its reason, and Redo still works afterward" 
 
   tab.click("Redo")
   expect tally(tab) == "20 mm in 1 line"
+}
+
+fn contents(sheet: Keepsake) -> List<Text> {
+  (sheet.artwork(1) else panic("it opens")).garden.drawing.outlines().map(described)
+}
+
+fn message(tab: BrowserTab) -> Text { tab.texts(css("#report p")).join(" ") }
+
+test "an SVG that's chosen or dropped replaces the sheet as one step, and leaves the look" {
+  tab = open_small_parcel()
+  tab.type("Fold width", "800")
+  tab.click("Ember colors")
+  before = come_to_rest(tab)
+  file = page(`viewBox="0 0 100 50"`, `<rect x="10" y="10" width="40" height="20"/>`)
+  if each(true, false) {
+    open_file(tab, "box.svg", file.bytes)
+  } else {
+    tab.add_file("box.svg", "image/svg+xml", file.bytes)
+    tab.drop_files(css("h1"), ["box.svg"])
+    wait(100ms)
+  }
+
+  expect status(tab) == "Press Grow to let it grow."
+  opened = come_to_rest(tab)
+  expect contents(opened) == ["wall 10 55 190 145", "line 96 100 104 100"]
+  expect opened.reach == 800 and opened.look == before.look
+  tab.click("Undo")
+  expect come_to_rest(tab) == before
+  tab.click("Redo")
+  expect come_to_rest(tab) == opened
+  tab.reload()
+  expect tally(tab) == "8 mm in 1 line" and come_to_rest(tab) == opened
+}
+
+test "what was opened grows, and can be erased, as if it had been drawn" {
+  tab = open_blank_sheet()
+  open_file(tab, "oval.svg", full_page(`<ellipse cx="50" cy="50" rx="20" ry="12"/>`).bytes)
+  grow_until_full(tab)
+  expect length_mm(tab) > 60.0
+  use_tool(tab, "Erase", [(30.0, 50.0)])
+  expect come_to_rest(tab).strands.map(strand => strand.outline.role) == [:living]
+}
+
+test "the message stays until it's dismissed or something else is opened" {
+  tab = open_small_parcel()
+  sheet = saved(tab, "Save sheet")
+  open_file(tab, "mixed.svg", full_page(mixed_bag).bytes)
+  wait(1m)
+  open_file(tab, "empty.svg", [])
+  expect message(tab)
+    == "1 outline taken. Left out: 2 touching, 1 too small, 1 off the sheet, 1 unread. "
+      + "Text isn't read, so convert it to paths first."
+
+  two_lines = full_page(`<path d="M9 9h9M9 19h9"/>`)
+  open_file(tab, "two.svg", two_lines.bytes)
+  expect message(tab) == "2 outlines taken. None left out."
+  open_file(tab, "sheet.json", sheet)
+  expect message(tab) == ""
+  open_file(tab, "two.svg", two_lines.bytes)
+  tab.click(css("#report button"))
+  expect message(tab) == ""
+  tab.press("g")
+  expect status(tab) == "Growing wherever there's room."
+}
+
+type Listener { paths: List<Text> = [] }
+
+Listener is Server {
+  fn handle(edit self, request: TestRequest) -> TestResponse? {
+    @paths.push(request.path)
+    text_response(200, "")
+  }
+}
+
+test "nothing in an SVG is run or fetched" with test_tabs, Server = Listener {} {
+  tab = open_blank_sheet()
+  asked = Server.paths
+  open_file(
+    tab,
+    "sly.svg",
+    full_page(
+      `<script>localStorage.ran = 1; fetch("/ran")</script><style>@import "/more.css";</style>`
+        + `<image href="/photo.png" onerror="localStorage.ran = 1"/>`
+        + `<circle cx="100" cy="100" r="50"/>`
+    ).bytes,
+  )
+
+  expect contents(come_to_rest(tab))[0] == "wall 50 50 150 150"
+  expect message(tab) == "1 outline taken. Left out: 1 unread."
+  expect tab.stored(:local, "ran") is none and Server.paths == asked
 }

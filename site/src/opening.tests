@@ -6,7 +6,7 @@ import ./vector { Vector }
 
 fn reopened(file: [u8]) -> Keepsake {
   check_size(file[..min(file.size, 100)], file.size)
-  :sheet(sheet, look) = open(file, 1)
+  :sheet(sheet, look) = open(file, 1, 300) else panic("it's a sheet file")
   Keepsake(sheet, look)
 }
 
@@ -51,8 +51,18 @@ test "a sheet that could never have been saved is damaged" {
     else => kept.age = 1 << 50
   }
 
-  expect open(sheet_file.write(kept).bytes, 1) fails Refusal.damaged_sheet
+  expect open(sheet_file.write(kept).bytes, 1, 640) fails Refusal.damaged_sheet
 }
 
-expect open(`{"name": "some other JSON"}`.bytes, 1) fails Refusal.unknown_kind
-expect open([0xef, 0xbb, 0xbf, '\n'], 1) fails Refusal.empty
+expect open(`{"name": "some other JSON"}`.bytes, 1, 640) fails Refusal.unknown_kind
+expect open([0xef, 0xbb, 0xbf, '\n'], 1, 640) fails Refusal.empty
+
+test "an SVG can be in UTF-16, either way round" {
+  is_big_endian = each(true, false)
+  var file = List<u8>()
+  for unit in [u16(0xfeff)] + `<svg><circle id="é" r="5"/></svg>`.to_utf16() {
+    if is_big_endian { file.put_be16(unit) } else { file.put_le16(unit) }
+  }
+
+  expect open(file, 1, 640) is :shapes(_, report) and report.taken == 1
+}

@@ -19,16 +19,20 @@ pub fn Report.remarks(self) -> List<Text> {
     (@unread, "unread"),
   ].filter_map(((count, reason)) => if count > 0 { some("{count} {reason}") } else { none })
 
-  var remarks: List<Text> =
-    [if reasons.is_empty() { "None left out." } else { "Left out: {reasons.join(", ")}." }]
+  var remarks: List<Text> = [
+    if reasons.is_empty() { "None left out." } else { "Left out: {reasons.join(", ")}." },
+  ]
   if @bare_regions > 0 {
-    remarks.push("{counted(@bare_regions, "region")} went without a line, for lack of room.")
+    remarks.push(
+      "{@bare_regions.with_noun("region", "regions")} went without a line, for lack of room."
+    )
   }
 
-  if @has_text { remarks.push("Text isn't read, so convert it to paths first.") }
+  if @has_text {
+    remarks.push("Text isn't read, so convert it to paths first.")
+  }
+
   remarks
 }
 
-pub fn Report.headline(self) -> Text { "{counted(@taken, "outline")} taken." }
-
-fn counted(count: Int, noun: Str) -> Text { "{count} {noun}{if count == 1 { "" } else { "s" }}" }
+pub fn Report.headline(self) -> Text { "{@taken.with_noun("outline", "outlines")} taken." }

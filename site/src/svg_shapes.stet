@@ -5,7 +5,15 @@ import ./path_data
 import ./tracing { Arc, Tracing }
 import ./vector { Vector }
 
-pub table Shape { path; rect; circle; ellipse; line; polyline; polygon }
+pub table Shape {
+  path
+  rect
+  circle
+  ellipse
+  line
+  polyline
+  polygon
+}
 
 // Returns false if it can't be read. `viewport` is what percentages are of.
 pub fn trace(edit tracing: Tracing, shape: Shape, element: Element, viewport: Vector?) -> Bool {

@@ -3,7 +3,7 @@ import icons { Icon }
 import ./gesture { Tool }
 import ./hand
 import ./keys
-import ./opener { FileButtons }
+import ./opener { FileButtons, ReportNotice }
 
 table icon_of(tool: Tool) -> icons.Drawing {
   :box      => icons.square
@@ -25,6 +25,7 @@ pub view Toolbox() {
         <Icon name={icons.circle_question_mark}/>
       </button>
       <FileButtons/>
+      <ReportNotice/>
     </div>
     <ToolGroup title="1 · Draw a parcel" tools={[:box, :oval, :freehand]}/>
     <ToolGroup title="2 · Put a line in it" tools={[:line, :ring, :erase]}/>

@@ -95,8 +95,8 @@ pub fn Tracing.arc_to(edit self, arc: Arc, place: Vector) {
   (wide, tall) = (arc.radii.x.abs(), arc.radii.y.abs())
   if wide == 0.0 or tall == 0.0 { return @line_to(place) }
 
-  // Seen so that the ellipse is a circle of radius 1, with the chord's middle at the origin, the pen
-  // is at `half`. Radii that are too short to reach are stretched until they do.
+  // Seen so that the ellipse is a circle of radius 1, with the chord's middle at the origin, the
+  // pen is at `half`. Radii that are too short to reach are stretched until they do.
   untilted = Transform.turn(-arc.tilt).apply((@pen - place) * 0.5)
   unstretched = Vector { x: untilted.x / wide, y: untilted.y / tall }
   stretch = max(unstretched.length(), 1.0)
@@ -181,7 +181,12 @@ fn on_cubic(p: F64, q: F64, r: F64, s: F64, t: F64) -> F64 {
 
 // The subpath on the sheet, as straight pieces that keep within 0.015 mm of it. Points that are
 // within 0.01 mm of the one before are left out. It gives up if it's longer than `longest`.
-pub fn Tracing.flattened(self, subpath: Subpath, to_sheet: Transform, longest: F64) -> List<Vector>? {
+pub fn Tracing.flattened(
+  self,
+  subpath: Subpath,
+  to_sheet: Transform,
+  longest: F64,
+) -> List<Vector>? {
   var path: List<Vector> = [to_sheet.apply(@at(subpath.first))], length = 0.0
   for i in subpath.first + 1..subpath.end {
     if @is_handle[i] { continue }

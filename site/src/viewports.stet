@@ -11,16 +11,17 @@ import ./vector { Vector }
 // `size` is in its own coordinates, and is what percentages are of.
 pub data Viewport { to_outside: Transform = Transform {}, size: Vector? = none }
 
-// `size` is in px, and `shown` is the part of that which the viewBox fills. A file needn't give any.
+// `size` is in px, and `shown` is the part of that which the viewBox fills. A file needn't give
+// any.
 pub data Page { viewport: Viewport, size: Vector?, shown: Bounds?, is_true_size: Bool }
 
 pub fn Page.new(root: Element) -> Page {
   box = view_box(root)
   (width, height) = (side(root, "width"), side(root, "height"))
   given = if (width, height) is (some(x), some(y)) { some(Vector { x, y }) } else { none }
-  size = given else box?.size() else {
-    return Page { viewport: Viewport {}, size: none, shown: none, is_true_size: false }
-  }
+  size = given
+    else box?.size()
+    else return Page { viewport: Viewport {}, size: none, shown: none, is_true_size: false }
 
   viewport = fitted(root, size)
   filled = box else Bounds { low: Vector {}, high: size }
@@ -30,7 +31,12 @@ pub fn Page.new(root: Element) -> Page {
     high: Vector { x: min(high.x, size.x), y: min(high.y, size.y) },
   }
 
-  Page { viewport, size, shown, is_true_size: is_true_size(root, "width") and is_true_size(root, "height") }
+  Page {
+    viewport,
+    size,
+    shown,
+    is_true_size: is_true_size(root, "width") and is_true_size(root, "height"),
+  }
 }
 
 fn side(root: Element, name: Str) -> F64? {
