@@ -1,4 +1,5 @@
 // Plants an SVG's outlines on a new sheet, in the file's order, and accounts for every one.
+import ./effort { Effort }
 import ./forces { Reach }
 import ./garden { Garden }
 import ./placing { Placed, placed }
@@ -19,20 +20,26 @@ spec fn is_accounted_for(outline: Placed, fate: Fate, garden: Garden) -> Bool {
 }
 
 fn take_each(edit garden: Garden, outlines: [Placed]) -> List<Fate> {
-  claim result.size == outlines.size
-  claim every i, fate in result { is_accounted_for(outlines[i], fate, garden) }
+  claim if succeeds {
+    result.size == outlines.size
+      and every i, fate in result { is_accounted_for(outlines[i], fate, garden) }
+  }
 
-  var fates = List<Fate>()
+  var fates = List<Fate>(), effort = Effort()
   for outline in outlines {
-    fates.push(match outline {
-      :outline(whole) => if garden.plant(whole) {
-        :taken(garden.drawing.lines.size - 1)
-      } else {
-        :touching
+    match outline {
+      :too_small => fates.push(:too_small)
+      :off_sheet => fates.push(:off_sheet)
+      :outline(whole) => {
+        effort.spend_on(whole.points)
+        if garden.plant(whole) {
+          fates.push(:taken(garden.drawing.lines.size - 1))
+        } else {
+          fates.push(:touching)
+          effort.forget(whole.points)
+        }
       }
-      :too_small => :too_small
-      :off_sheet => :off_sheet
-    })
+    }
   }
 
   fates

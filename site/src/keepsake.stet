@@ -76,7 +76,7 @@ fn pack_outline(outline: Outline) -> KeptOutline {
   }
 }
 
-fn unpack_outline(kept: KeptOutline) -> Outline {
+pub fn unpack_outline(kept: KeptOutline) -> Outline {
   points = List.filled_by(kept.xs.size, i => Point { x: kept.xs[i], y: kept.ys[i] })
   Outline { role: kept.role, is_closed: kept.is_closed, points }
 }

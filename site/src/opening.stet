@@ -1,7 +1,9 @@
 // Tells what kind a file is, and makes a sheet of it.
 import ./artwork { Artwork }
+import ./effort { Effort }
 import ./forces { Reach }
 import ./importing
+import ./keepsake { unpack_outline }
 import ./look { Look }
 import ./refusal { Refusal }
 import ./report { Report }
@@ -44,6 +46,11 @@ fn text_of(file: [u8]) -> Text {
 
 fn open_sheet(text: Str, seed: Int) -> Opened {
   kept = sheet_file.read(text)
+  if not sheet_file.is_as_saved(text.bytes, text.size) {
+    var effort = Effort()
+    for strand in kept.strands { effort.spend_on(unpack_outline(strand.outline).points) }
+  }
+
   :sheet(kept.artwork(seed) else fail Refusal.tangled_sheet, kept.look)
 }
 

@@ -1,7 +1,10 @@
 import ./artwork { Layer }
-import ./garden { Sweep }
+import ./garden { Garden, Sweep }
+import ./geometry { Point }
 import ./keepsake { Keepsake }
+import ./outline { Outline }
 import ./starters { Starter }
+import ./svg_samples { full_page }
 import ./vector { Vector }
 
 fn reopened(file: [u8]) -> Keepsake {
@@ -65,4 +68,36 @@ test "an SVG can be in UTF-16, either way round" {
   }
 
   expect open(file, 1, 640) is :shapes(_, report) and report.taken == 1
+}
+
+fn taken_from(contents: Str) -> Int {
+  :shapes(_, report) = open(full_page(contents).bytes, 1, 640) else panic("it's an SVG")
+  report.taken
+}
+
+test "20 m of fine hatching opens, and so does one shape that's drawn over and over" {
+  set_time_limit(120s)
+  hatching = List.filled_by(1000, i => "<path d='M9 {9.0 + F64(i) * 0.02}h20'/>")
+  expect taken_from(hatching.join("")) == 1000
+  expect taken_from(`<circle cx="9" cy="9" r="1"/>`.repeat(3000)) == 1
+}
+
+test "an SVG that would take minutes is refused" {
+  set_time_limit(120s)
+  teeth = "0.02 0.08 0.02 -0.08 ".repeat(500)
+  combs = List.filled_by(190, i => "<path d='M9 {9.0 + F64(i) * 0.18}l{teeth}v-0.08H9z'/>")
+  expect taken_from(combs.join("")) fails Refusal.too_intricate
+}
+
+test "so is such a sheet file, unless it's as it was saved" {
+  set_time_limit(120s)
+  var garden = Garden(1, 640)
+  for row in 0..125 {
+    expect garden.plant(Outline.stroke(List.filled_by(125, i => Point { x: 2 * i, y: 2 * row })))
+  }
+
+  kept = Keepsake(Artwork { garden }, Look {})
+  file = sheet_file.write(kept)
+  expect reopened(file.bytes) == kept
+  expect reopened("{file} ".bytes) fails Refusal.too_intricate
 }

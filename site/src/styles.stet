@@ -123,8 +123,9 @@ pub type StyleSheet { rules: Map<Text, List<Declaration>> }
 
 pub fn StyleSheet.new(elements: [Element]) -> StyleSheet {
   var css: Text = ""
-  for element in elements {
-    if element.name == "style" { css += element.text() }
+  for i, element in elements {
+    has_children = elements.get(i + 1) is some(next) and next.depth > element.depth
+    if element.name == "style" and not has_children { css += element.text() }
   }
 
   plain = css_syntax.strip_comments(css)
