@@ -19,14 +19,27 @@ spec fn is_accounted_for(outline: Placed, fate: Fate, garden: Garden) -> Bool {
   }
 }
 
+fn count_taken(fates: [Fate]) -> Int { fates.count(fate => fate is :taken(_)) }
+
+// Those that are taken are the drawing's first lines, in the file's order, so no two share one.
+spec fn accounts_for(outlines: [Placed], fates: [Fate], garden: Garden) -> Bool {
+  fates.size == outlines.size and every i, fate in fates {
+    is_accounted_for(outlines[i], fate, garden)
+      and if fate is :taken(line) { line == count_taken(fates[..i]) }
+  }
+}
+
 fn take_each(edit garden: Garden, outlines: [Placed]) -> List<Fate> {
+  proved require garden.drawing.lines.is_empty()
   claim if succeeds {
-    result.size == outlines.size
-      and every i, fate in result { is_accounted_for(outlines[i], fate, garden) }
+    accounts_for(outlines, result, garden) and garden.drawing.lines.size == count_taken(result)
   }
 
   var fates = List<Fate>(), effort = Effort()
-  for outline in outlines {
+  for i, outline in outlines {
+    invariant accounts_for(outlines[..i], fates, garden)
+    invariant garden.drawing.lines.size == count_taken(fates)
+
     match outline {
       :too_small => fates.push(:too_small)
       :off_sheet => fates.push(:off_sheet)
@@ -45,21 +58,39 @@ fn take_each(edit garden: Garden, outlines: [Placed]) -> List<Fate> {
   fates
 }
 
-pub fn garden_of(svg: Svg, seed: Int, reach: Reach) -> (Garden, Report) {
+data Planting { garden: Garden, fates: List<Fate>, bare_regions: Size }
+
+fn planted(outlines: [Placed], seed: Int, reach: Reach) -> Planting {
+  claim if succeeds {
+    accounts_for(outlines, result.fates, result.garden)
+      and count_taken(result.fates) <= result.garden.drawing.lines.size
+  }
+
   var garden = Garden(seed, reach)
-  fates = take_each(edit garden, placed(svg))
+  fates = take_each(edit garden, outlines)
   sowing = sow(garden.drawing.outlines())
   for line in sowing.lines {
     if not garden.plant(line) { panic("a sown line has room") }
   }
 
+  Planting { garden, fates, bare_regions: sowing.bare_regions }
+}
+
+pub fn garden_of(svg: Svg, seed: Int, reach: Reach) -> (Garden, Report) {
+  claim if succeeds {
+    counts = result.1
+    counts.taken + counts.touching + counts.too_small + counts.off_sheet == svg.figures.size
+      and counts.taken <= result.0.drawing.lines.size
+  }
+
+  Planting { garden, fates, bare_regions } = take planted(placed(svg), seed, reach)
   report = Report {
-    taken: fates.count(fate => fate is :taken(_)),
+    taken: count_taken(fates),
     touching: fates.count(fate => fate == :touching),
     too_small: fates.count(fate => fate == :too_small),
     off_sheet: fates.count(fate => fate == :off_sheet),
     unread: svg.unread,
-    bare_regions: sowing.bare_regions,
+    bare_regions,
     has_text: svg.has_text,
   }
 

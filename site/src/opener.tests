@@ -207,3 +207,19 @@ test "nothing in an SVG is run or fetched" with test_tabs, Server = Listener {} 
   expect message(tab) == "1 outline taken. Left out: 1 unread."
   expect tab.stored(:local, "ran") is none and Server.paths == asked
 }
+
+test "files that are dropped one straight after another open in turn" {
+  tab = open_blank_sheet()
+  for length in [10, 20, 30] {
+    tab.add_file("{length}.svg", "", full_page("<path d='M9 9h{length}'/>").bytes)
+  }
+
+  tab.drop_files(css("#sheet"), ["10.svg", "30.svg"])
+  tab.drop_files(css("#sheet"), ["20.svg"])
+  wait(100ms)
+  expect tally(tab) == "20 mm in 1 line"
+  tab.click("Undo")
+  expect tally(tab) == "10 mm in 1 line"
+  tab.click("Undo")
+  expect tally(tab) == "0 mm in 0 lines"
+}

@@ -39,3 +39,8 @@ fn could_have_grown(sheet: Keepsake) -> Bool {
     and sheet.layers.size <= most_layers
     and sheet.strands.all(strand => strand.fed_until.all(age => age <= sheet.age + food_steps))
 }
+
+// A saved file that opens gives back just the sheet that was saved, with its look and its layers.
+pub proof fn reads_back(sheet: Keepsake) {
+  claim if read(write(sheet)) returns back { back == sheet }
+}
