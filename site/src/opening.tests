@@ -101,3 +101,39 @@ test "so is such a sheet file, unless it's as it was saved" {
   expect reopened(file.bytes) == kept
   expect reopened("{file} ".bytes) fails Refusal.too_intricate
 }
+
+const every_feature =
+  `<svg width="50mm" height="50mm" viewBox="0 0 50 50"><style>.a{opacity:1}</style>`
+    + `<g transform="rotate(5 1 2) scale(1)"><rect x="5" y="5" width="40" height="40" rx="3"/></g>`
+    + `<svg x="9" width="30" viewBox="0 0 30 50"><ellipse class="a" cx="9" cy="20" rx="5"/></svg>`
+    + `<path d="M25 15a6 4 20 1 1 5 5q4 4 0 8t-2 7c1 2 -3 4 -5 6z"/><line x2="3" y2="1"/></svg>`
+
+expect open(every_feature.bytes, 1, 640) is :shapes(_, report) and report.taken == 4
+
+const oddities: List<Text> =
+  `0 - . e99 e-320 e308 99999 % é &# " < /> z {`.words().list().map(it => it.text())
+
+type Spot = Int where 0 <= it < 1000
+
+test "a file with any slips in it is opened or refused, and what opens can grow" (
+  is_svg: Bool,
+  slips: List<(Spot, u8)>,
+) {
+  var small = Garden(1, 640)
+  expect small.plant(Outline.stroke(List.filled_by(5, i => Point { x: 900 + 100 * i, y: 900 })))
+  saved = sheet_file.write(Keepsake(Artwork { garden: small }, Look {}))
+  var file = (if is_svg { every_feature } else { saved[..] }).bytes.list()
+  for (spot, oddity) in slips[..min(slips.size, 3)] {
+    // It follows a digit, where it's the most likely to get past the markup.
+    at = file[..spot * file.size / 1000].find_last_where(byte => byte.is_digit()) else 0
+    file = concat([file[..=at], oddities[Int(oddity) % oddities.size], file[at + 1..]])
+  }
+
+  var sheet = match open(file, 1, 640) catch _ { return } {
+    :sheet(opened, _) | :shapes(opened, _) => opened
+  }
+
+  for _ in 0..3 { _ = sheet.step() }
+  kept = Keepsake(sheet, Look {})
+  expect reopened(sheet_file.write(kept).bytes) == kept
+}
