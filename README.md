@@ -74,6 +74,30 @@ width and the look alone.
 A file is refused, with the reason, if it's neither kind, is damaged or is over 10 MB. So is an SVG
 with nothing to take, or with over 20 m of outlines. A refusal changes nothing.
 
+Where the ticket was silent:
+- **Limits.** 10 MB is 10 × 1024 × 1024 bytes. The 20 m includes outlines that would be left out. To
+  keep within a few seconds, a file is also refused if its detail is packed far finer than a pen can
+  draw, such as meters of teeth that are 0.04 mm apart. A sheet file that's still as long as when it
+  was saved is let off both that and the 10 MB. Of several dropped files, the first is opened.
+- **Hidden** means `display: none`, `visibility: hidden`, an opacity of 0 or a scale of 0. Fill,
+  stroke, clipping, masks and markers aren't looked at. A `<switch>` shows the first thing in it
+  that needs no extension. A shape with no width, height or radius, or a lone move, is no outline.
+- **Styles** come from attributes, `style` and `<style>`, whose selectors may be `*`, `tag`,
+  `.class`, `#id`, `tag.class` or `tag#id`. Others are ignored, as are `@` rules and animations.
+  Styles can hide or transform a shape, but only attributes give its size.
+- **Unread** also counts a whole shape, once, if there's a mistake in its numbers or transforms, a
+  length in a unit other than px, mm, cm, in, pt, pc or %, or a transform about its own box.
+  Entities aren't expanded. A file may be in UTF-8 or UTF-16, and not compressed.
+- **The page** is the viewBox, or else the width and height, at 96 px to the inch. A background may
+  also be a path or a polygon that's just four straight sides.
+- **Closed** includes ending within 0.05 mm of the start. A layer is a group, named by its label,
+  `data-name` or `id`.
+- **Touching** is judged once an outline has been fitted with points, about 1 mm apart. So parts
+  that are nearer than rule 3's distances may or may not count as touching. A wall's finer detail
+  takes more points, which keep a growing line a little further off.
+- **The short line** is 2 to 8 mm long, in the roomiest part of its region. A ring counts as a line.
+  In a region under about 8 mm wide it may need narrower folds to grow.
+
 ## The rules, and how they're checked
 
 A line is a chain of short straight segments between points with whole-number coordinates, so the
@@ -82,7 +106,7 @@ tests for crossing are exact. Unproved physics proposes each change, and a prove
 **Proved of every drawing**
 - **Nothing crosses.** In any drawing that the code can make, no two segments of any lines or walls
   share a point, except where one carries on from the other. That includes a drawing that's loaded
-  from storage. Each line is one unbroken chain.
+  from storage or from any file. Each line is one unbroken chain.
 - The tests that these proofs rest on mean what they say. Segments that the code calls apart have no
   point in common, and a point that it calls outside a triangle isn't in it or on its edge.
 
@@ -99,8 +123,8 @@ swapping in a whole sheet, as Undo and loading do. That the page swaps in the ri
   other point either.
 - **Nothing is pressed together.** No segment of a line comes within 1.6 mm of a wall or the sheet's
   edge, or within 0.8 mm of any other segment but the two before it and the two after. One that was
-  nearer already gets no nearer to that wall, edge or segment. No segment is stretched beyond
-  1.66 mm, so three in a row are under 5 mm, unless an old kept sheet has longer ones. The formula
+  nearer already gets no nearer to that wall, edge or segment. No segment is stretched beyond 1.66
+  mm, so three in a row are under 5 mm, unless an old or edited sheet has longer ones. The formula
   for the gap between two segments, which rounds its square to 0.0001 mm², is only tested.
 - **Walls and fixed points are left alone.** They don't move, and get no new point after them.
   Growth never fixes or frees a point.
@@ -120,7 +144,14 @@ swapping in a whole sheet, as Undo and loading do. That the page swaps in the ri
   nor do they. That a narrow place is no narrower in the file, and writing the lines as text, are
   only tested.
 - **A kept sheet,** if it opens, has the lines that were kept, in that same detail. That it does
-  open, its layers, and its trip through JSON and the browser's storage are only tested.
+  open, its layers, and its trip through the browser's storage are only tested.
+- **A sheet file** that was saved here, if it's read without a refusal, gives back all that was
+  written in it, with the look and the layers. It then opens as a kept sheet does. That it's never
+  refused is only tested.
+- **An SVG's outlines are all accounted for.** Each one that was found and fitted with points is
+  either a line or wall of its own on the sheet, with just those points, or is counted as left out.
+  The counts add up to the number found. Finding, placing and fitting them, and that one is left out
+  only when it has to be, are only tested.
 
 These proofs say that nothing bad happens. Code that never grew, and refused every shape, would
 satisfy them. They're about calls that return, and `stet prove` lists nine helpers as assumed to.
@@ -128,6 +159,7 @@ satisfy them. They're about calls that return, and `stet prove` lists nine helpe
 **Checked as it runs**
 - Erasing plants the remaining lines again. If one were refused, the erasing would stop with a panic
   and change nothing. That none ever is refused is only tested.
+- So would opening an SVG, if a short line that it adds touched anything.
 - An index or a sum that isn't proved to be in range is checked where it's used.
 
 **Only tested**
@@ -138,6 +170,8 @@ satisfy them. They're about calls that return, and `stet prove` lists nine helpe
 - What's in the Print PNG. The tests decode it, and compare its pixels with the SVG's lines, the
   chosen colors and the screen. That a pressed line doesn't cover its wall is tested in both.
 - That the colors of a preview and of the brush's circle have a contrast of 3 to 1 with any ground.
+- Reading an SVG, how near its outlines are to the file's, and the refusals. Which regions get a
+  line, and its 1.6 mm from the walls, are compared with the slow model on random nested shapes.
 - What the brushes reach, that food speeds a line up, turning drags and keys into shapes, the layers,
   Undo, when the sheet is saved, several tabs, and all that the page shows.
 
@@ -154,9 +188,13 @@ It's all in site/src.
 | What the claims mean, and their lemmas | sides, turns, proofs/ |
 | Growth | forces, garden (with brushes and strands), artwork |
 | Shapes | vector, shapes, gesture, starters |
-| Pictures and files | inks, look, painting, stacking, plot, keepsake |
+| Pictures and files | inks, look, painting, stacking, plot, keepsake, sheet_file |
+| Reading an SVG | elements, numbers, transform, styles, viewports, path_data, svg_shapes, tracing, svg_file |
+| Making a sheet of a file | opening, refusal, effort, placing, fitting, sowing, importing, report |
 | The page's state | studio, hand, settings, pacing, canvas, keys, downloads, shelf, autosave |
-| Views | app, easel, crosshair, transport, toolbox, controls, gallery, help |
+| Views | app, easel, crosshair, transport, toolbox, controls, gallery, help, opener |
 
-The page uses Stet's look, icons, dialog, toasts, tooltips, shortcuts and extra/undo. It leaves out
-extra/zoomable, because that takes a drag to mean panning, and here a drag draws.
+The page uses Stet's look, icons, dialog, toasts, tooltips, shortcuts, uploads and extra/undo. It
+leaves out extra/zoomable, because that takes a drag to mean panning, and here a drag draws. The
+message about an SVG isn't a toast, because the page can't take a toast away when another file
+opens.
