@@ -86,11 +86,6 @@ pub proof fn nothing_is_gained_yet(grid: Grid, first: Int) {
   }
 
   claim grid.has_only_gained(grid, first, [])
-
-  prove every cell in grid.cells { cell.filter(id => id < first) == cell } by {
-    prove every id in cell { grid.has(id) }
-    filter_all(cell, id => id < first)
-  }
 }
 
 // Forgets the ids from `first` on that were added at these points.
