@@ -52,6 +52,21 @@ Where the brief was silent:
 - **The page never narrows the folds by itself.** When growth is over, the status suggests narrower
   folds, unless they're at their narrowest or every point is fixed.
 
+## The Plotter SVG
+
+Each line is smoothed, with a point about every 0.5 mm, and a wall has one about every millimeter.
+The file then leaves out the points that a pen doesn't need.
+
+1. Each path stays within 0.1 mm of the full one, both ways. It's still one unbroken path of straight
+   segments, and an open line keeps its two ends. A Box is its four corners.
+2. A fully grown starter keeps at most 40% of its points, and 99% of its lines' length.
+3. Saving changes nothing on the sheet, and the same sheet always gives the same file.
+
+Where the ticket was silent:
+- **Nothing crosses, and lines keep clear, in the file too.** That comes before saving points. So
+  where a stretch has about 0.2 mm or less to spare, it only loses points that are exactly in line.
+- A closed path still starts at the same point, even if that's in the middle of a straight side.
+
 ## Opening files
 
 Either kind of file replaces the sheet, paused, as one step for Undo. A sheet file has all that a
@@ -69,7 +84,8 @@ width and the look alone.
    or would touch itself or one that's been taken.
 5. A region that's inside an odd number of walls, and has no line, gets a short one. It may go
    without if no 7 mm circle fits in it.
-6. A message counts all of that, and stays until it's dismissed or something else is opened.
+6. A message counts all of that, and stays until it's dismissed or something else is opened. If any
+   outline was touching, it says to merge such shapes or move them apart first.
 
 A file is refused, with the reason, if it's neither kind, is damaged or is over 10 MB. So is an SVG
 with nothing to take, or with over 20 m of outlines. A refusal changes nothing.
