@@ -64,6 +64,7 @@ test "what's left out is counted by its reason" {
   expect contents(garden) == ["wall 20 20 80 80", "line 46 50 54 50"]
   expect message
     == "1 outline taken. Left out: 2 touching, 1 too small, 1 off the sheet, 1 unread. "
+      + "Shapes that overlap or touch need to be merged or moved apart first. "
       + "Text isn't read, so convert it to paths first."
 }
 

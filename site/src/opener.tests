@@ -167,6 +167,7 @@ test "the message stays until it's dismissed or something else is opened" {
   open_file(tab, "empty.svg", [])
   expect message(tab)
     == "1 outline taken. Left out: 2 touching, 1 too small, 1 off the sheet, 1 unread. "
+      + "Shapes that overlap or touch need to be merged or moved apart first. "
       + "Text isn't read, so convert it to paths first."
 
   two_lines = full_page(`<path d="M9 9h9M9 19h9"/>`)
@@ -179,6 +180,19 @@ test "the message stays until it's dismissed or something else is opened" {
   expect message(tab) == ""
   tab.press("g")
   expect status(tab) == "Growing wherever there's room."
+}
+
+test "the message says what to do about shapes that touch, and only if some do" {
+  tab = open_blank_sheet()
+  square = `<rect x="20" y="20" width="60" height="60"/>`
+  advice = "Shapes that overlap or touch need to be merged or moved apart first."
+  open_file(tab, "a.svg", full_page(square + `<rect x="60" y="60" width="60" height="60"/>`).bytes)
+  expect message(tab) == "1 outline taken. Left out: 1 touching. {advice}"
+  open_file(tab, "b.svg", full_page(square + `<rect x="100" y="60" width="60" height="60"/>`).bytes)
+  expect message(tab) == "2 outlines taken. None left out."
+
+  bow_tie = full_page(`<polygon points="130,20 180,70 180,20 130,70"/>`)
+  expect notice_for(tab, "tie.svg", bow_tie.bytes).contains("Left out: 1 touching. {advice}")
 }
 
 type Listener { paths: List<Text> = [] }

@@ -22,6 +22,10 @@ pub fn Report.remarks(self) -> List<Text> {
   var remarks: List<Text> = [
     if reasons.is_empty() { "None left out." } else { "Left out: {reasons.join(", ")}." },
   ]
+  if @touching > 0 {
+    remarks.push("Shapes that overlap or touch need to be merged or moved apart first.")
+  }
+
   if @bare_regions > 0 {
     remarks.push(
       "{@bare_regions.with_noun("region", "regions")} went without a line, for lack of room."
