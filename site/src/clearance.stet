@@ -3,7 +3,7 @@
 part of drawing
 
 // Two widths of a plotter's pen, from center to center.
-const line_gap = 80
+pub const line_gap = 80
 
 // A wall gets more, so that paper shows beside the widest painted line. So does the sheet's edge.
 pub const wall_gap = 160
@@ -105,7 +105,7 @@ pub spec fn Drawing.strain(self, id: Id) -> Strain {
 }
 
 // Like `excess_length`, this is in squared units, which keeps it a whole number.
-fn shortfall(a: Segment, b: Segment, gap: Margin) -> Int {
+pub fn shortfall(a: Segment, b: Segment, gap: Margin) -> Int {
   claim result >= 0
 
   if is_beyond(a, b, gap) or is_beyond(b, a, gap) { return 0 }
@@ -117,7 +117,7 @@ fn is_beyond(a: Segment, b: Segment, gap: Margin) -> Bool {
     or max(a.start.y, a.end.y) + gap <= min(b.start.y, b.end.y)
 }
 
-fn edge_shortfall(coordinate: Coordinate) -> Int {
+pub fn edge_shortfall(coordinate: Coordinate) -> Int {
   max(wall_gap - min(coordinate, sheet_size - coordinate), 0)
 }
 

@@ -4,8 +4,10 @@ import ./outline { Outline }
 import ./plot
 import ./shapes
 import ./slow_model {
-  Path, distance_between, gap_between, gap_in_bends, gap_to_edge, gap_within, paths_in_svg,
+  Path, distance_between, gap_between, gap_between_far_parts, gap_in_bends, gap_to_edge, gap_within,
+  paths_in_svg,
 }
+import ./thinning { path_of }
 import ./vector { Vector }
 
 fn mm(x: F64, y: F64) -> Vector { Vector { x, y } * 100.0 }
@@ -28,6 +30,11 @@ fn grow_until_full(edit garden: Garden) {
 // The lines come first, and then the walls.
 fn plotted(garden: Garden) -> List<Path> { paths_in_svg(plot.svg(garden.drawing, true)) }
 
+// The same paths before any point is left out.
+fn in_full(garden: Garden) -> List<Path> {
+  plot.smoothed(garden.drawing).sorted_by(outline => outline.role == :wall).map(path_of)
+}
+
 test "wider folds don't press two lines together, or against a fixed stretch or the wall" {
   set_time_limit(120s)
   var garden = planted(360, [
@@ -48,7 +55,8 @@ test "wider folds don't press two lines together, or against a fixed stretch or 
   [line, ring, wall] = plotted(garden)[..] else panic("it has three paths")
   expect gap_between(line, ring) >= 80.0
   expect gap_between(line, wall) >= 80.0 and gap_between(ring, wall) >= 80.0
-  expect gap_within(line) >= 80.0 and gap_within(ring) >= 80.0
+  expect gap_between_far_parts(line) >= 80.0 and gap_between_far_parts(ring) >= 80.0
+  expect in_full(garden)[..2].all(path => gap_within(path) >= 80.0)
 }
 
 test "wider folds don't press a line with no parcel onto the edge of the sheet" {
@@ -146,11 +154,13 @@ test "whatever is drawn or done, growth makes no narrow place, narrows none, and
     if turn < 6 { continue }
     for steps in [1, 4, 15, 100] {
       // A tight bend that was drawn is a narrow place too, even before there's 5 mm of line in it.
-      before = gaps(plotted(garden), path => gap_in_bends(path))
+      before = gaps(in_full(garden), path => gap_in_bends(path))
       for _ in 0..steps { garden.step() }
 
       // Growth rounds the square of a gap to a whole number.
-      for i, gap in gaps(plotted(garden), path => gap_within(path)) {
+      in_file = gaps(plotted(garden), path => gap_between_far_parts(path))
+      for i, full_gap in gaps(in_full(garden), path => gap_within(path)) {
+        gap = min(full_gap, in_file[i])
         expect gap >= 80.0 or gap * gap > before[i] * before[i] - 1.0
       }
     }

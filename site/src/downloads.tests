@@ -4,8 +4,10 @@ import ./page_steps {
   color_at, grow_until_full, length_mm, open_blank_sheet, open_small_parcel, use_tool,
 }
 import ./picture { Picture }
-import ./slow_model { edges_of, gap_between, gap_within, has_crossing, is_inside, paths_in_svg }
-import ./vector { distance }
+import ./slow_model {
+  edges_of, gap_between, gap_between_far_parts, has_crossing, is_inside, paths_in_svg, spots_on,
+}
+import ./vector { Vector, distance }
 
 with test_tabs
 
@@ -79,7 +81,9 @@ test "the picture has ink all along the plotter's lines, and bare paper everywhe
   picture = Picture(saved_picture(tab))
   tab.click("Plotter SVG")
   expect becomes_true(5s, () => tab.downloads().size == 2)
-  points = paths_in_svg(tab.downloads()[1].text()).flat_map(path => path.points)
+  points = edges_of(paths_in_svg(tab.downloads()[1].text()))
+    .flat_map(edge => spots_on(edge, 50.0))
+    .map(spot => Vector { x: spot.x, y: spot.y }.nearest_point())
 
   (ink, paper) = (opaque_color(0x171717), opaque_color(0xffffff))
   expect points.size > 500
@@ -151,7 +155,7 @@ test "widening the folds of a full box leaves paper between the line and the wal
 
   [line, box] = paths_in_svg(tab.downloads()[1].text())[..] else panic("it has two paths")
   expect not line.is_closed and box.is_closed
-  expect gap_between(line, box) >= 80.0 and gap_within(line) >= 80.0
+  expect gap_between(line, box) >= 80.0 and gap_between_far_parts(line) >= 80.0
 
   // The wall is 0.5 mm wide, so this goes round just inside it.
   (corner, opposite) = (box.points[0], box.points[box.points.size / 2])

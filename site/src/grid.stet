@@ -146,6 +146,14 @@ pub fn Grid.all(self, area: Area, passes: fn(Id) -> Bool) -> Bool {
   true
 }
 
+// Adds something long, to every cell that its area touches.
+pub fn Grid.add_across(edit self, id: Id, area: Area) {
+  Block { left, right, top, bottom } = area.block()
+  for row in top..bottom {
+    for cell in row * cells_across + left..row * cells_across + right { @cells[cell].push(id) }
+  }
+}
+
 // Everything in the area's cells that passes the test.
 pub fn Grid.filter(self, area: Area, passes: fn(Id) -> Bool) -> List<Id> {
   claim every id in result { @has(id) }

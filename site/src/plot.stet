@@ -7,6 +7,7 @@ import ./drawing {
 import ./geometry { Point, sheet_mm, sheet_size }
 import ./outline { Outline, following, never_cross }
 import ./sides { winding }
+import ./thinning { thinned }
 import ./vector { Vector }
 
 // The drawing's lines with their corners rounded off. Each extra point goes through the same check
@@ -88,7 +89,7 @@ fn on_curve(outline: Outline, position: Size, share: F64) -> Point {
 
 // Walls and lines are separate Inkscape layers, which plotting software can give different pens.
 pub fn svg(drawing: Drawing, with_walls: Bool) -> Text {
-  outlines = smoothed(drawing)
+  outlines = thinned(smoothed(drawing))
   walls = outlines.filter(outline => with_walls and outline.role == :wall).map(path)
   lines = outlines.filter(outline => outline.role == :living).map(path)
   file: Html = """

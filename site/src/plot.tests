@@ -1,6 +1,8 @@
 import ./garden { Garden, Sweep }
 import ./shapes
-import ./slow_model { Path, has_crossing, is_inside, paths_in_svg }
+import ./slow_model { Path, has_crossing, is_inside, length_of, paths_in_svg }
+import ./starters { Starter }
+import ./thinning { expect_to_follow, path_of }
 
 fn drawing_of(outlines: [Outline]) -> Drawing {
   var drawing = Drawing()
@@ -45,8 +47,26 @@ test "the file has one uncrossed path for each line, fixed or not, and the walls
   paths = paths_in_svg(file)
   expect file.contains(`width="200mm" height="200mm" viewBox="0 0 20000 20000"`)
   expect paths.map(path => path.is_closed) == [true, false, true] and not has_crossing(paths)
-  expect paths[2].points == box and paths_in_svg(svg(garden.drawing, false)) == paths[..2]
+  expect paths[2].points == points([(1000, 1000), (6000, 1000), (6000, 4000), (1000, 4000)])
+  expect paths_in_svg(svg(garden.drawing, false)) == paths[..2]
   for i, outline in garden.drawing.outlines()[1..] {
-    expect paths[i].points.chunks(2).map(pair => pair[0]) == outline.points
+    full = smoothed(garden.drawing)[i + 1]
+    expect full.points.chunks(2).map(pair => pair[0]) == outline.points
+    expect_to_follow(paths[i], path_of(full))
   }
+}
+
+test "a fully grown starter loses most of its points, and hardly any of its length" {
+  set_time_limit(120s)
+  var garden = each(Starter.all).garden(7)
+  while not garden.is_full() { garden.step() }
+  outlines = smoothed(garden.drawing)
+  lines = outlines.filter(it => it.role == :living).map(path_of)
+  full = lines + outlines.filter(it => it.role == :wall).map(path_of)
+
+  paths = paths_in_svg(svg(garden.drawing, true))
+  expect paths.size == full.size and not has_crossing(paths)
+  for i, path in paths { expect_to_follow(path, full[i]) }
+  expect 100 * paths.sum(it => it.points.size) <= 40 * full.sum(it => it.points.size)
+  expect length_of(paths[..lines.size]).is_near(length_of(lines), length_of(lines) / 100.0)
 }

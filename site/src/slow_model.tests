@@ -87,14 +87,57 @@ pub fn distance_between(a: Point, b: Point, c: Point, d: Point) -> F64 {
   )
 }
 
-fn nearer_of(least: F64, a: Edge, b: Edge) -> F64 {
-  // No segment is 3 mm long, so most pairs needn't be measured.
-  if F64(max((a.start.x - b.start.x).abs(), (a.start.y - b.start.y).abs())) > least + 600.0 {
-    return least
-  }
+// Most pairs are so far apart across or down that they needn't be measured.
+fn are_far(a: Edge, b: Edge, limit: F64) -> Bool {
+  F64(min(a.start.x, a.end.x) - max(b.start.x, b.end.x)) > limit
+    or F64(min(b.start.x, b.end.x) - max(a.start.x, a.end.x)) > limit
+    or F64(min(a.start.y, a.end.y) - max(b.start.y, b.end.y)) > limit
+    or F64(min(b.start.y, b.end.y) - max(a.start.y, a.end.y)) > limit
+}
 
+fn nearer_of(least: F64, a: Edge, b: Edge) -> F64 {
+  if are_far(a, b, least) { return least }
   min(least, distance_between(a.start, a.end, b.start, b.end))
 }
+
+// A place part of the way along a segment, and how far that is from its start.
+pub data Spot { x: F64, y: F64, along: F64 }
+
+// They're at most `stride` apart, and include both ends.
+pub fn spots_on(edge: Edge, stride: F64) -> List<Spot> {
+  whole = length(edge.start, edge.end)
+  count = (whole / stride).ceil().to_int_clamped(1, 100_000)
+  List.filled_by(count + 1, i => {
+    share = F64(i) / F64(count)
+    Spot {
+      x: F64(edge.start.x) + F64(edge.end.x - edge.start.x) * share,
+      y: F64(edge.start.y) + F64(edge.end.y - edge.start.y) * share,
+      along: whole * share,
+    }
+  })
+}
+
+// How near a spot is to the part of a segment that's between `from` and `to` along it.
+fn distance_to_part(spot: Spot, edge: Edge, from: F64, to: F64) -> F64 {
+  whole = length(edge.start, edge.end)
+  (way_x, way_y) = (F64(edge.end.x - edge.start.x) / whole, F64(edge.end.y - edge.start.y) / whole)
+  (x, y) = (spot.x - F64(edge.start.x), spot.y - F64(edge.start.y))
+  along = (x * way_x + y * way_y).clamp(from, to)
+  (x - along * way_x).hypot(y - along * way_y)
+}
+
+// Whether all of one path, between its points too, is within `limit` of another.
+pub fn stays_within(path: Path, other: Path, limit: F64) -> Bool {
+  others = edges_of([other])
+  edges_of([path]).all(edge => {
+    near = others.filter(it => not are_far(edge, it, limit))
+    spots_on(edge, 10.0).all(spot => {
+      near.any(it => distance_to_part(spot, it, 0.0, length(it.start, it.end)) <= limit)
+    })
+  })
+}
+
+pub fn length_of(paths: [Path]) -> F64 { edges_of(paths).sum(edge => length(edge.start, edge.end)) }
 
 // How near one path comes to another.
 pub fn gap_between(first: Path, second: Path) -> F64 {
@@ -123,6 +166,32 @@ pub fn gap_within(path: Path) -> F64 {
       }
 
       between += lengths[j]
+    }
+  }
+
+  least
+}
+
+// The same for a path with long segments, of which only the parts that are that far apart count.
+pub fn gap_between_far_parts(path: Path) -> F64 {
+  (edges, whole) = (edges_of([path]), length_of([path]))
+  lengths = edges.map(edge => length(edge.start, edge.end))
+  var least = 20000.0
+  for i, a in edges {
+    var ahead = 0.0
+    for j in i + 1..edges.size {
+      ahead += lengths[j - 1]
+      if are_far(a, edges[j], least) { continue }
+      for spot in spots_on(a, 5.0) {
+        from = max(500.0 - (ahead - spot.along), 0.0)
+        to = min(
+          if path.is_closed { whole - 500.0 - (ahead - spot.along) } else { whole },
+          lengths[j],
+        )
+        if from < to {
+          least = min(least, distance_to_part(spot, edges[j], from, to))
+        }
+      }
     }
   }
 
