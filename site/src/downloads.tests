@@ -1,12 +1,16 @@
-import test_tabs { BrowserTab, TestColor, becomes_true }
+import test_tabs { BrowserTab, TestColor, becomes_true, css, wait }
+import ./deeds { come_to_rest }
 import ./geometry { Point }
 import ./page_steps {
-  color_at, grow_until_full, length_mm, open_blank_sheet, open_small_parcel, use_tool,
+  color_at, grow_until_full, length_mm, open_blank_sheet, open_file, open_small_parcel, saved,
+  use_tool,
 }
 import ./picture { Picture }
 import ./slow_model {
-  edges_of, gap_between, gap_between_far_parts, has_crossing, is_inside, paths_in_svg, spots_on,
+  Path, edges_of, gap_between, gap_between_far_parts, has_crossing, is_inside, paths_in_svg,
+  spots_on,
 }
+import ./svg_samples { full_page }
 import ./vector { Vector, distance }
 
 with test_tabs
@@ -33,6 +37,76 @@ test "the plotter's file has the grown line, as long as the page says and inside
   plotted_mm = edges_of([line]).sum(edge => distance(edge.start, edge.end)) / 100.0
   expect plotted_mm > 200.0 and plotted_mm.is_near(length_mm(tab), 3.0)
   expect paths_in_svg(tab.downloads()[1].text()) == [line]
+}
+
+fn saved_paths(tab: BrowserTab) -> List<Path> {
+  paths_in_svg(saved(tab, "Plotter SVG").utf8_lossy())
+}
+
+fn path_in_mm(places: [(Int, Int)], is_closed: Bool) -> Path {
+  Path { points: places.map(((x, y)) => Point { x: 100 * x, y: 100 * y }), is_closed }
+}
+
+test "a box is plotted as its four corners, and a straight line as its two ends" {
+  expect saved_paths(open_small_parcel()).map(path => path.points.size) == [2, 4]
+
+  tab = open_blank_sheet()
+  file = full_page(`<rect x="20" y="20" width="160" height="160"/><path d="M60 100H140"/>`)
+  open_file(tab, "box.svg", file.bytes)
+  expect saved_paths(tab) == [
+    path_in_mm([(60, 100), (140, 100)], false),
+    path_in_mm([(20, 20), (180, 20), (180, 180), (20, 180)], true),
+  ]
+}
+
+test "a circle is plotted with far fewer points, and is still round" {
+  tab = open_blank_sheet()
+  open_file(tab, "circle.svg", full_page(`<circle cx="100" cy="100" r="80"/>`).bytes)
+  wall = saved_paths(tab)[1]
+  expect wall.is_closed and wall.points.size <= 140
+  for spot in edges_of([wall]).flat_map(edge => spots_on(edge, 10.0)) {
+    expect 7980.0 <= (spot.x - 10000.0).hypot(spot.y - 10000.0) <= 8020.0
+  }
+}
+
+test "the plot of Tiles opens again whole, and has only its lines if the walls are hidden" {
+  set_time_limit(180s)
+  tab = open_blank_sheet()
+  tab.set_frame_rate(10)
+  tab.click("Tiles")
+  expect becomes_true(5m, () => tab.is_disabled("Grow"))
+  file = saved(tab, "Plotter SVG")
+  tab.click("Show walls")
+  (lines, walls) = saved(tab, "Plotter SVG").utf8_lossy().cut_text("2 walls")
+  expect lines.contains("1 lines") and paths_in_svg(lines).size == 9
+  expect paths_in_svg(walls else panic("the layer is there")).is_empty()
+
+  tab.click("Blank sheet")
+  open_file(tab, "tiles.svg", file)
+  expect tab.texts(css("#report p")) == ["18 outlines taken.", "None left out."]
+  kinds = come_to_rest(tab).strands.map(strand => (strand.outline.role, strand.outline.is_closed))
+  expect kinds.count(kind => kind == (:wall, true)) == 9
+  expect kinds.count(kind => kind == (:living, false)) == 5
+  expect kinds.count(kind => kind == (:living, true)) == 4
+}
+
+test "saving the plot changes nothing, and gives the same file each time" {
+  set_time_limit(120s)
+  tab = open_blank_sheet()
+  tab.set_frame_rate(10)
+  tab.click("Heart")
+  wait(3s)
+  tab.click("Pause")
+  unfixed = come_to_rest(tab)
+  use_tool(tab, "Fix", [(88.0, 105.0)])
+  expect come_to_rest(tab) != unfixed
+
+  (sheet, print) = (saved(tab, "Save sheet"), saved(tab, "Print PNG"))
+  plot = saved(tab, "Plotter SVG")
+  expect saved(tab, "Plotter SVG") == plot
+  expect saved(tab, "Save sheet") == sheet and saved(tab, "Print PNG") == print
+  tab.click("Undo")
+  expect come_to_rest(tab) == unfixed
 }
 
 fn saved_picture(tab: BrowserTab) -> List<u8> {
