@@ -105,7 +105,8 @@ Where the ticket was silent:
   length in a unit other than px, mm, cm, in, pt, pc or %, or a transform about its own box.
   Entities aren't expanded. A file may be in UTF-8 or UTF-16, and not compressed.
 - **The page** is the viewBox, or else the width and height, at 96 px to the inch. A background may
-  also be a path or a polygon that's just four straight sides.
+  also be a path or a polygon that's just four straight sides. But a path in a layer named "1 lines"
+  or "2 walls" is never one, since that's how a Plotter SVG has a wall round the sheet's edge.
 - **Closed** includes ending within 0.05 mm of the start. A layer is a group, named by its label,
   `data-name` or `id`.
 - **Touching** is judged once an outline has been fitted with points, about 1 mm apart. So parts

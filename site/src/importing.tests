@@ -109,6 +109,14 @@ test "a Plotter SVG opens as it was plotted" {
   }
 }
 
+test "a plotted loop round the very edge of the sheet isn't taken for a background" {
+  (layer, kind) = each(("frame", "wall"), ("1 lines", "ring"))
+  (before, _) = imported(full_page("<g id='{layer}'><path d='M0 0h200v200H0zM90 100h20'/></g>"))
+  (after, message) = imported(plot.svg(before.drawing, true))
+  expect contents(after).sorted() == ["line 90 100 110 100", "{kind} 0 0 200 200"]
+  expect message == "2 outlines taken. None left out."
+}
+
 type Place = Int where -5 <= it <= 65
 type Form = circle | rect | curve | loop_ | triangle
 

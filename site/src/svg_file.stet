@@ -25,6 +25,7 @@ data Group {
   viewport: Vector?,
   is_visible: Bool = true,
   is_lines_layer: Bool = false,
+  is_walls_layer: Bool = false,
   room: Room = :plenty,
 }
 
@@ -98,6 +99,7 @@ fn entered(element: Element, outer: Group, styles: StyleSheet, page: Page) -> Gr
     viewport: inside?.size,
     is_visible: style.is_visible else outer.is_visible,
     is_lines_layer: outer.is_lines_layer or (element.name == "g" and is_named(element, "1 lines")),
+    is_walls_layer: outer.is_walls_layer or (element.name == "g" and is_named(element, "2 walls")),
     room: if element.name == "switch" { :for_one } else { :plenty },
   }
 }
@@ -120,7 +122,13 @@ fn Svg.add(edit self, shape: Shape, element: Element, group: Group) {
       (edit it) => svg_shapes.trace(edit it, shape, element, group.viewport),
     )
   if not is_read { @unread += 1 }
-  if @tracing.subpaths[first..] is [only] and @is_background(shape, only) { return }
+
+  // A Plotter SVG has no background, and a wall round the edge of its sheet has just four sides.
+  is_plotted = shape == :path and (group.is_lines_layer or group.is_walls_layer)
+  if not is_plotted and @tracing.subpaths[first..] is [only] and @is_background(shape, only) {
+    return
+  }
+
   for subpath in @tracing.subpaths[first..] {
     @figures.push(Figure { subpath, is_in_lines_layer: group.is_lines_layer })
   }

@@ -47,6 +47,7 @@ test "what's hidden or only defined is ignored, and so is a background" {
       "<rect width='200' height='100'/><rect width='100%' height='100%'/>",
       "<rect x='-9' y='-9' width='900' height='900' rx='5'/><rect width='199.999' height='100'/>",
       "<rect width='1' height='2' transform='translate(200) rotate(90) scale(100)'/>",
+      "<g id='2 walls'><rect width='200' height='100'/></g>",
       "<path d='M0 0h200v100H0z'/><polyline points='0,0 0,100 200,100 200,0 0,0'/>",
     )
   )
