@@ -106,6 +106,10 @@ pub fn Grid.move(edit self, id: Id, from: Point, to: Point) {
 // The cells that an area touches. `right` and `bottom` are just past the last of them.
 pub data Block { left: Lane, right: Lane, top: Lane, bottom: Lane }
 
+pub spec fn Block.has(self, column: Int, row: Int) -> Bool {
+  @left <= column < @right and @top <= row < @bottom
+}
+
 // The number of a row or a column of cells.
 pub type Lane = Int where 0 <= it <= cells_across
 
@@ -146,9 +150,22 @@ pub fn Grid.all(self, area: Area, passes: fn(Id) -> Bool) -> Bool {
   true
 }
 
-// Adds something long, to every cell that its area touches.
-pub fn Grid.add_across(edit self, id: Id, area: Area) {
-  Block { left, right, top, bottom } = area.block()
+pub spec fn Grid.has_across(self, id: Id, block: Block) -> Bool {
+  every index, cell in @cells {
+    if block.has(index % cells_across, index / cells_across) { cell.has(id) }
+  }
+}
+
+// Adds something long, to every cell of a block.
+pub fn Grid.add_across(edit self, id: Id, block: Block) {
+  claim @has_across(id, block)
+  claim every other: Id {
+    every place: Block {
+      if (old self).has_across(other, place) { @has_across(other, place) }
+    }
+  }
+
+  Block { left, right, top, bottom } = block
   for row in top..bottom {
     for cell in row * cells_across + left..row * cells_across + right { @cells[cell].push(id) }
   }

@@ -87,9 +87,30 @@ fn on_curve(outline: Outline, position: Size, share: F64) -> Point {
   (b * rest + c * share + bow * (share * rest) / 6.0).nearest_point()
 }
 
+// The paths that are in the file. `thinned` claims how near they are to the smoothed lines.
+fn plotted(drawing: Drawing) -> List<Outline> {
+  claim never_cross(result)
+  claim result.size == drawing.lines.size
+  claim every i, line in drawing.lines {
+    result[i].is_closed == line.is_closed and result[i].role == line.role
+  }
+
+  claim every ring, line in drawing.lines {
+    every i, path in result {
+      if line.is_closed and i != ring {
+        every point in path.points {
+          winding(result[ring].points, point) == drawing.winding_round(i, ring)
+        }
+      }
+    }
+  }
+
+  thinned(smoothed(drawing)).paths
+}
+
 // Walls and lines are separate Inkscape layers, which plotting software can give different pens.
 pub fn svg(drawing: Drawing, with_walls: Bool) -> Text {
-  outlines = thinned(smoothed(drawing))
+  outlines = plotted(drawing)
   walls = outlines.filter(outline => with_walls and outline.role == :wall).map(path)
   lines = outlines.filter(outline => outline.role == :living).map(path)
   file: Html = """

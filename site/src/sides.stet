@@ -110,3 +110,35 @@ pub spec fn is_bent_at(before: [Point], after: [Point], position: Size) -> Bool 
     after[if i <= position { i } else { i + 1 }] == point
   }
 }
+
+// Nor if runs of its edges are replaced by shortcuts that cut off nothing with the point in it.
+// `stops` has the positions of the corners that are left, and then the number of all the corners.
+pub proof fn shortcuts_keep_side(before: [Point], after: [Point], stops: [Size], point: Point) {
+  require are_shortcuts_past(point, before, after, stops)
+  claim winding(after, point) == winding(before, point)
+
+  shortcuts_so_far(before, after, stops, after.size, point)
+}
+
+pub spec fn are_shortcuts_past(
+  point: Point,
+  before: [Point],
+  after: [Point],
+  stops: [Size],
+) -> Bool {
+  stops.size == after.size + 1
+    and stops[0] == 0
+    and stops[after.size] == before.size
+    and every i in 0..after.size {
+      is_outside_fan(point, before, stops[i], stops[i + 1])
+        and after[i] == before[stops[i]]
+        and corner(after, i + 1) == corner(before, stops[i + 1])
+    }
+}
+
+// What a shortcut cuts off is covered by the triangles from its start to each edge that it skips.
+pub spec fn is_outside_fan(point: Point, corners: [Point], from: Size, to: Size) -> Bool {
+  from < to <= corners.size and every k in from + 1..to {
+    is_outside(point, Triangle { a: corners[from], b: corners[k], c: corner(corners, k + 1) })
+  }
+}

@@ -2,30 +2,39 @@
 //
 // Only a stretch with room to spare may stray, so no gap ends up narrower than growth keeps it. Any
 // other stretch loses just the points that are exactly in line, and so stays where it was.
-import ./atlas { Atlas, Piece }
-import ./drawing { edge_shortfall, line_gap, shortfall, wall_gap }
-import ./geometry { Point, Segment, side, squared_distance, squared_length }
+import ./atlas { Atlas }
+import ./drawing { shortfall, wall_gap }
+import ./fidelity {
+  Thinning, gap_for, follows, is_off_edge, keeps_room, leeway, passes_check,
+  paths_are_all_on_one_side, stays_on_its_side,
+}
+import ./geometry { Point, Segment, side, squared_distance }
 import ./grid { Area, Margin }
-import ./outline { Outline, Role }
-
-// A path strays by less than this, which is 0.1 mm.
-const leeway = 10
+import ./outline { Outline, never_cross }
+import ./ruler { Ruler }
 
 // Two stretches may stray toward each other, and still mustn't touch.
 const spare_room = 2 * leeway + 1
 
-// Parts of a line that are within 5 mm along it needn't keep clear of each other.
-const longest_bend = 500
+// The check always passes, unless the proposal has a bug. Every point is then kept.
+pub fn thinned(full: [Outline]) -> Thinning {
+  proved require never_cross(full)
+  claim follows(result, full) and never_cross(result.paths) and keeps_room(result, full)
+  claim stays_on_its_side(result.paths, full)
 
-pub fn thinned(full: [Outline]) -> List<Outline> {
-  atlas = Atlas(full)
-  List.filled_by(full.size, line => {
-    stops = stops_along(full[line], free_to_stray(full, atlas, line))
-    through(full[line], stops)
-  })
+  thinning = proposal(full)
+  if passes_check(thinning, full) { return thinning }
+  proof paths_are_all_on_one_side(full)
+  Thinning.of_nothing(full)
 }
 
-// `stops` has the positions that a path goes through. A loop's last is just past its end.
+fn proposal(full: [Outline]) -> Thinning {
+  atlas = Atlas(full)
+  stops =
+    List.filled_by(full.size, line => stops_along(full[line], free_to_stray(full, atlas, line)))
+  Thinning { paths: List.filled_by(full.size, line => through(full[line], stops[line])), stops }
+}
+
 fn through(outline: Outline, stops: [Size]) -> Outline {
   count = if outline.is_closed { stops.size - 1 } else { stops.size }
   Outline { ..outline, points: stops[..count].map(stop => outline.points[stop]) }
@@ -56,7 +65,7 @@ fn free_to_stray(full: [Outline], atlas: Atlas, line: Size) -> List<Bool> {
   (outline, ruler) = (full[line], Ruler(full[line]))
   List.filled_by(outline.segment_count(), position => {
     segment = outline.segment(position)
-    (outline.role == :wall or (is_off_edge(segment.start) and is_off_edge(segment.end)))
+    (outline.role == :wall or is_off_edge(segment))
       and atlas.all(Area.around(segment, wall_gap + spare_room), other => {
         is_same_bend = other.line == line and ruler.are_in_one_bend(position, other.position)
         gap: Margin = if is_same_bend { 0 } else { gap_for(outline.role, full[other.line].role) }
@@ -69,38 +78,9 @@ fn free_to_stray(full: [Outline], atlas: Atlas, line: Size) -> List<Bool> {
   })
 }
 
-table gap_for(a: Role, b: Role) -> Margin {
-  :wall   | :wall   => 0
-  :living | :living => line_gap
-  _       | _       => wall_gap
-}
-
-fn is_off_edge(point: Point) -> Bool {
-  edge_shortfall(point.x) == 0 and edge_shortfall(point.y) == 0
-}
-
 // It lets off an end that the two segments share.
 fn ends_keep_off(a: Segment, b: Segment) -> Bool {
   [a.start, a.end].all(end => {
     end == b.start or end == b.end or squared_distance(end, b) >= spare_room * spare_room
   })
-}
-
-// `walked` is how far along a line each of its segments starts, and then its whole length.
-data Ruler { walked: List<Int>, is_closed: Bool }
-
-// Each segment's length is rounded up.
-fn Ruler.new(outline: Outline) -> Ruler {
-  var walked: List<Int> = [0]
-  for i in 0..outline.segment_count() {
-    walked.push(walked[i] + squared_length(outline.segment(i)).isqrt() + 1)
-  }
-
-  Ruler { walked, is_closed: outline.is_closed }
-}
-
-fn Ruler.are_in_one_bend(self, a: Size, b: Size) -> Bool {
-  (first, last, whole) = (min(a, b), max(a, b), @walked[@walked.size - 1])
-  @walked[last + 1] - @walked[first] <= longest_bend
-    or (@is_closed and whole - @walked[last] + @walked[first + 1] <= longest_bend)
 }

@@ -2,6 +2,7 @@ import math { pi }
 import random
 import ./drawing { Drawing }
 import ./fitting
+import ./outline { Role }
 import ./shapes
 import ./slow_model {
   Path, gap_between, gap_between_far_parts, gap_to_edge, gap_within, has_crossing, is_inside,
@@ -21,7 +22,8 @@ pub fn expect_to_follow(path: Path, full: Path) {
 
 // Thins the outlines, and checks every rule by the slow model.
 fn checked(full: [Outline]) -> List<Path> {
-  (before, after) = (full.map(path_of), thinned(full).map(path_of))
+  expect passes_check(proposal(full), full)
+  (before, after) = (full.map(path_of), thinned(full).paths.map(path_of))
   expect not has_crossing(before) and not has_crossing(after)
   for i, path in after {
     expect_to_follow(path, before[i])
@@ -55,7 +57,7 @@ fn expect_gap_kept(before: F64, after: F64, needed: F64) {
 fn at(x: F64, y: F64) -> Vector { Vector { x, y } }
 fn stroke(path: [Vector]) -> Outline { Outline.stroke(shapes.evenly_spaced(path, false)) }
 
-expect thinned([]).is_empty()
+expect thinned([]).paths.is_empty()
 
 test "a box is its four corners, even with a line pressed against it" {
   line = stroke([at(1001.0, 1001.0), at(3000.0, 1001.0)])

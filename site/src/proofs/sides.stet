@@ -109,6 +109,35 @@ proof fn bending_so_far(before: [Point], after: [Point], position: Size, count: 
   triangle_misses(corner(before, position + 1), before[position], after[position + 1], point)
 }
 
+proof fn shortcuts_so_far(
+  before: [Point],
+  after: [Point],
+  stops: [Size],
+  count: Int,
+  point: Point,
+) {
+  require are_shortcuts_past(point, before, after, stops), 0 <= count <= after.size
+  claim crossings(after, count, point) == crossings(before, stops[count], point)
+
+  if count > 0 {
+    shortcuts_so_far(before, after, stops, count - 1, point)
+    fan_misses(before, stops[count - 1], stops[count], point)
+  }
+}
+
+proof fn fan_misses(corners: [Point], from: Size, to: Size, point: Point) {
+  require is_outside_fan(point, corners, from, to)
+  claim crossings(corners, to, point) - crossings(corners, from, point)
+    == crossing(corners[from], corner(corners, to), point)
+
+  if to > from + 1 {
+    fan_misses(corners, from, to - 1, point)
+    triangle_misses(corners[from], corners[to - 1], corner(corners, to), point)
+    prove crossing(corner(corners, to), corners[from], point)
+      == -crossing(corners[from], corner(corners, to), point)
+  }
+}
+
 proof fn triangle_misses(a: Point, b: Point, c: Point, point: Point) {
   require is_outside(point, Triangle { a, b, c })
   claim crossing(a, b, point) + crossing(b, c, point) + crossing(c, a, point) == 0
