@@ -120,10 +120,6 @@ pub fn passes_check(thinning: Thinning, full: [Outline]) -> Bool {
   if paths.size != full.size or stops.size != full.size { return false }
   atlas = Atlas(paths)
   for line, outline in full {
-    invariant every earlier in 0..line {
-      is_sound_path(paths, earlier, stops[earlier], full[earlier])
-    }
-
     if not check_path(paths, atlas, line, stops[line], outline) { return false }
   }
 
@@ -139,8 +135,6 @@ fn check_path(paths: [Outline], atlas: Atlas, line: Size, stops: [Size], full: O
   if not has_same_ends(path, stops, full) { return false }
   ruler = Ruler(path)
   for position in 0..path.segment_count() {
-    invariant every i in 0..position { is_sound(paths, line, i, full, stops[i], stops[i + 1]) }
-
     (chord, from, to) = (path.segment(position), stops[position], stops[position + 1])
     if not (from < to <= full.segment_count()) { return false }
     skipped = full.points[from + 1..to]

@@ -108,10 +108,6 @@ proof fn same_side_so_far(paths: [Outline], ring: Size, line: Size, position: Si
 
   if position > 0 {
     same_side_so_far(paths, ring, line, position - 1)
-    prove every i in 0..corners.size {
-      are_apart(paths[line].segment(position - 1), paths[ring].segment(i))
-    }
-
     travel_keeps_side(corners, points[position - 1], points[position])
   }
 }

@@ -133,8 +133,6 @@ proof fn fan_misses(corners: [Point], from: Size, to: Size, point: Point) {
   if to > from + 1 {
     fan_misses(corners, from, to - 1, point)
     triangle_misses(corners[from], corners[to - 1], corner(corners, to), point)
-    prove crossing(corner(corners, to), corners[from], point)
-      == -crossing(corners[from], corner(corners, to), point)
   }
 }
 
