@@ -54,8 +54,8 @@ Where the brief was silent:
 
 ## The Plotter SVG
 
-Each line is smoothed, with a point about every 0.5 mm, and a wall has one about every millimeter.
-The file then leaves out the points that a pen doesn't need.
+In full, a smoothed line has a point about every 0.5 mm, and a wall has one about every millimeter.
+The file leaves out the points that a pen doesn't need.
 
 1. Each path stays within 0.1 mm of the full one, both ways. It's still one unbroken path of straight
    segments, and an open line keeps its two ends. A Box is its four corners.
@@ -158,8 +158,13 @@ swapping in a whole sheet, as Undo and loading do. That the page swaps in the ri
 - **Setting the fold width** changes no line until the next step.
 - **Smoothing,** for the SVG, keeps every drawn point in its place and order, and leaves the walls
   as they are. The smoothed lines don't cross or change sides. If the drawing has no narrow place,
-  nor do they. That a narrow place is no narrower in the file, and writing the lines as text, are
-  only tested.
+  nor do they. That smoothing makes a narrow place no narrower is only tested.
+- **The Plotter SVG's paths** have the smoothed lines' and the walls' own points, in order, with the
+  same start and end. Each point that's left out is within 0.1 mm of the segment that takes its
+  place. The paths don't cross or change sides. A segment that isn't exactly along the full path
+  keeps 0.8 mm between lines, and 1.6 mm between a line and a wall or the edge. That leaves out two
+  segments with at most 5 mm of their own line between them, whose gap is only tested. So are the
+  formula for a distance, that any points are left out at all, and writing the paths as text.
 - **A kept sheet,** if it opens, has the lines that were kept, in that same detail. That it does
   open, its layers, and its trip through the browser's storage are only tested.
 - **A sheet file** that was saved here, if it's read without a refusal, gives back all that was
@@ -171,18 +176,22 @@ swapping in a whole sheet, as Undo and loading do. That the page swaps in the ri
   only when it has to be, are only tested.
 
 These proofs say that nothing bad happens. Code that never grew, and refused every shape, would
-satisfy them. They're about calls that return, and `stet prove` lists nine helpers as assumed to.
+satisfy them. They're about calls that return, and `stet prove` lists 13 helpers as assumed to.
 
 **Checked as it runs**
 - Erasing plants the remaining lines again. If one were refused, the erasing would stop with a panic
   and change nothing. That none ever is refused is only tested.
 - So would opening an SVG, if a short line that it adds touched anything.
+- The rules for the Plotter SVG's paths are checked on every save. If the check failed, the file
+  would keep every point. That it never does fail is only tested.
 - An index or a sum that isn't proved to be in range is checked where it's used.
 
 **Only tested**
 - That lines do grow, fill their parcels and stop, and that those with room carry on.
 - That the check for crossing rejects a change only when it has to. This is compared with a slow,
   separate model, which also measures every gap in the SVG as random drawings grow.
+- How many points the Plotter SVG has, and how long its lines are. The slow model also measures its
+  0.1 mm both ways, for each starter and for random sheets, and that a narrow place looks no wider.
 - Which points are crowded. In every step of two runs, this is compared with a plain count.
 - What's in the Print PNG. The tests decode it, and compare its pixels with the SVG's lines, the
   chosen colors and the screen. That a pressed line doesn't cover its wall is tested in both.
@@ -206,6 +215,7 @@ It's all in site/src.
 | Growth | forces, garden (with brushes and strands), artwork |
 | Shapes | vector, shapes, gesture, starters |
 | Pictures and files | inks, look, painting, stacking, plot, keepsake, sheet_file |
+| Fewer points in the plot | thinning, fidelity, atlas, ruler |
 | Reading an SVG | elements, numbers, transform, styles, viewports, path_data, svg_shapes, tracing, svg_file |
 | Making a sheet of a file | opening, refusal, effort, placing, fitting, sowing, importing, report |
 | The page's state | studio, hand, settings, pacing, canvas, keys, downloads, shelf, autosave |
