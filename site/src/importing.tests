@@ -1,6 +1,6 @@
 import ./fitting { parting }
 import ./geometry { Point }
-import ./outline { Outline }
+import ./outline { Outline, Role }
 import ./plot
 import ./slow_model { Path, gap_between, has_crossing, is_inside, paths_in_svg }
 import ./starters { Starter }
@@ -92,11 +92,22 @@ test "an outline that's left out isn't in the way of a later one" {
   expect contents(garden) == ["line 10 20 30 20", "line 10 40 30 40"]
 }
 
+// A Plotter SVG as it used to be saved, with every point.
+fn old_plot(garden: Garden) -> Text {
+  outlines = plot.smoothed(garden.drawing)
+  layers = [(Role.living, "1 lines"), (Role.wall, "2 walls")].map(((role, label)) => {
+    paths = outlines.filter(it => it.role == role).map(it => "<path d='{it.path_data()}'/>")
+    "<g inkscape:label='{label}'>{paths.join("")}</g>"
+  })
+
+  page(`width="200mm" height="200mm" viewBox="0 0 20000 20000"`, layers.join(""))
+}
+
 test "a Plotter SVG opens as it was plotted" {
   set_time_limit(120s)
   var before = Starter.tiles.garden(1)
   while not before.is_full() { before.step() }
-  file = plot.svg(before.drawing, true)
+  file = each(plot.svg(before.drawing, true), old_plot(before))
   (garden, message) = imported(file)
   kinds = contents(garden).map(it => it[..4].text())
   expect ["wall", "line", "ring"].map(kind => kinds.count(it => it == kind)) == [9, 5, 4]
