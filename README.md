@@ -139,10 +139,10 @@ swapping in a whole sheet, as Undo and loading do. That the page swaps in the ri
   sweep over no other point. Then a segment may be bent out to one new point, and it sweeps over no
   other point either.
 - **Nothing is pressed together.** No segment of a line comes within 1.6 mm of a wall or the sheet's
-  edge, or within 0.8 mm of any other segment but the two before it and the two after. One that was
-  nearer already gets no nearer to that wall, edge or segment. No segment is stretched beyond 1.66
-  mm, so three in a row are under 5 mm, unless an old or edited sheet has longer ones. The formula
-  for the gap between two segments, which rounds its square to 0.0001 mm², is only tested.
+  edge, or within 0.8 mm of another segment. One that was nearer already gets no nearer. The two
+  segments before it and the two after are let off. Those are under 5 mm away along the line, since
+  growth stretches no segment beyond 1.66 mm, though an old or edited sheet may have longer ones.
+  The formula for the gap between two segments is only tested.
 - **Walls and fixed points are left alone.** They don't move, and get no new point after them.
   Growth never fixes or frees a point.
 - **A point that's marked as crowded gets no new point after it.** It still gives way to its
@@ -156,34 +156,42 @@ swapping in a whole sheet, as Undo and loading do. That the page swaps in the ri
   leaves them free and unfed, and Feed feeds the free ones and thaws none. No other point changes.
   Which points a brush covers is only tested.
 - **Setting the fold width** changes no line until the next step.
-- **Smoothing,** for the SVG, keeps every drawn point in its place and order, and leaves the walls
+
+**Of the Plotter SVG.** Saving it first smooths the lines, and then leaves out points.
+- **Smoothing is proved** to keep every drawn point in its place and order, and to leave the walls
   as they are. The smoothed lines don't cross or change sides. If the drawing has no narrow place,
-  nor do they. That smoothing makes a narrow place no narrower is only tested.
-- **The Plotter SVG's paths** have the smoothed lines' and the walls' own points, in order, with the
-  same start and end. Each point that's left out is within 0.1 mm of the segment that takes its
-  place. The paths don't cross or change sides. A segment that isn't exactly along the full path
-  keeps 0.8 mm between lines, and 1.6 mm between a line and a wall or the edge. That leaves out two
-  segments with at most 5 mm of their own line between them, whose gap is only tested. So are the
-  formula for a distance, that any points are left out at all, and writing the paths as text.
-- **A kept sheet,** if it opens, has the lines that were kept, in that same detail. That it does
-  open, its layers, and its trip through the browser's storage are only tested.
-- **A sheet file** that was saved here, if it's read without a refusal, gives back all that was
-  written in it, with the look and the layers. It then opens as a kept sheet does. That it's never
-  refused is only tested.
-- **An SVG's outlines are all accounted for.** Each one that was found and fitted with points is
-  either a line or wall of its own on the sheet, with just those points, or is counted as left out.
-  The counts add up to the number found. Finding, placing and fitting them, and that one is left out
-  only when it has to be, are only tested.
+  nor do they. That a narrow place gets no narrower is only tested.
+- **Leaving out points is checked on every save,** by a check that's proved. If it failed, the file
+  would keep every point. It makes sure that:
+  - Each path keeps its start, its end and the order of its points, and gains none.
+  - Each point that's left out is within 0.1 mm of the segment that takes its place.
+  - The paths don't cross or change sides.
+  - Where a path cuts a corner, lines stay 0.8 mm apart, and 1.6 mm from the walls and the edge.
+    Two segments of one line are let off if at most 5 mm of it lies between them.
+- **Only tested:** that the check never fails, the gap between segments that are let off, the
+  formula for a distance, and that the file holds just the checked paths, at true size and in the
+  right layers.
+
+**Proved of keeping and opening**
+- **A sheet that's kept in the browser,** if it opens, has the same fold width and the same lines,
+  with their points, fixed parts, food and age.
+- **A sheet file** that was saved here, if it opens, gives back all that was written in it, and so
+  has the same fold width and lines too. For both kinds, it's only tested that the sheet does open,
+  that its look and layers come back, and that the browser stores it.
+- **Each outline that's found in an SVG is accounted for.** It's either a line or wall of its own on
+  the sheet, with just the points that were fitted to it, or is counted as left out. The counts add
+  up to the number found. Finding, placing and fitting the outlines are only tested, so a shape
+  that's missed isn't counted at all. It's also only tested that one is left out only when it has to
+  be, and that the message gives the right reason.
 
 These proofs say that nothing bad happens. Code that never grew, and refused every shape, would
-satisfy them. They're about calls that return, and `stet prove` lists 13 helpers as assumed to.
+satisfy them. Nor do they rule out a panic or a hang, since they're about calls that return.
+`stet prove` lists 13 helpers that are assumed to return.
 
 **Checked as it runs**
 - Erasing plants the remaining lines again. If one were refused, the erasing would stop with a panic
   and change nothing. That none ever is refused is only tested.
-- So would opening an SVG, if a short line that it adds touched anything.
-- The rules for the Plotter SVG's paths are checked on every save. If the check failed, the file
-  would keep every point. That it never does fail is only tested.
+- Opening an SVG would stop in the same way, if a short line that it adds touched anything.
 - An index or a sum that isn't proved to be in range is checked where it's used.
 
 **Only tested**
