@@ -66,3 +66,61 @@ These follow the limits in README.md, but could surprise someone. I saw each of 
 - **The page's own Plotter SVG doesn't always open whole.** The sheet file is the safe way to keep work.
   - 12 m of imported walls and 11.8 m of grown line plot to a file that's refused for being over 20 m.
   - A short line can be left out as too small, even the slanting 2 mm one that Open itself added.
+
+## 2027-01-09, a second look, at c040ccf
+
+The code is the same, so the bugs above still stand. I drove the built page in Chromium, and looked
+where that review didn't. Places are in mm from the sheet's top left.
+
+- **Whether lines with room do grow.** About 580 runs, with lines between walls or fixed ends,
+  hairpins, zigzags, 2 mm seeds and a narrow band, at several fold widths. See bug 1.
+- **The Print PNG,** with layers off, in Relief and in Terraces. See bug 2. Coral, Brain and Tiles
+  gave the same pixels after a reload. With 13.6 m of line in Terraces, it took 1 s.
+- **Drawing.** Quick loops, overshoots and drags off the sheet. See bug 3. Drawing by keyboard
+  worked, and so did the shortcuts from a slider or a disabled button. So did emulated touch, with
+  a second finger, a long press and a cancel. Nothing ran off the side from 320 to 2,560 px wide.
+- **Going Back** to the page after another tab or a later visit had saved. Nothing was lost.
+
+I didn't check other browsers or a real touch screen, and didn't try reading SVGs again.
+
+### Bugs
+
+**1. A straight line can stop at once as "Fully grown", in a parcel that's all but empty.** It happens
+when both its ends are held, by walls or by Fix. It's a matter of chance, so press Blank sheet, draw
+one of these, press Grow, and repeat. The page starts with folds of 4.8 mm.
+
+| Box | Line | Folds | Stopped | At |
+|-|-|-|-|-|
+| (85, 20) to (115, 180) | (87, 100) to (113, 100) | 7.5 mm | 23 of 40 times | 24 mm |
+| (94, 20) to (106, 180) | a click at (100, 100) | 4.8 mm | 4 of 20 | 8 mm |
+| (20, 20) to (180, 180) | (85, 100) to (115, 100), and a click of Fix on each end | 4.8 mm | 3 of 20 | 30 mm |
+
+- Right: it buckles and fills the box. SPEC.md says that stretches "with room carry on", and there's
+  80 mm of bare paper on each side. When they don't stop, the first two grow to 517 and 234 mm.
+- Seen: the line stays straight, Grow is disabled, and the status is "Fully grown. Narrower folds
+  would fit into tighter places."
+- Feed didn't start it again, nor did reloading, in 16 tries of each. Undo and Grow stopped in the
+  same way. The narrowest folds helped in 10 of those 16.
+- I also saw it with a slanting line, in a box 60 mm wide, and with 40 mm free between fixed ends.
+
+**2. In Terraces, a ring's inward growth can't be seen, on the screen or in the Print PNG.** Press
+Blank sheet and Terraces. Draw an Oval from (40, 40) to (160, 160), drag a Ring from (100, 100) to
+(155, 100), and let it grow fully.
+
+- Right: the grown line shows, as it does in Relief, and as an open line does in Terraces. SPEC.md
+  says that "the final line is saved for printing". The first outline is meant to be the top layer,
+  but here the line itself is missing from the picture.
+- Seen: a plain cream disc with a few bumps at its rim, while the page says 2.24 m. The disc hides
+  91% of the line's points. A Line that's drawn on it is refused, with "Draw it in a clear space".
+- A whole ring can be hidden too. At the widest folds, grow a Ring from (100, 100) to (170, 100) in a
+  Box from (20, 20) to (180, 180). Click with Ring near the middle, in a gap that's outside the
+  grown ring. The page says "in 2 lines", but neither the screen nor the PNG shows the new one.
+
+**3. A loop that's drawn quickly loses the corner where it began.** With Freehand or Line, drag
+through (100, 20), (140, 180) and (60, 180), and back to (100, 20). Move the pointer 10 mm at a time,
+which is about 40 px on a laptop.
+
+- Right: the whole triangle. README.md says that a loop "loses only what overlaps within 6 mm of
+  it, or its loose ends if they cross", and nothing here overlaps or crosses.
+- Seen: the tip is cut off flat, 10 mm short. With moves of 20 mm it's 20 mm short, and with moves
+  of 2 mm only 2 mm. A square that's begun at a corner loses that corner in the same way.
