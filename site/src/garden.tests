@@ -144,6 +144,42 @@ test "a link divides only in a step in which a plain count finds that it has roo
 
 fn dab(center: Vector, radius: F64) -> Sweep { Sweep { from: center, to: center, radius } }
 
+fn length_mm(garden: Garden, line: Int) -> F64 { garden.drawing.outlines()[line].length() / 100.0 }
+
+test "a line that spans its box buckles, whatever its luck" {
+  set_time_limit(120s)
+  (reach, half_width, least_mm) = each((1000, 10.0, 200.0), (1000, 15.0, 400.0), (640, 6.0, 180.0))
+  (left, right) = (100.0 - half_width, 100.0 + half_width)
+  var garden = planted(
+    [
+      wall(shapes.box(mm(left, 20.0), mm(right, 180.0))),
+      stroke(mm(left + 2.0, 100.0), mm(right - 2.0, 100.0)),
+    ],
+    seed: each(0..40),
+  )
+
+  garden.set_reach(reach)
+  grow_until_full(edit garden)
+  expect length_mm(garden, 1) > least_mm
+}
+
+test "a line buckles between its fixed ends, whatever its luck" {
+  set_time_limit(120s)
+  ends = [mm(70.0, 100.0), mm(130.0, 100.0)]
+  var garden = planted(
+    [wall(shapes.box(mm(60.0, 60.0), mm(140.0, 140.0))), stroke(ends[0], ends[1])],
+    seed: each(0..40),
+  )
+
+  garden.set_reach(1000)
+  for end in ends { expect garden.brush(:fix, dab(end, 1000.0)) }
+  before = points_of(garden, 1)
+  grow_until_full(edit garden)
+  after = points_of(garden, 1)
+  expect length_mm(garden, 1) > 600.0
+  expect after[..11] == before[..11] and after.reversed()[..11] == before.reversed()[..11]
+}
+
 test "a fed line outgrows its twin, until the food runs out" {
   var garden =
     planted([stroke(mm(45.0, 50.0), mm(55.0, 50.0)), stroke(mm(145.0, 150.0), mm(155.0, 150.0))])

@@ -54,6 +54,17 @@ test "a saved sheet opens as it was, with its look, and its fixed part stays sti
   expect length_mm(tab) > length + 20.0
 }
 
+// The page saved this when it had stopped a straight line in an empty box as fully grown.
+const stuck_sheet: [u8] = embed "samples/stuck-sheet.json"
+
+test "a sheet that was saved with its line wedged between two walls grows on" {
+  tab = open_blank_sheet()
+  open_file(tab, "stuck.json", stuck_sheet)
+  expect tally(tab) == "15 mm in 1 line"
+  grow_until_full(tab)
+  expect length_mm(tab) > 200.0
+}
+
 fn fixed_places(sheet: Keepsake) -> List<(Int, Int)> {
   line = sheet.strands[1]
   var places = List<(Int, Int)>()
