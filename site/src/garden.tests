@@ -35,6 +35,20 @@ fn is_tangled(garden: Garden) -> Bool {
     .map(it => Path { points: it.points, is_closed: it.is_closed }))
 }
 
+// Whether no place in the box with these corners is as much as two folds from the line.
+fn fills(garden: Garden, line: Int, corner: Vector, opposite: Vector) -> Bool {
+  (points, low, high) = (points_of(garden, line), corner.nearest_point(), opposite.nearest_point())
+  for x in low.x..=high.x by 250 {
+    for y in low.y..=high.y by 250 {
+      if points.all(point => distance(point, Point { x, y }) >= 1.5 * F64(garden.reach)) {
+        return false
+      }
+    }
+  }
+
+  true
+}
+
 test "a short line fills its box and then stops, without crossing or leaving" {
   reach = each(360, 550, 900)
   box = shapes.box(mm(20.0, 20.0), mm(70.0, 60.0))
@@ -44,11 +58,7 @@ test "a short line fills its box and then stops, without crossing or leaving" {
 
   points = points_of(garden, 1)
   expect not is_tangled(garden) and points.all(point => is_inside(point, box))
-  for x in 2000..=7000 by 250 {
-    for y in 2000..=6000 by 250 {
-      expect points.any(point => distance(point, Point { x, y }) < 1.5 * F64(reach))
-    }
-  }
+  expect fills(garden, 1, mm(20.0, 20.0), mm(70.0, 60.0))
 
   for _ in 0..300 { garden.step() }
   expect points_of(garden, 1).size == points.size
@@ -178,6 +188,34 @@ test "a line buckles between its fixed ends, whatever its luck" {
   after = points_of(garden, 1)
   expect length_mm(garden, 1) > 600.0
   expect after[..11] == before[..11] and after.reversed()[..11] == before.reversed()[..11]
+}
+
+type Holder = walls | fixed_ends
+type Percent = Int where 0 <= it <= 100
+
+test "any line that's held at both ends, with room beside it, fills its box and stops" (
+  seed: u16,
+  reach: Reach,
+  holder: Holder,
+  length: Percent,
+  slant: Percent,
+) {
+  set_time_limit(120s)
+
+  // The line is from about three to six folds long, and the box has four folds on each side of it.
+  center = mm(100.0, 100.0)
+  half = Vector { x: 1.0 + F64(length) / 100.0, y: F64(slant) / 200.0 } * F64(reach)
+  margin = if holder == :walls { 200.0 } else { F64(reach) }
+  corner = Vector { x: half.x + margin, y: 3.0 * F64(reach) }
+  box = shapes.box(center - corner, center + corner)
+  var garden = planted([wall(box), stroke(center - half, center + half)], seed: Int(seed))
+  garden.set_reach(reach)
+  if holder == :fixed_ends {
+    for end in [center - half, center + half] { expect garden.brush(:fix, dab(end, 150.0)) }
+  }
+
+  grow_until_full(edit garden)
+  expect fills(garden, 1, center - corner, center + corner) and not is_tangled(garden)
 }
 
 test "a fed line outgrows its twin, until the food runs out" {
