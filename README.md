@@ -33,6 +33,8 @@ Where the brief was silent:
 - A shape that would touch another is refused whole. A loop that's drawn by hand loses only what
   overlaps within 6 mm of it, or its loose ends if they cross.
 - Food runs out after a few seconds of growth, and doesn't make a crowded stretch grow.
+- A straight stretch that's held at both ends, by walls or by Fix, buckles if there's room beside
+  it. If its fixed ends are only about a fold apart, it may fold out on one side and fill just that.
 - Growth never takes a point away, so wider folds can't thin out a part that has already grown.
 - A starter straight after Blank sheet, with the look unchanged, is one step for Undo with it.
 - The sheet is kept in the browser and comes back paused, without its undo history. It's saved after
@@ -195,7 +197,8 @@ satisfy them. Nor do they rule out a panic or a hang, since they're about calls 
 - An index or a sum that isn't proved to be in range is checked where it's used.
 
 **Only tested**
-- That lines do grow, fill their parcels and stop, and that those with room carry on.
+- That lines do grow, fill their parcels and stop, and that those with room carry on. That includes
+  random straight lines that are held at both ends, at any fold width.
 - That the check for crossing rejects a change only when it has to. This is compared with a slow,
   separate model, which also measures every gap in the SVG as random drawings grow.
 - How many points the Plotter SVG has, and how long its lines are. The slow model also measures its

@@ -3,7 +3,7 @@
 import ./drawing { wall_gap }
 import ./geometry { Point, Segment, sheet_size }
 import ./grid { Area, Id, Margin }
-import ./mesh { Mesh }
+import ./mesh { Mesh, Node }
 import ./shapes { node_spacing }
 import ./vector { Vector }
 
@@ -38,6 +38,21 @@ pub fn feeling_at(mesh: Mesh, id: Id, reach: Reach) -> Feeling {
 // The push of just the nearest nodes. In a corner, those further along the walls push into it.
 pub fn way_out(mesh: Mesh, id: Id) -> Vector {
   pressure_of_nodes(mesh, mesh.nodes[id].at, wall_gap).push * repulsion
+}
+
+// The way to the roomier side of the line, unless both sides are crowded.
+pub fn way_aside(mesh: Mesh, id: Id, reach: Reach) -> Vector? {
+  Node { at, previous, next } = mesh.nodes[id]
+  along = Vector.of(mesh.nodes[next].at) - Vector.of(mesh.nodes[previous].at)
+  aside = along.turned() * (F64(reach) / 2.0 / along.length())
+  right = company_at(mesh, (Vector.of(at) + aside).nearest_point(), reach)
+  left = company_at(mesh, (Vector.of(at) - aside).nearest_point(), reach)
+  if min(left, right) > crowded_above { return none }
+  if right <= left { aside } else { aside * -1.0 }
+}
+
+fn company_at(mesh: Mesh, point: Point, reach: Reach) -> F64 {
+  pressure_of_nodes(mesh, point, reach).company + pressure_of_edges(point, reach).company
 }
 
 // Every node within reach pushes, whether it's of this line, another line or a wall. Growth

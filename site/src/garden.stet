@@ -2,7 +2,7 @@
 // room for long enough divide in two.
 import random
 import ./drawing { Drawing, has_only_grown }
-import ./forces { Reach, feeling_at, narrowest_reach, way_out }
+import ./forces { Reach, feeling_at, narrowest_reach, way_aside, way_out }
 import ./geometry { units_per_mm }
 import ./grid { Id }
 import ./mesh { Node, can_slide }
@@ -26,6 +26,9 @@ const longest_stride = 20.0
 
 // A crowded node that has kept still for this many steps is only looked at once in as many.
 const nap_steps = 8
+
+// A wedged node is shoved once in this many steps, so it has a few tries before growth is over.
+const shove_steps = 4 * nap_steps
 
 // After this many steps in which no link had room, growth is over.
 const steps_to_settle = 90
@@ -130,8 +133,9 @@ fn Garden.give_way(edit self) {
     is_napping = @buds[id].still_steps >= nap_steps and (id + @age) % nap_steps != 0
     if is_napping or @drawing.is_fixed[id] { continue }
     feeling = feeling_at(@drawing.mesh, id, @reach)
+    push = if feeling.push.length() > weakest_push { some(feeling.push) } else { @shove(id) }
     spec waiting = @nodes()
-    has_moved = feeling.push.length() > weakest_push and yield_to(edit @drawing, id, feeling.push)
+    has_moved = push is some(way) and yield_to(edit @drawing, id, way)
     proof slides_stand(start, waiting, @nodes(), id)
     prove waiting == at_turn(start, @nodes(), id)
 
@@ -140,6 +144,15 @@ fn Garden.give_way(edit self) {
     if not bud.is_crowded { bud.roomy_at = @age }
     bud.still_steps = if has_moved or not bud.is_crowded { 0 } else { bud.still_steps + 1 }
   }
+}
+
+// A straight stretch that's held at both ends can come to rest with its links too short to divide,
+// since the pushes along it cancel out. It takes a shove from the side to make it buckle.
+fn Garden.shove(self, id: Id) -> Vector? {
+  if (id + @age) % shove_steps != 0 { return none }
+  next = @drawing.mesh.nodes[id].next
+  is_wedged = next != id and distance(@drawing.at(id), @drawing.at(next)) < shortest_to_divide
+  if is_wedged { way_aside(@drawing.mesh, id, @reach) } else { none }
 }
 
 // A node that can't go where it's pushed may be wedged in a narrow place, so it tries to back out.
