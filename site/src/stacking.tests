@@ -1,0 +1,95 @@
+import test_tabs { BrowserTab, TestColor, becomes_true, css, wait }
+import ./geometry { Point }
+import ./page_steps { grow_until_full, open_blank_sheet, pixels, saved, tally, use_tool }
+import ./picture { Picture }
+import ./slow_model { Path, edges_of, gap_between, is_inside, paths_in_svg }
+
+with test_tabs
+
+fn contrast(a: TestColor, b: TestColor) -> Int {
+  (a.r - b.r).abs() + (a.g - b.g).abs() + (a.b - b.b).abs()
+}
+
+// Whether a path stands out from what's within 1.5 mm on each side of it, at up to `count` places
+// that are spread along it.
+fn shows(path: Path, count: Int, color_at: fn(Vector) -> TestColor) -> Bool {
+  edges = edges_of([path])
+  edges.chunks(edges.size.ceil_div(count)).all(group => {
+    (start, end) = (Vector.of(group[0].start), Vector.of(group[0].end))
+    (middle, across) =
+      ((start + end) * 0.5, (end - start).turned() * (1.0 / (end - start).length()))
+    on_line = color_at(middle)
+    [across, across * -1.0].all(side => {
+      [45.0, 60.0, 30.0, 75.0, 100.0, 125.0, 150.0].any(gap => {
+        contrast(color_at(middle + side * gap), on_line) >= 100
+      })
+    })
+  })
+}
+
+fn shows_on_screen(tab: BrowserTab, path: Path, count: Int) -> Bool {
+  scale = pixels(tab, 0.01)
+  shows(path, count, place => tab.color_at(css("#sheet canvas"), place.x * scale, place.y * scale))
+}
+
+fn shows_in_print(picture: Picture, path: Path) -> Bool {
+  shows(path, path.points.size, place => {
+    point = place.nearest_point()
+    picture.pixel(point.x * picture.width / 20000, point.y * picture.height / 20000)
+  })
+}
+
+fn plotted(tab: BrowserTab) -> List<Path> { paths_in_svg(saved(tab, "Plotter SVG").utf8_lossy()) }
+
+fn open_terraces() -> BrowserTab {
+  tab = open_blank_sheet()
+  tab.resize(1280, 800, pixel_ratio: 2.0)
+  tab.click("Terraces")
+  tab
+}
+
+test "a ring that has grown inward shows on its terraces, on the screen and in print" {
+  set_time_limit(120s)
+  tab = open_terraces()
+  tab.click("{each(Ink.all).label} colors")
+  use_tool(tab, "Oval", [(40.0, 40.0), (160.0, 160.0)])
+  use_tool(tab, "Ring", [(100.0, 100.0), (155.0, 100.0)])
+  grow_until_full(tab)
+  wait(2s)
+  ring = plotted(tab)[0]
+  expect shows_on_screen(tab, ring, 40)
+  expect shows_in_print(Picture(saved(tab, "Print PNG")), ring)
+}
+
+// The roomiest place near the middle of the sheet that's on one side of a ring, in mm.
+fn widest_gap(ring: Path, is_within: Bool) -> (F64, F64) {
+  places = List.filled_by(41 * 41, i => Point { x: 8000 + i % 41 * 100, y: 8000 + i / 41 * 100 })
+  best = places
+      .filter(place => is_inside(place, ring.points) == is_within)
+      .max_by(
+        place => gap_between(Path { points: [place], is_closed: true }, ring).to_int_clamped()
+      )
+    else panic("the ring comes near the middle")
+  (F64(best.x) / 100.0, F64(best.y) / 100.0)
+}
+
+test "a ring shows in a gap of a grown one, whether it's inside that or outside" {
+  set_time_limit(120s)
+  tab = open_terraces()
+  tab.type("Fold width", "1000")
+  use_tool(tab, "Box", [(20.0, 20.0), (180.0, 180.0)])
+  use_tool(tab, "Ring", [(100.0, 100.0), (170.0, 100.0)])
+  grow_until_full(tab)
+  grown = plotted(tab)[0]
+  for is_within in [true, false] { use_tool(tab, "Ring", [widest_gap(grown, is_within)]) }
+  expect tally(tab).ends_with("in 3 lines")
+  expect becomes_true(2m, () => tab.is_disabled("Grow"))
+
+  (rings, picture) = (plotted(tab)[..3], Picture(saved(tab, "Print PNG")))
+  for ring in rings { expect shows_in_print(picture, ring) }
+  for ink in Ink.all {
+    tab.click("{ink.label} colors")
+    wait(2s)
+    for ring in rings { expect shows_on_screen(tab, ring, 8) }
+  }
+}
