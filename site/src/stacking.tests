@@ -1,7 +1,14 @@
-import test_tabs { BrowserTab, TestColor, becomes_true, css, wait }
+import json
+import random
+import test_tabs { BrowserTab, TestColor, becomes_true, css, open_blank_tab, wait }
+import ./garden { Garden }
 import ./geometry { Point }
+import ./keepsake { Keepsake }
+import ./look { Look }
+import ./outline { Outline }
 import ./page_steps { grow_until_full, open_blank_sheet, pixels, saved, tally, use_tool }
 import ./picture { Picture }
+import ./shapes
 import ./slow_model { Path, edges_of, gap_between, is_inside, paths_in_svg }
 
 with test_tabs
@@ -91,5 +98,44 @@ test "a ring shows in a gap of a grown one, whether it's inside that or outside"
     tab.click("{ink.label} colors")
     wait(2s)
     for ring in rings { expect shows_on_screen(tab, ring, 8) }
+  }
+}
+
+// Rings and lines are planted in a box at different times, so that the later ones lie on the
+// earlier ones' layers. A shape that would touch another is refused.
+fn any_artwork(seed: Int) -> Artwork {
+  var rng = random.new(seed)
+  var artwork = Artwork { garden: Garden(seed, rng.between(360, 1000)) }
+  (corner, center) = (Vector { x: 3000.0, y: 3000.0 }, Vector { x: 10000.0, y: 10000.0 })
+  expect artwork.garden.plant(Outline.wall(shapes.box(center - corner, center + corner)))
+  expect artwork.garden.plant(Outline.ring(shapes.circle(center, 1000.0 + 1800.0 * rng.float())))
+  while artwork.garden.drawing.lines.size < 6 {
+    for _ in 0..200 { _ = artwork.step() }
+    place = center + Vector { x: rng.float() - 0.5, y: rng.float() - 0.5 } * 5000.0
+    _ = artwork.garden.plant(
+      if artwork.garden.drawing.lines.size % 2 == 0 {
+        Outline.stroke(shapes.evenly_spaced([place, place + Vector { x: 300.0 }], false))
+      } else {
+        Outline.ring(shapes.circle(place, 150.0))
+      }
+    )
+  }
+
+  for _ in 0..200 { _ = artwork.step() }
+  artwork
+}
+
+test "whatever has grown, every line shows over the terraces, in every color" {
+  set_time_limit(120s)
+  artwork = any_artwork(each(0..6))
+  tab = open_blank_tab()
+  tab.resize(1280, 800, pixel_ratio: 3.0)
+  tab.store(:local, "sheet", json.encode(Keepsake(artwork, Look { stacking: :terraces })))
+  tab.visit("/")
+  lines = plotted(tab)[..5]
+  for ink in Ink.all {
+    tab.click("{ink.label} colors")
+    wait(500ms)
+    for line in lines { expect shows_on_screen(tab, line, 6) }
   }
 }
