@@ -37,6 +37,8 @@ Where the brief was silent:
   it. If its fixed ends are only about a fold apart, it may fold out on one side and fill just that.
 - Growth never takes a point away, so wider folds can't thin out a part that has already grown.
 - A starter straight after Blank sheet, with the look unchanged, is one step for Undo with it.
+- Earlier outlines never hide a line. In Terraces every line and ring is painted over them, with a
+  thin rim if there's a ring on the sheet, since a ring's terraces can be the color of a line.
 - The sheet is kept in the browser and comes back paused, without its undo history. It's saved after
   a second of rest, every ten seconds while it grows, and on leaving.
 - All tabs share the one sheet. When one saves, the others show that sheet, paused, and what they
@@ -206,6 +208,7 @@ satisfy them. Nor do they rule out a panic or a hang, since they're about calls 
 - Which points are crowded. In every step of two runs, this is compared with a plain count.
 - What's in the Print PNG. The tests decode it, and compare its pixels with the SVG's lines, the
   chosen colors and the screen. That a pressed line doesn't cover its wall is tested in both.
+- That every line stands out from the terraces in all six colors, for grown rings and random sheets.
 - That the colors of a preview and of the brush's circle have a contrast of 3 to 1 with any ground.
 - Reading an SVG, how near its outlines are to the file's, and the refusals. Which regions get a
   line, and its 1.6 mm from the walls, are compared with the slow model on random nested shapes.

@@ -192,9 +192,14 @@ test "the picture has the chosen colors and layers, as the screen does, and no h
   tab.click("Show walls")
   picture = Picture(saved_picture(tab))
 
-  // The ring as it was first drawn is the top terrace.
+  // The ring as it was first drawn is the top terrace, and only the line itself lies over that.
   (paper, peak) = (opaque_color(0x15110f), opaque_color(0xffe27a))
-  expect printed_at(picture, 4500, 14500) == peak and printed_at(picture, 4700, 14500) == peak
+  line = saved_paths(tab)[0]
+  on_top = List
+    .filled_by(81, i => Point { x: 4300 + i % 9 * 50, y: 14300 + i / 9 * 50 })
+    .filter(point => distance(point, Point { x: 4500, y: 14500 }) <= 200.0)
+    .filter(point => gap_between(Path { points: [point], is_closed: true }, line) > 80.0)
+  expect on_top.size >= 10 and on_top.all(point => printed_at(picture, point.x, point.y) == peak)
   expect printed_at(picture, 4900, 14500) != peak
   expect picture.pixel(0, 0) == paper and picture.pixel(3599, 3599) == paper
   expect printed_at(picture, 4500, 12000) == paper

@@ -4,7 +4,7 @@ import json { Json }
 
 // A line is `old` where it stopped growing long ago, and `young` where it has just had room. A loop
 // is filled with `body`, and its layers run from that down to `deep` or up to `peak`. An open
-// line's layers run to `haze`, which it has to stand out against.
+// line's layers run to `haze`, which a line has to stand out against, and which is also its rim.
 pub table Ink | label: Str | paper: Hex | wall: Hex | old: Hex | young: Hex | body: Hex | deep: Hex
     | peak: Hex | haze: Hex {
   reef      | "Reef"      | 0x0c2733 | 0x4f8794 | 0xff9d7a | 0xfff0d2 | 0xe8604f | 0x2a2352 | 0xffe6b8 | 0x2a2352

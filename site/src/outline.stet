@@ -1,6 +1,6 @@
 // A line as a plain list of points, which is the form that's painted, saved and plotted.
 import json { Json }
-import ./geometry { Point, Segment, are_apart, folds_back, side }
+import ./geometry { Point, Segment, are_apart, folds_back }
 import ./vector { distance }
 
 pub type Role = wall | living
@@ -38,21 +38,6 @@ pub fn Outline.length(self) -> F64 {
   var length = 0.0
   for i in 0..@segment_count() { length += distance(@segment(i).start, @segment(i).end) }
   length
-}
-
-// Whether the outline is a loop with the point inside it. The point mustn't be on the loop itself.
-pub fn Outline.encloses(self, point: Point) -> Bool {
-  if not @is_closed { return false }
-  var is_inside = false
-  for i in 0..@points.size {
-    edge = @segment(i)
-    is_level = (edge.start.y <= point.y) != (edge.end.y <= point.y)
-    if is_level and (side(edge, point) > 0) == (edge.start.y <= point.y) {
-      is_inside = not is_inside
-    }
-  }
-
-  is_inside
 }
 
 // The outline as the `d` of an SVG path, in the sheet's units.

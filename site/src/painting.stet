@@ -9,7 +9,7 @@ import ./look { Look }
 import ./outline { Outline, following }
 
 const wall_width = 50.0
-const rim_width = 40.0
+const rim_width = 30.0
 const shade_count = 12
 const food_color = "rgb(255 214 10 / 0.6)"
 const frost_color = "rgb(70 190 255 / 0.6)"
@@ -51,34 +51,22 @@ pub fn paint_garden(
   if stack is some(layers) { pen.draw_image(layers, 0, 0, sheet_size, sheet_size) }
   if look.stacking != :terraces { fill_loops(pen, outlines, color(look.ink.body)) }
   if look.shows_walls { paint_walls(pen, outlines, look.ink) }
+  if look.stacking == :terraces { paint_rims(pen, garden, outlines, look.ink) }
   for index, line in garden.drawing.lines {
-    if line.role == :wall { continue }
-    if look.stacking == :terraces {
-      if is_in_a_ring(outlines, index) {
-        paint_rim(pen, garden, outlines[index], look.ink)
-      } else if line.is_closed {
-        continue
-      }
-    }
-
-    stroke_by_age(pen, garden, line, outlines[index], look.ink)
+    if line.role == :living { stroke_by_age(pen, garden, line, outlines[index], look.ink) }
   }
 }
 
-fn is_in_a_ring(outlines: [Outline], inner: Size) -> Bool {
-  point = outlines[inner].points[0]
-  for index, outer in outlines {
-    if index != inner and outer.role == :living and outer.encloses(point) { return true }
+// A ring's terraces can be the same color as a line. They reach where the ring no longer does, so
+// any line may lie on them, and each gets a rim that it stands out against.
+fn paint_rims(pen: CanvasRenderingContext2D, garden: Garden, outlines: [Outline], ink: Ink) {
+  if not outlines.any(is_ring) { return }
+  pen.stroke_style = "{color(ink.haze)}"
+  for outline in outlines {
+    if outline.role == :wall { continue }
+    pen.line_width = line_width(garden, outline) + 2.0 * rim_width
+    pen.stroke(path_where(outline, _ => true))
   }
-
-  false
-}
-
-// A ring's terraces are as pale as a line that's drawn on them, so that needs a dark rim.
-fn paint_rim(pen: CanvasRenderingContext2D, garden: Garden, outline: Outline, ink: Ink) {
-  pen.line_width = line_width(garden, outline) + 2.0 * rim_width
-  pen.stroke_style = "{color(ink.deep)}"
-  pen.stroke(path_where(outline, _ => true))
 }
 
 fn line_width(garden: Garden, outline: Outline) -> F64 {
@@ -119,8 +107,10 @@ fn paint_walls(pen: CanvasRenderingContext2D, outlines: [Outline], ink: Ink) {
 // A loop inside another is a hole in it.
 fn fill_loops(pen: CanvasRenderingContext2D, outlines: [Outline], fill: Color) {
   pen.fill_style = "{fill}"
-  pen.fill(path_of(outlines, outline => outline.role == :living and outline.is_closed), :evenodd)
+  pen.fill(path_of(outlines, is_ring), :evenodd)
 }
+
+fn is_ring(outline: Outline) -> Bool { outline.role == :living and outline.is_closed }
 
 fn stroke_by_age(
   pen: CanvasRenderingContext2D,
