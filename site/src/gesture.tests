@@ -1,6 +1,7 @@
 import math { tau }
 import ./drawing { Drawing }
 import ./geometry { Point }
+import ./slow_model { Path, gap_between }
 
 fn mm(x: F64, y: F64) -> Vector { Vector { x, y } * 100.0 }
 
@@ -115,6 +116,49 @@ test "a lasso whose ends cross and run on loses them, and isn't refused" {
   path = traced(corners.map(((x, y)) => mm(F64(x), F64(y))))
   outline = dragged(each(Tool.freehand, Tool.line), path) else panic("too small")
   expect outline.is_closed and is_accepted(outline) and outline.length().is_near(40000.0, 600.0)
+}
+
+// Goes from corner to corner, in moves of `stride` mm and a shorter one to finish each side.
+fn swept(corners: [Vector], stride: Int) -> List<Vector> {
+  var path: List<Vector> = [corners[0]]
+  for corner in corners[1..] {
+    while (corner - path[path.size - 1]).length() > 100.0 * F64(stride) {
+      path.push(
+        path[path.size - 1] + (corner - path[path.size - 1]).limited_to(100.0 * F64(stride))
+      )
+    }
+
+    path.push(corner)
+  }
+
+  path
+}
+
+// How near an outline comes to a place, in mm.
+fn miss_mm(outline: Outline, place: Vector) -> F64 {
+  spot = Path { points: [place.nearest_point()], is_closed: true }
+  gap_between(spot, Path { points: outline.points, is_closed: outline.is_closed }) / 100.0
+}
+
+const triangle: List<Vector> = [mm(100.0, 20.0), mm(140.0, 180.0), mm(60.0, 180.0)]
+const square: List<Vector> = [mm(40.0, 40.0), mm(160.0, 40.0), mm(160.0, 160.0), mm(40.0, 160.0)]
+
+test "a loop that's begun at a corner keeps all its corners, however quickly it's drawn" {
+  corners = each(triangle, square)
+  path = swept(corners + [corners[0]], each(2, 10, 20, 40, 200))
+  outline = dragged(each(Tool.freehand, Tool.line), path) else panic("too small")
+  expect outline.is_closed and is_accepted(outline)
+  for corner in corners { expect miss_mm(outline, corner) <= 1.0 }
+}
+
+test "a triangle that stops 4 mm short, or carries on for 10 mm, is one closed loop" {
+  [tip, right, left] = triangle[..] else panic("it has three corners")
+  ending: List<Vector> =
+    each([tip + (left - tip).limited_to(400.0)], [tip, tip + (right - tip).limited_to(1000.0)])
+  path = swept(triangle + ending, each(2, 10, 20, 40))
+  outline = dragged(each(Tool.freehand, Tool.line), path) else panic("too small")
+  expect outline.is_closed and is_accepted(outline)
+  for corner in triangle { expect miss_mm(outline, corner) <= 1.0 }
 }
 
 test "a brush is wherever the pointer is, on the sheet or off it" (
