@@ -161,6 +161,46 @@ test "a triangle that stops 4 mm short, or carries on for 10 mm, is one closed l
   for corner in triangle { expect miss_mm(outline, corner) <= 1.0 }
 }
 
+type Stride = Int where 2 <= it <= 100
+type Radii = List<Percent> where 3 <= it.size <= 7
+type RunOn = Int where -4 <= it <= 15
+
+test "wherever any polygon is begun and ended, at any speed, all that was drawn is in the loop" (
+  radii: Radii,
+  start: Percent,
+  stride: Stride,
+  run_on_mm: RunOn,
+) {
+  corners = List.filled_by(radii.size, i => {
+    angle = tau * F64(i) / F64(radii.size)
+    mm(100.0, 100.0) + mm(angle.cos(), angle.sin()) * (30.0 + 0.6 * F64(radii[i]))
+  })
+
+  // It's begun on the first side, and goes twice round until it's cut to length.
+  begun = corners[0] + (corners[1] - corners[0]) * (F64(start) / 100.0)
+  var left = shapes.path_length(corners + [corners[0]]) + 100.0 * F64(run_on_mm)
+  var drawn: List<Vector> = [begun]
+  for corner in corners[1..] + corners {
+    side = corner - drawn[drawn.size - 1]
+    drawn.push(drawn[drawn.size - 1] + side.limited_to(left))
+    left -= side.length()
+    if left <= 0.0 { break }
+  }
+
+  path = swept(drawn, stride)
+  for tool in [Tool.freehand, Tool.line] {
+    outline = dragged(tool, path) else panic("too small")
+    expect outline.is_closed and is_accepted(outline)
+
+    // A first or last move may be ironed out as a shake, and ends that overlap may be trimmed.
+    let_off = if run_on_mm > 0 { 600.0 } else { 120.0 }
+    for place in path {
+      is_at_an_end = [begun, path[path.size - 1]].any(end => (place - end).length() < let_off)
+      expect miss_mm(outline, place) <= if is_at_an_end { 6.0 } else { 1.0 }
+    }
+  }
+}
+
 test "a brush is wherever the pointer is, on the sheet or off it" (
   start: (Place, Place),
   moves: List<(Place, Place)>,
