@@ -31,7 +31,8 @@ and use Space to press down and to let go.
 Where the brief was silent:
 - A line doesn't need a parcel, since the edge of the sheet holds it in too.
 - A shape that would touch another is refused whole. A loop that's drawn by hand loses only what
-  overlaps within 6 mm of it, or its loose ends if they cross.
+  overlaps within 6 mm of it, or its loose ends if they cross, and drawing it quickly costs no
+  corner. A move of under 1.2 mm may be ironed out, as a shake of the hand.
 - Food runs out after a few seconds of growth, and doesn't make a crowded stretch grow.
 - A straight stretch that's held at both ends, by walls or by Fix, buckles if there's room beside
   it. If its fixed ends are only about a fold apart, it may fold out on one side and fill just that.

@@ -1,4 +1,5 @@
 import test_tabs { css, open_tab, wait }
+import ./deeds { come_to_rest }
 import ./page_steps {
   begin_drag, grow_until_full, is_bare, open_blank_sheet, open_small_parcel, pixels, status, tally,
   use_tool,
@@ -137,4 +138,12 @@ test "Erase takes away the nearest line or wall, and says so if there's none" {
   expect tally(tab) == "30 mm in 1 line" and is_bare(tab, 20.0, 30.0)
   tab.click("Undo")
   expect not is_bare(tab, 20.0, 30.0)
+}
+
+test "a triangle that's drawn in one move to a side keeps the tip where it began" {
+  tab = open_blank_sheet()
+  corners = [(100.0, 20.0), (140.0, 180.0), (60.0, 180.0)]
+  use_tool(tab, each("Freehand", "Line"), corners + [corners[0]])
+  [triangle] = come_to_rest(tab).strands[..] else panic("there's one shape")
+  expect triangle.outline.is_closed and triangle.outline.ys.any(y => y < 2100)
 }
