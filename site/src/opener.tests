@@ -195,7 +195,6 @@ test "the message stays until it's dismissed or something else is opened" {
 
 test "the message says what to do about shapes that touch, and only if some do" {
   tab = open_blank_sheet()
-  square = `<rect x="20" y="20" width="60" height="60"/>`
   advice = "Shapes that overlap or touch need to be merged or moved apart first."
   open_file(tab, "a.svg", full_page(square + `<rect x="60" y="60" width="60" height="60"/>`).bytes)
   expect message(tab) == "1 outline taken. Left out: 1 touching. {advice}"
@@ -204,6 +203,33 @@ test "the message says what to do about shapes that touch, and only if some do" 
 
   bow_tie = full_page(`<polygon points="130,20 180,70 180,20 130,70"/>`)
   expect notice_for(tab, "tie.svg", bow_tie.bytes).contains("Left out: 1 touching. {advice}")
+}
+
+// What's on a blank sheet once an SVG has been opened, and what the page says of it.
+fn result_of(file: Str) -> (List<Text>, Text) {
+  tab = open_blank_sheet()
+  open_file(tab, "shapes.svg", file.bytes)
+  (contents(come_to_rest(tab)), message(tab))
+}
+
+const square = `<rect x="20" y="20" width="60" height="60"/>`
+const one_taken = "1 outline taken. None left out."
+const two_taken = "2 outlines taken. None left out."
+
+test "an SVG opens if all its tags have a prefix" {
+  (shapes, said) = result_of(
+    `<ns0:svg xmlns:ns0="http://www.w3.org/2000/svg" width="200mm" height="200mm" `
+      + `viewBox="0 0 200 200"><ns0:circle cx="100" cy="100" r="50" /></ns0:svg>`
+  )
+
+  expect shapes == ["wall 50 50 150 150", "line 96 100 104 100"] and said == one_taken
+}
+
+test "a shape with a prefix is taken only if that stands for SVG's namespace" {
+  (namespace, expected) = each(("http://www.w3.org/2000/svg", two_taken), ("urn:other", one_taken))
+  circle = "<s:circle xmlns:s='{namespace}' cx='140' cy='140' r='30'/>"
+  (shapes, said) = result_of(full_page(square + circle))
+  expect said == expected and shapes.has("wall 110 110 170 170") == (said == two_taken)
 }
 
 type Listener { paths: List<Text> = [] }
