@@ -120,3 +120,74 @@ test "a layer named 1 lines takes in the groups within it" {
   svg = on_page("<g {name}='1 lines'><g><circle r='5'/></g></g><circle r='5' id='1 lines'/>")
   expect svg.figures.map(figure => figure.is_in_lines_layer) == [true, false]
 }
+
+// All that's found in a file.
+fn findings(file: Str) -> (List<Text>, List<Bool>, Size) {
+  svg = read(file)
+  (boxes(svg), svg.figures.map(figure => figure.is_in_lines_layer), svg.unread)
+}
+
+table Part | tag: Str | attributes: Str            | content: Str {
+  group    | "g"      | "transform='translate(7)'" | ""
+  circle   | "circle" | "r='5'"                    | ""
+  square   | "rect"   | "width='9' height='9'"     | ""
+  words    | "text"   | ""                         | "Hi"
+  rule     | "style"  | ""                         | "rect \{ display: none }"
+}
+
+table Prefix | before_tag: Str | declared_by: Str {
+  unprefixed | ""              | "xmlns"
+  usual      | "svg:"          | "xmlns:svg"
+  made_up    | "ns0:"          | "xmlns:ns0"
+}
+
+table Namespace | address: Str {
+  svg           | "http://www.w3.org/2000/svg"
+  other         | "urn:other"
+}
+
+// A group stays open until it's closed, and any other part closes at once.
+type Markup = add(Part, Namespace, Prefix) | close
+
+// An element that's open, and what each prefix stands for in it.
+data Opening { tag: Text, is_svg: Bool, bound: Map<Prefix, Namespace> }
+
+test "a file reads as it would with no prefixes, and without its tags from other namespaces" (
+  root: Prefix,
+  markup: List<Markup>,
+) {
+  var plain: Text = "<svg>"
+  var spelled: Text = "<{root.before_tag}svg {root.declared_by}='{Namespace.svg.address}'>"
+  bound = Map.of([root], prefix => (prefix, Namespace.svg))
+  var open: List<Opening> = [Opening { tag: "{root.before_tag}svg", is_svg: true, bound }]
+  for step in markup + List.filled(markup.size, Markup.close) {
+    var inner = open[open.size - 1]
+    if step is :add(part, namespace, prefix) {
+      is_bound = inner.bound.get(prefix) == some(namespace)
+      declaration = if is_bound { "" } else { "{prefix.declared_by}='{namespace.address}'" }
+      inner.bound[prefix] = namespace
+      inner.tag = prefix.before_tag + part.tag
+      inner.is_svg = inner.is_svg and namespace == :svg
+      spelled += "<{inner.tag} {part.attributes} {declaration}"
+      if inner.is_svg { plain += "<{part.tag} {part.attributes}>{part.content}" }
+      if part == :group {
+        spelled += ">"
+        open.push(inner)
+      } else {
+        spelled += if part.content.is_empty() { "/>" } else { ">{part.content}</{inner.tag}>" }
+        if inner.is_svg { plain += "</{part.tag}>" }
+      }
+
+      // A browser follows a style sheet even in a tag that it doesn't know.
+      if part == :rule and namespace == :svg and not inner.is_svg {
+        plain += "<style>{part.content}</style>"
+      }
+    } else if open.size > 1 {
+      spelled += "</{inner.tag}>"
+      if inner.is_svg { plain += "</g>" }
+      _ = open.pop()
+    }
+  }
+
+  expect findings("{spelled}</{open[0].tag}>") == findings("{plain}</svg>")
+}
