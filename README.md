@@ -109,6 +109,9 @@ Where the ticket was silent:
 - **Unread** also counts a whole shape, once, if there's a mistake in its numbers or transforms, a
   length in a unit other than px, mm, cm, in, pt, pc or %, or a transform about its own box.
   Entities aren't expanded. A file may be in UTF-8 or UTF-16, and not compressed.
+- **A tag** counts if it's in SVG's namespace, whatever its prefix, and any other is ignored with all
+  the shapes in it. The root may name no namespace, or give it as an entity, and then tags that do
+  the same count too. `svg:` needn't be declared.
 - **The page** is the viewBox, or else the width and height, at 96 px to the inch. A background may
   also be a path or a polygon that's just four straight sides. But a path in a layer named "1 lines"
   or "2 walls" is never one, since that's how a Plotter SVG has a wall round the sheet's edge.
@@ -231,7 +234,7 @@ It's all in site/src.
 | Shapes | vector, shapes, gesture, starters |
 | Pictures and files | inks, look, painting, stacking, plot, keepsake, sheet_file |
 | Fewer points in the plot | thinning, fidelity, atlas, ruler |
-| Reading an SVG | elements, numbers, transform, styles, viewports, path_data, svg_shapes, tracing, svg_file |
+| Reading an SVG | elements, namespaces, numbers, transform, styles, viewports, path_data, svg_shapes, tracing, svg_file |
 | Making a sheet of a file | opening, refusal, effort, placing, fitting, sowing, importing, report |
 | The page's state | studio, hand, settings, pacing, canvas, keys, downloads, shelf, autosave |
 | Views | app, easel, crosshair, transport, toolbox, controls, gallery, help, opener |

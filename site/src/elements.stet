@@ -1,11 +1,13 @@
 // Splits an SVG file into its elements. It's only ever text here, and the browser never sees it as
 // a document, so nothing in it can be run or fetched.
 import scan { Scanner }
+import ./namespaces { Namespaces }
 import ./refusal { Refusal }
 
 pub data Attribute { name: Str, value: Str }
 
-// `depth` is how many elements it's in, and `content` is all that's between its two tags.
+// `name` has no prefix, and is empty if the element isn't SVG's. `depth` is how many elements it's
+// in, and `content` is all that's between its two tags.
 pub data Element { name: Str, attributes: List<Attribute>, depth: Size, content: Str = "" }
 
 pub const blanks = ascii_set(" \t\r\n")
@@ -35,11 +37,12 @@ pub fn Element.text(self) -> Text {
 }
 
 // An element whose end tag is still to come, and where its content starts.
-data Unclosed { name: Str, index: Size, start: Size }
+data Unclosed { tag: Str, index: Size, start: Size }
 
 // They're in the file's order, so the root is first. It doesn't recurse, since any depth is valid.
 pub fn read(file: Str) -> List<Element> {
   var s = scan.new(file), elements = List<Element>(), unclosed = List<Unclosed>()
+  var scope = Namespaces()
   loop {
     if unclosed.is_empty() { s.skip_while(blanks) } else { _ = s.eat_until('<') }
     if s.is_at_end() { break }
@@ -49,22 +52,27 @@ pub fn read(file: Str) -> List<Element> {
       skip_aside(edit s)
     } else if s.eat("/") {
       last = unclosed.pop() else fail Refusal.damaged_svg
-      if eat_through(edit s, ">").trim_end() != last.name { fail Refusal.damaged_svg }
+      if eat_through(edit s, ">").trim_end() != last.tag { fail Refusal.damaged_svg }
       elements[last.index].content = file[last.start..tag_start]
+      scope.leave(elements[last.index].attributes)
     } else {
-      name = s.eat_until_one_of(name_ends)
-      if name.is_empty() or s.is_at_end() { fail Refusal.damaged_svg }
-      if elements.is_empty() and name.trim_prefix("svg:") != "svg" { fail Refusal.unknown_kind }
+      tag = s.eat_until_one_of(name_ends)
+      if tag.is_empty() or s.is_at_end() { fail Refusal.damaged_svg }
+      (_, name) = namespaces.split(tag)
+      if elements.is_empty() and name != "svg" { fail Refusal.unknown_kind }
       depth = unclosed.size
       if depth == 0 and not elements.is_empty() { fail Refusal.damaged_svg }
       attributes = read_attributes(edit s)
-      if s.eat(">") {
-        unclosed.push(Unclosed { name, index: elements.size, start: s.offset() })
-      } else if not s.eat("/>") {
-        fail Refusal.damaged_svg
+      is_empty = s.eat("/>")
+      if not is_empty and not s.eat(">") { fail Refusal.damaged_svg }
+      is_svg = scope.enter(tag, attributes)
+      if is_empty {
+        scope.leave(attributes)
+      } else {
+        unclosed.push(Unclosed { tag, index: elements.size, start: s.offset() })
       }
 
-      elements.push(Element { name: name.trim_prefix("svg:"), attributes, depth })
+      elements.push(Element { name: if is_svg { name } else { "" }, attributes, depth })
     }
   }
 

@@ -1,7 +1,14 @@
 fn outline_of(file: Str) -> Text { read(file).map(it => "{it.depth}{it.name}").join(" ") }
 
 expect outline_of(`<svg><g><path/><g></g ></g> text <rect/></svg>`) == "0svg 1g 2path 2g 1rect"
-expect outline_of(`<svg:svg><svg:g/><rdf:g/></svg:svg>`) == "0svg 1g 1rdf:g"
+expect outline_of(`<svg:svg><svg:g/><rdf:g/></svg:svg>`) == "0svg 1g 1"
+expect outline_of(`<svg xmlns="http://www.w3.org/2000/svg"><g xmlns=""/><g/></svg>`) == "0svg 1 1g"
+expect outline_of(`<svg xmlns="&ns_svg;"><g/><g xmlns="&ns_ai;"/></svg>`) == "0svg 1g 1"
+
+test "a root from another namespace is no SVG" {
+  file = each(`<svg xmlns="urn:other"/>`, `<svg:svg xmlns:svg="urn:other"/>`, `<ns0:svg/>`)
+  expect read(file) fails Refusal.unknown_kind
+}
 
 const busy = """
   <?xml version="1.0"?>
