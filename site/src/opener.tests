@@ -232,6 +232,28 @@ test "a shape with a prefix is taken only if that stands for SVG's namespace" {
   expect said == expected and shapes.has("wall 110 110 170 170") == (said == two_taken)
 }
 
+fn styled_page(css: Str) -> Text {
+  full_page("<style>{css}</style>{square}<circle cx='140' cy='140' r='30'/>")
+}
+
+test "a style leaves alone a shape that it doesn't match, however its > is written" {
+  css = each(
+    "#guides &gt; circle \{ display: none }",
+    "#guides &#62; circle \{ display: none }",
+    "#guides &#x3e; circle \{ display: none }",
+    "#guides &gt; * \{ display: none }",
+    "#guides &gt; circle \{ transform: translate(20px, 0) }",
+  )
+
+  (shapes, said) = result_of(styled_page(css))
+  expect said == two_taken and shapes[..2] == ["wall 20 20 80 80", "wall 110 110 170 170"]
+}
+
+test "a style hides a shape that it does match" {
+  (shapes, said) = result_of(styled_page("circle \{ display: none }"))
+  expect said == one_taken and shapes == ["wall 20 20 80 80", "line 46 50 54 50"]
+}
+
 type Listener { paths: List<Text> = [] }
 
 Listener is Server {
