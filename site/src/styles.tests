@@ -39,6 +39,13 @@ test "what doesn't hide an element" {
   expect not styled(attributes, css).is_hidden()
 }
 
+test "a selector doesn't match by its last part, whatever comes before that" {
+  start = each("#guides", "g", "")
+  joint = each(" > ", "+", " &gt; ", "&#62;", " <![CDATA[&gt;]]> ", " &child; ", ";")
+  end = each("rect", "*", ".big", "#box")
+  expect not styled("", "a \{ } {start}{joint}{end} \{ display: none }").is_hidden()
+}
+
 expect styled("visibility='collapse'").is_visible == some(false)
 expect styled("visibility='hidden'", "rect \{ visibility: inherit }").is_visible is none
 

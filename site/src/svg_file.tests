@@ -1,3 +1,5 @@
+import random
+
 // Each outline's left, top, right and bottom on the page, with a Z if it's closed.
 fn boxes(svg: Svg) -> List<Text> {
   svg.figures.map(figure => {
@@ -190,4 +192,42 @@ test "a file reads as it would with no prefixes, and without its tags from other
   }
 
   expect findings("{spelled}</{open[0].tag}>") == findings("{plain}</svg>")
+}
+
+// Writes each character in any way that XML allows, in an attribute or else between tags.
+fn spelled(text: Str, edit rng: random.Rng, is_attribute: Bool = true) -> Text {
+  var written: Text = ""
+  for c in text.chars {
+    named = match c {
+      '<' => "&lt;"
+      '>' => "&gt;"
+      '&' => "&amp;"
+      '"' => "&quot;"
+      '\'' => "&apos;"
+      else => "{c}"
+    }
+
+    written += match rng.below(5) {
+      0 => "&#{Int(c)};"
+      1 => "&#x{Int(c).hex(4)};"
+      2 if not is_attribute => "<![CDATA[{c}]]>"
+      3 if c is not '<' | '&' | '\'' => "{c}"
+      else => named
+    }
+  }
+
+  written
+}
+
+test "a file reads the same however its characters are escaped" (seed: u16) {
+  var rng = random.new(Int(seed))
+  css = `#guides > circle, .a&gt;circle { display: none } .été { transform: translate(50px) }`
+    + ` rect { content: "<;display:none"; font-family: '&#39;;opacity:0' }`
+  file = "<svg xmlns='{spelled(Namespace.svg.address, edit rng)}'>"
+    + "<style>{spelled(css, edit rng, is_attribute: false)}</style>"
+    + "<g id='{spelled("1 lines", edit rng)}'><circle r='{spelled("5", edit rng)}'/></g>"
+    + "<path class='{spelled("a été", edit rng)}' d='{spelled("M1 2\nh3", edit rng)}'/>"
+    + "<rect width='9' height='9' style='{spelled(`font: "a;opacity:0;" ';display:none;'`, edit rng)}'/>"
+    + "</svg>"
+  expect findings(file) == (["-5 -5 5 5Z", "51 2 54 2", "0 0 9 9Z"], [true, false, false], 0)
 }
