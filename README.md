@@ -108,7 +108,8 @@ Where the ticket was silent:
   Styles can hide or transform a shape, but only attributes give its size.
 - **Unread** also counts a whole shape, once, if there's a mistake in its numbers or transforms, a
   length in a unit other than px, mm, cm, in, pt, pc or %, or a transform about its own box.
-  Entities aren't expanded. A file may be in UTF-8 or UTF-16, and not compressed.
+- **A character** means the same if it's escaped, as `&gt;`, `&#62;` or `&#x3e;`. Entities that the
+  file defines aren't expanded. A file may be in UTF-8 or UTF-16, and not compressed.
 - **A tag** counts if it's in SVG's namespace, whatever its prefix, and any other is ignored with all
   the shapes in it. The root may name no namespace, or give it as an entity, and then tags that do
   the same count too. `svg:` needn't be declared.
@@ -216,6 +217,7 @@ satisfy them. Nor do they rule out a panic or a hang, since they're about calls 
 - That the colors of a preview and of the brush's circle have a contrast of 3 to 1 with any ground.
 - Reading an SVG, how near its outlines are to the file's, and the refusals. Which regions get a
   line, and its 1.6 mm from the walls, are compared with the slow model on random nested shapes.
+  That prefixes and escapes change nothing is tested on files that spell them at random.
 - What the brushes reach, that food speeds a line up, turning drags and keys into shapes, the layers,
   Undo, when the sheet is saved, several tabs, and all that the page shows.
 

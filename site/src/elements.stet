@@ -4,7 +4,8 @@ import scan { Scanner }
 import ./namespaces { Namespaces }
 import ./refusal { Refusal }
 
-pub data Attribute { name: Str, value: Str }
+// `value` has no escapes left in it.
+pub data Attribute { name: Str, value: Text }
 
 // `name` has no prefix, and is empty if the element isn't SVG's. `depth` is how many elements it's
 // in, and `content` is all that's between its two tags.
@@ -21,11 +22,11 @@ pub fn Element.get(self, name: Str) -> Str? {
   none
 }
 
-// Its content, without any comments, and with what's in CDATA as plain text.
+// Its content, without any comments or escapes, and with what's in CDATA as plain text.
 pub fn Element.text(self) -> Text {
   var s = scan.new(@content), text: Text = ""
   while not s.is_at_end() {
-    text += s.eat_until('<')
+    text += unescaped(s.eat_until('<'))
     if s.eat("<![CDATA[") {
       text += eat_through(edit s, "]]>")
     } else if s.eat("<") {
@@ -91,7 +92,7 @@ fn read_attributes(edit s: Scanner) -> List<Attribute> {
     s.skip_while(blanks)
     value = eat_quoted(edit s) else fail Refusal.damaged_svg
     if value.has('<') { fail Refusal.damaged_svg }
-    attributes.push(Attribute { name, value })
+    attributes.push(Attribute { name, value: unescaped(value) })
   }
 }
 
@@ -140,22 +141,34 @@ fn eat_through(edit s: Scanner, end: Str) -> Str {
   before
 }
 
-const hex_digits = ascii_set("0123456789abcdefABCDEF")
+const reference_bytes = ascii_set_where(c => c is '#' | '0'..='9' | 'a'..='z' | 'A'..='Z')
 
-// Writes out each character that's given by number, as `&#10;` is in many files' paths. Those that
-// could be taken for markup stay as they are, since they mean nothing to a shape.
-pub fn with_plain_characters(file: Str) -> Text {
-  var s = scan.new(file), text: Text = ""
+// Writes out each character that's given by name or by number. Any other entity stays as it is.
+fn unescaped(written: Str) -> Text {
+  var s = scan.new(written), text: Text = ""
   loop {
-    text += s.eat_until_text("&#")
+    text += s.eat_until('&')
     start = s.offset()
-    if not s.eat("&#") { return text }
-    radix = if s.eat("x") { 16 } else { 10 }
-    code = s.eat_while(hex_digits).parse_digits(radix) else 0
-    if 0 < code < 128 and not "<>\"']".has(u8(code)) and s.eat(";") {
-      text.push(Ascii(code))
+    if not s.eat("&") { return text }
+    if character_for(s.eat_while(reference_bytes)) is some(character) and s.eat(";") {
+      text.push_char(character)
     } else {
       text += s.text_since(start)
+    }
+  }
+}
+
+fn character_for(reference: Str) -> Char? {
+  match reference {
+    "lt" => '<'
+    "gt" => '>'
+    "amp" => '&'
+    "quot" => '"'
+    "apos" => '\''
+    else => {
+      number = try reference.strip_prefix("#")
+      code = try number.trim_prefix("x").parse_digits(if number.starts_with("x") { 16 } else { 10 })
+      Char.of(try u32.of(code))
     }
   }
 }

@@ -94,7 +94,8 @@ data Rank { is_important: Bool, specificity: Int, order: Int }
 Rank is Ordered
 
 const inline_specificity = 1000
-const selector_ends = ascii_set("\{;")
+const selector_ends = ascii_set("\{")
+const at_rule_ends = ascii_set("\{;")
 
 // Each property's last word. A long block is thus no more work to apply than a short one.
 fn declarations_in(block: Str, specificity: Int, order: Int) -> List<Declaration> {
@@ -130,7 +131,7 @@ pub fn StyleSheet.new(elements: [Element]) -> StyleSheet {
 
   plain = css_syntax.strip_comments(css)
   var rules = Map<Text, List<Declaration>>(), rest: Str = plain
-  while css_syntax.cut_outside(rest, selector_ends) is (selectors, some(after)) {
+  while css_syntax.cut_outside(rest, heading_ends(rest)) is (selectors, some(after)) {
     is_block = rest[selectors.size] == '{'
     (block, more) = if is_block { css_syntax.cut_outside(after, "}") } else { ("", some(after)) }
     rest = more else ""
@@ -148,6 +149,11 @@ pub fn StyleSheet.new(elements: [Element]) -> StyleSheet {
   }
 
   StyleSheet { rules }
+}
+
+// Only an `@` rule can end at a semicolon. In any other, that's part of a selector.
+fn heading_ends(rule: Str) -> AsciiSet {
+  if rule.trim_start().starts_with("@") { at_rule_ends } else { selector_ends }
 }
 
 pub fn StyleSheet.style_of(self, element: Element) -> Style {

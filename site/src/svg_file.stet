@@ -45,8 +45,7 @@ fn kind_of(element: Element) -> Kind? {
 }
 
 pub fn read(file: Str) -> Svg {
-  plain = elements.with_plain_characters(file)
-  all = elements.read(plain)
+  all = elements.read(file)
   styles = StyleSheet(all)
   var svg = Svg { page: Page(all[0]), tracing: Tracing() }
 
