@@ -100,12 +100,16 @@ Where the ticket was silent:
   keep within a few seconds, a file is also refused if its detail is packed far finer than a pen can
   draw, such as meters of teeth that are 0.04 mm apart. A sheet file that's still as long as when it
   was saved is let off both that and the 10 MB. Of several dropped files, the first is opened.
-- **Hidden** means `display: none`, `visibility: hidden`, an opacity of 0 or a scale of 0. Fill,
-  stroke, clipping, masks and markers aren't looked at. A `<switch>` shows the first thing in it
-  that needs no extension. A shape with no width, height or radius, or a lone move, is no outline.
+- **Hidden** means `display: none`, `visibility: hidden`, an opacity of 0 or a `transform` that
+  scales by 0. Fill, stroke, clipping, masks and markers aren't looked at. A `<switch>` shows the
+  first thing in it that needs no extension. A shape with no width, height or radius, or a lone move,
+  is no outline.
 - **Styles** come from attributes, `style` and `<style>`, whose selectors may be `*`, `tag`,
   `.class`, `#id`, `tag.class` or `tag#id`. Others are ignored, as are `@` rules and animations.
-  Styles can hide or transform a shape, but only attributes give its size.
+  A style's `media` isn't looked at, so one that's only for print applies too. Styles can hide a
+  shape or give it a `transform`, but the separate `translate`, `rotate` and `scale` properties
+  aren't looked at. Only attributes give a shape its size, so one that's sized only by a style is
+  neither taken nor counted.
 - **Unread** also counts a whole shape, once, if there's a mistake in its numbers or transforms, a
   length in a unit other than px, mm, cm, in, pt, pc or %, or a transform about its own box.
 - **A character** means the same if it's escaped, as `&gt;`, `&#62;` or `&#x3e;`. Entities that the
@@ -116,6 +120,9 @@ Where the ticket was silent:
 - **The page** is the viewBox, or else the width and height, at 96 px to the inch. A background may
   also be a path or a polygon that's just four straight sides. But a path in a layer named "1 lines"
   or "2 walls" is never one, since that's how a Plotter SVG has a wall round the sheet's edge.
+- **Shapes beside the page** count when it's scaled, so a scrap that's far off shrinks the rest.
+- **A Plotter SVG** is held to the same 20 m and 2 mm as any other. So a very full one is refused,
+  and a tiny line is left out. A sheet file is the safe way to keep work.
 - **Closed** includes ending within 0.05 mm of the start. A layer is a group, named by its label,
   `data-name` or `id`.
 - **Touching** is judged once an outline has been fitted with points, about 1 mm apart. So parts
