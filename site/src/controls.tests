@@ -1,8 +1,12 @@
 import test_tabs { TestColor, css, wait }
+import ./deeds { come_to_rest }
+import ./geometry { Point }
+import ./keepsake { unpack_outline }
 import ./page_steps {
   color_at, grow_until_full, is_bare, length_mm, open_blank_sheet, open_small_parcel, use_tool,
   status, tally,
 }
+import ./vector { distance }
 
 with test_tabs
 
@@ -66,7 +70,18 @@ test "terraces show where a ring began, and Off shows only the line as it is" {
     TestColor { r: 0xff, g: 0xe6, b: 0xb8, a: 255 },
     TestColor { r: 0xe8, g: 0x60, b: 0x4f, a: 255 },
   )
-  expect color_at(tab, 45.0, 45.0) == peak and color_at(tab, 47.0, 45.0) == peak
+
+  // Only the line itself lies over the top terrace.
+  ring = unpack_outline(come_to_rest(tab).strands[1].outline)
+  on_top = List
+    .filled_by(81, i => Point { x: 4300 + i % 9 * 50, y: 4300 + i / 9 * 50 })
+    .filter(place => distance(place, Point { x: 4500, y: 4500 }) <= 200.0)
+    .filter(place => ring.points.all(point => distance(place, point) > 120.0))
+  expect on_top.size >= 10
+  for place in on_top {
+    expect color_at(tab, F64(place.x) / 100.0, F64(place.y) / 100.0) == peak
+  }
+
   expect color_at(tab, 49.0, 45.0) != peak
 
   tab.click("Off")
