@@ -102,8 +102,8 @@ Where the ticket was silent:
   was saved is let off both that and the 10 MB. Of several dropped files, the first is opened.
 - **Hidden** means `display: none`, `visibility: hidden`, an opacity of 0 or a `transform` that
   scales by 0. Fill, stroke, clipping, masks and markers aren't looked at. A `<switch>` shows the
-  first thing in it that needs no extension. A shape with no width, height or radius, or a lone move,
-  is no outline.
+  first thing in it that needs no extension. A shape with no width, height or radius, or a lone
+  move, is no outline.
 - **Styles** come from attributes, `style` and `<style>`, whose selectors may be `*`, `tag`,
   `.class`, `#id`, `tag.class` or `tag#id`. Others are ignored, as are `@` rules and animations.
   A style's `media` isn't looked at, so one that's only for print applies too. Styles can hide a
@@ -114,9 +114,9 @@ Where the ticket was silent:
   length in a unit other than px, mm, cm, in, pt, pc or %, or a transform about its own box.
 - **A character** means the same if it's escaped, as `&gt;`, `&#62;` or `&#x3e;`. Entities that the
   file defines aren't expanded. A file may be in UTF-8 or UTF-16, and not compressed.
-- **A tag** counts if it's in SVG's namespace, whatever its prefix, and any other is ignored with all
-  the shapes in it. The root may name no namespace, or give it as an entity, and then tags that do
-  the same count too. `svg:` needn't be declared.
+- **A tag** counts if it's in SVG's namespace, whatever its prefix, and any other is ignored with
+  all the shapes in it. The root may name no namespace, or give it as an entity, and then tags that
+  do the same count too. `svg:` needn't be declared.
 - **The page** is the viewBox, or else the width and height, at 96 px to the inch. A background may
   also be a path or a polygon that's just four straight sides. But a path in a layer named "1 lines"
   or "2 walls" is never one, since that's how a Plotter SVG has a wall round the sheet's edge.

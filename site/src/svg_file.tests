@@ -223,11 +223,12 @@ test "a file reads the same however its characters are escaped" (seed: u16) {
   var rng = random.new(Int(seed))
   css = `#guides > circle, .a&gt;circle { display: none } .été { transform: translate(50px) }`
     + ` rect { content: "<;display:none"; font-family: '&#39;;opacity:0' }`
+  font = `font: "a;opacity:0;" ';display:none;'`
   file = "<svg xmlns='{spelled(Namespace.svg.address, edit rng)}'>"
     + "<style>{spelled(css, edit rng, is_attribute: false)}</style>"
     + "<g id='{spelled("1 lines", edit rng)}'><circle r='{spelled("5", edit rng)}'/></g>"
     + "<path class='{spelled("a été", edit rng)}' d='{spelled("M1 2\nh3", edit rng)}'/>"
-    + "<rect width='9' height='9' style='{spelled(`font: "a;opacity:0;" ';display:none;'`, edit rng)}'/>"
+    + "<rect width='9' height='9' style='{spelled(font, edit rng)}'/>"
     + "</svg>"
   expect findings(file) == (["-5 -5 5 5Z", "51 2 54 2", "0 0 9 9Z"], [true, false, false], 0)
 }
