@@ -1,6 +1,7 @@
 import test_tabs { css, open_blank_tab, open_tab, wait }
 import ./page_steps {
-  is_bare, length_mm, open_blank_sheet, open_small_parcel, status, tally, use_tool,
+  grow_until_full, is_bare, length_mm, open_blank_sheet, open_small_parcel, saved, status, tally,
+  use_tool,
 }
 
 with test_tabs
@@ -60,4 +61,18 @@ test "the tally turns to meters, and leaves the walls out" {
   use_tool(tab, "Ring", [(100.0, 100.0), (100.0, 15.0)])
   use_tool(tab, "Box", [(80.0, 80.0), (120.0, 120.0)])
   expect tally(tab) == "1.10 m in 2 lines"
+}
+
+test "a click of Line in a large box grows to about 5 m, and is saved in three kinds of file" {
+  set_time_limit(180s)
+  tab = open_blank_sheet()
+  use_tool(tab, "Box", [(20.0, 20.0), (180.0, 180.0)])
+  use_tool(tab, "Line", [(100.0, 100.0)])
+  expect tally(tab) == "8 mm in 1 line"
+  grow_until_full(tab)
+  expect 4700.0 <= length_mm(tab) <= 5300.0 and tally(tab).ends_with(" m in 1 line")
+
+  for button in ["Plotter SVG", "Print PNG", "Save sheet"] { _ = saved(tab, button) }
+  expect tab.downloads().map(file => file.name)
+    == ["growing-line.svg", "growing-line.png", "growing-line-sheet.json"]
 }

@@ -1,9 +1,11 @@
 import test_tabs { css, open_tab, wait }
 import ./deeds { come_to_rest }
+import ./keepsake { unpack_outline }
 import ./page_steps {
-  begin_drag, grow_until_full, is_bare, open_blank_sheet, open_small_parcel, pixels, status, tally,
-  use_tool,
+  begin_drag, chosen_tool, grow_until_full, is_bare, open_blank_sheet, open_small_parcel, pixels,
+  status, tally, use_tool,
 }
+import ./svg_samples { described }
 
 with test_tabs
 
@@ -146,4 +148,45 @@ test "a triangle that's drawn in one move to a side keeps the tip where it began
   use_tool(tab, each("Freehand", "Line"), corners + [corners[0]])
   [triangle] = come_to_rest(tab).strands[..] else panic("there's one shape")
   expect triangle.outline.is_closed and triangle.outline.ys.any(y => y < 2100)
+}
+
+test "a ring stops widening 1 mm from the edge of the sheet" {
+  tab = open_blank_sheet()
+  use_tool(tab, "Ring", [(20.0, 100.0), (100.0, 100.0)])
+  expect tally(tab) == "119 mm in 1 line"
+  ring = unpack_outline(come_to_rest(tab).strands[0].outline)
+  expect described(ring) == "ring 1 81 39 119"
+}
+
+test "the page loads with the tool that its sheet needs next" {
+  tab = open_blank_sheet()
+  expect chosen_tool(tab) == ["Box"]
+  use_tool(tab, "Box", [(20.0, 20.0), (60.0, 60.0)])
+  wait(2s)
+  tab.reload()
+  expect chosen_tool(tab) == ["Line"]
+  use_tool(tab, "Line", [(40.0, 40.0)])
+  wait(2s)
+  tab.reload()
+  expect chosen_tool(tab) == ["Feed"]
+}
+
+// The sheet is blank and has no steps, so the first three of these find nothing to change.
+test "asking for another sheet drops the shape that's being drawn, even if none comes" {
+  tab = open_blank_sheet()
+  tab.set_frame_rate(10)
+  begin_drag(tab, [(2.0, 2.0), (10.0, 10.0)])
+  expect tab.count(css(".draft")) == 1
+  match each(0..5) {
+    0 => tab.press("ctrl+z")
+    1 => tab.press("ctrl+shift+z")
+    2 => tab.press_in("Blank sheet", "enter")
+    3 => tab.press_in("Heart", "enter")
+    else => {
+      tab.store(:local, "sheet", `{"look":{},"reach":800,"age":0,"strands":[],"layers":[]}`)
+      wait(100ms)
+    }
+  }
+
+  expect tab.count(css(".draft")) == 0
 }

@@ -1,9 +1,7 @@
-import test_tabs { BrowserTab, css, role, wait }
-import ./page_steps { begin_drag, is_bare, open_small_parcel, status, tally }
+import test_tabs { css, role, wait }
+import ./page_steps { begin_drag, chosen_tool, is_bare, open_small_parcel, status, tally }
 
 with test_tabs
-
-fn chosen_tool(tab: BrowserTab) -> List<Text> { tab.texts(css(".toolbox [aria-pressed=true]")) }
 
 test "each tool has its own key, which works even while a slider has the focus" {
   tab = open_small_parcel()

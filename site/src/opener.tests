@@ -254,6 +254,34 @@ test "a style hides a shape that it does match" {
   expect said == one_taken and shapes == ["wall 20 20 80 80", "line 46 50 54 50"]
 }
 
+test "a style that's only for print hides a shape too" {
+  style = `<style media="print">circle { display: none }</style>`
+  (shapes, said) = result_of(full_page("{style}{square}<circle cx='140' cy='140' r='30'/>"))
+  expect said == one_taken and shapes == ["wall 20 20 80 80", "line 46 50 54 50"]
+}
+
+test "the translate property doesn't move a shape" {
+  circle = `<circle cx="140" cy="140" r="30" style="translate: -80px 0"/>`
+  (shapes, said) = result_of(full_page(square + circle))
+  expect said == two_taken and shapes[..2] == ["wall 20 20 80 80", "wall 110 110 170 170"]
+}
+
+test "a shape that's sized only by a style is neither taken nor counted" {
+  (shapes, said) = result_of(full_page(square + `<circle cx="140" cy="140" style="r: 30px"/>`))
+  expect said == one_taken and shapes == ["wall 20 20 80 80", "line 46 50 54 50"]
+}
+
+test "a shape that's far beside a large page is taken, and shrinks the rest" {
+  (shapes, said) = result_of(
+    page(
+      `width="210mm" height="297mm" viewBox="0 0 210 297"`,
+      `<circle cx="105" cy="150" r="50"/><circle cx="905" cy="150" r="50"/>`,
+    )
+  )
+
+  expect said == two_taken and shapes[..2] == ["wall 10 90 30 110", "wall 170 90 190 110"]
+}
+
 type Listener { paths: List<Text> = [] }
 
 Listener is Server {

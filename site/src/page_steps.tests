@@ -77,3 +77,5 @@ pub fn length_mm(tab: BrowserTab) -> F64 {
   (number, unit) = tab.texts(css("#length"))[0].cut(' ')
   (number.to_float() else panic("the length is a number")) * if unit == "m" { 1000.0 } else { 1.0 }
 }
+
+pub fn chosen_tool(tab: BrowserTab) -> List<Text> { tab.texts(css(".toolbox [aria-pressed=true]")) }

@@ -1,7 +1,7 @@
 import test_tabs { BrowserTab, css, wait }
 import ./deeds { Deed, come_to_rest, open_two_parcels, perform, summary }
 import ./keepsake { Keepsake }
-import ./page_steps { grow_until_full, open_blank_sheet, open_small_parcel, tally }
+import ./page_steps { grow_until_full, open_blank_sheet, open_small_parcel, tally, use_tool }
 
 with test_tabs
 
@@ -114,5 +114,35 @@ test "Undo and Redo put back just the look that a step replaced, as it was last 
   for _ in 0..2 {
     tab.click("Undo")
     expect look_of(tab) == "{third}, false"
+  }
+}
+
+test "Undo goes back just 30 steps, and Redo brings them all back" {
+  set_time_limit(120s)
+  tab = open_blank_sheet()
+  tab.set_frame_rate(4)
+  for i in 0..32 { use_tool(tab, "Line", [(100.0, 10.0 + 5.0 * F64(i))]) }
+  expect tally(tab) == "256 mm in 32 lines"
+  for (button, left) in [("Undo", "16 mm in 2 lines"), ("Redo", "256 mm in 32 lines")] {
+    for _ in 0..30 {
+      expect tab.is_enabled(button)
+      tab.click(button)
+    }
+
+    expect tab.is_disabled(button) and tally(tab) == left
+  }
+}
+
+test "changes of the fold width are one step for Undo, until the slider rests for a second" {
+  tab = open_small_parcel()
+  tab.type("Fold width", "800")
+  wait(500ms)
+  tab.type("Fold width", "880")
+  wait(2s)
+  tab.type("Fold width", "1000")
+  expect tab.texts(css("#fold-width")) == ["7.5 mm"]
+  for width in ["6.6 mm", "4.8 mm"] {
+    tab.click("Undo")
+    expect tab.texts(css("#fold-width")) == [width] and tally(tab) == "20 mm in 1 line"
   }
 }
