@@ -1,7 +1,8 @@
+import ./shape_samples { ring }
 import ./shapes
 import ./vector { Vector }
 
-fn ring_at(x: F64) -> Outline { Outline.ring(shapes.circle(Vector { x, y: 10000.0 }, 400.0)) }
+fn ring_at(x: F64) -> Outline { ring(Vector { x, y: 10000.0 }, 400.0) }
 
 fn with_rings(xs: [F64]) -> Artwork {
   var artwork = Artwork { garden: Garden(3, 600) }

@@ -1,31 +1,14 @@
 import random
 import ./garden { Brush, Garden, Sweep }
+import ./garden_steps { dab, grow_until_full, is_still_growing, planted }
 import ./outline { Outline }
 import ./plot
-import ./shapes
+import ./shape_samples { box_wall, mm, path_of, ring, stroke }
 import ./slow_model {
   Path, distance_between, gap_between, gap_between_far_parts, gap_in_bends, gap_to_edge, gap_within,
   paths_in_svg,
 }
-import ./thinning { path_of }
 import ./vector { Vector }
-
-fn mm(x: F64, y: F64) -> Vector { Vector { x, y } * 100.0 }
-fn stroke(path: [Vector]) -> Outline { Outline.stroke(shapes.evenly_spaced(path, false)) }
-fn box(corner: Vector, opposite: Vector) -> Outline { Outline.wall(shapes.box(corner, opposite)) }
-
-fn planted(reach: Int, outlines: [Outline]) -> Garden {
-  var garden = Garden(1, reach)
-  for outline in outlines { expect garden.plant(outline) }
-  garden
-}
-
-fn grow_until_full(edit garden: Garden) {
-  while not garden.is_full() {
-    expect garden.age < 20_000
-    garden.step()
-  }
-}
 
 // The lines come first, and then the walls.
 fn plotted(garden: Garden) -> List<Path> { paths_in_svg(plot.svg(garden.drawing, true)) }
@@ -37,13 +20,16 @@ fn in_full(garden: Garden) -> List<Path> {
 
 test "wider folds don't press two lines together, or against a fixed stretch or the wall" {
   set_time_limit(120s)
-  var garden = planted(360, [
-    box(mm(70.0, 70.0), mm(130.0, 130.0)),
-    stroke([mm(81.0, 100.0), mm(89.0, 100.0)]),
-    Outline.ring(shapes.circle(mm(115.0, 100.0), 300.0)),
-  ])
+  var garden = planted(
+    [
+      box_wall(mm(70.0, 70.0), mm(130.0, 130.0)),
+      stroke([mm(81.0, 100.0), mm(89.0, 100.0)]),
+      ring(mm(115.0, 100.0), 300.0),
+    ],
+    reach: 360,
+  )
   grow_until_full(edit garden)
-  expect garden.brush(:fix, Sweep { from: mm(115.0, 100.0), to: mm(115.0, 100.0), radius: 1500.0 })
+  expect garden.brush(:fix, dab(mm(115.0, 100.0), 1500.0))
   before = garden.drawing
   garden.set_reach(1000)
   grow_until_full(edit garden)
@@ -61,7 +47,7 @@ test "wider folds don't press two lines together, or against a fixed stretch or 
 
 test "wider folds don't press a line with no parcel onto the edge of the sheet" {
   set_time_limit(120s)
-  var garden = planted(360, [stroke([mm(96.0, 100.0), mm(104.0, 100.0)])])
+  var garden = planted([stroke([mm(96.0, 100.0), mm(104.0, 100.0)])], reach: 360)
   grow_until_full(edit garden)
   garden.set_reach(1000)
   grow_until_full(edit garden)
@@ -70,10 +56,11 @@ test "wider folds don't press a line with no parcel onto the edge of the sheet" 
 
 test "a line that's drawn close to a wall gets no nearer to it, and still fills the parcel" {
   set_time_limit(120s)
-  var garden =
-    planted(640, [box(mm(70.0, 70.0), mm(130.0, 130.0)), stroke([mm(90.0, 70.3), mm(110.0, 70.3)])])
-  while not garden.is_full() {
-    expect garden.age < 20_000
+  var garden = planted(
+    [box_wall(mm(70.0, 70.0), mm(130.0, 130.0)), stroke([mm(90.0, 70.3), mm(110.0, 70.3)])],
+    reach: 640,
+  )
+  while is_still_growing(garden) {
     if garden.age < 50 or garden.age % 50 == 0 {
       expect gap_between(plotted(garden)[0], plotted(garden)[1]) >= 30.0
     }
@@ -87,8 +74,10 @@ test "a line that's drawn close to a wall gets no nearer to it, and still fills 
 test "a line that's drawn tight in a corner gets out, and fills the parcel" {
   set_time_limit(120s)
   (reach, start) = (each(360, 640, 1000), each(mm(70.3, 70.3), mm(70.1, 71.2), mm(71.2, 70.1)))
-  var garden =
-    planted(reach, [box(mm(70.0, 70.0), mm(100.0, 100.0)), stroke([start, start + mm(8.0, 0.0)])])
+  var garden = planted(
+    [box_wall(mm(70.0, 70.0), mm(100.0, 100.0)), stroke([start, start + mm(8.0, 0.0)])],
+    reach: reach,
+  )
   grow_until_full(edit garden)
   points = plotted(garden)[0].points
   for (x, y) in [(7500, 9500), (9500, 9500), (9500, 7500)] {
@@ -97,11 +86,11 @@ test "a line that's drawn tight in a corner gets out, and fills the parcel" {
 }
 
 test "growth ends though a link has room to grow, if it's held too near a wall to divide" {
-  var garden = planted(360, [
-    box(mm(70.0, 70.0), mm(130.0, 130.0)),
-    stroke([mm(100.0, 72.5), mm(100.0, 71.5)]),
-  ])
-  expect garden.brush(:fix, Sweep { from: mm(100.0, 70.0), to: mm(100.0, 70.0), radius: 200.0 })
+  var garden = planted(
+    [box_wall(mm(70.0, 70.0), mm(130.0, 130.0)), stroke([mm(100.0, 72.5), mm(100.0, 71.5)])],
+    reach: 360,
+  )
+  expect garden.brush(:fix, dab(mm(100.0, 70.0), 200.0))
   grow_until_full(edit garden)
   expect not garden.buds[garden.drawing.lines[1].ids[0]].is_crowded
 }
@@ -130,8 +119,8 @@ fn do_anything(edit garden: Garden, edit rng: random.Rng) {
   match rng.below(8) {
     0 => _ = garden.plant(stroke([a, b]))
     1 => _ = garden.plant(stroke([a, b, a + mm(rng.float(), rng.float()) * 3.0]))
-    2 => _ = garden.plant(Outline.ring(shapes.circle(a * 0.5 + mm(4.0, 4.0), 300.0)))
-    3 => _ = garden.plant(box(a, a + mm(5.0, 5.0)))
+    2 => _ = garden.plant(ring(a * 0.5 + mm(4.0, 4.0), 300.0))
+    3 => _ = garden.plant(box_wall(a, a + mm(5.0, 5.0)))
     4 | 5 => _ = garden.brush(Brush.all[rng.below(3)], Sweep { from: a, to: b, radius: 400.0 })
     else => garden.set_reach([360, 640, 1000][rng.below(3)])
   }
@@ -143,12 +132,12 @@ test "whatever is drawn or done, growth makes no narrow place, narrows none, and
 
   // A parcel, or else a pen between two walls and two edges of the sheet.
   walls: List<Outline> = if rng.chance(0.5) {
-    [box(mm(0.0, 0.0), mm(24.0, 24.0))]
+    [box_wall(mm(0.0, 0.0), mm(24.0, 24.0))]
   } else {
-    [box(mm(24.0, 0.0), mm(29.0, 29.0)), box(mm(0.0, 24.0), mm(23.5, 29.0))]
+    [box_wall(mm(24.0, 0.0), mm(29.0, 29.0)), box_wall(mm(0.0, 24.0), mm(23.5, 29.0))]
   }
 
-  var garden = planted(360, walls)
+  var garden = planted(walls, reach: 360)
   for turn in 0..20 {
     do_anything(edit garden, edit rng)
     if turn < 6 { continue }

@@ -1,16 +1,13 @@
-import ./shapes
-import ./vector { Vector }
+import ./shape_samples { box_wall, mm, points }
 
 fn outline(role: Role, is_closed: Bool, pairs: [(Int, Int)]) -> Outline {
-  Outline { role, is_closed, points: pairs.map(((x, y)) => Point { x, y }) }
+  Outline { role, is_closed, points: points(pairs) }
 }
 
 const square: List<(Int, Int)> = [(100, 100), (300, 100), (300, 300), (100, 300)]
 
 // A box from 10 to 15 mm each way, whose nodes take the first 20 ids.
-fn wall() -> Outline {
-  Outline.wall(shapes.box(Vector { x: 1000.0, y: 1000.0 }, Vector { x: 1500.0, y: 1500.0 }))
-}
+fn wall() -> Outline { box_wall(mm(10.0, 10.0), mm(15.0, 15.0)) }
 
 fn walled_line() -> Drawing {
   var drawing = Drawing()

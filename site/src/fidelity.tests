@@ -1,4 +1,4 @@
-fn points(pairs: [(Int, Int)]) -> List<Point> { pairs.map(((x, y)) => Point { x, y }) }
+import ./shape_samples { points }
 
 // Whether the check lets an outline lose its second point, with another outline on the sheet.
 fn can_cut(outline: Outline, other: Outline) -> Bool {

@@ -1,39 +1,12 @@
+import ./garden_steps { dab, grow_until_full, paths_of, planted }
 import ./geometry { Point }
+import ./shape_samples { box_wall, mm, ring, stroke }
 import ./shapes
-import ./slow_model { Path, has_crossing, is_inside }
-
-fn mm(x: F64, y: F64) -> Vector { Vector { x, y } * 100.0 }
-fn wall(points: List<Point>) -> Outline { Outline { role: :wall, is_closed: true, points } }
-
-fn stroke(from: Vector, to: Vector) -> Outline {
-  Outline { role: :living, is_closed: false, points: shapes.evenly_spaced([from, to], false) }
-}
-
-fn ring(center: Vector) -> Outline {
-  Outline { role: :living, is_closed: true, points: shapes.circle(center, 300.0) }
-}
-
-fn planted(outlines: [Outline], seed: Int = 1) -> Garden {
-  var garden = Garden(seed, 550)
-  for outline in outlines { expect garden.plant(outline) }
-  garden
-}
-
-fn grow_until_full(edit garden: Garden) {
-  for _ in 0..20_000 {
-    if garden.is_full() { return }
-    garden.step()
-  }
-
-  panic("it never stopped growing")
-}
+import ./slow_model { has_crossing, is_inside }
 
 fn points_of(garden: Garden, line: Int) -> List<Point> { garden.drawing.outlines()[line].points }
 
-fn is_tangled(garden: Garden) -> Bool {
-  has_crossing(garden.drawing.outlines()
-    .map(it => Path { points: it.points, is_closed: it.is_closed }))
-}
+fn is_tangled(garden: Garden) -> Bool { has_crossing(paths_of(garden)) }
 
 // Whether no place in the box with these corners is as much as two folds from the line.
 fn fills(garden: Garden, line: Int, corner: Vector, opposite: Vector) -> Bool {
@@ -52,7 +25,7 @@ fn fills(garden: Garden, line: Int, corner: Vector, opposite: Vector) -> Bool {
 test "a short line fills its box and then stops, without crossing or leaving" {
   reach = each(360, 550, 900)
   box = shapes.box(mm(20.0, 20.0), mm(70.0, 60.0))
-  var garden = planted([wall(box), stroke(mm(30.0, 30.0), mm(40.0, 30.0))])
+  var garden = planted([Outline.wall(box), stroke([mm(30.0, 30.0), mm(40.0, 30.0)])])
   garden.set_reach(reach)
   grow_until_full(edit garden)
 
@@ -67,7 +40,12 @@ test "a short line fills its box and then stops, without crossing or leaving" {
 test "rivals stay whole, uncrossed and on their own side of every wall" {
   (parcel, island) = (shapes.circle(mm(50.0, 50.0), 2500.0), shapes.circle(mm(50.0, 50.0), 500.0))
   var garden = planted(
-    [wall(parcel), wall(island), ring(mm(35.0, 50.0)), stroke(mm(65.0, 45.0), mm(65.0, 55.0))],
+    [
+      Outline.wall(parcel),
+      Outline.wall(island),
+      ring(mm(35.0, 50.0), 300.0),
+      stroke([mm(65.0, 45.0), mm(65.0, 55.0)]),
+    ],
     seed: each(1, 2, 3),
   )
 
@@ -91,9 +69,9 @@ test "rivals stay whole, uncrossed and on their own side of every wall" {
 
 test "a line in a small parcel stops, while one that has room carries on" {
   var garden = planted([
-    wall(shapes.box(mm(10.0, 10.0), mm(25.0, 25.0))),
-    stroke(mm(15.0, 17.0), mm(20.0, 17.0)),
-    stroke(mm(100.0, 100.0), mm(105.0, 100.0)),
+    box_wall(mm(10.0, 10.0), mm(25.0, 25.0)),
+    stroke([mm(15.0, 17.0), mm(20.0, 17.0)]),
+    stroke([mm(100.0, 100.0), mm(105.0, 100.0)]),
   ])
   for _ in 0..1500 { garden.step() }
   (cramped, roomy) = (points_of(garden, 1).size, points_of(garden, 2).size)
@@ -103,7 +81,7 @@ test "a line in a small parcel stops, while one that has room carries on" {
 }
 
 test "a line with no parcel keeps clear of the edges of the sheet" {
-  var garden = planted([stroke(mm(0.0, 0.0), mm(12.0, 0.0))])
+  var garden = planted([stroke([mm(0.0, 0.0), mm(12.0, 0.0)])])
   for _ in 0..1200 { garden.step() }
   points = points_of(garden, 0)
   expect points.size > 100 and points.all(point => point.x > 100 and point.y > 100)
@@ -122,8 +100,8 @@ test "a link divides only in a step in which a plain count finds that it has roo
   (corner, reach) = each((mm(0.0, 0.0), 400), (mm(200.0, 200.0), 700))
   inward = (mm(100.0, 100.0) - corner) * 0.01
   var garden = planted([
-    wall(shapes.box(corner, corner + inward * 25.0)),
-    stroke(corner + inward * 3.0, corner + inward * 15.0),
+    box_wall(corner, corner + inward * 25.0),
+    stroke([corner + inward * 3.0, corner + inward * 15.0]),
   ])
   garden.set_reach(reach)
 
@@ -152,8 +130,6 @@ test "a link divides only in a step in which a plain count finds that it has roo
   expect divided > 20 and crowded > 1000
 }
 
-fn dab(center: Vector, radius: F64) -> Sweep { Sweep { from: center, to: center, radius } }
-
 fn length_mm(garden: Garden, line: Int) -> F64 { garden.drawing.outlines()[line].length() / 100.0 }
 
 test "a line that spans its box buckles, whatever its luck" {
@@ -162,8 +138,8 @@ test "a line that spans its box buckles, whatever its luck" {
   (left, right) = (100.0 - half_width, 100.0 + half_width)
   var garden = planted(
     [
-      wall(shapes.box(mm(left, 20.0), mm(right, 180.0))),
-      stroke(mm(left + 2.0, 100.0), mm(right - 2.0, 100.0)),
+      box_wall(mm(left, 20.0), mm(right, 180.0)),
+      stroke([mm(left + 2.0, 100.0), mm(right - 2.0, 100.0)]),
     ],
     seed: each(0..40),
   )
@@ -176,10 +152,8 @@ test "a line that spans its box buckles, whatever its luck" {
 test "a line buckles between its fixed ends, whatever its luck" {
   set_time_limit(120s)
   ends = [mm(70.0, 100.0), mm(130.0, 100.0)]
-  var garden = planted(
-    [wall(shapes.box(mm(60.0, 60.0), mm(140.0, 140.0))), stroke(ends[0], ends[1])],
-    seed: each(0..40),
-  )
+  var garden =
+    planted([box_wall(mm(60.0, 60.0), mm(140.0, 140.0)), stroke(ends)], seed: each(0..40))
 
   garden.set_reach(1000)
   for end in ends { expect garden.brush(:fix, dab(end, 1000.0)) }
@@ -208,7 +182,7 @@ test "any line that's held at both ends, with room beside it, fills its box and 
   margin = if holder == :walls { 200.0 } else { F64(reach) }
   corner = Vector { x: half.x + margin, y: 3.0 * F64(reach) }
   box = shapes.box(center - corner, center + corner)
-  var garden = planted([wall(box), stroke(center - half, center + half)], seed: Int(seed))
+  var garden = planted([Outline.wall(box), stroke([center - half, center + half])], seed: Int(seed))
   garden.set_reach(reach)
   if holder == :fixed_ends {
     for end in [center - half, center + half] { expect garden.brush(:fix, dab(end, 150.0)) }
@@ -219,8 +193,10 @@ test "any line that's held at both ends, with room beside it, fills its box and 
 }
 
 test "a fed line outgrows its twin, until the food runs out" {
-  var garden =
-    planted([stroke(mm(45.0, 50.0), mm(55.0, 50.0)), stroke(mm(145.0, 150.0), mm(155.0, 150.0))])
+  var garden = planted([
+    stroke([mm(45.0, 50.0), mm(55.0, 50.0)]),
+    stroke([mm(145.0, 150.0), mm(155.0, 150.0)]),
+  ])
   expect garden.brush(:feed, dab(mm(50.0, 50.0), 1000.0))
   for _ in 0..food_steps - 1 { garden.step() }
   expect points_of(garden, 0).size > 3 * points_of(garden, 1).size
@@ -230,7 +206,7 @@ test "a fed line outgrows its twin, until the food runs out" {
 }
 
 test "food doesn't make a crowded line grow" {
-  var garden = planted([wall(shapes.box(mm(10.0, 10.0), mm(40.0, 40.0))), ring(mm(25.0, 25.0))])
+  var garden = planted([box_wall(mm(10.0, 10.0), mm(40.0, 40.0)), ring(mm(25.0, 25.0), 300.0)])
   grow_until_full(edit garden)
   size = points_of(garden, 1).size
   expect garden.brush(:feed, dab(mm(25.0, 25.0), 3000.0))
@@ -239,7 +215,7 @@ test "food doesn't make a crowded line grow" {
 }
 
 test "a fixed stretch keeps its exact shape while the rest grows, until it's washed" {
-  var garden = planted([stroke(mm(80.0, 100.0), mm(120.0, 100.0))])
+  var garden = planted([stroke([mm(80.0, 100.0), mm(120.0, 100.0)])])
   start = points_of(garden, 0)[..11]
   expect garden.brush(:fix, dab(mm(80.0, 100.0), 1050.0))
   expect not garden.brush(:feed, dab(mm(80.0, 100.0), 1050.0))
@@ -252,10 +228,8 @@ test "a fixed stretch keeps its exact shape while the rest grows, until it's was
 }
 
 test "a quick sweep reaches all that it passes over, and no wall" {
-  var garden = planted([
-    wall(shapes.box(mm(10.0, 10.0), mm(90.0, 90.0))),
-    stroke(mm(50.0, 20.0), mm(50.0, 80.0)),
-  ])
+  var garden =
+    planted([box_wall(mm(10.0, 10.0), mm(90.0, 90.0)), stroke([mm(50.0, 20.0), mm(50.0, 80.0)])])
   sweep = Sweep { from: mm(0.0, 50.0), to: mm(100.0, 50.0), radius: 250.0 }
   expect not garden.brush(:wash, sweep) and garden.brush(:fix, sweep)
   fixed = garden.drawing.lines[1].ids.filter(id => garden.drawing.is_fixed[id])
@@ -264,9 +238,9 @@ test "a quick sweep reaches all that it passes over, and no wall" {
 
 test "erasing a line leaves the others just as they were, and gives them its room" {
   var garden = planted([
-    ring(mm(20.0, 25.0)),
-    wall(shapes.box(mm(10.0, 10.0), mm(60.0, 40.0))),
-    stroke(mm(50.0, 20.0), mm(50.0, 30.0)),
+    ring(mm(20.0, 25.0), 300.0),
+    box_wall(mm(10.0, 10.0), mm(60.0, 40.0)),
+    stroke([mm(50.0, 20.0), mm(50.0, 30.0)]),
   ])
   grow_until_full(edit garden)
   expect garden.brush(:fix, dab(mm(58.0, 12.0), 800.0))
@@ -294,9 +268,9 @@ fn make(edit garden: Garden, move: Move) {
   count = garden.drawing.lines.size
   match move {
     :plant_stroke(x1, y1, x2, y2) =>
-      _ = garden.plant(stroke(mm(F64(x1), F64(y1)), mm(F64(x2), F64(y2))))
-    :plant_ring(x, y) => _ = garden.plant(ring(mm(F64(x), F64(y))))
-    :plant_island(x, y) => _ = garden.plant(wall(shapes.circle(mm(F64(x), F64(y)), 190.0)))
+      _ = garden.plant(stroke([mm(F64(x1), F64(y1)), mm(F64(x2), F64(y2))]))
+    :plant_ring(x, y) => _ = garden.plant(ring(mm(F64(x), F64(y)), 300.0))
+    :plant_island(x, y) => _ = garden.plant(Outline.wall(shapes.circle(mm(F64(x), F64(y)), 190.0)))
     :paint(brush, x, y) => _ = garden.brush(brush, dab(mm(F64(x), F64(y)), 600.0))
     :set_reach(reach) => garden.set_reach(reach)
     :erase_last => if count > 1 { garden.erase(count - 1) }
@@ -317,7 +291,7 @@ test "whatever is done to a parcel, no line crosses or changes sides, and growth
   moves: [Move; 8],
 ) {
   set_time_limit(120s)
-  var garden = planted([wall(shapes.box(mm(10.0, 10.0), mm(40.0, 40.0)))])
+  var garden = planted([box_wall(mm(10.0, 10.0), mm(40.0, 40.0))])
   for move in moves {
     make(edit garden, move)
     before = nesting(garden)

@@ -1,9 +1,8 @@
 import math { tau }
 import ./drawing { Drawing }
 import ./geometry { Point }
+import ./shape_samples { mm, path_of }
 import ./slow_model { Path, gap_between }
-
-fn mm(x: F64, y: F64) -> Vector { Vector { x, y } * 100.0 }
 
 fn dragged(tool: Tool, path: [Vector]) -> Outline? {
   var gesture = Gesture(tool, path[0])
@@ -137,7 +136,7 @@ fn swept(corners: [Vector], stride: Int) -> List<Vector> {
 // How near an outline comes to a place, in mm.
 fn miss_mm(outline: Outline, place: Vector) -> F64 {
   spot = Path { points: [place.nearest_point()], is_closed: true }
-  gap_between(spot, Path { points: outline.points, is_closed: outline.is_closed }) / 100.0
+  gap_between(spot, path_of(outline)) / 100.0
 }
 
 const triangle: List<Vector> = [mm(100.0, 20.0), mm(140.0, 180.0), mm(60.0, 180.0)]

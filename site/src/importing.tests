@@ -1,8 +1,9 @@
 import ./fitting { parting }
+import ./garden_steps { grow_until_full, paths_of }
 import ./geometry { Point }
 import ./outline { Outline, Role }
 import ./plot
-import ./slow_model { Path, gap_between, has_crossing, is_inside, paths_in_svg }
+import ./slow_model { gap_between, has_crossing, is_inside, paths_in_svg }
 import ./starters { Starter }
 import ./svg_file
 import ./svg_samples { described, full_page, mixed_bag, page }
@@ -16,7 +17,7 @@ fn imported(file: Str) -> (Garden, Text) {
 fn contents(garden: Garden) -> List<Text> { garden.drawing.outlines().map(described) }
 
 fn grown(take garden: Garden) -> List<Outline> {
-  while not garden.is_full() { garden.step() }
+  grow_until_full(edit garden)
   garden.drawing.outlines()
 }
 
@@ -106,7 +107,7 @@ fn old_plot(garden: Garden) -> Text {
 test "a Plotter SVG opens as it was plotted" {
   set_time_limit(120s)
   var before = Starter.tiles.garden(1)
-  while not before.is_full() { before.step() }
+  grow_until_full(edit before)
   file = each(plot.svg(before.drawing, true), old_plot(before))
   (garden, message) = imported(file)
   kinds = contents(garden).map(it => it[..4].text())
@@ -166,8 +167,4 @@ test "whatever the shapes, each is counted once, and nothing crosses or is press
       }
     }
   }
-}
-
-fn paths_of(garden: Garden) -> List<Path> {
-  garden.drawing.outlines().map(it => Path { points: it.points, is_closed: it.is_closed })
 }

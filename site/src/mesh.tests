@@ -1,7 +1,6 @@
 import random
+import ./shape_samples { diamond, points }
 import ./slow_model { Path, edges_of, has_crossing, is_covered, touch }
-
-fn points(pairs: [(Int, Int)]) -> List<Point> { pairs.map(((x, y)) => Point { x, y }) }
 
 fn with_fence(mesh: Mesh, x: Int) -> Mesh {
   mesh.with_chain(points([(x, 100), (x, 200), (x, 300)]), false) else panic("the fence is refused")
@@ -127,8 +126,6 @@ test "a change is refused exactly when the slow model refuses it" (seed: u8) {
   // Erasing and reloading plant every line again, however tight it has become.
   expect mesh_of(paths) is not none
 }
-
-const diamond: List<(Int, Int)> = [(1000, 840), (1160, 1000), (1000, 1160), (840, 1000)]
 
 fn ring_beside(speck: [(Int, Int)]) -> Mesh {
   mesh_of([

@@ -1,5 +1,6 @@
 import ./artwork { Layer }
-import ./garden { Garden, Sweep }
+import ./garden { Garden }
+import ./garden_steps { dab }
 import ./geometry { Point }
 import ./keepsake { Keepsake }
 import ./outline { Outline }
@@ -19,8 +20,7 @@ test "a sheet opens exactly as it was saved, at any stage of growth" {
   look = Look { ink: :ember, stacking: :off, shows_walls: false }
   for stage in 0..5 {
     place = Vector { x: 4000.0 + 3000.0 * F64(stage), y: 16000.0 }
-    sweep = Sweep { from: place, to: place, radius: 1500.0 }
-    _ = sheet.garden.brush(if stage % 2 == 0 { :feed } else { :fix }, sweep)
+    _ = sheet.garden.brush(if stage % 2 == 0 { :feed } else { :fix }, dab(place, 1500.0))
     kept = Keepsake(sheet, look)
     expect reopened(sheet_file.write(kept).bytes) == kept
     for _ in 0..300 { _ = sheet.step() }

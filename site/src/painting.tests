@@ -1,13 +1,13 @@
 import json
 import test_tabs { TestColor, css, open_blank_tab, wait }
 import ./artwork { Artwork }
-import ./garden { Brush, Sweep }
+import ./garden { Brush }
+import ./garden_steps { dab, is_still_growing, planted }
 import ./inks { Ink }
 import ./keepsake { Keepsake }
 import ./look { Stacking }
 import ./page_steps { color_at, open_blank_sheet, pixels, use_tool }
-import ./shapes
-import ./vector { Vector }
+import ./shape_samples { box_wall, mm, ring, stroke }
 
 with test_tabs
 
@@ -59,25 +59,18 @@ test "every kind of shape shows on a ring and its layers, in every look" {
   }
 }
 
-fn dab(edit garden: Garden, brush: Brush, center: Vector, radius: F64) {
-  expect garden.brush(brush, Sweep { from: center, to: center, radius })
-}
-
 // A box from 20 to 50 mm with a line that wider folds have pressed outward. The fixed ring round
 // it gives the line a rim on terraces.
 fn pressed_artwork() -> Artwork {
-  var garden = Garden(1, 360)
-  center = Vector { x: 3500.0, y: 3500.0 }
-  (corner, half) = (Vector { x: 1500.0, y: 1500.0 }, Vector { x: 400.0 })
-  expect garden.plant(Outline.ring(shapes.circle(center, 3000.0)))
-  dab(edit garden, :fix, center, 4000.0)
-  expect garden.plant(Outline.wall(shapes.box(center - corner, center + corner)))
-  expect garden.plant(Outline.stroke(shapes.evenly_spaced([center - half, center + half], false)))
+  var garden = planted([ring(mm(35.0, 35.0), 3000.0)], reach: 360)
+  expect garden.brush(:fix, dab(mm(35.0, 35.0), 4000.0))
+  expect garden.plant(box_wall(mm(20.0, 20.0), mm(50.0, 50.0)))
+  expect garden.plant(stroke([mm(31.0, 35.0), mm(39.0, 35.0)]))
 
   var artwork = Artwork { garden }
   for reach in [360, 1000] {
     artwork.garden.set_reach(reach)
-    while not artwork.garden.is_full() { _ = artwork.step() }
+    while is_still_growing(artwork.garden) { _ = artwork.step() }
   }
 
   artwork
@@ -87,7 +80,7 @@ test "nothing that's painted along the widest line covers the wall that it's pre
   set_time_limit(120s)
   (stacking, brush) = (each(Stacking.all), each(Brush.feed, Brush.fix))
   var artwork = pressed_artwork()
-  dab(edit artwork.garden, brush, Vector { x: 3500.0, y: 3500.0 }, 2500.0)
+  expect artwork.garden.brush(brush, dab(mm(35.0, 35.0), 2500.0))
   tab = open_blank_tab()
   tab.resize(1500, 1000, pixel_ratio: 3.0)
   tab.store(:local, "sheet", json.encode(Keepsake(artwork, Look { stacking })))

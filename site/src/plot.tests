@@ -1,18 +1,14 @@
-import ./garden { Garden, Sweep }
-import ./shapes
-import ./slow_model { Path, has_crossing, is_inside, length_of, paths_in_svg }
+import ./garden_steps { dab, grow_until_full, planted }
+import ./shape_samples { box_wall, diamond, mm, path_of, points, ring }
+import ./slow_model { has_crossing, is_inside, length_of, paths_in_svg }
 import ./starters { Starter }
-import ./thinning { expect_to_follow, path_of }
+import ./thinning { expect_to_follow }
 
 fn drawing_of(outlines: [Outline]) -> Drawing {
   var drawing = Drawing()
   for outline in outlines { expect drawing.add(outline) }
   drawing
 }
-
-fn points(pairs: [(Int, Int)]) -> List<Point> { pairs.map(((x, y)) => Point { x, y }) }
-
-const diamond: List<(Int, Int)> = [(1000, 840), (1160, 1000), (1000, 1160), (840, 1000)]
 
 test "smoothing bows each side of a ring outward, and leaves a wall alone" {
   expect smoothed(drawing_of([Outline.ring(points(diamond))]))[0].points == points([
@@ -35,13 +31,15 @@ test "a side isn't smoothed if that would take in a tiny line" {
 }
 
 test "the file has one uncrossed path for each line, fixed or not, and the walls if they're wanted" {
-  var garden = Garden(5, 400)
-  box = shapes.box(Vector { x: 1000.0, y: 1000.0 }, Vector { x: 6000.0, y: 4000.0 })
-  expect garden.plant(Outline.wall(box))
-    and garden.plant(Outline.ring(shapes.circle(Vector { x: 2000.0, y: 2000.0 }, 300.0)))
-  expect garden.plant(Outline.stroke(points([(4000, 3000), (4100, 3000), (4200, 3000)])))
-  while not garden.is_full() { garden.step() }
-  expect garden.brush(:fix, Sweep { from: Vector {}, to: Vector {}, radius: 4000.0 })
+  line = Outline.stroke(points([(4000, 3000), (4100, 3000), (4200, 3000)]))
+  var garden = planted(
+    [box_wall(mm(10.0, 10.0), mm(60.0, 40.0)), ring(mm(20.0, 20.0), 300.0), line],
+    reach: 400,
+    seed: 5,
+  )
+
+  grow_until_full(edit garden)
+  expect garden.brush(:fix, dab(mm(0.0, 0.0), 4000.0))
 
   file = svg(garden.drawing, true)
   paths = paths_in_svg(file)
@@ -59,7 +57,7 @@ test "the file has one uncrossed path for each line, fixed or not, and the walls
 test "a fully grown starter loses most of its points, and hardly any of its length" {
   set_time_limit(120s)
   var garden = each(Starter.all).garden(7)
-  while not garden.is_full() { garden.step() }
+  grow_until_full(edit garden)
   outlines = smoothed(garden.drawing)
   lines = outlines.filter(it => it.role == :living).map(path_of)
   full = lines + outlines.filter(it => it.role == :wall).map(path_of)

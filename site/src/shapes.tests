@@ -1,16 +1,16 @@
+import ./shape_samples { units }
 import ./vector { distance }
 
-fn at(x: F64, y: F64) -> Vector { Vector { x, y } }
 fn pairs(points: [Point]) -> List<(Int, Int)> { points.map(point => (point.x, point.y)) }
 
 test "a path is cut into equal strides, round its corners and past repeated points" {
-  path = [at(0.0, 0.0), at(150.0, 0.0), at(150.0, 0.0), at(150.0, 180.0)]
+  path = [units(0.0, 0.0), units(150.0, 0.0), units(150.0, 0.0), units(150.0, 180.0)]
   expect pairs(evenly_spaced(path, false)) == [(0, 0), (110, 0), (150, 70), (150, 180)]
   expect evenly_spaced([], false).is_empty()
 }
 
 test "a box keeps its corners, whichever way it was dragged" {
-  expect pairs(box(at(300.0, 200.0), at(100.0, 100.0)))
+  expect pairs(box(units(300.0, 200.0), units(100.0, 100.0)))
     == [(300, 200), (200, 200), (100, 200), (100, 100), (200, 100), (300, 100)]
 }
 

@@ -1,17 +1,13 @@
 import ./drawing { Drawing }
-import ./garden { Garden }
+import ./garden_steps { grow_until_full, planted }
+import ./shape_samples { box_wall, mm, path_of, stroke }
 import ./shapes
-import ./slow_model { Path, gap_between, is_inside }
+import ./slow_model { gap_between, is_inside }
 
-fn mm(x: F64, y: F64) -> Vector { Vector { x, y } * 100.0 }
-fn square(from: F64, to: F64) -> Outline { Outline.wall(shapes.box(mm(from, from), mm(to, to))) }
-
-fn path(outline: Outline) -> Path {
-  Path { points: outline.points, is_closed: outline.is_closed }
-}
+fn square(from: F64, to: F64) -> Outline { box_wall(mm(from, from), mm(to, to)) }
 
 test "a plain parcel gets 8 mm across its middle" {
-  line = Outline.stroke(evenly_spaced([mm(46.0, 50.0), mm(54.0, 50.0)], false))
+  line = stroke([mm(46.0, 50.0), mm(54.0, 50.0)])
   expect sow([square(20.0, 80.0)]) == Sowing { lines: [line], bare_regions: 0 }
 }
 
@@ -26,7 +22,7 @@ type Fraction = Int where 0 <= it < 100
 test "a 7 mm circle gets a line, wherever it is" (x: Fraction, y: Fraction) {
   wall = Outline.wall(shapes.circle(mm(50.0, 50.0) + Vector { x: F64(x), y: F64(y) }, 350.0))
   [line] = sow([wall]).lines else panic("there's one line")
-  expect gap_between(path(line), path(wall)) >= 160.0
+  expect gap_between(path_of(line), path_of(wall)) >= 160.0
 }
 
 test "a line grows along a narrow band, whichever way that runs" {
@@ -37,9 +33,8 @@ test "a line grows along a narrow band, whichever way that runs" {
   )
 
   wall = Outline.wall(evenly_spaced(corners, true))
-  var garden = Garden(1, 640)
-  expect garden.plant(wall) and garden.plant(sow([wall]).lines[0])
-  while not garden.is_full() { garden.step() }
+  var garden = planted([wall, sow([wall]).lines[0]], reach: 640)
+  grow_until_full(edit garden)
   expect garden.drawing.outlines()[1].length() > 4000.0
 }
 
@@ -60,9 +55,9 @@ test "just the odd regions that have no line get one, or are counted" (
       + Vector { x: F64(offset), y: F64(offset) }
     half = Vector { x: 1.0, y: 0.7 } * F64(width * width * 35)
     _ = drawing.add(match kind {
-      :box => Outline.wall(shapes.box(center - half, center + half))
+      :box => box_wall(center - half, center + half)
       :oval => Outline.wall(shapes.oval(center - half, center + half))
-      :stroke => Outline.stroke(evenly_spaced([center + half, center + half * 1.05], false))
+      :stroke => stroke([center + half, center + half * 1.05])
     })
   }
 
@@ -77,7 +72,7 @@ test "just the odd regions that have no line get one, or are counted" (
     expect new_count <= if is_wanted { 1 } else { 0 }
     if is_wanted and new_count == 0 { without += 1 }
     with_new += new_count
-    expect sowing.lines.all(line => gap_between(path(line), path(wall)) >= 160.0)
+    expect sowing.lines.all(line => gap_between(path_of(line), path_of(wall)) >= 160.0)
   }
 
   expect sowing.bare_regions == without and sowing.lines.size == with_new

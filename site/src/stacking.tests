@@ -5,10 +5,9 @@ import ./garden { Garden }
 import ./geometry { Point }
 import ./keepsake { Keepsake }
 import ./look { Look }
-import ./outline { Outline }
 import ./page_steps { grow_until_full, open_blank_sheet, pixels, saved, tally, use_tool }
 import ./picture { Picture }
-import ./shapes
+import ./shape_samples { box_wall, ring, stroke }
 import ./slow_model { Path, edges_of, gap_between, is_inside, paths_in_svg }
 
 with test_tabs
@@ -107,16 +106,16 @@ fn any_artwork(seed: Int) -> Artwork {
   var rng = random.new(seed)
   var artwork = Artwork { garden: Garden(seed, rng.between(360, 1000)) }
   (corner, center) = (Vector { x: 3000.0, y: 3000.0 }, Vector { x: 10000.0, y: 10000.0 })
-  expect artwork.garden.plant(Outline.wall(shapes.box(center - corner, center + corner)))
-  expect artwork.garden.plant(Outline.ring(shapes.circle(center, 1000.0 + 1800.0 * rng.float())))
+  expect artwork.garden.plant(box_wall(center - corner, center + corner))
+  expect artwork.garden.plant(ring(center, 1000.0 + 1800.0 * rng.float()))
   while artwork.garden.drawing.lines.size < 6 {
     for _ in 0..200 { _ = artwork.step() }
     place = center + Vector { x: rng.float() - 0.5, y: rng.float() - 0.5 } * 5000.0
     _ = artwork.garden.plant(
       if artwork.garden.drawing.lines.size % 2 == 0 {
-        Outline.stroke(shapes.evenly_spaced([place, place + Vector { x: 300.0 }], false))
+        stroke([place, place + Vector { x: 300.0 }])
       } else {
-        Outline.ring(shapes.circle(place, 150.0))
+        ring(place, 150.0)
       }
     )
   }

@@ -1,4 +1,5 @@
-import ./slow_model { Path, has_crossing, is_inside }
+import ./garden_steps { grow_until_full, paths_of }
+import ./slow_model { has_crossing, is_inside }
 
 table usual_meters(starter: Starter) -> F64 {
   :stroke  => 5.8
@@ -13,13 +14,10 @@ test "every starter grows to its usual length, inside its parcels and without a 
   set_time_limit(120s)
   starter = each(Starter.all)
   var garden = starter.garden(7)
-  while not garden.is_full() {
-    expect garden.age < 20_000
-    garden.step()
-  }
+  grow_until_full(edit garden)
 
   outlines = garden.drawing.outlines()
-  expect not has_crossing(outlines.map(it => Path { points: it.points, is_closed: it.is_closed }))
+  expect not has_crossing(paths_of(garden))
   expect outlines.map(it => it.is_closed) == starter.outlines().map(it => it.is_closed)
   meters = outlines.sum(it => if it.role == :living { it.length() / 100_000.0 } else { 0.0 })
   expect meters.is_near(usual_meters(starter), 0.05 * usual_meters(starter))

@@ -3,16 +3,13 @@ import random
 import ./drawing { Drawing }
 import ./fitting
 import ./outline { Role }
+import ./shape_samples { box_wall, path_of, stroke, units }
 import ./shapes
 import ./slow_model {
   Path, gap_between, gap_between_far_parts, gap_to_edge, gap_within, has_crossing, is_inside,
   stays_within,
 }
 import ./vector { Vector }
-
-pub fn path_of(outline: Outline) -> Path {
-  Path { points: outline.points, is_closed: outline.is_closed }
-}
 
 pub fn expect_to_follow(path: Path, full: Path) {
   expect path.is_closed == full.is_closed and path.points.first() == full.points.first()
@@ -54,19 +51,16 @@ fn expect_gap_kept(before: F64, after: F64, needed: F64) {
   expect min(after, needed).is_near(min(before, needed), 1e-6)
 }
 
-fn at(x: F64, y: F64) -> Vector { Vector { x, y } }
-fn stroke(path: [Vector]) -> Outline { Outline.stroke(shapes.evenly_spaced(path, false)) }
-
 expect thinned([]).paths.is_empty()
 
 test "a box is its four corners, even with a line pressed against it" {
-  line = stroke([at(1001.0, 1001.0), at(3000.0, 1001.0)])
-  box = Outline.wall(shapes.box(at(1000.0, 1000.0), at(each(3001.0, 19000.0), 1500.0)))
+  line = stroke([units(1001.0, 1001.0), units(3000.0, 1001.0)])
+  box = box_wall(units(1000.0, 1000.0), units(each(3001.0, 19000.0), 1500.0))
   expect checked([box, line]).map(path => path.points.size) == [4, 2]
 }
 
 test "a slanting line is its two ends, though rounding has put its points out of line" {
-  expect checked([stroke([at(1000.0, 1000.0), at(19000.0, 7777.0)])])[0].points.size == 2
+  expect checked([stroke([units(1000.0, 1000.0), units(19000.0, 7777.0)])])[0].points.size == 2
 }
 
 test "a bump goes if it's under 0.1 mm, and stays if it's over" {
@@ -86,14 +80,14 @@ test "a loop or a hook that's thinner than the leeway doesn't collapse" {
 }
 
 test "a wall doesn't cut across a speck that's just inside it, and is thinned elsewhere" {
-  wall = Outline.wall(shapes.circle(at(10000.0, 10000.0), 8000.0))
+  wall = Outline.wall(shapes.circle(units(10000.0, 10000.0), 8000.0))
   near = wall.points[4]
   speck = [(2, 0), (3, 0), (3, 1)].map(((x, y)) => Point { x: near.x - x, y: near.y - y })
   expect checked([wall, Outline.wall(speck)])[0].points.size < 80
 }
 
 test "circles, one inside the other, keep their gap" {
-  (center, gap) = (at(5000.0, 5000.0), each(5.0, 25.0, 75.0, 83.0, 105.0, 155.0, 163.0, 185.0))
+  (center, gap) = (units(5000.0, 5000.0), each(5.0, 25.0, 75.0, 83.0, 105.0, 155.0, 163.0, 185.0))
   (outer, inner) = (each(Role.wall, Role.living), each(Role.wall, Role.living))
   _ = checked([
     Outline { role: outer, is_closed: true, points: shapes.circle(center, 3000.0) },
@@ -105,8 +99,8 @@ test "a spiral keeps clear of itself" {
   pitch = each(8.0, 70.0, 85.0, 105.0)
   path = List.filled_by(600, i => {
     turns = F64(i) / 200.0
-    at(5000.0, 5000.0)
-      + at((turns * 2.0 * pi).cos(), (turns * 2.0 * pi).sin()) * (2000.0 + pitch * turns)
+    units(5000.0, 5000.0)
+      + units((turns * 2.0 * pi).cos(), (turns * 2.0 * pi).sin()) * (2000.0 + pitch * turns)
   })
 
   _ = checked([stroke(path)])
@@ -114,14 +108,15 @@ test "a spiral keeps clear of itself" {
 
 // A wandering path in the sheet's corner. It bends gently, but now and then almost turns back.
 fn any_outline(edit rng: random.Rng) -> Outline {
-  var path: List<Vector> = [at(rng.float(), rng.float()) * 1500.0], heading = rng.float() * 2.0 * pi
+  var path: List<Vector> = [units(rng.float(), rng.float()) * 1500.0]
+  var heading = rng.float() * 2.0 * pi
   (stride, bend) = ([15.0, 60.0, 120.0][rng.below(3)], (rng.float() - 0.5) * 0.4)
   for _ in 0..rng.between(2, 25) {
     heading += bend
       + (rng.float() - 0.5) * 0.1
       + if rng.chance(0.1) { 2.6 + rng.float() } else { 0.0 }
-    next = path[path.size - 1] + at(heading.cos(), heading.sin()) * stride
-    path.push(at(next.x.abs(), next.y.abs()))
+    next = path[path.size - 1] + units(heading.cos(), heading.sin()) * stride
+    path.push(units(next.x.abs(), next.y.abs()))
   }
 
   match rng.below(4) {
