@@ -1,9 +1,10 @@
 import test_tabs { BrowserTab, TestColor, becomes_true, css, wait }
+import ./color_measures { largest_difference }
 import ./deeds { come_to_rest }
 import ./geometry { Point }
 import ./page_steps {
   color_at, grow_until_full, length_mm, open_blank_sheet, open_file, open_small_parcel, saved,
-  use_tool,
+  saved_paths, use_tool,
 }
 import ./picture { Picture }
 import ./slow_model {
@@ -37,10 +38,6 @@ test "the plotter's file has the grown line, as long as the page says and inside
   plotted_mm = edges_of([line]).sum(edge => distance(edge.start, edge.end)) / 100.0
   expect plotted_mm > 200.0 and plotted_mm.is_near(length_mm(tab), 3.0)
   expect paths_in_svg(tab.downloads()[1].text()) == [line]
-}
-
-fn saved_paths(tab: BrowserTab) -> List<Path> {
-  paths_in_svg(saved(tab, "Plotter SVG").utf8_lossy())
 }
 
 fn path_in_mm(places: [(Int, Int)], is_closed: Bool) -> Path {
@@ -109,37 +106,21 @@ test "saving the plot changes nothing, and gives the same file each time" {
   expect come_to_rest(tab) == unfixed
 }
 
-fn saved_picture(tab: BrowserTab) -> List<u8> {
-  count = tab.downloads().size
-  tab.click("Print PNG")
-  expect becomes_true(30s, () => tab.downloads().size > count)
-  tab.downloads()[count].body
-}
-
 test "the picture is a large PNG that has the layers, but not the brushes' marks" {
   set_time_limit(120s)
   tab = open_small_parcel()
   grow_until_full(tab)
-  layered = saved_picture(tab)
+  layered = saved(tab, "Print PNG")
   expect layered[1..4] == "PNG".bytes and layered.be32(16) == 3600 and layered.be32(20) == 3600
 
   use_tool(tab, "Fix", [(40.0, 40.0)])
-  expect saved_picture(tab) == layered
+  expect saved(tab, "Print PNG") == layered
   tab.click("Off")
-  expect saved_picture(tab).size < layered.size
-}
-
-// The picture's color at a place that's given in the sheet's units.
-fn printed_at(picture: Picture, x: Int, y: Int) -> TestColor {
-  picture.pixel(x * picture.width / 20000, y * picture.height / 20000)
+  expect saved(tab, "Print PNG").size < layered.size
 }
 
 fn opaque_color(hex: Int) -> TestColor {
   TestColor { r: hex >> 16, g: (hex >> 8) & 255, b: hex & 255, a: 255 }
-}
-
-fn difference(a: TestColor, b: TestColor) -> Int {
-  max(max((a.r - b.r).abs(), (a.g - b.g).abs()), max((a.b - b.b).abs(), (a.a - b.a).abs()))
 }
 
 test "the picture has ink all along the plotter's lines, and bare paper everywhere else" {
@@ -152,10 +133,8 @@ test "the picture has ink all along the plotter's lines, and bare paper everywhe
   tab.click("Pen colors")
   tab.click("Off")
   grow_until_full(tab)
-  picture = Picture(saved_picture(tab))
-  tab.click("Plotter SVG")
-  expect becomes_true(5s, () => tab.downloads().size == 2)
-  points = edges_of(paths_in_svg(tab.downloads()[1].text()))
+  picture = Picture(saved(tab, "Print PNG"))
+  points = edges_of(saved_paths(tab))
     .flat_map(edge => spots_on(edge, 50.0))
     .map(spot => Vector { x: spot.x, y: spot.y }.nearest_point())
 
@@ -164,7 +143,7 @@ test "the picture has ink all along the plotter's lines, and bare paper everywhe
 
   // Where the soft edge of one stroke lies over another, the canvas rounds the ink down by 1.
   for point in points {
-    expect difference(printed_at(picture, point.x, point.y), ink) <= 1
+    expect largest_difference(picture.at(point.x, point.y), ink) <= 1
   }
 
   // The line is about 1.1 mm wide, so there's paper between its folds too.
@@ -173,7 +152,7 @@ test "the picture has ink all along the plotter's lines, and bare paper everywhe
     for y in 0..20000 by 70 {
       is_in_box = 12900 < x < 18600 and 1900 < y < 5100
       if is_in_box and points.any(point => distance(point, Point { x, y }) < 90.0) { continue }
-      expect printed_at(picture, x, y) == paper
+      expect picture.at(x, y) == paper
       if is_in_box { between_folds += 1 }
     }
   }
@@ -190,7 +169,7 @@ test "the picture has the chosen colors and layers, as the screen does, and no h
   tab.click("Terraces")
   grow_until_full(tab)
   tab.click("Show walls")
-  picture = Picture(saved_picture(tab))
+  picture = Picture(saved(tab, "Print PNG"))
 
   // The ring as it was first drawn is the top terrace, and only the line itself lies over that.
   (paper, peak) = (opaque_color(0x15110f), opaque_color(0xffe27a))
@@ -199,18 +178,18 @@ test "the picture has the chosen colors and layers, as the screen does, and no h
     .filled_by(81, i => Point { x: 4300 + i % 9 * 50, y: 14300 + i / 9 * 50 })
     .filter(point => distance(point, Point { x: 4500, y: 14500 }) <= 200.0)
     .filter(point => gap_between(Path { points: [point], is_closed: true }, line) > 80.0)
-  expect on_top.size >= 10 and on_top.all(point => printed_at(picture, point.x, point.y) == peak)
-  expect printed_at(picture, 4900, 14500) != peak
+  expect on_top.size >= 10 and on_top.all(point => picture.at(point.x, point.y) == peak)
+  expect picture.at(4900, 14500) != peak
   expect picture.pixel(0, 0) == paper and picture.pixel(3599, 3599) == paper
-  expect printed_at(picture, 4500, 12000) == paper
+  expect picture.at(4500, 12000) == paper
 
   // The screen has fewer pixels, so the two are only compared away from the edges of a terrace.
   var compared = List<TestColor>()
   for x in 2200..6800 by 50 {
-    printed = printed_at(picture, x, 14050)
+    printed = picture.at(x, 14050)
     corners = [(x - 40, 14010), (x + 40, 14010), (x - 40, 14090), (x + 40, 14090)]
-    if corners.any(it => difference(printed_at(picture, it.0, it.1), printed) > 8) { continue }
-    expect difference(color_at(tab, F64(x) / 100.0, 140.5), printed) <= 8
+    if corners.any(it => largest_difference(picture.at(it.0, it.1), printed) > 8) { continue }
+    expect largest_difference(color_at(tab, F64(x) / 100.0, 140.5), printed) <= 8
     compared.push(printed)
   }
 
@@ -228,11 +207,9 @@ test "widening the folds of a full box leaves paper between the line and the wal
   grow_until_full(tab)
   tab.type("Fold width", "1000")
   expect becomes_true(2m, () => tab.is_disabled("Grow"))
-  picture = Picture(saved_picture(tab))
-  tab.click("Plotter SVG")
-  expect becomes_true(5s, () => tab.downloads().size == 2)
+  picture = Picture(saved(tab, "Print PNG"))
 
-  [line, box] = paths_in_svg(tab.downloads()[1].text())[..] else panic("it has two paths")
+  [line, box] = saved_paths(tab)[..] else panic("it has two paths")
   expect not line.is_closed and box.is_closed
   expect gap_between(line, box) >= 80.0 and gap_between_far_parts(line) >= 80.0
 
@@ -241,10 +218,10 @@ test "widening the folds of a full box leaves paper between the line and the wal
   (left, top, right, bottom) = (corner.x + 40, corner.y + 40, opposite.x - 40, opposite.y - 40)
   expect right - left > 5800 and bottom - top > 5800
   for x in left..right by 5 {
-    for y in [top, bottom] { expect printed_at(picture, x, y) == opaque_color(0xffffff) }
+    for y in [top, bottom] { expect picture.at(x, y) == opaque_color(0xffffff) }
   }
 
   for y in top..bottom by 5 {
-    for x in [left, right] { expect printed_at(picture, x, y) == opaque_color(0xffffff) }
+    for x in [left, right] { expect picture.at(x, y) == opaque_color(0xffffff) }
   }
 }

@@ -1,5 +1,6 @@
 import colors
 import test_tabs { BrowserTab, TestColor, css, wait }
+import ./color_measures { contrast_ratio }
 import ./inks { Ink }
 import ./page_steps {
   begin_drag, color_at, grow_until_full, is_bare, open_blank_sheet, open_small_parcel, status,
@@ -104,17 +105,6 @@ test "a brush that's dragged round outside the sheet fixes nothing" {
   expect is_bare(tab, 6.0, 100.9)
 }
 
-fn luminance(shade: TestColor) -> F64 {
-  [(shade.r, 0.2126), (shade.g, 0.7152), (shade.b, 0.0722)].sum(((level, weight)) => {
-    share = F64(level) / 255.0
-    weight * if share <= 0.04045 { share / 12.92 } else { ((share + 0.055) / 1.055).pow(2.4) }
-  })
-}
-
-fn contrast(a: TestColor, b: TestColor) -> F64 {
-  (max(luminance(a), luminance(b)) + 0.05) / (min(luminance(a), luminance(b)) + 0.05)
-}
-
 // The colors of all that's drawn over the canvas.
 fn overlay_colors(tab: BrowserTab) -> List<TestColor> {
   List.filled_by(tab.count(css("#sheet svg > *")), i => {
@@ -140,7 +130,7 @@ test "the preview of a line stands out on a ring's palest terrace, in every set 
     begin_drag(tab, [(85.0, 100.0), (115.0, 100.0)])
     terrace = color_at(tab, 100.0, 100.0)
     expect (terrace.r << 16) + (terrace.g << 8) + terrace.b == ink.peak
-    expect overlay_colors(tab).any(shade => contrast(shade, terrace) >= 3.0)
+    expect overlay_colors(tab).any(shade => contrast_ratio(shade, terrace) >= 3.0)
     tab.press("escape")
     tab.pointer_up()
   }
@@ -160,7 +150,7 @@ test "a preview, a refused one and a brush's circle stand out on any ground, in 
       look = overlay_colors(tab)
       for level in 0..=255 {
         ground = TestColor { r: level, g: level, b: level, a: 255 }
-        expect look.any(shade => contrast(shade, ground) >= 3.0)
+        expect look.any(shade => contrast_ratio(shade, ground) >= 3.0)
       }
 
       looks.push(look)

@@ -1,5 +1,6 @@
 // Steps and questions that the page tests share. Places are in millimeters on the sheet.
 import test_tabs { BrowserTab, TestColor, becomes_true, css, open_blank_tab, wait }
+import ./slow_model { Path, paths_in_svg }
 
 // Coming back to a blank sheet is much quicker than growing the opening and then clearing it.
 pub fn open_blank_sheet() -> BrowserTab {
@@ -58,6 +59,10 @@ pub fn saved(tab: BrowserTab, button: Str) -> List<u8> {
   tab.click(button)
   expect becomes_true(30s, () => tab.downloads().size > count)
   tab.downloads()[count].body
+}
+
+pub fn saved_paths(tab: BrowserTab) -> List<Path> {
+  paths_in_svg(saved(tab, "Plotter SVG").utf8_lossy())
 }
 
 pub fn status(tab: BrowserTab) -> Text { tab.texts(css("#status")).join("") }

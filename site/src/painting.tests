@@ -1,6 +1,7 @@
 import json
 import test_tabs { TestColor, css, open_blank_tab, wait }
 import ./artwork { Artwork }
+import ./color_measures { total_difference }
 import ./garden { Brush }
 import ./garden_steps { dab, is_still_growing, planted }
 import ./inks { Ink }
@@ -29,10 +30,6 @@ test "a ring that's drawn on another's terraces can be seen" {
   expect color_at(tab, 80.0, 100.0) != color_at(tab, 70.0, 100.0)
 }
 
-fn contrast(a: TestColor, b: TestColor) -> Int {
-  (a.r - b.r).abs() + (a.g - b.g).abs() + (a.b - b.b).abs()
-}
-
 // Each shape has an edge at x = 80 mm, which is about a pixel wide.
 test "every kind of shape shows on a ring and its layers, in every look" {
   set_time_limit(120s)
@@ -55,7 +52,8 @@ test "every kind of shape shows on a ring and its layers, in every look" {
   for ink in Ink.all {
     tab.click("{ink.label} colors")
     ground = color_at(tab, 70.0, 100.0)
-    expect [80.0, 79.7, 79.4, 79.1].any(x => contrast(color_at(tab, x, 100.0), ground) >= 50)
+    across_edge = [80.0, 79.7, 79.4, 79.1]
+    expect across_edge.any(x => total_difference(color_at(tab, x, 100.0), ground) >= 50)
   }
 }
 

@@ -67,6 +67,11 @@ pub fn Picture.pixel(self, x: Int, y: Int) -> TestColor {
   TestColor { r: @rows[at], g: @rows[at + 1], b: @rows[at + 2], a: @rows[at + 3] }
 }
 
+// The color at a place that's given in the sheet's units.
+pub fn Picture.at(self, x: Int, y: Int) -> TestColor {
+  @pixel(x * @width / 20000, y * @height / 20000)
+}
+
 // Python wrote this file, with a different filter for each row and its data in two chunks.
 test "every filter is undone" {
   file = "iVBORw0KGgoAAAANSUhEUgAAAAMAAAAFCAYAAACAcVaiAAAAFElEQVR4nGNgYOD9n2jK++/QFd6/jJqR"

@@ -1,20 +1,19 @@
 import json
 import random
 import test_tabs { BrowserTab, TestColor, becomes_true, css, open_blank_tab, wait }
+import ./color_measures { total_difference }
 import ./garden { Garden }
 import ./geometry { Point }
 import ./keepsake { Keepsake }
 import ./look { Look }
-import ./page_steps { grow_until_full, open_blank_sheet, pixels, saved, tally, use_tool }
+import ./page_steps {
+  grow_until_full, open_blank_sheet, pixels, saved, saved_paths, tally, use_tool,
+}
 import ./picture { Picture }
 import ./shape_samples { box_wall, ring, stroke }
-import ./slow_model { Path, edges_of, gap_between, is_inside, paths_in_svg }
+import ./slow_model { Path, edges_of, gap_between, is_inside }
 
 with test_tabs
-
-fn contrast(a: TestColor, b: TestColor) -> Int {
-  (a.r - b.r).abs() + (a.g - b.g).abs() + (a.b - b.b).abs()
-}
 
 // Whether a path stands out from what's within 1.5 mm on each side of it, at up to `count` places
 // that are spread along it.
@@ -27,7 +26,7 @@ fn shows(path: Path, count: Int, color_at: fn(Vector) -> TestColor) -> Bool {
     on_line = color_at(middle)
     [across, across * -1.0].all(side => {
       [45.0, 60.0, 30.0, 75.0, 100.0, 125.0, 150.0].any(gap => {
-        contrast(color_at(middle + side * gap), on_line) >= 100
+        total_difference(color_at(middle + side * gap), on_line) >= 100
       })
     })
   })
@@ -41,11 +40,9 @@ fn shows_on_screen(tab: BrowserTab, path: Path, count: Int) -> Bool {
 fn shows_in_print(picture: Picture, path: Path) -> Bool {
   shows(path, path.points.size, place => {
     point = place.nearest_point()
-    picture.pixel(point.x * picture.width / 20000, point.y * picture.height / 20000)
+    picture.at(point.x, point.y)
   })
 }
-
-fn plotted(tab: BrowserTab) -> List<Path> { paths_in_svg(saved(tab, "Plotter SVG").utf8_lossy()) }
 
 fn open_terraces() -> BrowserTab {
   tab = open_blank_sheet()
@@ -62,7 +59,7 @@ test "a ring that has grown inward shows on its terraces, on the screen and in p
   use_tool(tab, "Ring", [(100.0, 100.0), (155.0, 100.0)])
   grow_until_full(tab)
   wait(2s)
-  ring = plotted(tab)[0]
+  ring = saved_paths(tab)[0]
   expect shows_on_screen(tab, ring, 40)
   expect shows_in_print(Picture(saved(tab, "Print PNG")), ring)
 }
@@ -86,12 +83,12 @@ test "a ring shows in a gap of a grown one, whether it's inside that or outside"
   use_tool(tab, "Box", [(20.0, 20.0), (180.0, 180.0)])
   use_tool(tab, "Ring", [(100.0, 100.0), (170.0, 100.0)])
   grow_until_full(tab)
-  grown = plotted(tab)[0]
+  grown = saved_paths(tab)[0]
   for is_within in [true, false] { use_tool(tab, "Ring", [widest_gap(grown, is_within)]) }
   expect tally(tab).ends_with("in 3 lines")
   expect becomes_true(2m, () => tab.is_disabled("Grow"))
 
-  (rings, picture) = (plotted(tab)[..3], Picture(saved(tab, "Print PNG")))
+  (rings, picture) = (saved_paths(tab)[..3], Picture(saved(tab, "Print PNG")))
   for ring in rings { expect shows_in_print(picture, ring) }
   for ink in Ink.all {
     tab.click("{ink.label} colors")
@@ -131,7 +128,7 @@ test "whatever has grown, every line shows over the terraces, in every color" {
   tab.resize(1280, 800, pixel_ratio: 3.0)
   tab.store(:local, "sheet", json.encode(Keepsake(artwork, Look { stacking: :terraces })))
   tab.visit("/")
-  lines = plotted(tab)[..5]
+  lines = saved_paths(tab)[..5]
   for ink in Ink.all {
     tab.click("{ink.label} colors")
     wait(500ms)
