@@ -1,8 +1,8 @@
 import test_tabs { BrowserTab, css }
 import ./deeds { come_to_rest }
-import ./gesture { Tool }
 import ./keepsake { Keepsake }
 import ./page_steps { open_blank_sheet, tally, use_tool }
+import ./tools { Tool }
 
 with test_tabs
 

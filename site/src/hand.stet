@@ -3,10 +3,11 @@ import widgets/toasts
 import ./artwork { Artwork }
 import ./garden { Sweep }
 import ./geometry { units_per_mm }
-import ./gesture { Gesture, Tool }
+import ./gesture { Gesture }
 import ./look { Look }
 import ./starters { Starter }
 import ./studio
+import ./tools { Tool }
 import ./vector { Vector }
 
 const eraser_radius = 400.0

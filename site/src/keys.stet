@@ -1,8 +1,8 @@
 // The keyboard's shortcuts.
 import widgets/shortcuts { Command }
-import ./gesture { Tool }
 import ./hand
 import ./studio
+import ./tools { Tool }
 
 pub type Action = choose(Tool) | toggle_growth | undo | redo | help
 

@@ -1,9 +1,9 @@
 // The tools, in the order that someone would first use them.
 import icons { Icon }
-import ./gesture { Tool }
 import ./hand
 import ./keys
 import ./opener { FileButtons, ReportNotice }
+import ./tools { Tool }
 
 table icon_of(tool: Tool) -> icons.Drawing {
   :box      => icons.square
