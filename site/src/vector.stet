@@ -9,6 +9,9 @@ pub fn Vector.of(point: Point) -> Vector { Vector { x: F64(point.x), y: F64(poin
 pub fn Vector.dot(self, other: Vector) -> F64 { @x * other.x + @y * other.y }
 pub fn Vector.length(self) -> F64 { @dot(self).sqrt() }
 
+// Whether this place is still ahead, at the end of a leg that goes from one other place to another.
+pub fn Vector.is_beyond(self, from: Vector, to: Vector) -> Bool { (self - to).dot(to - from) > 0.0 }
+
 // A quarter turn clockwise.
 pub fn Vector.turned(self) -> Vector { Vector { x: -@y, y: @x } }
 
