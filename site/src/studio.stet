@@ -1,8 +1,8 @@
 // The sheet that's being worked on, and every change that can be made to it.
-import extra/undo
 import ./artwork { Artwork }
 import ./forces { Reach }
 import ./garden { Brush, Garden, Sweep }
+import ./history { History, Snapshot, Step }
 import ./keepsake { Keepsake }
 import ./look { Look }
 import ./outline { Outline }
@@ -13,9 +13,6 @@ import ./starters { Starter }
 // The page opens with this much growth already done, so that there's something to see.
 const opening_steps = 1000
 
-// Changes of the fold width that follow one another this closely are one step for Undo.
-const longest_slider_rest = 1s
-
 var restored = shelf.last_kept?.artwork(new_seed())
 
 pub var artwork = @restored else opening()
@@ -23,20 +20,7 @@ pub var artwork = @restored else opening()
 pub var is_paused =
   @restored is not none or Window.matches_media("(prefers-reduced-motion: reduce)")
 
-// What a step was. That decides how much of the look it replaced, which Undo then puts back.
-pub type Cause = by_hand | starter | other_tab | sheet_file
-
-// A sheet, how it looked when it was last on the screen, and the step that led to it.
-pub data Version { artwork: Artwork, look: Look, cause: Cause }
-
-pub var history = undo.History<Version>.new(max_steps: 30)
-
-var cause = Cause.by_hand
-
-// What the history's latest step is, if more of the same can join it.
-type Run = sliding(last_at: MonotonicTime) | following | cleared(Look)
-
-var open_run: Run? = none
+pub var history = History()
 
 // These counts tell the canvas what to paint again, which is far quicker than comparing sheets.
 // `revision` goes up at any change, and `sheets_shown` when the earlier layers no longer apply.
@@ -68,15 +52,15 @@ pub fn step() {
 // Growing is a step that can be undone, which winds the lines back to how they were.
 pub fn toggle_growth() {
   if not @can_grow { return }
-  if @is_paused { record(@artwork) }
+  if @is_paused { begin(:by_hand) }
   @is_paused = not @is_paused
 }
 
 // Returns false if the outline would touch itself or a line that's there.
 pub fn plant(outline: Outline) -> Bool {
-  before = @artwork
+  before = showing()
   if not @artwork.garden.plant(outline) { return false }
-  record(before)
+  @history.add_by_hand(before)
   @revision += 1
   true
 }
@@ -84,107 +68,67 @@ pub fn plant(outline: Outline) -> Bool {
 // Returns false if it changed nothing. A whole drag is one step for Undo, so only its first change
 // should say `is_new_step`.
 pub fn brush(kind: Brush, sweep: Sweep, is_new_step: Bool) -> Bool {
-  before = @artwork
+  before = showing()
   if not @artwork.garden.brush(kind, sweep) { return false }
-  if is_new_step { record(before) }
+  if is_new_step { @history.add_by_hand(before) }
   @revision += 1
   true
 }
 
 pub fn erase(line: Size) {
-  record(@artwork)
+  begin(:by_hand)
   @artwork.erase(line)
-  show_sheet(@is_paused)
+  @revision += 1
+  @sheets_shown += 1
 }
 
 pub fn set_reach(reach: Reach) {
-  now = Clock.monotonic()
-  is_sliding = @open_run is some(:sliding(last_at)) and now - last_at <= longest_slider_rest
-  if not is_sliding { record(@artwork) }
-  @open_run = :sliding(now)
+  begin(:fold_width(Clock.monotonic()))
   @artwork.garden.set_reach(reach)
   @revision += 1
 }
 
-// Straight after Blank sheet, a starter joins that step, so one Undo leads back to the drawing.
-// If the look has been changed in between, there are two to go back to, and so two steps.
 pub fn start_from(starter: Starter) {
-  if @open_run == some(:cleared(settings.look)) {
-    @cause = :starter
-  } else {
-    record(@artwork, :starter)
-  }
-
-  @artwork = Artwork { garden: starter.garden(new_seed()) }
-  settings.set_ink(starter.ink)
-  settings.set_stacking(starter.stacking)
-  show_sheet(false)
+  look = Look { ..settings.look, ink: starter.ink, stacking: starter.stacking }
+  replace_sheet(:starter, Artwork { garden: starter.garden(new_seed()) }, look)
+  @is_paused = false
 }
 
 // A blank sheet is paused, so that there's time to draw on it.
 pub fn clear() {
   @is_paused = true
   if @is_blank { return }
-  record(@artwork)
-  @artwork = Artwork { garden: Garden(new_seed(), @artwork.garden.reach) }
-  show_sheet(true)
-  @open_run = :cleared(settings.look)
+  blank = Artwork { garden: Garden(new_seed(), @artwork.garden.reach) }
+  replace_sheet(:blank_sheet(settings.look), blank, settings.look)
 }
 
-// Shows a sheet that another tab has kept, or returns false if it can't be opened. However many
-// come in a row, one Undo leads back to this tab's own.
+// Shows a sheet that another tab has kept, or returns false if it can't be opened.
 pub fn follow(kept: Keepsake) -> Bool {
-  theirs = kept.artwork(new_seed()) else return false
-  if @open_run is not some(:following) { record(@artwork, :other_tab) }
-  @artwork = theirs
-  settings.set_look(kept.look)
-  show_sheet(true)
-  @open_run = :following
+  replace_sheet(:other_tab, kept.artwork(new_seed()) else return false, kept.look)
   true
 }
 
 // Shows what was in a file. A sheet file has a look of its own, and an SVG has none.
 pub fn open(take sheet: Artwork, look: Look?) {
-  record(@artwork, if look is none { :by_hand } else { :sheet_file })
-  @artwork = sheet
-  if look is some(saved) { settings.set_look(saved) }
-  show_sheet(true)
+  replace_sheet(if look is none { :by_hand } else { :sheet_file }, sheet, look else settings.look)
 }
 
-pub fn step_back() {
-  var version = version_of(@artwork)
-  if @history.undo(edit version) { go_to(version, across: @cause) }
+pub fn step_back() { show(@history.undo(showing()) else return) }
+pub fn step_forward() { show(@history.redo(showing()) else return) }
+
+fn replace_sheet(step: Step, take sheet: Artwork, look: Look) {
+  begin(step)
+  show(Snapshot { artwork: sheet, look })
 }
 
-pub fn step_forward() {
-  var version = version_of(@artwork)
-  if @history.redo(edit version) { go_to(version, across: version.cause) }
-}
-
-fn go_to(version: Version, across: Cause) {
-  match across {
-    :by_hand => {}
-    :starter => settings.set_look(Look { ..version.look, shows_walls: settings.look.shows_walls })
-    :other_tab | :sheet_file => settings.set_look(version.look)
-  }
-
-  (@artwork, @cause) = (version.artwork, version.cause)
-  show_sheet(true)
-}
-
-fn version_of(take sheet: Artwork) -> Version {
-  Version { artwork: sheet, look: settings.look, cause: @cause }
-}
-
-fn record(take before: Artwork, step: Cause = :by_hand) {
-  @history.record(version_of(before))
-  @cause = step
-  @open_run = none
-}
-
-fn show_sheet(is_paused: Bool) {
-  @open_run = none
-  @is_paused = is_paused
+fn show(take snapshot: Snapshot) {
+  settings.set_look(snapshot.look)
+  @artwork = take snapshot.artwork
+  @is_paused = true
   @revision += 1
   @sheets_shown += 1
 }
+
+fn showing() -> Snapshot { Snapshot { artwork: @artwork, look: settings.look } }
+
+fn begin(step: Step) { @history.begin(step, @artwork, settings.look) }
