@@ -6,17 +6,22 @@ import ./autosave
 import ./controls { Controls }
 import ./drawing { Drawing }
 import ./easel { Easel }
+import ./hand
 import ./help { Help }
 import ./keys
 import ./opener
 import ./pacing
 import ./plot { smoothed }
+import ./studio
 import ./toolbox { Toolbox }
 import ./transport { Transport }
 
 // The page moves a point, or puts one into a line, only by way of functions that have the claims.
 claim never uses Drawing.move except [Artwork.step]
 claim never uses Drawing.insert except [Artwork.step, smoothed]
+
+// It swaps the sheet only by way of the function that ends any gesture first.
+claim never uses studio.swap_sheet except [hand.swap_sheet]
 
 view Page() {
   <uploads.DropZone class="page" on.files={opener.open(value)} on.keydown={keys.press(event)}>

@@ -6,8 +6,17 @@ import ./settings
 import ./shelf
 import ./studio
 
-var saved: (Int, Look) = (0, settings.look)
-var has_saved = false
+// What this tab last put on the shelf or took from it, or else the look that it began with.
+type LastSave = not_yet(first_look: Look) | at(revision: Int, look: Look)
+
+var last_save = LastSave.not_yet(settings.look)
+
+// Someone who has only watched the opening has nothing to keep, unless they've changed its look.
+live has_news = match @last_save {
+  :not_yet(first_look) =>
+    settings.look != first_look or (studio.is_users_own and studio.revision > 0)
+  :at(revision, look) => studio.revision != revision or settings.look != look
+}
 
 // Saving a full sheet takes several frames, so it waits for a moment when nothing's moving.
 task save_when_still {
@@ -40,14 +49,13 @@ task follow_other_tabs {
   restart on shelf.saves_by_other_tabs
 
   kept = shelf.last_kept else return
-  if not studio.follow(kept) { return }
-  hand.cancel()
-  @saved = (studio.revision, settings.look)
+  theirs = kept.artwork(studio.new_seed()) else return
+  hand.swap_sheet(:other_tab(theirs, kept.look))
+  mark_as_saved()
 }
 
 fn save() {
-  shown = (studio.revision, settings.look)
-  is_only_watched = not studio.is_users_own and not @has_saved and settings.look == @saved.1
-  if is_only_watched or @saved == shown { return }
-  if shelf.keep(Keepsake(studio.artwork, settings.look)) { (@saved, @has_saved) = (shown, true) }
+  if @has_news and shelf.keep(Keepsake(studio.artwork, settings.look)) { mark_as_saved() }
 }
+
+fn mark_as_saved() { @last_save = :at(studio.revision, settings.look) }

@@ -19,7 +19,7 @@ pub view Gallery() {
 
 // On a phone the sheet is a long way up from here.
 fn begin(starter: Starter) {
-  hand.start_from(starter)
+  hand.swap_sheet(:starter(starter))
   Window.scroll_into_view("sheet")
 }
 

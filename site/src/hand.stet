@@ -1,12 +1,9 @@
 // The chosen tool, and what the pointer is doing with it.
 import widgets/toasts
-import ./artwork { Artwork }
 import ./garden { Sweep }
 import ./geometry { units_per_mm }
 import ./gesture { Gesture }
-import ./look { Look }
-import ./starters { Starter }
-import ./studio
+import ./studio { Swap }
 import ./tools { Tool }
 import ./vector { Vector }
 
@@ -116,29 +113,9 @@ fn plant(finished: Gesture) {
   }
 }
 
-// A gesture belongs to the sheet that it began on, so anything that swaps the sheet ends it.
-pub fn start_blank() {
+// A gesture belongs to the sheet that it began on, so asking for another sheet ends it.
+pub fn swap_sheet(take wanted: Swap) {
   cancel()
-  studio.clear()
-  @tool = :box
-}
-
-pub fn start_from(starter: Starter) {
-  cancel()
-  studio.start_from(starter)
-}
-
-pub fn open(take sheet: Artwork, look: Look?) {
-  cancel()
-  studio.open(sheet, look)
-}
-
-pub fn undo() {
-  cancel()
-  studio.step_back()
-}
-
-pub fn redo() {
-  cancel()
-  studio.step_forward()
+  if wanted is :blank { @tool = :box }
+  studio.swap_sheet(wanted)
 }

@@ -26,8 +26,8 @@ pub fn press(event: KeyEvent) {
   match wanted {
     :choose(tool) => hand.choose(tool)
     :toggle_growth => if not event.repeat { studio.toggle_growth() }
-    :undo => hand.undo()
-    :redo => hand.redo()
+    :undo => hand.swap_sheet(:undo)
+    :redo => hand.swap_sheet(:redo)
     :help => show_help(true)
   }
 }

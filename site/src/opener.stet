@@ -31,16 +31,9 @@ pub action open(files: List<File>) {
 fn replace_sheet(file: File) {
   opening.check_size(await bytes_of(Files.slice(file, 0, 100)), Files.size(file))
   bytes = await bytes_of(file)
-  match take opening.open(bytes, studio.new_seed(), studio.artwork.garden.reach) {
-    :sheet(sheet, look) => {
-      hand.open(sheet, look)
-      @report = none
-    }
-    :shapes(sheet, counts) => {
-      hand.open(sheet, none)
-      @report = counts
-    }
-  }
+  opened = opening.open(bytes, studio.new_seed(), studio.artwork.garden.reach)
+  @report = if opened is :shapes(_, counts) { counts } else { none }
+  hand.swap_sheet(:file(opened))
 }
 
 fn bytes_of(file: File) -> List<u8> { await Files.read_bytes(file) else fail Refusal.unreadable }

@@ -3,8 +3,8 @@ import ./artwork { Artwork }
 import ./forces { Reach }
 import ./garden { Brush, Garden, Sweep }
 import ./history { History, Snapshot, Step }
-import ./keepsake { Keepsake }
 import ./look { Look }
+import ./opening { Opened }
 import ./outline { Outline }
 import ./settings
 import ./shelf
@@ -15,7 +15,7 @@ const opening_steps = 1000
 
 var restored = shelf.last_kept?.artwork(new_seed())
 
-pub var artwork = @restored else opening()
+pub var artwork = @restored else opening_sheet()
 
 pub var is_paused =
   @restored is not none or Window.matches_media("(prefers-reduced-motion: reduce)")
@@ -38,7 +38,7 @@ pub live is_growing = @can_grow and not @is_paused
 
 pub fn new_seed() -> Int { Random.below(1_000_000) }
 
-fn opening() -> Artwork {
+fn opening_sheet() -> Artwork {
   var first = Artwork { garden: Starter.stroke.garden(new_seed()) }
   for _ in 0..opening_steps { _ = first.step() }
   first
@@ -88,33 +88,35 @@ pub fn set_reach(reach: Reach) {
   @revision += 1
 }
 
-pub fn start_from(starter: Starter) {
-  look = Look { ..settings.look, ink: starter.ink, stacking: starter.stacking }
-  replace_sheet(:starter, Artwork { garden: starter.garden(new_seed()) }, look)
-  @is_paused = false
+// Each way of asking for another sheet in place of this one.
+pub type Swap = blank | starter(Starter) | file(Opened) | other_tab(Artwork, Look) | undo | redo
+
+// The page asks by way of `hand.swap_sheet`.
+pub fn swap_sheet(take wanted: Swap) {
+  match take wanted {
+    :blank => clear()
+    :starter(starter) => start_from(starter)
+    :file(:sheet(sheet, look)) => replace_sheet(:sheet_file, sheet, look)
+    :file(:shapes(sheet, _)) => replace_sheet(:by_hand, sheet, settings.look)
+    :other_tab(sheet, look) => replace_sheet(:other_tab, sheet, look)
+    :undo => show(@history.undo(showing()) else return)
+    :redo => show(@history.redo(showing()) else return)
+  }
 }
 
 // A blank sheet is paused, so that there's time to draw on it.
-pub fn clear() {
+fn clear() {
   @is_paused = true
   if @is_blank { return }
   blank = Artwork { garden: Garden(new_seed(), @artwork.garden.reach) }
   replace_sheet(:blank_sheet(settings.look), blank, settings.look)
 }
 
-// Shows a sheet that another tab has kept, or returns false if it can't be opened.
-pub fn follow(kept: Keepsake) -> Bool {
-  replace_sheet(:other_tab, kept.artwork(new_seed()) else return false, kept.look)
-  true
+fn start_from(starter: Starter) {
+  look = Look { ..settings.look, ink: starter.ink, stacking: starter.stacking }
+  replace_sheet(:starter, Artwork { garden: starter.garden(new_seed()) }, look)
+  @is_paused = false
 }
-
-// Shows what was in a file. A sheet file has a look of its own, and an SVG has none.
-pub fn open(take sheet: Artwork, look: Look?) {
-  replace_sheet(if look is none { :by_hand } else { :sheet_file }, sheet, look else settings.look)
-}
-
-pub fn step_back() { show(@history.undo(showing()) else return) }
-pub fn step_forward() { show(@history.redo(showing()) else return) }
 
 fn replace_sheet(step: Step, take sheet: Artwork, look: Look) {
   begin(step)

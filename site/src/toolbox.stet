@@ -20,7 +20,7 @@ table icon_of(tool: Tool) -> icons.Drawing {
 pub view Toolbox() {
   <section class="toolbox panel" aria-label="Tools">
     <div class="beginning">
-      <button on.click={hand.start_blank()}><Icon name={icons.file}/>"Blank sheet"</button>
+      <button on.click={hand.swap_sheet(:blank)}><Icon name={icons.file}/>"Blank sheet"</button>
       <button class="icon" aria-label="Help" data-tip="Help" on.click={keys.show_help(true)}>
         <Icon name={icons.circle_question_mark}/>
       </button>

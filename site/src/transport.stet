@@ -42,7 +42,7 @@ pub view Transport() {
       aria-label="Undo"
       data-tip="Undo"
       disabled={not studio.history.can_undo()}
-      on.click={hand.undo()}
+      on.click={hand.swap_sheet(:undo)}
     >
       <Icon name={icons.undo_2}/>
     </button>
@@ -51,7 +51,7 @@ pub view Transport() {
       aria-label="Redo"
       data-tip="Redo"
       disabled={not studio.history.can_redo()}
-      on.click={hand.redo()}
+      on.click={hand.swap_sheet(:redo)}
     >
       <Icon name={icons.redo_2}/>
     </button>
