@@ -6,6 +6,12 @@ import ./vector { distance }
 pub type Role = wall | living
 pub Role is Json
 
+// The layer of a Plotter SVG that a line is saved in, which Open goes by too.
+pub table Role.layer_name(self) -> Literal {
+  :living => "1 lines"
+  :wall   => "2 walls"
+}
+
 pub data Outline { role: Role, is_closed: Bool, points: List<Point> }
 
 pub fn Outline.wall(take points: List<Point>) -> Outline {

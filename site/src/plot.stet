@@ -5,7 +5,7 @@ import ./drawing {
   old_points_remain,
 }
 import ./geometry { Point, sheet_mm, sheet_size }
-import ./outline { Outline, following, never_cross }
+import ./outline { Outline, Role, following, never_cross }
 import ./sides { winding }
 import ./thinning { thinned }
 import ./vector { Vector }
@@ -117,8 +117,8 @@ pub fn svg(drawing: Drawing, with_walls: Bool) -> Text {
     <svg xmlns="http://www.w3.org/2000/svg" xmlns:inkscape="http://www.inkscape.org/namespaces/inkscape"
       width="{sheet_mm}mm" height="{sheet_mm}mm" viewBox="0 0 {sheet_size} {sheet_size}"
       fill="none" stroke="black" stroke-width="40" stroke-linecap="round" stroke-linejoin="round">
-    <g inkscape:groupmode="layer" inkscape:label="1 lines">{lines}</g>
-    <g inkscape:groupmode="layer" inkscape:label="2 walls">{walls}</g>
+    <g inkscape:groupmode="layer" inkscape:label="{Role.living.layer_name()}">{lines}</g>
+    <g inkscape:groupmode="layer" inkscape:label="{Role.wall.layer_name()}">{walls}</g>
     </svg>
     """
   file.text()

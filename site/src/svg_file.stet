@@ -1,5 +1,6 @@
 // Finds the outlines that an SVG shows, and where they are on its page.
 import ./elements { Element }
+import ./outline { Role }
 import ./styles { StyleSheet }
 import ./svg_shapes { Shape }
 import ./tracing { Bounds, Subpath, Tracing }
@@ -97,46 +98,64 @@ fn entered(element: Element, outer: Group, styles: StyleSheet, page: Page) -> Gr
     to_page,
     viewport: inside?.size,
     is_visible: style.is_visible else outer.is_visible,
-    is_lines_layer: outer.is_lines_layer or (element.name == "g" and is_named(element, "1 lines")),
-    is_walls_layer: outer.is_walls_layer or (element.name == "g" and is_named(element, "2 walls")),
+    is_lines_layer: outer.is_lines_layer or is_layer_for(:living, element),
+    is_walls_layer: outer.is_walls_layer or is_layer_for(:wall, element),
     room: if element.name == "switch" { :for_one } else { :plenty },
   }
 }
 
 // Inkscape gives a layer a label, and other programs a `data-name` or an `id`.
-fn is_named(element: Element, name: Str) -> Bool {
-  element.attributes.any(it => {
-    it.value.trim() == name and (it.name is "id" | "data-name" or it.name.ends_with(":label"))
+fn is_layer_for(role: Role, element: Element) -> Bool {
+  element.name == "g" and element.attributes.any(it => {
+    it.value.trim() == role.layer_name()
+      and (it.name is "id" | "data-name" or it.name.ends_with(":label"))
   })
 }
 
 fn Svg.add(edit self, shape: Shape, element: Element, group: Group) {
-  is_whole = element.get("width") == some("100%") and element.get("height") == some("100%")
-  if shape == :rect and group.viewport is none and is_whole { return }
-
   first = @tracing.subpaths.size
   is_read = group.to_page is some(to_page)
     and @tracing.add_shape(
       to_page,
       (edit it) => svg_shapes.trace(edit it, shape, element, group.viewport),
     )
+
+  traced = @tracing.subpaths[first..]
+  if @is_background(shape, element, group, traced) { return }
   if not is_read { @unread += 1 }
-
-  // A Plotter SVG has no background, and a wall round the edge of its sheet has just four sides.
-  is_plotted = shape == :path and (group.is_lines_layer or group.is_walls_layer)
-  if not is_plotted and @tracing.subpaths[first..] is [only] and @is_background(shape, only) {
-    return
-  }
-
-  for subpath in @tracing.subpaths[first..] {
+  for subpath in traced {
     @figures.push(Figure { subpath, is_in_lines_layer: group.is_lines_layer })
   }
 }
 
-// Some programs write a background as a path or a polygon, and most round its numbers.
-fn Svg.is_background(self, shape: Shape, subpath: Subpath) -> Bool {
+// A background is a rectangle that covers the page.
+fn Svg.is_background(
+  self,
+  shape: Shape,
+  element: Element,
+  group: Group,
+  traced: [Subpath],
+) -> Bool {
+  match shape {
+    // With no size to take a share of, this one couldn't be traced.
+    :rect if group.viewport is none and is_full_size(element) => true
+    :rect => traced is [only] and @covers_page(only)
+
+    // A Plotter SVG has no background, and a wall round the edge of its sheet would pass for one.
+    :path if group.is_lines_layer or group.is_walls_layer => false
+
+    // Some programs write one as a path or a polygon.
+    else => traced is [only] and @tracing.has_four_sides(only) and @covers_page(only)
+  }
+}
+
+fn is_full_size(element: Element) -> Bool {
+  element.get("width") == some("100%") and element.get("height") == some("100%")
+}
+
+// Most programs round their numbers, so it may fall a hair short.
+fn Svg.covers_page(self, subpath: Subpath) -> Bool {
   Bounds { low, high } = @page.shown else return false
-  if shape != :rect and not @tracing.has_four_sides(subpath) { return false }
   (near, far) = (low + (high - low) * 0.0001, high - (high - low) * 0.0001)
   [near, Vector { x: far.x, y: near.y }, far, Vector { x: near.x, y: far.y }].all(
     corner => @tracing.surrounds(subpath, corner)
