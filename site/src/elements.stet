@@ -1,18 +1,13 @@
-// Splits an SVG file into its elements. It's only ever text here, and the browser never sees it as
-// a document, so nothing in it can be run or fetched.
+// Matches up an SVG file's tags into elements. It's only ever text here, and the browser never sees
+// it as a document, so nothing in it can be run or fetched.
 import scan { Scanner }
-import ./namespaces { Namespaces }
+import ./namespaces { Namespaces, svg_address }
 import ./refusal { Refusal }
+import ./tags { Attribute, StartTag }
 
-// `value` has no escapes left in it.
-pub data Attribute { name: Str, value: Text }
-
-// `name` has no prefix, and is empty if the element isn't SVG's. `depth` is how many elements it's
+// `name` has no prefix, and is none if the element isn't SVG's. `depth` is how many elements it's
 // in, and `content` is all that's between its two tags.
-pub data Element { name: Str, attributes: List<Attribute>, depth: Size, content: Str = "" }
-
-pub const blanks = ascii_set(" \t\r\n")
-const name_ends = ascii_set(" \t\r\n/<>=\"'")
+pub data Element { name: Str?, attributes: List<Attribute>, depth: Size, content: Str = "" }
 
 pub fn Element.get(self, name: Str) -> Str? {
   for attribute in @attributes {
@@ -22,153 +17,76 @@ pub fn Element.get(self, name: Str) -> Str? {
   none
 }
 
-// Its content, without any comments or escapes, and with what's in CDATA as plain text.
-pub fn Element.text(self) -> Text {
-  var s = scan.new(@content), text: Text = ""
-  while not s.is_at_end() {
-    text += unescaped(s.eat_until('<'))
-    if s.eat("<![CDATA[") {
-      text += eat_through(edit s, "]]>")
-    } else if s.eat("<") {
-      _ = eat_through(edit s, if s.eat("!--") { "-->" } else { ">" })
-    }
-  }
-
-  text
-}
-
-// An element whose end tag is still to come, and where its content starts.
-data Unclosed { tag: Str, index: Size, start: Size }
+pub fn Element.text(self) -> Text { tags.text_in(@content) }
 
 // They're in the file's order, so the root is first. It doesn't recurse, since any depth is valid.
 pub fn read(file: Str) -> List<Element> {
-  var s = scan.new(file), elements = List<Element>(), unclosed = List<Unclosed>()
+  var s = scan.new(file)
+  (root, root_address) = read_root(edit s)
+  var tree = Tree { file, root_address, scope: Namespaces() }
+  tree.open(root, s.offset())
+  while not tree.unclosed.is_empty() {
+    match take tags.read_inner_tag(edit s) {
+      :start(tag) => tree.open(tag, s.offset())
+      :end(name, offset) => tree.close(name, offset)
+    }
+  }
+
+  if tags.skip_to_outer_tag(edit s) { fail Refusal.damaged_svg }
+  tree.elements
+}
+
+// The root and its namespace, which decide whether the file is an SVG at all.
+fn read_root(edit s: Scanner) -> (StartTag, Text) {
+  if not tags.skip_to_outer_tag(edit s) { fail Refusal.damaged_svg }
+
+  // The name goes first, since another kind of file, such as HTML, needn't be sound after it.
+  name = tags.read_name(edit s)
+  (prefix, own_name) = namespaces.split(name)
+  if own_name != "svg" { fail Refusal.unknown_kind }
+
+  root = tags.read_rest_of_tag(edit s, name)
   var scope = Namespaces()
-  loop {
-    if unclosed.is_empty() { s.skip_while(blanks) } else { _ = s.eat_until('<') }
-    if s.is_at_end() { break }
-    tag_start = s.offset()
-    if not s.eat("<") { fail Refusal.damaged_svg }
-    if s.peek_byte() is some('!' | '?') {
-      skip_aside(edit s)
-    } else if s.eat("/") {
-      last = unclosed.pop() else fail Refusal.damaged_svg
-      if eat_through(edit s, ">").trim_end() != last.tag { fail Refusal.damaged_svg }
-      elements[last.index].content = file[last.start..tag_start]
-      scope.leave(elements[last.index].attributes)
-    } else {
-      tag = s.eat_until_one_of(name_ends)
-      if tag.is_empty() or s.is_at_end() { fail Refusal.damaged_svg }
-      (_, name) = namespaces.split(tag)
-      if elements.is_empty() and name != "svg" { fail Refusal.unknown_kind }
-      depth = unclosed.size
-      if depth == 0 and not elements.is_empty() { fail Refusal.damaged_svg }
-      attributes = read_attributes(edit s)
-      is_empty = s.eat("/>")
-      if not is_empty and not s.eat(">") { fail Refusal.damaged_svg }
-      is_svg = scope.enter(tag, attributes)
-      if is_empty {
-        scope.leave(attributes)
-      } else {
-        unclosed.push(Unclosed { tag, index: elements.size, start: s.offset() })
-      }
+  scope.enter(root.attributes)
+  address = scope.address_of(prefix) else fail Refusal.unknown_kind
 
-      elements.push(Element { name: if is_svg { name } else { "" }, attributes, depth })
-    }
+  // A file that's written by hand may name no namespace, and some programs give it as an entity.
+  is_svg = address == svg_address or address == "" or address.starts_with("&")
+  if not is_svg { fail Refusal.unknown_kind }
+  (root, address)
+}
+
+// The elements that have been read so far. Tags in the root's own namespace count as SVG's too.
+data Tree {
+  file: Str,
+  root_address: Text,
+  scope: Namespaces,
+  elements: List<Element> = [],
+  unclosed: List<Unclosed> = [],
+}
+
+// An element whose end tag is still to come.
+data Unclosed { tag_name: Str, index: Size, content_start: Size }
+
+fn Tree.open(edit self, take tag: StartTag, content_start: Size) {
+  StartTag { name, attributes, is_empty } = take tag
+  (prefix, own_name) = namespaces.split(name)
+  @scope.enter(attributes)
+  address = @scope.address_of(prefix)
+  is_svg = address == some(@root_address) or address == some(svg_address)
+  depth = @unclosed.size
+  if is_empty {
+    @scope.leave(attributes)
+  } else {
+    @unclosed.push(Unclosed { tag_name: name, index: @elements.size, content_start })
   }
 
-  if elements.is_empty() or not unclosed.is_empty() { fail Refusal.damaged_svg }
-  elements
+  @elements.push(Element { name: if is_svg { own_name } else { none }, attributes, depth })
 }
 
-fn read_attributes(edit s: Scanner) -> List<Attribute> {
-  var attributes = List<Attribute>()
-  loop {
-    s.skip_while(blanks)
-    name = s.eat_until_one_of(name_ends)
-    if name.is_empty() { return attributes }
-    s.skip_while(blanks)
-    if not s.eat("=") { fail Refusal.damaged_svg }
-    s.skip_while(blanks)
-    value = eat_quoted(edit s) else fail Refusal.damaged_svg
-    if value.has('<') { fail Refusal.damaged_svg }
-    attributes.push(Attribute { name, value: unescaped(value) })
-  }
-}
-
-const declaration_stops = ascii_set("\"'[>")
-const subset_stops = ascii_set("<]")
-
-// Passes over a comment, CDATA, an instruction or a declaration. A DOCTYPE's own declarations are
-// each passed over in turn, so an entity is never expanded.
-fn skip_aside(edit s: Scanner) {
-  if s.eat("!--") {
-    _ = eat_through(edit s, "-->")
-  } else if s.eat("![CDATA[") {
-    _ = eat_through(edit s, "]]>")
-  } else if s.eat("?") {
-    _ = eat_through(edit s, "?>")
-  } else if skip_declaration(edit s) {
-    loop {
-      _ = s.eat_until_one_of(subset_stops)
-      if not s.eat("<") { break }
-      if s.eat("!--") { _ = eat_through(edit s, "-->") } else { _ = skip_declaration(edit s) }
-    }
-
-    _ = eat_through(edit s, ">")
-  }
-}
-
-// Returns true if it stopped at a list of more declarations.
-fn skip_declaration(edit s: Scanner) -> Bool {
-  loop {
-    _ = s.eat_until_one_of(declaration_stops)
-    if s.eat("[") { return true }
-    if s.eat(">") { return false }
-    _ = eat_quoted(edit s) else fail Refusal.damaged_svg
-  }
-}
-
-fn eat_quoted(edit s: Scanner) -> Str? {
-  if s.eat("\"") { return eat_through(edit s, "\"") }
-  if s.eat("'") { eat_through(edit s, "'") } else { none }
-}
-
-// Returns what comes before `end`.
-fn eat_through(edit s: Scanner, end: Str) -> Str {
-  before = s.eat_until_text(end)
-  if not s.eat(end) { fail Refusal.damaged_svg }
-  before
-}
-
-const reference_bytes = ascii_set_where(c => c is '#' | '0'..='9' | 'a'..='z' | 'A'..='Z')
-
-// Writes out each character that's given by name or by number. Any other entity stays as it is.
-fn unescaped(written: Str) -> Text {
-  var s = scan.new(written), text: Text = ""
-  loop {
-    text += s.eat_until('&')
-    start = s.offset()
-    if not s.eat("&") { return text }
-    if character_for(s.eat_while(reference_bytes)) is some(character) and s.eat(";") {
-      text.push_char(character)
-    } else {
-      text += s.text_since(start)
-    }
-  }
-}
-
-fn character_for(reference: Str) -> Char? {
-  match reference {
-    "lt" => '<'
-    "gt" => '>'
-    "amp" => '&'
-    "quot" => '"'
-    "apos" => '\''
-    else => {
-      number = try reference.strip_prefix("#")
-      code = try number.trim_prefix("x").parse_digits(if number.starts_with("x") { 16 } else { 10 })
-      Char.of(try u32.of(code))
-    }
-  }
+fn Tree.close(edit self, tag_name: Str, content_end: Size) {
+  last = @unclosed.pop() else panic("reading stops once the root is closed")
+  if tag_name != last.tag_name { fail Refusal.damaged_svg }
+  @elements[last.index].content = @file[last.content_start..content_end]
+  @scope.leave(@elements[last.index].attributes)
 }

@@ -1,9 +1,12 @@
-fn outline_of(file: Str) -> Text { read(file).map(it => "{it.depth}{it.name}").join(" ") }
+// Each element's depth and name, with a ? for the name of one that isn't SVG's.
+fn outline_of(file: Str) -> Text {
+  read(file).map(it => "{it.depth}{it.name else "?"}").join(" ")
+}
 
 expect outline_of(`<svg><g><path/><g></g ></g> text <rect/></svg>`) == "0svg 1g 2path 2g 1rect"
-expect outline_of(`<svg:svg><svg:g/><rdf:g/></svg:svg>`) == "0svg 1g 1"
-expect outline_of(`<svg xmlns="http://www.w3.org/2000/svg"><g xmlns=""/><g/></svg>`) == "0svg 1 1g"
-expect outline_of(`<svg xmlns="&ns_svg;"><g/><g xmlns="&ns_ai;"/></svg>`) == "0svg 1g 1"
+expect outline_of(`<svg:svg><svg:g/><rdf:g/></svg:svg>`) == "0svg 1g 1?"
+expect outline_of(`<svg xmlns="http://www.w3.org/2000/svg"><g xmlns=""/><g/></svg>`) == "0svg 1? 1g"
+expect outline_of(`<svg xmlns="&ns_svg;"><g/><g xmlns="&ns_ai;"/></svg>`) == "0svg 1g 1?"
 
 test "a root from another namespace is no SVG" {
   file = each(`<svg xmlns="urn:other"/>`, `<svg:svg xmlns:svg="urn:other"/>`, `<ns0:svg/>`)
@@ -47,16 +50,9 @@ test "broken markup is damage" {
 }
 
 expect read(`<!DOCTYPE html><html><br><svg/></html>`) fails Refusal.unknown_kind
+expect read(`<html lang=en>`) fails Refusal.unknown_kind
 
 test "elements can be nested to any depth" {
   file = "<svg>{"<g>".repeat(100_000)}{"</g>".repeat(100_000)}</svg>"
   expect read(file).last()?.depth == some(100_000)
-}
-
-expect unescaped("1&#10;2&#x20;3 &#60; &#233; &#32 &amp;&#") == "1\n2 3 < é &#32 &&#"
-expect unescaped("&amp;gt; &#38;#62;") == "&gt; &#62;"
-
-test "what stands for no character stays as it is" {
-  text = each("&shape;", "&;", "&#;", "&#x;", "&#xx20;", "&#xd800;", "&#99999999999999999999;")
-  expect unescaped(text) == text
 }

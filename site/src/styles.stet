@@ -179,10 +179,11 @@ pub fn StyleSheet.style_of(self, element: Element) -> Style {
 
 // Only these simple selectors are understood, so any other matches nothing.
 fn selectors_for(element: Element) -> List<Text> {
-  var selectors: List<Text> = ["*", element.name]
-  if element.get("id") is some(id) { selectors += ["#{id}", "{element.name}#{id}"] }
+  name = element.name else return []
+  var selectors: List<Text> = ["*", name]
+  if element.get("id") is some(id) { selectors += ["#{id}", "{name}#{id}"] }
   for class in (element.get("class") else "").words() {
-    selectors += [".{class}", "{element.name}.{class}"]
+    selectors += [".{class}", "{name}.{class}"]
   }
 
   selectors

@@ -37,11 +37,12 @@ type Kind = shape(Shape) | group | words | borrowed
 
 // Anything else shows nothing itself, and what's in it is only defined.
 fn kind_of(element: Element) -> Kind? {
-  match element.name {
+  name = try element.name
+  match name {
     "svg" | "g" | "a" | "switch" => :group
     "text" | "flowRoot" | "foreignObject" => :words
     "image" | "use" => :borrowed
-    else => :shape(try Shape.from_name(element.name))
+    else => :shape(try Shape.from_name(name))
   }
 }
 
