@@ -1,7 +1,7 @@
 // The panel of settings.
 import icons { Icon }
 import ./downloads
-import ./forces { narrowest_reach }
+import ./forces { narrowest_reach, widest_reach }
 import ./gallery { Gallery }
 import ./inks { Ink, color }
 import ./look { Stacking }
@@ -28,7 +28,7 @@ view GrowthControls() {
         type="range"
         aria-label="Fold width"
         min={narrowest_reach}
-        max="1000"
+        max={widest_reach}
         step="40"
         value={studio.artwork.garden.reach}
         on.input={studio.set_reach(value)}

@@ -5,24 +5,28 @@ import ./outline { Outline }
 import ./shapes { node_spacing }
 import ./vector { Vector }
 
+// How closely a path is followed.
+data Fit { leeway: F64, keeps_outermost: Bool }
+
 // A wall has to be within 0.1 mm of the file's, and a line within 0.5 mm. The rest of that is left
-// for flattening, cusps and rounding.
-const wall_leeway = 6.0
-const line_leeway = 35.0
+// for flattening, cusps and rounding. A wall also keeps its outermost places, so that round shapes
+// which just touch in the file are found to.
+const wall_fit = Fit { leeway: 6.0, keeps_outermost: true }
+const line_fit = Fit { leeway: 35.0, keeps_outermost: false }
 
 const longest_stride = 140.0
 
-pub fn wall(path: [Vector]) -> Outline { Outline.wall(fitted(path, true, wall_leeway)) }
-pub fn ring(path: [Vector]) -> Outline { Outline.ring(fitted(path, true, line_leeway)) }
-pub fn stroke(path: [Vector]) -> Outline { Outline.stroke(fitted(path, false, line_leeway)) }
+pub fn wall(path: [Vector]) -> Outline { Outline.wall(fitted(path, true, wall_fit)) }
+pub fn ring(path: [Vector]) -> Outline { Outline.ring(fitted(path, true, line_fit)) }
+pub fn stroke(path: [Vector]) -> Outline { Outline.stroke(fitted(path, false, line_fit)) }
 
 // `walked` is how far along the path each of its places is.
-data Route { places: List<Vector>, walked: List<F64>, leeway: F64 }
+data Route { places: List<Vector>, walked: List<F64>, fit: Fit }
 
 // A place on a route. It's the one at `index`, or else between that and the next.
 data Stop { at: Vector, index: Size, walked: F64 }
 
-fn fitted(path: [Vector], is_closed: Bool, leeway: F64) -> List<Point> {
+fn fitted(path: [Vector], is_closed: Bool, fit: Fit) -> List<Point> {
   first = path.first() else return []
   places = if is_closed { path + [first] } else { path.list() }
   var walked: List<F64> = [0.0]
@@ -30,7 +34,7 @@ fn fitted(path: [Vector], is_closed: Bool, leeway: F64) -> List<Point> {
     walked.push(walked[i - 1] + (places[i] - places[i - 1]).length())
   }
 
-  route = Route { places, walked, leeway }
+  route = Route { places, walked, fit }
 
   var nodes: List<Vector> = [first], from = route.stop(0)
   for corner in route.corners() {
@@ -53,15 +57,14 @@ fn Route.stop(self, index: Size) -> Stop {
   Stop { at: @places[index], index, walked: @walked[index] }
 }
 
-// The places that are kept just as they are, which include the last. A wall keeps its outermost
-// ones too, so that round shapes which just touch in the file are found to.
+// The places that are kept just as they are, which include the last.
 fn Route.corners(self) -> List<Size> {
-  outermost = if @leeway == wall_leeway { outermost_of(@places) } else { [] }
+  outermost = if @fit.keeps_outermost { outermost_of(@places) } else { [] }
   last = @places.size - 1
   var corners = List<Size>()
   for i in 1..=last {
     is_kept = i == last
-      or distance_from(@places[i], @places[i - 1], @places[i + 1]) > @leeway
+      or distance_from(@places[i], @places[i - 1], @places[i + 1]) > @fit.leeway
       or (outermost.has(i) and @are_distinct(i, corners.last() else 0) and @are_distinct(i, last))
     if is_kept { corners.push(i) }
   }
@@ -71,7 +74,7 @@ fn Route.corners(self) -> List<Size> {
 
 // Rounded numbers often leave a tiny kink where two pieces join, which mustn't count as touching.
 fn Route.are_distinct(self, a: Size, b: Size) -> Bool {
-  (@places[a] - @places[b]).length() > @leeway
+  (@places[a] - @places[b]).length() > @fit.leeway
 }
 
 fn outermost_of(places: [Vector]) -> List<Size> {
@@ -108,7 +111,7 @@ fn Route.stop_after(self, walked: F64) -> Stop {
 
 // The place that's furthest from the straight way between two stops, if any is too far from it.
 fn Route.furthest_astray(self, from: Stop, to: Stop) -> Size? {
-  var furthest: Size? = none, most = @leeway
+  var furthest: Size? = none, most = @fit.leeway
   for index in from.index + 1..=to.index {
     distance = distance_from(@places[index], from.at, to.at)
     if distance > most { (furthest, most) = (index, distance) }
@@ -117,22 +120,34 @@ fn Route.furthest_astray(self, from: Stop, to: Stop) -> Size? {
   furthest
 }
 
+// A cusp is followed for this many nodes, or about 30 mm. Sides that haven't parted by then are
+// taken to lie on one another, and are left touching.
+const longest_cusp = 30
+
+// Rounding moves a node by up to 0.71. Sides that are this far apart are well clear of that, and
+// show which way they part.
+const parted_gap = 4.0
+
+// Each side is eased outward by this much. That's more than rounding can take back, and with the
+// leeway, flattening and rounding it still keeps a wall within 0.1 mm.
+const easing = 1.5
+
 // Where two curves meet in a fine point, as in a crescent, rounding would make them touch. So the
 // sides are eased apart, for as long as they're too close to tell one from the other.
 fn widen_cusps(edit nodes: List<Vector>, is_closed: Bool) {
   count = nodes.size
   for tip in 0..count {
     room = if is_closed { (count - 1) / 2 } else { min(tip, count - 1 - tip) }
-    for far in 1..=min(room, 30) {
+    for far in 1..=min(room, longest_cusp) {
       (behind, ahead) = ((tip + count - far) % count, (tip + far) % count)
       way = nodes[behind] - nodes[(behind + 1) % count]
       if way.dot(nodes[ahead] - nodes[(ahead + count - 1) % count]) <= 0.0 { break }
       across = way.turned() / way.length()
       gap = across.dot(nodes[ahead] - nodes[behind])
-      if gap.abs() < 4.0 { continue }
+      if gap.abs() < parted_gap { continue }
       for near in 1..far {
-        nodes[(tip + count - near) % count] -= across * 1.5.copysign(gap)
-        nodes[(tip + near) % count] += across * 1.5.copysign(gap)
+        nodes[(tip + count - near) % count] -= across * easing.copysign(gap)
+        nodes[(tip + near) % count] += across * easing.copysign(gap)
       }
 
       break

@@ -7,11 +7,14 @@ import ./mesh { Mesh, Node }
 import ./shapes { node_spacing }
 import ./vector { Vector }
 
-// How far away a node can feel others. Folds settle at about three quarters of this apart.
-pub type Reach = Int where 300 <= it <= 1000
-
-// The least that the Fold width slider offers.
+// The two ends of the Fold width slider.
 pub const narrowest_reach = 360
+pub const widest_reach = 1000
+
+// How far away a node can feel others. Folds settle at about three quarters of this apart. It goes
+// below the slider's end because sheets are saved with it, and one with as little as 300 has always
+// opened.
+pub type Reach = Int where 300 <= it <= widest_reach
 
 // These strengths were tuned by eye.
 const repulsion = 36.0

@@ -7,6 +7,7 @@ import ./hand
 import ./opening { NothingTaken }
 import ./refusal { Refusal }
 import ./report { Report }
+import ./sheet_file
 import ./studio
 
 // What became of the last file that was opened, if that was an SVG.
@@ -29,7 +30,8 @@ pub action open(files: List<File>) {
 }
 
 fn replace_sheet(file: File) {
-  opening.check_size(await bytes_of(Files.slice(file, 0, 100)), Files.size(file))
+  start = await bytes_of(Files.slice(file, 0, sheet_file.start_size))
+  opening.check_size(start, Files.size(file))
   bytes = await bytes_of(file)
   opened = opening.open(bytes, studio.new_seed(), studio.artwork.garden.reach)
   @report = if opened is :shapes(_, counts) { counts } else { none }

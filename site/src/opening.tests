@@ -9,7 +9,7 @@ import ./svg_samples { full_page }
 import ./vector { Vector }
 
 fn reopened(file: [u8]) -> Keepsake {
-  check_size(file[..min(file.size, 100)], file.size)
+  check_size(file[..min(file.size, sheet_file.start_size)], file.size)
   :sheet(sheet, look) = open(file, 1, 300) else panic("it's a sheet file")
   Keepsake(sheet, look)
 }
@@ -44,6 +44,16 @@ test "a sheet that was saved here opens even if it's over 10 MB" {
   kept = Keepsake(Artwork { garden, layers: List.filled(48, layer) }, Look {})
   file = sheet_file.write(kept)
   expect file.size > most_bytes and reopened(file.bytes) == kept
+}
+
+// An earlier version of the page saved this.
+const old_file: [u8] = embed "samples/stuck-sheet.json"
+
+expect sheet_file.is_as_saved(old_file[..sheet_file.start_size], old_file.size)
+
+test "a sheet opens with folds that are narrower than the slider's" {
+  kept = Keepsake { ..heart(), reach: 300 }
+  expect reopened(sheet_file.write(kept).bytes) == kept
 }
 
 test "a sheet that could never have been saved is damaged" {

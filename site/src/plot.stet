@@ -60,6 +60,8 @@ fn with_middles(drawing: Drawing) -> Drawing {
   for line, outline in drawing.outlines() {
     if outline.role == :wall { continue }
     for position in reverse 0..outline.segment_count() {
+      // Nothing can be put after a fixed point, and a fixed stretch should be smooth too. It's only
+      // freed in this copy.
       finer.set_fixed(line, position, false)
 
       // In a tight bend the middle may be too near the point that has just been added, since only
