@@ -28,7 +28,7 @@ pub fn Artwork.step(edit self) -> Bool {
   if is_due {
     if @layers.size >= most_layers { _ = @layers.remove(0) }
     outlines = @garden.drawing.outlines().filter(outline => outline.role == :living)
-    @layers.push(Frozen.of(Layer { outlines: outlines.map(thinned) }))
+    @layers.push(Frozen.of(Layer { outlines: outlines.map(halved) }))
   }
 
   @garden.step()
@@ -42,7 +42,7 @@ fn Artwork.is_layer_due(self) -> Bool {
   F64(size_now).sqrt() >= F64(size_then).sqrt() + layer_spacing
 }
 
-fn thinned(outline: Outline) -> Outline {
+fn halved(outline: Outline) -> Outline {
   count = outline.points.size
   Outline {
     ..outline,

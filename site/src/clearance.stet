@@ -1,5 +1,5 @@
-// The room that growth has to leave round a line. A place that's too narrow already, because it was
-// drawn or kept that way, may widen but never narrows.
+// The clearance that growth has to leave round a line. A place that's too narrow already, because
+// it was drawn or kept that way, may widen but never narrows.
 part of drawing
 
 // Two widths of a plotter's pen, from center to center.
@@ -42,7 +42,7 @@ pub spec fn Drawing.is_clear(self) -> Bool {
 // What that comes to for lines as they're plotted. Every line's segments are under a third of 5 mm
 // long, and are 1.6 mm from the edge and the walls, and 0.8 mm from all others but the two before
 // and the two after.
-pub spec fn have_room(outlines: [Outline]) -> Bool {
+pub spec fn have_clearance(outlines: [Outline]) -> Bool {
   every a, line in outlines {
     line.role == :wall or every i, point in line.points {
       160 <= point.x <= 19_840
@@ -68,7 +68,7 @@ spec fn comes_soon_after(line: Outline, i: Size, j: Size) -> Bool {
   j == i or j == next or j == following(next, line.points.size, line.is_closed)
 }
 
-// How much too near two links of living lines are. It's 0 if they have room, or one isn't there
+// How much too near two links of living lines are. It's 0 if they keep clear, or one isn't there
 // yet.
 pub spec fn Drawing.squeeze(self, a: Id, b: Id) -> Int {
   if not @is_living(a) or not @is_living(b) or @are_neighbors(a, b) { return 0 }
@@ -191,8 +191,8 @@ fn Drawing.pressure(self, segment: Segment, other: Id) -> Int {
 
 fn Drawing.is_clear_of(self, segment: Segment, other: Id) -> Bool { @pressure(segment, other) == 0 }
 
-// Whether a link has all the room that it needs, both as it is and with a new node in it. A narrow
-// place isn't divided at all, so smoothing never makes it look wider than growth has to keep it.
+// Whether a link has all its clearance, both as it is and with a new node in it. A narrow place
+// isn't divided at all, so smoothing never makes it look wider than growth has to keep it.
 pub fn Drawing.can_divide(self, id: Id, at: Point) -> Bool {
   (previous, next, whole) = (@mesh.nodes[id].previous, @mesh.nodes[id].next, @link(id))
   (first, second) = (Segment { start: whole.start, end: at }, Segment { start: at, end: whole.end })

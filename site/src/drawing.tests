@@ -72,7 +72,7 @@ test "the tip of a hairpin can't lengthen, which would leave its two sides press
   expect allowed.insert(0, 1, Point { x: 1150, y: 1040 })
 }
 
-test "the roomy end of a link can't be pressed to a wall, though its other end is close to it" {
+test "the far end of a link can't be pressed to a wall, though its other end is close to it" {
   ends: List<(Int, Int)> = [(1250, 1130), (1250, 1030)]
   is_first = each(true, false)
   var drawing = Drawing()

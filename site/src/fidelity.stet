@@ -19,7 +19,7 @@ pub const leeway = 10
 pub data Thinning { paths: List<Outline>, stops: List<List<Size>> }
 
 pub fn Thinning.of_nothing(full: [Outline]) -> Thinning {
-  claim result.paths == full and follows(result, full) and keeps_room(result, full)
+  claim result.paths == full and follows(result, full) and keeps_clearance(result, full)
 
   Thinning {
     paths: full,
@@ -56,16 +56,16 @@ spec fn stands_for(chord: Segment, full: Outline, from: Size, to: Size) -> Bool 
     and every k in from + 1..to { squared_distance(full.points[k], chord) < 10 * 10 }
 }
 
-// Each segment either lies exactly where the full outline does, or has all the room that growth
-// would have to leave it.
-pub spec fn keeps_room(thinning: Thinning, full: [Outline]) -> Bool {
+// Each segment either lies exactly where the full outline does, or has all the clearance that
+// growth would have to leave it.
+pub spec fn keeps_clearance(thinning: Thinning, full: [Outline]) -> Bool {
   require follows(thinning, full)
 
   every line, path in thinning.paths {
     every i in 0..path.segment_count() {
       stops = thinning.stops[line]
       is_in_line(path.segment(i), full[line], stops[i], stops[i + 1])
-        or has_room(thinning.paths, line, i)
+        or has_clearance(thinning.paths, line, i)
     }
   }
 }
@@ -74,7 +74,7 @@ spec fn is_in_line(chord: Segment, full: Outline, from: Size, to: Size) -> Bool 
   to <= full.points.size and every k in from + 1..to { side(chord, full.points[k]) == 0 }
 }
 
-spec fn has_room(paths: [Outline], a: Size, i: Size) -> Bool {
+spec fn has_clearance(paths: [Outline], a: Size, i: Size) -> Bool {
   require a < paths.size, i < paths[a].segment_count()
 
   (role, chord) = (paths[a].role, paths[a].segment(i))
@@ -112,7 +112,7 @@ pub fn passes_check(thinning: Thinning, full: [Outline]) -> Bool {
   claim if result {
     follows(thinning, full)
       and never_cross(thinning.paths)
-      and keeps_room(thinning, full)
+      and keeps_clearance(thinning, full)
       and stays_on_its_side(thinning.paths, full)
   }
 
@@ -142,7 +142,7 @@ fn check_path(paths: [Outline], atlas: Atlas, line: Size, stops: [Size], full: O
       and skipped.all(point => squared_distance(point, chord) < leeway * leeway)
       and crosses_nothing(paths, atlas, line, position)
       and (skipped.all(point => side(chord, point) == 0)
-        or is_roomy(paths, atlas, ruler, line, position))
+        or clears_everything(paths, atlas, ruler, line, position))
       and (not path.is_closed or sweeps_no_start(paths, atlas, line, full.points, from, to))
     if not passes { return false }
   }
@@ -169,10 +169,16 @@ fn leads_on(path: Outline, from: Size, to: Size) -> Bool {
     and not folds_back(path.segment(from), path.segment(to).end)
 }
 
-fn is_roomy(paths: [Outline], atlas: Atlas, ruler: Ruler, line: Size, position: Size) -> Bool {
+fn clears_everything(
+  paths: [Outline],
+  atlas: Atlas,
+  ruler: Ruler,
+  line: Size,
+  position: Size,
+) -> Bool {
   proved require line < paths.size, position < paths[line].segment_count(), atlas.has_all_of(paths)
   proved require ruler.measures(paths[line])
-  claim if result { has_room(paths, line, position) }
+  claim if result { has_clearance(paths, line, position) }
 
   (role, chord) = (paths[line].role, paths[line].segment(position))
   (role == :wall or is_off_edge(chord)) and atlas.all(Area.around(chord, wall_gap), other => {

@@ -137,8 +137,8 @@ const easing = 1.5
 fn widen_cusps(edit nodes: List<Vector>, is_closed: Bool) {
   count = nodes.size
   for tip in 0..count {
-    room = if is_closed { (count - 1) / 2 } else { min(tip, count - 1 - tip) }
-    for far in 1..=min(room, longest_cusp) {
+    nodes_each_way = if is_closed { (count - 1) / 2 } else { min(tip, count - 1 - tip) }
+    for far in 1..=min(nodes_each_way, longest_cusp) {
       (behind, ahead) = ((tip + count - far) % count, (tip + far) % count)
       way = nodes[behind] - nodes[(behind + 1) % count]
       if way.dot(nodes[ahead] - nodes[(ahead + count - 1) % count]) <= 0.0 { break }

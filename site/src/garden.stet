@@ -1,5 +1,8 @@
 // Growth. In each step the nodes give way to what pushes them, and then the links that have had
 // room for long enough divide in two.
+//
+// To have room is to be uncrowded, and so free to grow. The hard limit on how near a line may come
+// to anything is its clearance.
 import random
 import ./drawing { Drawing, has_only_grown }
 import ./forces { Reach, feeling_at, narrowest_reach, way_aside, way_out }

@@ -39,9 +39,9 @@ fn on_sheet(place: Vector, margin: F64 = sheet_margin) -> Vector {
 pub fn Gesture.outline(self) -> Outline? {
   (start, end) = (@path[0], on_sheet(@tip))
   match @tool {
-    :box if is_roomy([start, end]) => Outline.wall(shapes.box(start, end))
-    :oval if is_roomy([start, end]) => Outline.wall(shapes.oval(start, end))
-    :freehand if is_roomy(@path) =>
+    :box if is_big_enough([start, end]) => Outline.wall(shapes.box(start, end))
+    :oval if is_big_enough([start, end]) => Outline.wall(shapes.oval(start, end))
+    :freehand if is_big_enough(@path) =>
       Outline.wall(loops.as_meant(Trail { places: @path, is_closed: true }).points())
     :line => drawn_line(@path)
     :ring => drawn_ring(start, (end - start).length())
@@ -49,7 +49,7 @@ pub fn Gesture.outline(self) -> Outline? {
   }
 }
 
-fn is_roomy(path: [Vector]) -> Bool {
+fn is_big_enough(path: [Vector]) -> Bool {
   spread(path.map(place => place.x)) >= narrowest_parcel
     and spread(path.map(place => place.y)) >= narrowest_parcel
 }
@@ -69,6 +69,7 @@ fn drawn_line(path: [Vector]) -> Outline {
 fn drawn_ring(start: Vector, dragged: F64) -> Outline {
   center = on_sheet(start, margin: sheet_margin + click_length)
   far_edge = F64(sheet_size)
-  room = min(min(center.x, far_edge - center.x), min(center.y, far_edge - center.y)) - sheet_margin
-  Outline.ring(shapes.circle(center, min(max(dragged, click_length), room)))
+  widest =
+    min(min(center.x, far_edge - center.x), min(center.y, far_edge - center.y)) - sheet_margin
+  Outline.ring(shapes.circle(center, min(max(dragged, click_length), widest)))
 }

@@ -1,13 +1,12 @@
 // The chosen tool, and what the pointer is doing with it.
 import widgets/toasts
+import ./eraser
 import ./garden { Sweep }
 import ./geometry { units_per_mm }
 import ./gesture { Gesture }
 import ./studio { Swap }
 import ./tools { Tool }
 import ./vector { Vector }
-
-const eraser_radius = 400.0
 
 // How wide a brush is, in millimeters.
 pub type BrushWidth = Int where 4 <= it <= 60
@@ -91,7 +90,7 @@ fn brush_from(from: Vector) {
 }
 
 fn erase_at(place: Vector) {
-  line = studio.artwork.garden.line_near(place, eraser_radius) else {
+  line = eraser.line_near(studio.artwork.garden.drawing, place) else {
     toasts.show("There's nothing there to erase. Click on a line or a wall.")
     return
   }

@@ -70,7 +70,7 @@ fn planted(outlines: [Placed], seed: Int, reach: Reach) -> Planting {
   fates = take_each(edit garden, outlines)
   sowing = sow(garden.drawing.outlines())
   for line in sowing.lines {
-    if not garden.plant(line) { panic("a sown line has room") }
+    if not garden.plant(line) { panic("a sown line touches nothing") }
   }
 
   Planting { garden, fates, bare_regions: sowing.bare_regions }

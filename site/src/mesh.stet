@@ -272,7 +272,7 @@ pub spec fn Mesh.has_only_in(self, area: Area, ids: [Id]) -> Bool {
     and every id, node in @nodes { ids.has(id) or area.misses(node.at, @nodes[node.next].at) }
 }
 
-fn Mesh.has_room_for(self, slide: Slide, touched: Area, nearby: [Id]) -> Bool {
+fn Mesh.is_spared_by(self, slide: Slide, touched: Area, nearby: [Id]) -> Bool {
   proved require slide.before.segment.end == slide.way.segment.end
   proved require slide.after.segment.start == slide.way.segment.end
   proved require touched.has(slide.before.segment.start), touched.has(slide.after.segment.end)
@@ -311,7 +311,7 @@ pub fn Mesh.move(edit self, id: Id, to: Point, nearby: [Id]) -> Bool {
     and has_good_length(before)
     and has_good_length(after)
     and has_good_length(way)
-    and @has_room_for(Slide { before, after, way }, @area_of_move(id, to), nearby)
+    and @is_spared_by(Slide { before, after, way }, @area_of_move(id, to), nearby)
   if not is_allowed { return false }
 
   @nodes[id].at = to

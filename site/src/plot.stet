@@ -1,8 +1,8 @@
 // The finished lines as an SVG file for a pen plotter, with one unbroken path for each.
 import markup
 import ./drawing {
-  Drawing, clear_outlines_have_room, have_room, keeps_clear, keeps_lines, keeps_points, keeps_sides,
-  old_points_remain,
+  Drawing, clear_outlines_have_clearance, have_clearance, keeps_clear, keeps_lines, keeps_points,
+  keeps_sides, old_points_remain,
 }
 import ./geometry { Point, sheet_mm, sheet_size }
 import ./outline { Outline, Role, following, never_cross }
@@ -14,7 +14,7 @@ import ./vector { Vector }
 // as growth does, so smoothing can't make them cross or press them together.
 pub fn smoothed(drawing: Drawing) -> List<Outline> {
   claim never_cross(result)
-  claim if drawing.is_clear() { have_room(result) }
+  claim if drawing.is_clear() { have_clearance(result) }
   claim result.size == drawing.lines.size
   claim every i, line in drawing.lines {
     result[i].is_closed == line.is_closed and result[i].role == line.role
@@ -39,7 +39,7 @@ pub fn smoothed(drawing: Drawing) -> List<Outline> {
 
   finer = with_middles(drawing)
   outlines = finer.outlines()
-  proof if drawing.is_clear() { clear_outlines_have_room(finer, outlines) }
+  proof if drawing.is_clear() { clear_outlines_have_clearance(finer, outlines) }
   prove every i in 0..drawing.lines.size { outlines[i].points == finer.points(i) }
   prove every i in 0..drawing.lines.size {
     finer.points(i).filter(point => drawing.points(i).has(point)) == drawing.points(i)

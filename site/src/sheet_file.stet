@@ -9,7 +9,7 @@ import ./refusal { Refusal }
 
 const kind = "growing-line-sheet"
 
-// No sheet gets near this age, and it leaves one that does ample room to go on growing.
+// No sheet gets near this age, and one that did could still go on growing for as long again.
 const oldest_age = 1 << 49
 
 // `size` is how many bytes `sheet` took when it was saved.

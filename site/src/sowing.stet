@@ -7,12 +7,12 @@ import ./shapes { evenly_spaced }
 import ./vector { Vector }
 
 // The places that are tried are 1 mm apart. So one is within 0.71 mm of the center of any 7 mm
-// circle, which leaves it room for a line that reaches 1 mm each way.
+// circle, which leaves it clear enough for a line that reaches 1 mm each way.
 const pitch = 100
 const places_across = sheet_size / pitch + 1
 
-// A line reaches at most 4 mm each way, so more room than this is no better.
-const ample_room = 4 * pitch + wall_gap + 40
+// A line reaches at most 4 mm each way, so more clearance than this is no better.
+const ample_clearance = 4 * pitch + wall_gap + 40
 
 pub data Sowing { lines: List<Outline>, bare_regions: Size }
 
@@ -27,11 +27,11 @@ pub fn sow(outlines: [Outline]) -> Sowing {
     }
   }
 
-  room = Room(walls)
+  clearance = Clearance(walls)
   var lines = List<Outline>()
-  for region, places in roomy_places(room, nesting) {
-    if wants_line[region] and best_of(places, room) is some(middle) {
-      lines.push(line_through(middle, room))
+  for region, places in clear_places(clearance, nesting) {
+    if wants_line[region] and best_of(places, clearance) is some(middle) {
+      lines.push(line_through(middle, clearance))
     }
   }
 
@@ -80,15 +80,15 @@ fn Nesting.region_of(self, point: Point) -> Size? {
   @walls_round(point).max_by(wall => @depths[wall])
 }
 
-// The square of each place's distance from the nearest wall, up to ample room.
-data Room { squares: List<Int> }
+// The square of each place's distance from the nearest wall, up to an ample clearance.
+data Clearance { squares: List<Int> }
 
-fn Room.new(walls: [Outline]) -> Room {
-  var squares = List.filled(places_across * places_across, ample_room * ample_room)
+fn Clearance.new(walls: [Outline]) -> Clearance {
+  var squares = List.filled(places_across * places_across, ample_clearance * ample_clearance)
   for wall in walls {
     for i in 0..wall.segment_count() {
       segment = wall.segment(i)
-      Area { low, high } = Area.around(segment, ample_room)
+      Area { low, high } = Area.around(segment, ample_clearance)
       for row in low.y.ceil_div(pitch)..=high.y / pitch {
         for column in low.x.ceil_div(pitch)..=high.x / pitch {
           square = squared_distance(Point { x: column * pitch, y: row * pitch }, segment)
@@ -99,53 +99,56 @@ fn Room.new(walls: [Outline]) -> Room {
     }
   }
 
-  Room { squares }
+  Clearance { squares }
 }
 
-fn Room.at(self, place: Point) -> F64 {
+fn Clearance.at(self, place: Point) -> F64 {
   F64(@squares[place.y / pitch * places_across + place.x / pitch]).sqrt()
 }
 
 // How many whole mm a line can reach from a place, whichever way it lies, once it's rounded.
-fn Room.reach_at(self, place: Point) -> F64 {
+fn Clearance.reach_at(self, place: Point) -> F64 {
   ((@at(place) - F64(wall_gap + 1)) / F64(pitch)).floor()
 }
 
-// The places in each region that have room for a line.
-fn roomy_places(room: Room, nesting: Nesting) -> List<List<Point>> {
+// The places in each region that are far enough from the walls for a line.
+fn clear_places(clearance: Clearance, nesting: Nesting) -> List<List<Point>> {
   var places = List.filled(nesting.depths.size, List<Point>())
   for y in 0..=sheet_size by pitch {
-    // No wall can pass between two roomy places that are side by side.
-    var region: Size? = none, was_roomy = false
+    // No wall can pass between two clear places that are side by side.
+    var region: Size? = none, was_clear = false
     for x in 0..=sheet_size by pitch {
       place = Point { x, y }
-      is_roomy = room.reach_at(place) >= 1.0
-      if is_roomy and not was_roomy { region = nesting.region_of(place) }
-      if is_roomy and region is some(wall) { places[wall].push(place) }
-      was_roomy = is_roomy
+      is_clear = clearance.reach_at(place) >= 1.0
+      if is_clear and not was_clear { region = nesting.region_of(place) }
+      if is_clear and region is some(wall) { places[wall].push(place) }
+      was_clear = is_clear
     }
   }
 
   places
 }
 
-// Of the roomiest places, the one that's nearest to the middle of them all.
-fn best_of(places: [Point], room: Room) -> Point? {
+// Of the clearest places, the one that's nearest to the middle of them all.
+fn best_of(places: [Point], clearance: Clearance) -> Point? {
   var sum = Vector {}
   for place in places { sum += Vector.of(place) }
   middle = sum / F64(max(places.size, 1))
-  places.min_by(place => (-room.at(place), (Vector.of(place) - middle).length()))
+  places.min_by(place => (-clearance.at(place), (Vector.of(place) - middle).length()))
 }
 
-// It lies the way that leaves its ends the most room, so that it can grow along a narrow band.
-fn line_through(middle: Point, room: Room) -> Outline {
+// It lies the way that leaves its ends the clearest, so that it can grow along a narrow band.
+fn line_through(middle: Point, clearance: Clearance) -> Outline {
   center = Vector.of(middle)
   ways = [(1.0, 0.0), (0.0, 1.0), (1.0, 1.0), (1.0, -1.0)].map(((x, y)) => Vector { x, y })
   way = ways.min_by(way => {
     step = way * F64(2 * pitch)
-    -min(room.at((center + step).nearest_point()), room.at((center - step).nearest_point()))
+    -min(
+      clearance.at((center + step).nearest_point()),
+      clearance.at((center - step).nearest_point()),
+    )
   }) else ways[0]
 
-  half = way * (room.reach_at(middle) * F64(pitch) / way.length())
+  half = way * (clearance.reach_at(middle) * F64(pitch) / way.length())
   Outline.stroke(evenly_spaced([center - half, center + half], false))
 }

@@ -64,7 +64,7 @@ test "a ring that has grown inward shows on its terraces, on the screen and in p
   expect shows_in_print(Picture(saved(tab, "Print PNG")), ring)
 }
 
-// The roomiest place near the middle of the sheet that's on one side of a ring, in mm.
+// The clearest place near the middle of the sheet that's on one side of a ring, in mm.
 fn widest_gap(ring: Path, is_within: Bool) -> (F64, F64) {
   places = List.filled_by(41 * 41, i => Point { x: 8000 + i % 41 * 100, y: 8000 + i / 41 * 100 })
   best = places

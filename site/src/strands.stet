@@ -126,16 +126,3 @@ pub fn Garden.erase(edit self, line: Size) {
   seed = @rng.below(1_000_000)
   self = Garden.from_strands(strands, seed, @reach, @age) else panic("what's left can't cross")
 }
-
-// The line or wall that comes nearest to a place, if any is within `radius` of it.
-pub fn Garden.line_near(self, place: Vector, radius: F64) -> Size? {
-  var nearest: Size? = none, least = radius
-  for index, line in @drawing.lines {
-    for id in line.ids {
-      gap = (Vector.of(@drawing.at(id)) - place).length()
-      if gap <= least { (nearest, least) = (some(index), gap) }
-    }
-  }
-
-  nearest
-}

@@ -27,11 +27,11 @@ data Group {
   is_visible: Bool = true,
   is_lines_layer: Bool = false,
   is_walls_layer: Bool = false,
-  room: Room = :plenty,
+  shows: Showing = :all,
 }
 
-// A `<switch>` shows just one of the things in it.
-type Room = plenty | for_one | full
+// Which of the things that are still to come in a group can show. A `<switch>` shows just one.
+type Showing = all | the_first | no_more
 
 type Kind = shape(Shape) | group | words | borrowed
 
@@ -58,8 +58,8 @@ pub fn read(file: Str) -> Svg {
     groups.truncate(element.depth + 1)
     kind = kind_of(element) else continue
     outer = groups[element.depth]
-    if outer.room == :full or element.get("requiredExtensions") is not none { continue }
-    if outer.room == :for_one { groups[element.depth].room = :full }
+    if outer.shows == :no_more or element.get("requiredExtensions") is not none { continue }
+    if outer.shows == :the_first { groups[element.depth].shows = :no_more }
 
     here = entered(element, outer, styles, svg.page) else continue
     match kind {
@@ -101,7 +101,7 @@ fn entered(element: Element, outer: Group, styles: StyleSheet, page: Page) -> Gr
     is_visible: style.is_visible else outer.is_visible,
     is_lines_layer: outer.is_lines_layer or is_layer_for(:living, element),
     is_walls_layer: outer.is_walls_layer or is_layer_for(:wall, element),
-    room: if element.name == "switch" { :for_one } else { :plenty },
+    shows: if element.name == "switch" { :the_first } else { :all },
   }
 }
 

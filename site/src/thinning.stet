@@ -1,11 +1,11 @@
 // Leaves out the points that a pen doesn't need.
 //
-// Only a stretch with room to spare may stray, so no gap ends up narrower than growth keeps it. Any
-// other stretch loses just the points that are exactly in line, and so stays where it was.
+// Only a stretch with clearance to spare may stray, so no gap ends up narrower than growth keeps
+// it. Any other stretch loses just the points that are exactly in line, and so stays where it was.
 import ./atlas { Atlas }
 import ./drawing { shortfall, wall_gap }
 import ./fidelity {
-  Thinning, gap_for, follows, is_off_edge, keeps_room, leeway, passes_check,
+  Thinning, gap_for, follows, is_off_edge, keeps_clearance, leeway, passes_check,
   paths_are_all_on_one_side, stays_on_its_side,
 }
 import ./geometry { Point, Segment, side, squared_distance }
@@ -14,12 +14,12 @@ import ./outline { Outline, never_cross }
 import ./ruler { Ruler }
 
 // Two stretches may stray toward each other, and still mustn't touch.
-const spare_room = 2 * leeway + 1
+const spare_clearance = 2 * leeway + 1
 
 // The check always passes, unless the proposal has a bug. Every point is then kept.
 pub fn thinned(full: [Outline]) -> Thinning {
   proved require never_cross(full)
-  claim follows(result, full) and never_cross(result.paths) and keeps_room(result, full)
+  claim follows(result, full) and never_cross(result.paths) and keeps_clearance(result, full)
   claim stays_on_its_side(result.paths, full)
 
   thinning = proposal(full)
@@ -60,17 +60,17 @@ fn stops_along(outline: Outline, can_stray: [Bool]) -> List<Size> {
   stops
 }
 
-// Which of a line's segments have room to spare.
+// Which of a line's segments have clearance to spare.
 fn free_to_stray(full: [Outline], atlas: Atlas, line: Size) -> List<Bool> {
   (outline, ruler) = (full[line], Ruler(full[line]))
   List.filled_by(outline.segment_count(), position => {
     segment = outline.segment(position)
     (outline.role == :wall or is_off_edge(segment))
-      and atlas.all(Area.around(segment, wall_gap + spare_room), other => {
+      and atlas.all(Area.around(segment, wall_gap + spare_clearance), other => {
         is_same_bend = other.line == line and ruler.are_in_one_bend(position, other.position)
         gap: Margin = if is_same_bend { 0 } else { gap_for(outline.role, full[other.line].role) }
         if gap > 0 {
-          return shortfall(segment, other.segment, gap + spare_room) == 0
+          return shortfall(segment, other.segment, gap + spare_clearance) == 0
         }
 
         ends_keep_off(segment, other.segment) and ends_keep_off(other.segment, segment)
@@ -81,6 +81,6 @@ fn free_to_stray(full: [Outline], atlas: Atlas, line: Size) -> List<Bool> {
 // It lets off an end that the two segments share.
 fn ends_keep_off(a: Segment, b: Segment) -> Bool {
   [a.start, a.end].all(end => {
-    end == b.start or end == b.end or squared_distance(end, b) >= spare_room * spare_room
+    end == b.start or end == b.end or squared_distance(end, b) >= spare_clearance * spare_clearance
   })
 }

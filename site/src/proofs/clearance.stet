@@ -247,10 +247,10 @@ proof fn halves_are_clear(before: Drawing, after: Drawing, id: Id, at: Point, b:
   prove after.are_neighbors(added, b) or before.is_clear_of(after.link(added), b)
 }
 
-pub proof fn clear_outlines_have_room(drawing: Drawing, outlines: [Outline]) {
+pub proof fn clear_outlines_have_clearance(drawing: Drawing, outlines: [Outline]) {
   require drawing.is_clear(), outlines.size == drawing.lines.size
   require every line, outline in outlines { drawing.has_outline(line, outline) }
-  claim have_room(outlines)
+  claim have_clearance(outlines)
 
   prove every a, line in outlines {
     every i in 0..line.points.size { line.segment(i) == drawing.link(drawing.lines[a].ids[i]) }

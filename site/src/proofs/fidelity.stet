@@ -22,7 +22,7 @@ spec fn is_sound(
   chord = paths[line].segment(i)
   stands_for(chord, full, from, to)
     and is_uncrossed(paths, line, i)
-    and (is_in_line(chord, full, from, to) or has_room(paths, line, i))
+    and (is_in_line(chord, full, from, to) or has_clearance(paths, line, i))
     and (not full.is_closed or spares_starts(paths, line, full.points, from, to))
 }
 
@@ -57,7 +57,7 @@ proof fn sound_paths_are_faithful(thinning: Thinning, full: [Outline]) {
   require paths.size == full.size, thinning.stops.size == full.size
   require every line, outline in full { is_sound_path(paths, line, thinning.stops[line], outline) }
 
-  claim follows(thinning, full) and never_cross(paths) and keeps_room(thinning, full)
+  claim follows(thinning, full) and never_cross(paths) and keeps_clearance(thinning, full)
   claim stays_on_its_side(paths, full)
 
   prove never_cross(paths)
