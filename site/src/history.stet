@@ -70,7 +70,9 @@ pub fn History.begin(edit self, step: Step, artwork: Artwork, look: Look) {
 }
 
 // For a change that had to be tried first, since one that changes nothing is no step.
-pub fn History.add_by_hand(edit self, take before: Snapshot) { @add(:by_hand, before) }
+pub fn History.add_by_hand(edit self, take before: Artwork, look: Look) {
+  @add(:by_hand, Snapshot { artwork: before, look })
+}
 
 fn History.add(edit self, step: Step, take before: Snapshot) {
   @versions.record(Version { snapshot: before, step: @latest })

@@ -58,9 +58,9 @@ pub fn toggle_growth() {
 
 // Returns false if the outline would touch itself or a line that's there.
 pub fn plant(outline: Outline) -> Bool {
-  before = showing()
+  before = @artwork
   if not @artwork.garden.plant(outline) { return false }
-  @history.add_by_hand(before)
+  @history.add_by_hand(before, settings.look)
   @revision += 1
   true
 }
@@ -68,9 +68,9 @@ pub fn plant(outline: Outline) -> Bool {
 // Returns false if it changed nothing. A whole drag is one step for Undo, so only its first change
 // should say `is_new_step`.
 pub fn brush(kind: Brush, sweep: Sweep, is_new_step: Bool) -> Bool {
-  before = showing()
+  before = @artwork
   if not @artwork.garden.brush(kind, sweep) { return false }
-  if is_new_step { @history.add_by_hand(before) }
+  if is_new_step { @history.add_by_hand(before, settings.look) }
   @revision += 1
   true
 }
