@@ -64,7 +64,7 @@ test "the tally turns to meters, and leaves the walls out" {
 }
 
 test "a click of Line in a large box grows to about 5 m, and is saved in three kinds of file" {
-  set_time_limit(180s)
+  set_time_limit(300s)
   tab = open_blank_sheet()
   use_tool(tab, "Box", [(20.0, 20.0), (180.0, 180.0)])
   use_tool(tab, "Line", [(100.0, 100.0)])

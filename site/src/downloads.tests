@@ -1,4 +1,4 @@
-import test_tabs { BrowserTab, TestColor, becomes_true, css, wait }
+import test_tabs { TestColor, becomes_true, css, wait }
 import ./color_measures { largest_difference }
 import ./deeds { come_to_rest }
 import ./geometry { Point }

@@ -57,7 +57,15 @@ pub fn open_file(tab: BrowserTab, name: Str, contents: [u8]) {
 pub fn saved(tab: BrowserTab, button: Str) -> List<u8> {
   count = tab.downloads().size
   tab.click(button)
-  expect becomes_true(30s, () => tab.downloads().size > count)
+
+  // The browser makes a PNG in real time. One long wait would skip the page's clock ahead in a few
+  // jumps, and on a busy machine be over too soon.
+  for _ in 0..300 {
+    if tab.downloads().size > count { break }
+    wait(100ms)
+  }
+
+  expect tab.downloads().size > count
   tab.downloads()[count].body
 }
 
